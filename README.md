@@ -1,0 +1,3 @@
+# Psalm Pointing Desk
+
+A full-screen editor that marks where each half of a psalm verse leaves its reciting note.

@@ -1,0 +1,25 @@
+test "a pattern has a reciting note and four kinds of closing note" {
+  pattern = Pattern.parse(" sol :F#  ^GA (B♭) ~g ")
+  expect pattern.reciting_pitch == "sol"
+  expect pattern.closing == [
+    Note { kind: :plain, pitch: "F#" },
+    Note { kind: :accented, pitch: "GA" },
+    Note { kind: :spare, pitch: "B♭" },
+    Note { kind: :slurred, pitch: "g" },
+  ]
+  expect pattern.notation() == "sol: F# ^GA (B♭) ~g"
+}
+
+test "a mistake in a pattern is named" {
+  expect Pattern.parse(each("", "^D C", ": ^D C", "C D: ^D")) fails :no_reciting_note
+  expect Pattern.parse(each("C:", "C: D (C) C")) fails :no_accent
+  expect Pattern.parse(each("C: ~D ^C", "C: (D) ~D ^C")) fails :nothing_to_slur_from
+
+  bad = each("^", "(C", "C)", "()", "^(C)", "^^C")
+  expect Pattern.parse("C: ^D {bad}") fails :not_a_note(_)
+}
+
+test "each built-in tone reads back from its notation" {
+  pattern = tones[each(0..tones.size)].pattern(each(Side.all))
+  expect Pattern.parse(pattern.notation()) == pattern
+}
