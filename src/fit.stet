@@ -3,15 +3,7 @@
 // A fitting is a list `starts`, in which `starts[n]` is how many syllables are sung before note n.
 // So `starts[0]` syllables are recited, and note n takes those in `starts[n]..starts[n + 1]`.
 import ./chant { Note, NoteKind }
-
-// A word that hasn't been taught counts as one syllable, whose stress is unknown.
-pub type Stress = stressed | unstressed | unknown
-
-pub data Syllable {
-  stress: Stress,
-  has_hand_bar: Bool = false,     // The director wants the closing to begin here.
-  has_hand_accent: Bool = false,  // She wants an accented note here.
-}
+import ./word { Syllable }
 
 // What it means for a closing to fit a line.
 pub spec fn is_fitting(syllables: [Syllable], closing: [Note], starts: [Size]) -> Bool {

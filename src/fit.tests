@@ -3,10 +3,10 @@ import ./chant { Pattern }
 // In `line`, / is a stressed syllable, . is an unstressed one and ? is a word that isn't known.
 // Before one of those, | is a hand-placed bar and ^ is a hand-placed accent.
 fn fitted(line: Str, closing: Str) -> List<Size>? {
-  syllables = line.words().map(word => Syllable {
-    stress: if word.has('/') { :stressed } else if word.has('.') { :unstressed } else { :unknown },
-    has_hand_bar: word.has('|'),
-    has_hand_accent: word.has('^'),
+  syllables = line.words().map(sign => Syllable {
+    stress: if sign.has('/') { :stressed } else if sign.has('.') { :unstressed } else { :unknown },
+    has_hand_bar: sign.has('|'),
+    has_hand_accent: sign.has('^'),
   })
 
   latest(syllables, Pattern.parse("C: {closing}").closing)

@@ -1,0 +1,143 @@
+// A word of a verse: its spelling, how it's said, and the marks that were placed on it by hand.
+//
+// Breaks, stresses and marks all name a letter of the spelling by its position. So none of them can
+// change the spelling, and a mark stays put when its word is divided in another way.
+import unicode
+
+// `breaks` has the first letter of each later syllable, and `stresses` has a letter of each
+// stressed one.
+pub data Reading { breaks: List<Size> = [], stresses: List<Size> = [] }
+
+// A bar says where the closing begins, and an accent asks for one of its accented notes.
+pub type MarkKind = bar | accent
+pub data Mark { kind: MarkKind, letter: Size }
+
+// `before` and `after` hold the punctuation and spaces around the spelling.
+pub data Word {
+  before: Text = "",
+  spelling: Text,
+  after: Text = "",
+  marks: List<Mark> = [],
+  own_reading: Reading? = none,  // How it's said in this place, if that isn't as usual.
+}
+
+// A word that hasn't been taught counts as one syllable, whose stress is unknown.
+pub type Stress = stressed | unstressed | unknown
+
+// The letters `start..end` of a word.
+pub data Span { start: Size = 0, end: Size = 0 }
+
+pub data Syllable {
+  span: Span = Span {},
+  stress: Stress,
+  has_hand_bar: Bool = false,
+  has_hand_accent: Bool = false,
+}
+
+pub fn Span.has(self, letter: Size) -> Bool { @start <= letter < @end }
+
+// A letter includes its diacritics, however they were typed.
+pub fn letters(spelling: Str) -> List<Str> { unicode.graphemes(spelling).list() }
+
+// The form under which a word is looked up and compared.
+pub fn Word.key(self) -> Text { unicode.nfc(unicode.lower(@spelling)).replace("’", "'") }
+
+pub fn Word.text(self) -> Text { "{@before}{@spelling}{@after}" }
+
+// Divides a word of this many letters into syllables.
+pub fn Reading.spans(self, letter_count: Size) -> List<Span> {
+  // Each letter is in just one syllable, and they're in order.
+  claim result.size > 0 and result[0].start == 0 and result[result.size - 1].end == letter_count
+  claim every at in 1..result.size { result[at].start == result[at - 1].end }
+  claim every span in result { span.start < span.end or letter_count == 0 }
+
+  var spans = List<Span>(), start: Size = 0
+  for letter in 1..letter_count {
+    invariant start == if spans.last() is some(last) { last.end } else { 0 }
+
+    if @breaks.has(letter) {
+      spans.push(Span { start, end: letter })
+      start = letter
+    }
+  }
+
+  spans.push(Span { start, end: letter_count })
+  spans
+}
+
+pub fn Reading.is_stressed(self, span: Span) -> Bool { @stresses.any(letter => span.has(letter)) }
+
+pub fn Word.has_mark(self, kind: MarkKind, span: Span) -> Bool {
+  @marks.any(mark => mark.kind == kind and span.has(mark.letter))
+}
+
+pub fn Word.syllables(self, reading: Reading?) -> List<Syllable> {
+  spans = (reading else Reading {}).spans(letters(@spelling).size)
+  spans.map(span => Syllable {
+    span,
+    stress: match reading {
+      some(known) => if known.is_stressed(span) { :stressed } else { :unstressed }
+      none => :unknown
+    },
+    has_hand_bar: @has_mark(:bar, span),
+    has_hand_accent: @has_mark(:accent, span),
+  })
+}
+
+// The first and last syllables carry the word's punctuation.
+pub fn Word.syllable_text(self, span: Span) -> Text {
+  all = letters(@spelling)
+  opening = if span.start == 0 { @before[..] } else { "" }
+  ending = if span.end == all.size { @after[..] } else { "" }
+  "{opening}{all[span.start..span.end].join("")}{ending}"
+}
+
+fn is_spoken(letter: Str) -> Bool {
+  letter.chars.any(char => unicode.is_letter(char) or unicode.is_digit(char))
+}
+
+// Makes one space of each run of spaces and control characters, and trims the ends.
+pub fn tidy(text: Str) -> Text {
+  printable = text.chars.map(char => if char.is_unsafe_to_print() { " " } else { "{char}" })
+  unicode.words(printable.join("")).join(" ")
+}
+
+// Splits text into words, whose texts join to give it back, tidied. An apostrophe between letters
+// belongs to the spelling, but a hyphen or a dash separates two words.
+pub fn parse_words(text: Str) -> List<Word> {
+  tidied = tidy(text)
+  all = letters(tidied)
+  var words = List<Word>(), gap = ""
+  for at, letter in all {
+    is_in_word = gap.is_empty() and not words.is_empty()
+    joins = letter is "'" | "’" and all.get(at + 1) is some(next) and is_spoken(next)
+    if is_in_word and (is_spoken(letter) or joins) {
+      words[words.size - 1].spelling.add(letter)
+    } else if is_spoken(letter) {
+      begin_word(edit words, replace(edit gap, ""), letter)
+    } else {
+      gap.add(letter)
+    }
+  }
+
+  // Punctuation with no word to belong to is kept as a word that nobody knows.
+  if words.is_empty() {
+    return if gap.is_empty() { [] } else { [Word { spelling: gap }] }
+  }
+
+  words[words.size - 1].after = gap
+  words
+}
+
+// The new word gets the punctuation that follows the gap's last space, such as an opening quote.
+fn begin_word(edit words: List<Word>, gap: Str, letter: Str) {
+  var split = 0
+  if not words.is_empty() {
+    split = if gap.find_last(' ') is some(space) { space + 1 } else { gap.size }
+    words[words.size - 1].after = gap[..split]
+  }
+
+  words.push(Word { before: gap[split..], spelling: letter })
+}
+
+pub fn join(words: [Word]) -> Text { words.map(word => word.text()).join("") }
