@@ -19,7 +19,7 @@ pub data Word {
   after: Text = "",
   marks: List<Mark> = [],
   own_reading: Reading? = none,  // How it's said in this place, if that isn't as usual.
-}
+} where marks.all(mark => mark.letter < letters(spelling).size)
 
 // A word that hasn't been taught counts as one syllable, whose stress is unknown.
 pub type Stress = stressed | unstressed | unknown
@@ -28,6 +28,7 @@ pub type Stress = stressed | unstressed | unknown
 pub data Span { start: Size = 0, end: Size = 0 }
 
 pub data Syllable {
+  word_index: Size = 0,  // Its word's position in the line.
   span: Span = Span {},
   stress: Stress,
   has_hand_bar: Bool = false,
@@ -50,10 +51,16 @@ pub fn Reading.spans(self, letter_count: Size) -> List<Span> {
   claim result.size > 0 and result[0].start == 0 and result[result.size - 1].end == letter_count
   claim every at in 1..result.size { result[at].start == result[at - 1].end }
   claim every span in result { span.start < span.end or letter_count == 0 }
+  claim every letter in 0..letter_count {
+    any span in result { span.has(letter) }
+  }
 
   var spans = List<Span>(), start: Size = 0
   for letter in 1..letter_count {
     invariant start == if spans.last() is some(last) { last.end } else { 0 }
+    invariant every done in 0..start {
+      any span in spans { span.has(done) }
+    }
 
     if @breaks.has(letter) {
       spans.push(Span { start, end: letter })
@@ -71,9 +78,18 @@ pub fn Word.has_mark(self, kind: MarkKind, span: Span) -> Bool {
   @marks.any(mark => mark.kind == kind and span.has(mark.letter))
 }
 
-pub fn Word.syllables(self, reading: Reading?) -> List<Syllable> {
+pub fn Word.syllables(self, reading: Reading?, word_index: Size = 0) -> List<Syllable> {
+  // However the word is divided, each of its marks is on a syllable.
+  claim every mark in @marks {
+    any syllable in result {
+      syllable.span.has(mark.letter)
+        and if mark.kind is :bar { syllable.has_hand_bar } else { syllable.has_hand_accent }
+    }
+  }
+
   spans = (reading else Reading {}).spans(letters(@spelling).size)
-  spans.map(span => Syllable {
+  syllables = spans.map(span => Syllable {
+    word_index,
     span,
     stress: match reading {
       some(known) => if known.is_stressed(span) { :stressed } else { :unstressed }
@@ -82,6 +98,20 @@ pub fn Word.syllables(self, reading: Reading?) -> List<Syllable> {
     has_hand_bar: @has_mark(:bar, span),
     has_hand_accent: @has_mark(:accent, span),
   })
+
+  prove every at, span in spans {
+    syllables[at].span == span and every mark in @marks {
+      if span.has(mark.letter) {
+        if mark.kind is :bar { syllables[at].has_hand_bar } else { syllables[at].has_hand_accent }
+      }
+    }
+  }
+
+  prove every mark in @marks {
+    any span in spans { span.has(mark.letter) }
+  }
+
+  syllables
 }
 
 // The first and last syllables carry the word's punctuation.
@@ -112,6 +142,7 @@ pub fn parse_words(text: Str) -> List<Word> {
     is_in_word = gap.is_empty() and not words.is_empty()
     joins = letter is "'" | "’" and all.get(at + 1) is some(next) and is_spoken(next)
     if is_in_word and (is_spoken(letter) or joins) {
+      // allow(slow-guard): The word has no marks yet, so there's nothing to check.
       words[words.size - 1].spelling.add(letter)
     } else if is_spoken(letter) {
       begin_word(edit words, replace(edit gap, ""), letter)
