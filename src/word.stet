@@ -78,6 +78,11 @@ pub fn Word.has_mark(self, kind: MarkKind, span: Span) -> Bool {
   @marks.any(mark => mark.kind == kind and span.has(mark.letter))
 }
 
+pub fn Word.lift_marks(edit self, is_lifted: fn(Mark) -> Bool) {
+  // allow(slow-guard): A word has only a few marks and letters.
+  @marks = @marks.filter(mark => not is_lifted(mark))
+}
+
 pub fn Word.syllables(self, reading: Reading?, word_index: Size = 0) -> List<Syllable> {
   // However the word is divided, each of its marks is on a syllable.
   claim every mark in @marks {

@@ -80,14 +80,14 @@ pro-VIDE PROV-o-CA-tion QUICK-en QUI-et READ-y REA-son re-BUKE re-CEIVE re-DEEM 
 re-DEMP-tion re-FRESH REF-uge re-GARD re-JOICE re-MAIN re-MEM-ber re-MEM-brance re-MIS-sion re-MOVE
 re-NEW re-PROACH re-PROVE re-QUIRE RES-cue re-STORE re-TURN re-VEAL re-VIVE re-WARD RIGHT-eous
 RIS-en RIV-er RUL-er RUN-neth RUN-ning SAC-ri-fice sal-VA-tion SANC-tu-AR-y SAT-is-fied SAT-is-fy
-SAV-ior SAV-iour SCAT-ter SCEP-tre SEA-son SE-cret SERV-ant SEV-en SHAD-ow SHAK-en SHEL-ter SI-lence
-SI-lent SIL-ver SIM-ple SING-er SINNED SIN-ner SI-on SIT-teth SIT-ting SLUM-ber SOR-row SPAR-row
-SPIR-it SPLEN-dor SPLEN-dour SPO-ken STAB-lish STAT-ute STEAD-fast STRAN-ger STRENGTH-en STRONG-hold
-sub-DUE SUD-den SUF-fer SUP-pli-CA-tion sur-ROUND sus-TAIN SWAL-low TAB-er-NA-cle TA-ble TAK-en
-TEM-pest TEM-ple temp-TA-tion TEN-der TER-ri-ble TER-ror TES-ti-MO-nies TES-ti-MO-ny thanks-GIV-ing
-them-SELVES THERE-fore there-IN there-OF THOU-sand through-OUT THUN-der thy-SELF TIM-brel to-DAY
-to-GETH-er to-WARD TOW-er trans-GRES-sion TREAS-ure TREM-ble TRI-umph TROU-ble TRU-ly TRUM-pet
-UN-der UN-der-STAND un-GOD-ly un-TIL UN-to up-HOLD up-ON UP-right UT-ter UT-ter-most VAL-ley
-VAN-i-ty VER-y VIC-to-ry VI-o-lence VIS-it WA-ter WEA-ry WHAT-so-EV-er WHERE-fore where-IN WHITH-er
-WICK-ed WID-ow WIL-der-ness WIS-dom with-AL WITH-er with-IN with-OUT WIT-ness WOM-an WON-der
-WON-drous WOR-ship WOR-shipped WOR-thy WRIT-ten your-SELF ZI-on
+SAV-ior SAV-iour SCAT-ter SCEP-tre SEA-son SE-cret SERV-ant SEV-en SHAD-ow SHAK-en SHEL-ter
+SHEP-herd SI-lence SI-lent SIL-ver SIM-ple SING-er SINNED SIN-ner SI-on SIT-teth SIT-ting SLUM-ber
+SOR-row SPAR-row SPIR-it SPLEN-dor SPLEN-dour SPO-ken STAB-lish STAT-ute STEAD-fast STRAN-ger
+STRENGTH-en STRONG-hold sub-DUE SUD-den SUF-fer SUP-pli-CA-tion sur-ROUND sus-TAIN SWAL-low
+TAB-er-NA-cle TA-ble TAK-en TEM-pest TEM-ple temp-TA-tion TEN-der TER-ri-ble TER-ror TES-ti-MO-nies
+TES-ti-MO-ny thanks-GIV-ing them-SELVES THERE-fore there-IN there-OF THOU-sand through-OUT THUN-der
+thy-SELF TIM-brel to-DAY to-GETH-er to-WARD TOW-er trans-GRES-sion TREAS-ure TREM-ble TRI-umph
+TROU-ble TRU-ly TRUM-pet UN-der UN-der-STAND un-GOD-ly un-TIL UN-to up-HOLD up-ON UP-right UT-ter
+UT-ter-most VAL-ley VAN-i-ty VER-y VIC-to-ry VI-o-lence VIS-it WA-ter WEA-ry WHAT-so-EV-er
+WHERE-fore where-IN WHITH-er WICK-ed WID-ow WIL-der-ness WIS-dom with-AL WITH-er with-IN with-OUT
+WIT-ness WOM-an WON-der WON-drous WOR-ship WOR-shipped WOR-thy WRIT-ten your-SELF ZI-on

@@ -1,0 +1,81 @@
+// A verse in two halves, and the changes to it that affect its hand marks.
+import diff
+import ./chant { Side }
+import ./word { Mark, MarkKind, Syllable, Word }
+
+// `number` is set only if one was typed. Other verses count on from the one before.
+pub data Verse { number: u32? = none, first: List<Word> = [], second: List<Word> = [] }
+
+// Reads "12 first half * second half". With no star, a prayer book's " : " divides the halves.
+pub fn Verse.parse(typed: Str) -> Verse {
+  text = word.tidy(typed)
+  (head, rest) = text.cut(' ')
+  number = parse_number(head)
+  body = if number is none { text[..] } else { rest else "" }
+  (first, second) = if body.has('*') { body.cut('*') } else { body.cut_text(" : ") }
+  Verse { number, first: word.parse_words(first), second: word.parse_words(second else "") }
+}
+
+fn parse_number(text: Str) -> u32? { u32.of(try text.trim_suffix(".").parse_digits(10)) }
+
+pub fn Verse.text(self) -> Text {
+  var parts = List<Text>()
+  if @number is some(number) { parts.push("{number}") }
+  if not @first.is_empty() { parts.push(word.join(@first)) }
+  if not @second.is_empty() { parts.push("* {word.join(@second)}") }
+  parts.join(" ")
+}
+
+pub fn Verse.is_blank(self) -> Bool { self == Verse {} }
+
+pub fn Verse.half(self, side: Side) -> edit List<Word> {
+  match side {
+    :first => @first
+    :second => @second
+  }
+}
+
+pub fn Verse.mark_count(self) -> Int {
+  @first.sum(each => each.marks.size) + @second.sum(each => each.marks.size)
+}
+
+// Returns the verse with new text. A word that's still there keeps its marks and its own reading,
+// even if its case or punctuation has changed, or it's now in the other half.
+pub fn Verse.retyped(self, typed: Str) -> Verse {
+  fresh = Verse.parse(typed)
+  earlier = @first + @second
+  var words = fresh.first + fresh.second
+  for change in diff.items(earlier.map(each => each.key()), words.map(each => each.key())) {
+    :same(from, to) = change else continue
+
+    // allow(slow-guard): A word has only a few marks and letters.
+    words[to].marks = earlier[from].marks
+    words[to].own_reading = earlier[from].own_reading
+  }
+
+  second = words.split_off(fresh.first.size)
+  Verse { number: fresh.number, first: words, second }
+}
+
+// Places a mark on the syllable, or lifts the one that's there. A half has one bar, so placing a
+// bar moves any other.
+pub fn Verse.toggle_mark(edit self, side: Side, syllable: Syllable, kind: MarkKind) {
+  edit words = @half(side)
+  if words[syllable.word_index].has_mark(kind, syllable.span) {
+    words[syllable.word_index].lift_marks(
+      mark => mark.kind == kind and syllable.span.has(mark.letter)
+    )
+    return
+  }
+
+  if kind is :bar {
+    for edit each in words { each.lift_marks(mark => mark.kind is :bar) }
+  }
+
+  // allow(slow-guard): A word has only a few marks and letters.
+  words[syllable.word_index].marks.push(Mark { kind, letter: syllable.span.start })
+}
+
+pub fn Verse.clear_marks(edit self, side: Side) {
+  for edit each in @half(side) { each.marks.clear() }
+}
