@@ -131,11 +131,18 @@ fn is_spoken(letter: Str) -> Bool {
   letter.chars.any(char => unicode.is_letter(char) or unicode.is_digit(char))
 }
 
-// Makes one space of each run of spaces and control characters, and trims the ends.
-pub fn tidy(text: Str) -> Text {
-  printable = text.chars.map(char => if char.is_unsafe_to_print() { " " } else { "{char}" })
-  unicode.words(printable.join("")).join(" ")
+// Replaces each control character with a space.
+pub fn printable(text: Str) -> Text {
+  var safe = ""
+  for char in text.chars {
+    safe.push_char(if char.is_unsafe_to_print() { ' ' } else { char })
+  }
+
+  safe
 }
+
+// Makes one space of each run of spaces and control characters, and trims the ends.
+pub fn tidy(text: Str) -> Text { unicode.words(printable(text)).join(" ") }
 
 // Splits text into words, whose texts join to give it back, tidied. An apostrophe between letters
 // belongs to the spelling, but a hyphen or a dash separates two words.

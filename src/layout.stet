@@ -1,0 +1,100 @@
+// Sets a pointed half-verse in rows, with its bar at a given column. The screen and the printed
+// sheet both draw from this.
+import unicode
+import ./chant { Note }
+import ./pointing { Line }
+import ./word { Word }
+
+// A syllable, or the bar before it. `syllable` is its position in the line, and `music` goes above
+// the text.
+pub data Cell {
+  syllable: Size,
+  is_bar: Bool = false,
+  text: Text,
+  music: Text = "",
+  column: Int = 0,
+}
+
+pub type Row = List<Cell>
+
+// Columns, counted from the left edge.
+pub data Margins { left: Int, bar: Int, right: Int }
+
+// Follows the first half of a verse. Leave room for it beyond the right margin.
+pub const star = " *"
+
+pub fn width(cells: [Cell]) -> Int { cells.sum(cell => unicode.display_width(cell.text)) }
+
+// A spare note that's sung is like any other, so it loses its brackets.
+fn note_label(note: Note) -> Text {
+  if note.kind is :spare { note.pitch } else { "{note.kind.prefix}{note.pitch}" }
+}
+
+fn syllable_cell(words: [Word], line: Line, at: Size) -> Cell {
+  pointed = line.syllables[at]
+  var text = words[pointed.syllable.word_index].syllable_text(pointed.syllable.span)
+  next = line.syllables.get(at + 1)
+  is_mid_word = next is some(later) and later.syllable.word_index == pointed.syllable.word_index
+  if is_mid_word and (not pointed.notes.is_empty() or next?.has_bar == true) { text.add("-") }
+  if pointed.notes.is_empty() {
+    return Cell { syllable: at, text, music: if pointed.has_accent { "^" } else { "" } }
+  }
+
+  music = pointed.notes.map(note => note_label(note)).join("")
+  fill: Char = if is_mid_word { '-' } else { ' ' }
+  Cell { syllable: at, text: unicode.pad_end(text, unicode.display_width(music) + 1, fill), music }
+}
+
+// Returns the cells of the recitation, and those from the bar on.
+pub fn cells_of(words: [Word], line: Line) -> (List<Cell>, List<Cell>) {
+  var cells = List<Cell>()
+  for at, pointed in line.syllables {
+    if pointed.has_bar { cells.push(Cell { syllable: at, is_bar: true, text: "| " }) }
+    cells.push(syllable_cell(words, line, at))
+  }
+
+  closing = cells.split_off(cells.find_where(cell => cell.is_bar) else cells.size)
+  (cells, closing)
+}
+
+// Breaks between words, or between the syllables of a word that's too long for a row.
+fn wrap(cells: [Cell], line: Line, room: Int) -> List<Row> {
+  var rows = List<Row>(), used = 0
+  for whole in cells.chunks_by(cell => line.syllables[cell.syllable].syllable.word_index) {
+    for piece in whole.chunks(if width(whole) > room { 1 } else { whole.size }) {
+      if rows.is_empty() or used + width(piece) > room {
+        rows.push([])
+        used = 0
+      }
+
+      rows[rows.size - 1].extend(piece)
+      used += width(piece)
+    }
+  }
+
+  rows
+}
+
+fn place(edit row: Row, first_column: Int) {
+  var column = first_column
+  for edit cell in row {
+    cell.column = column
+    column += unicode.display_width(cell.text)
+  }
+}
+
+// The recitation is set flush against the bar, so that the eye runs on into the closing.
+pub fn rows_of(words: [Word], line: Line, margins: Margins) -> List<Row> {
+  (recitation, closing) = cells_of(words, line)
+  limit = if closing.is_empty() { margins.right } else { margins.bar }
+  var rows = wrap(recitation, line, limit - margins.left)
+  for edit row in rows { place(edit row, max(margins.bar - width(row), margins.left)) }
+
+  var closing_rows = wrap(closing, line, margins.right - margins.bar)
+  for edit row in closing_rows { place(edit row, margins.bar) }
+  if not rows.is_empty() and not closing_rows.is_empty() {
+    rows[rows.size - 1].append(closing_rows.remove(0))
+  }
+
+  rows + closing_rows
+}

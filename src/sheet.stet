@@ -1,0 +1,83 @@
+// The choir's sheet, as plain text for a fixed-width font.
+import unicode
+import unicode/wrapping
+import ./chant { Side }
+import ./layout { Cell, Margins }
+import ./psalm { Half, Psalm }
+import ./word
+
+// These fit both A4 and Letter paper, at a printer's usual size for plain text.
+const page_width = 76
+const page_height = 60
+const form_feed = "\x0c"
+
+// Puts every bar in one column, as far left as the recitations allow. If there isn't room for
+// everything, the recitations wrap first, but they keep at least half of the page.
+fn margins_for(source: Psalm) -> Margins {
+  var left = 0, longest_recitation = 0, longest_closing = 0
+  for half in source.halves() {
+    (recitation, closing) = layout.cells_of(source.words(half), source.line(half))
+    left = max(left, "{source.verse_number(half.verse)}  ".size)
+    longest_recitation = max(longest_recitation, layout.width(recitation))
+    longest_closing = max(longest_closing, layout.width(closing))
+  }
+
+  right = page_width - layout.star.size
+  bar = min(left + longest_recitation, max(right - longest_closing, page_width / 2))
+  Margins { left, bar, right }
+}
+
+fn set_row(label: Str, row: [Cell], text_of: fn(Cell) -> Text) -> Text {
+  var text = copy label
+  for cell in row { text = unicode.pad_end(text, cell.column) + text_of(cell) }
+  text.trim_end()
+}
+
+fn paragraph(text: Str, indent: Int = 0) -> List<Text> {
+  rows =
+    wrapping.at_spaces(text, F64(page_width - indent), part => F64(unicode.display_width(part)))
+  rows.map(row => " ".repeat(indent) + row)
+}
+
+fn half_rows(source: Psalm, half: Half, margins: Margins) -> List<Text> {
+  line = source.line(half)
+  var label = if half.side is :first { "{source.verse_number(half.verse)}" } else { "" }
+  var rows = List<Text>()
+  for row in layout.rows_of(source.words(half), line, margins) {
+    if row.any(cell => not cell.music.is_empty()) {
+      rows.push(set_row("", row, cell => cell.music))
+    }
+
+    rows.push(set_row(replace(edit label, ""), row, cell => cell.text))
+  }
+
+  if half.side is :first {
+    if rows.is_empty() { rows.push(label) }
+    rows[rows.size - 1].add(layout.star)
+  }
+
+  if line.flag is some(flag) {
+    rows.append(paragraph("! {flag.message(source.words(half))}", margins.left))
+  }
+
+  rows
+}
+
+pub fn render(source: Psalm) -> Text {
+  var page = if source.title.is_empty() { List<Text>() } else { paragraph(source.title) }
+  page.append(paragraph(source.chant.name))
+  page.append(paragraph("{source.chant.first.notation()}{layout.star}", 2))
+  page.append(paragraph(source.chant.second.notation(), 2))
+
+  margins = margins_for(source)
+  var pages = List<List<Text>>()
+  for verse in 0..source.verses.size {
+    rows = Side.all.flat_map(side => half_rows(source, Half { verse, side }, margins))
+    if page.size + 1 + rows.size > page_height { pages.push(replace(edit page, [])) }
+    page.push("")
+    page.append(rows)
+  }
+
+  pages.push(page)
+  pages.map(rows => rows.map(row => "{word.printable(row)}\n").join("")).join(form_feed)
+}
