@@ -1,6 +1,6 @@
 // The editor's state, and what the director can do to it. It knows nothing of the screen.
-import ./chant { Chant }
+import ./psalm { Psalm }
 
-pub data App { chant: Chant }
+pub data App { psalm: Psalm }
 
-pub fn App.new() -> App { App { chant: chant.tones[0] } }
+pub fn App.new(take opened: Psalm) -> App { App { psalm: opened } }

@@ -1,19 +1,36 @@
-// pointing
+// pointing FILE
 //
-// Shows a screen on the terminal until the user quits.
+// Edits the psalm in FILE, or prints its sheet.
 import cli
 import io
 import screen_io { ScreenIo }
 import terminal
 import extra/term_ui as ui
 import ./app { App }
+import ./sheet
+import ./storage { PsalmFile }
 import ./view
 
-// Points a psalm for chanting.
-data Options is cli.Cli {}
+// Points a psalm for chanting. FILE is created if it's missing, and saved as you work.
+data Options {
+  file: cli.File,
+  print: Bool,  // write the sheet to standard output, without opening the editor
+}
+
+Options is cli.Cli { file as "FILE" }
 
 // How long the program has to finish after a signal such as SIGTERM.
 const time_to_stop = 5s
+
+fn print_sheet(path: Path) -> u8 {
+  source = storage.load(path) catch e { return io.report(1, "pointing: can't read the psalm: {e}") }
+  io.write_stdout(sheet.render(source)) catch e {
+    return io.report(1, "pointing: can't print: {e}")
+  }
+
+  flagged = source.flagged().size
+  if flagged > 0 { io.report(3, "pointing: flagged lines: {flagged}") } else { 0 }
+}
 
 // Takes over the terminal, runs the view until it ends, and then puts the terminal back.
 fn run_on_screen(edit app: App) -> ui.Ending {
@@ -29,13 +46,18 @@ fn run_on_screen(edit app: App) -> ui.Ending {
 }
 
 fn main() -> u8 {
-  _ = cli.read<Options>("pointing") catch e { return cli.report(e) }
-  var app = App.new()
+  options = cli.read<Options>("pointing") catch e { return cli.report(e) }
+  if options.print { return print_sheet(options.file.path()) }
+
+  file = PsalmFile.open(options.file.path()) catch e {
+    return io.report(1, "pointing: can't read the psalm: {e}")
+  }
+
+  var app = App.new(file.saved)
   ending = run_on_screen(edit app) catch e {
     return io.report(1, "pointing: can't use the terminal: {e}")
   }
 
-  // Save the user's work however it ended, but act on what they chose only after a quit.
   match ending {
     :quit => 0
     :interrupted => 130  // as a shell reports Ctrl-C

@@ -1,37 +1,81 @@
-// These tests run the real main on a fake terminal. Time is simulated, so waiting takes no time.
-import sockets { FakeSignals }
-import system { FakeEnv, FakeLog, FakeStdin, FakeStdout }
-import unix { FakeTerminal }
+// These tests run the real main on a simulated machine.
+import extra/tui
+import server/scenarios {
+  CommandResult, HostProcess, becomes_true, read_file, run_command, start_command,
+}
+import ./samples
 
-with Env = FakeEnv.new(),
-  Log = FakeLog.new(),
-  Signals = FakeSignals.new(),
-  Stdin = FakeStdin { input: [], stays_open: true },
-  Stdout, Console = FakeStdout.new(),
-  Terminal = FakeTerminal.new()
-
-test "q quits, and the terminal is put back" {
-  // If the q were lost, the program would rightly keep running.
-  run_as_written()
-  Stdin.after(2s, "q")
-  expect main() == 0 and Terminal.mode is :normal
-  expect Stdout.out.contains("8G")
+fn with_desk(scene: fn()) {
+  saved = samples.shepherd().to_json()
+  unfinished = samples.psalm_of(["Praise the Lord"]).to_json()
+  scenarios.run(
+    main,
+    autostart: false,
+    files: [("23.json", saved), ("half.json", unfinished), ("list", "milk")],
+    scene,
+  )
 }
 
-test "Ctrl-C isn't a success" {
-  run_as_written()
-  Stdin.after(1s, "\x03")
-  expect main() == 130
+fn screen(desk: HostProcess) -> Text {
+  var pane = tui.Pane.new(80, 24, 0)
+  _ = pane.push(desk.terminal_output().bytes)
+  pane.frame(0).text()
 }
 
-test "the terminal is put back after SIGTERM" {
-  run_as_written()  // If the signal were lost, the program would rightly keep running.
-  Signals.after(1s, :term)
-  _ = main()
-  expect Terminal.mode is :normal and Signals.exit_signal == :term
+// Types the keys, and waits for the screen to show the text.
+fn press(desk: HostProcess, keys: Str, expected: Str) {
+  desk.type_text(keys)
+  expect becomes_true(2s, () => screen(desk).contains(expected))
 }
 
-test "it says so if there's no terminal" {
-  Terminal.attached = false
-  expect main() == 1 and Log.lines.any(line => line.contains("can't use the terminal"))
+fn open_desk(arguments: Str) -> HostProcess {
+  desk = start_command(arguments, has_terminal: true)
+  press(desk, "", "Tone 8G")
+  desk
+}
+
+const leave_full_screen = "\x1b[?1049l"
+
+test "q quits, and the terminal is put back" with scenarios {
+  with_desk(() => {
+    desk = open_desk("23.json")
+    desk.type_text("q")
+    expect desk.wait_for_exit(2s) == 0 and desk.terminal_output().contains(leave_full_screen)
+  })
+}
+
+test "Ctrl-C and SIGTERM aren't a success, and the terminal is put back" with scenarios {
+  is_signal = each(false, true)
+  with_desk(() => {
+    desk = open_desk("23.json")
+    if is_signal { desk.signal(:term) } else { desk.type_text("\x03") }
+    expect desk.wait_for_exit(10s) == if is_signal { 143 } else { 130 }
+    expect desk.terminal_output().contains(leave_full_screen)
+  })
+}
+
+test "it says so if there's no terminal" with scenarios {
+  with_desk(() => {
+    outcome = run_command("23.json")
+    expect outcome.exit_code == 1 and outcome.stderr.contains("can't use the terminal")
+  })
+}
+
+test "--print writes the sheet, and says if it has flags" with scenarios {
+  with_desk(() => {
+    expect run_command("23.json --print")
+      == CommandResult { stdout: sheet.render(samples.shepherd()) }
+
+    flagged = run_command("half.json --print")
+    expect flagged.exit_code == 3 and flagged.stderr == "pointing: flagged lines: 1\n"
+    expect flagged.stdout.contains("Praise the | Lord")
+    expect run_command("missing.json --print").exit_code == 1
+  })
+}
+
+test "a file that isn't a psalm is left alone" with scenarios {
+  with_desk(() => {
+    desk = start_command("list", has_terminal: true)
+    expect desk.wait_for_exit(2s) == 1 and read_file("list") == "milk"
+  })
 }

@@ -1,0 +1,45 @@
+import system { FakeDisk }
+import tasks
+import ./samples
+
+with Fs, Disk, FileInfo, FileControl = FakeDisk.new()
+
+fn titled(title: Str) -> Psalm { Psalm { ..samples.shepherd(), title } }
+
+test "a new psalm gets a file once it has something in it" {
+  var file = PsalmFile.open("23.json")
+  file.save("23.json", Psalm.new())
+  expect not io.exists("23.json")
+
+  file.save("23.json", titled("a"))
+  expect load("23.json") == titled("a") and not file.is_behind(titled("a"))
+}
+
+test "of two desks that save one file at once, one succeeds and the other is told" {
+  opened = PsalmFile.open("23.json")
+  titles: List<Text> = ["a", "b"]
+  succeeded = tasks.map(titles, title => {
+    var file = copy opened
+    file.save("23.json", titled(title)) catch ChangedElsewhere(_) { return false }
+    true
+  })
+
+  expect succeeded[0] != succeeded[1]
+  expect load("23.json").title == if succeeded[0] { "a" } else { "b" }
+}
+
+test "after saves that fail, the file is whole, and the next save works and lasts" {
+  var file = PsalmFile.open("23.json")
+  file.save("23.json", titled("a"))
+  simulate(
+    () => for title in ["b", "c"] {
+      file.save("23.json", titled(title)) catch _ {}
+    }
+  )
+  expect load("23.json").verses == samples.shepherd().verses
+
+  last = titled(each("a", "b", "d"))
+  file.save("23.json", last)
+  Disk.restart(0)
+  expect load("23.json") == last
+}
