@@ -1,11 +1,89 @@
 // What the screen shows, and what each key does.
 import extra/term_ui as ui
+import extra/tui { Style }
 import ./app { App }
+import ./line_view
+
+// Reverse video is for the cursor, so a list marks its selected item by itself.
+pub const theme = ui.Theme { selection: Style {}, inactive_selection: Style {} }
+
+table Command | key: Char | label: Str {
+  bar         | '|'       | "bar"
+  accent      | '^'       | "accent"
+  clear       | 'x'       | "unmark"
+  next_flag   | 'n'       | "next flag"
+  undo        | 'u'       | "undo"
+  redo        | 'r'       | "redo"
+  quit        | 'q'       | "quit"
+}
+
+fn run(edit app: App, command: Command) {
+  match command {
+    :bar => app.toggle_mark(:bar)
+    :accent => app.toggle_mark(:accent)
+    :clear => app.clear_marks()
+    :next_flag => app.go_to_next_flag()
+    :undo => app.undo()
+    :redo => app.redo()
+    :quit => ui.quit()
+  }
+}
 
 pub fn show(edit app: App) {
-  ui.label(app.psalm.chant.name)
-  ui.label("{app.psalm.chant.first.notation()}  *  {app.psalm.chant.second.notation()}")
-  ui.spacer()
-  if ui.is_pressed(:char('q'), help: "quit") { ui.quit() }
-  ui.key_help()
+  ui.intercept_keys(_ => {
+    app.tell("")
+    false
+  })
+
+  heading(app)
+  ui.separator()
+  verse_list(edit app)
+  ui.separator()
+  if not app.notice.is_empty() { ui.text(app.notice, style: Style { color: :yellow }) }
+  commands(edit app)
+}
+
+fn heading(app: App) {
+  ui.row(gap: 2, () => {
+    title = if app.psalm.title.is_empty() { "Untitled" } else { app.psalm.title[..] }
+    ui.label(title, style: Style { bold: true }, width: :fill)
+    flagged = app.psalm.flagged().size
+    if flagged > 0 {
+      ui.label("{flagged.with_noun("line", "lines")} flagged", style: ui.theme().error)
+    }
+  })
+
+  chant = app.psalm.chant
+  ui.label("{chant.name}   {chant.first.notation()}  *  {chant.second.notation()}")
+}
+
+fn verse_list(edit app: App) {
+  halves = app.psalm.halves()
+  position = app.cursor.half.position()
+  ui.with_size((columns, _) => {
+    chosen = ui.list("verses", halves.size, position, at => {
+      cursor: Size? = if at == position { app.cursor.syllable } else { none }
+      line_view.show(app.psalm, halves[at], cursor, columns)
+    })
+
+    if chosen != position { app.go_to(halves[chosen]) }
+  })
+}
+
+fn commands(edit app: App) {
+  var hints = List<tui.Run>()
+  for command in Command.all {
+    if ui.is_pressed(:char(command.key)) { run(edit app, command) }
+    hints.push(tui.Run { text: "{command.key}", style: Style { bold: true } })
+
+    // No-break spaces keep a key on the same row as its label.
+    hints.push(tui.Run {
+      text: " {command.label}".replace(" ", "\u{a0}") + "  ",
+      style: ui.theme().muted,
+    })
+  }
+
+  if ui.is_pressed(:left) { app.step(-1) }
+  if ui.is_pressed(:right) { app.step(1) }
+  ui.styled_text(hints)
 }

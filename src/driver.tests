@@ -1,0 +1,28 @@
+// Runs the view with no terminal, for the other tests.
+import extra/term_ui as ui
+import ./app { App }
+import ./psalm { Psalm }
+import ./view
+
+pub const up = "\x1b[A"
+pub const down = "\x1b[B"
+pub const right = "\x1b[C"
+pub const left = "\x1b[D"
+pub const escape = "\x1b"
+
+pub data Desk { app: App, session: ui.Session, screen: Text = "", highlighted: Text = "" }
+
+pub fn Desk.new(take opened: Psalm) -> Desk {
+  var desk = Desk { app: App.new(opened), session: ui.Session.new((80, 24), view.theme) }
+  desk.press("")
+  desk
+}
+
+pub fn Desk.press(edit self, keys: Str) {
+  @session.send_keys(keys, uses_alt: false)
+  frame = @session.render((edit provider) => with ui.View = edit provider { view.show(edit @app) })
+  @screen = frame.text().replace("\u{a0}", " ")
+  @highlighted = ui.highlighted_text(frame)
+}
+
+pub fn Desk.verses(self) -> List<Text> { @app.psalm.verses.map(verse => verse.value.text()) }

@@ -1,0 +1,69 @@
+// Draws one half of a verse, with its notes above its words.
+import extra/term_ui as ui
+import extra/tui { Frame, Style }
+import ./layout { Cell, Margins }
+import ./pointing { Pointed }
+import ./psalm { Half, Psalm }
+
+const proposed = Style { color: :cyan }
+const by_hand = Style { color: :yellow, bold: true }
+
+// `cursor` is the selected syllable, if it's in this half.
+pub fn show(source: Psalm, half: Half, cursor: Size?, columns: Size) {
+  number = "{source.verse_number(half.verse)}".pad_start(3)
+  left = number.size + 3
+
+  // The bar's column doesn't depend on the words, so that it holds still while they're typed.
+  margins = Margins { left, bar: columns * 11 / 20, right: columns - layout.star.size - 1 }
+  line = source.line(half)
+  rows = layout.rows_of(source.words(half), line, margins)
+  ui.canvas(height: :fixed(2 * max(rows.size, 1)), (edit frame) => {
+    if cursor is not none { frame.put(0, 1, ">", Style { bold: true }) }
+    for at, row in rows {
+      for cell in row {
+        draw(edit frame, 2 * at, cell, line.syllables[cell.syllable], cursor)
+      }
+    }
+
+    if half.side is :first {
+      frame.put(1, 1, number, Style { dim: true })
+      if rows.last() is some(row) {
+        frame.put(row[0].column + layout.width(row), 2 * rows.size - 1, layout.star, Style {})
+      }
+    }
+  })
+
+  if line.flag is some(flag) {
+    ui.column(padding: (left, 0), () => {
+      ui.text("! {flag.message(source.words(half))}", style: ui.theme().error)
+    })
+  }
+}
+
+fn draw(edit frame: Frame, top: Int, cell: Cell, pointed: Pointed, cursor: Size?) {
+  syllable = pointed.syllable
+  if cell.is_bar {
+    (glyph, style) = if syllable.has_hand_bar { ("‖", by_hand) } else { ("|", proposed) }
+    return frame.put(cell.column, top + 1, glyph, style)
+  }
+
+  if not cell.music.is_empty() {
+    frame.put(
+      cell.column,
+      top,
+      cell.music,
+      if syllable.has_hand_accent { by_hand } else { proposed },
+    )
+  } else if syllable.stress is :unknown {
+    frame.put(cell.column, top, "?", Style { color: :magenta })
+  } else if syllable.stress is :stressed and cursor is not none {
+    frame.put(cell.column, top, "/", Style { dim: true })
+  }
+
+  frame.put(cell.column, top + 1, cell.text.trim_end(), Style {
+    color: if syllable.stress is :unknown { :magenta } else { :usual },
+    bold: pointed.has_accent,
+    underline: syllable.has_hand_accent,
+    reverse: cursor == cell.syllable,
+  })
+}
