@@ -7,6 +7,7 @@ import screen_io { ScreenIo }
 import terminal
 import extra/term_ui as ui
 import ./app { App }
+import ./psalm { Psalm }
 import ./sheet
 import ./storage { PsalmFile }
 import ./view
@@ -21,6 +22,9 @@ Options is cli.Cli { file as "FILE" }
 
 // How long the program has to finish after a signal such as SIGTERM.
 const time_to_stop = 5s
+const save_interval = 500ms
+
+type State { app: App, file: PsalmFile, save_error: Text = "" }
 
 fn print_sheet(path: Path) -> u8 {
   source = storage.load(path) catch e { return io.report(1, "pointing: can't read the psalm: {e}") }
@@ -32,12 +36,24 @@ fn print_sheet(path: Path) -> u8 {
   if flagged > 0 { io.report(3, "pointing: flagged lines: {flagged}") } else { 0 }
 }
 
+// The editor keeps working after a failed save, and tries again.
+fn autosave(path: Path, edit state: State) {
+  if not state.file.is_behind(state.app.psalm) { return }
+  if ui.every("save", save_interval) {
+    state.save_error = ""
+    state.file.save(path, state.app.psalm) catch e { state.save_error = "NOT SAVED: {e}" }
+  }
+
+  if not state.save_error.is_empty() { ui.text(state.save_error, style: ui.theme().error) }
+}
+
 // Takes over the terminal, runs the view until it ends, and then puts the terminal back.
-fn run_on_screen(edit app: App) -> ui.Ending {
+fn run_on_screen(path: Path, edit state: State) -> ui.Ending {
   (ending, received) = terminal.full_screen(time_to_stop, screen => with ScreenIo = screen.io() {
     options = ui.Options { theme: view.theme, uses_alt: false }
-    ui.run(edit app, options, (edit draft, edit provider) => with ui.View = edit provider {
-      view.show(edit draft)
+    ui.run(edit state, options, (edit draft, edit provider) => with ui.View = edit provider {
+      view.show(edit draft.app)
+      autosave(path, edit draft)
     })
   })
 
@@ -46,21 +62,43 @@ fn run_on_screen(edit app: App) -> ui.Ending {
   ending
 }
 
+// Names the files that are made from this psalm's, in the working folder.
+fn stem_of(file: cli.File) -> Text {
+  (whole, name) = file.text().cut_last('/')
+  (name else whole).trim_suffix(".json")
+}
+
+// Puts work that couldn't be saved somewhere else, and says where.
+fn rescue(stem: Str, unsaved: Psalm) {
+  name = "{stem}.{Clock.now().seconds()}.rescued.json"
+  io.save_new("./{name}", unsaved.to_json()) catch e {
+    Console.print(unsaved.to_json())
+    return Log.line("pointing: can't save a copy, so your psalm is printed above: {e}")
+  }
+
+  Log.line("pointing: your psalm is in {name}")
+}
+
+fn edit_psalm(options: Options) -> u8 {
+  path = options.file.path()
+  file = PsalmFile.open(path) catch e { return io.report(1, "pointing: can't read the psalm: {e}") }
+  var state = State { app: App.new(file.saved), file }
+
+  // 130 is how a shell reports Ctrl-C.
+  exit_code: u8 = (if run_on_screen(path, edit state) is :quit { 0 } else { 130 }) catch e {
+    io.report(1, "pointing: can't use the terminal: {e}")
+  }
+
+  state.file.save(path, state.app.psalm) catch e {
+    Log.line("pointing: can't save: {e}")
+    rescue(stem_of(options.file), state.app.psalm)
+    return 1
+  }
+
+  exit_code
+}
+
 fn main() -> u8 {
   options = cli.read<Options>("pointing") catch e { return cli.report(e) }
-  if options.print { return print_sheet(options.file.path()) }
-
-  file = PsalmFile.open(options.file.path()) catch e {
-    return io.report(1, "pointing: can't read the psalm: {e}")
-  }
-
-  var app = App.new(file.saved)
-  ending = run_on_screen(edit app) catch e {
-    return io.report(1, "pointing: can't use the terminal: {e}")
-  }
-
-  match ending {
-    :quit => 0
-    :interrupted => 130  // as a shell reports Ctrl-C
-  }
+  if options.print { print_sheet(options.file.path()) } else { edit_psalm(options) }
 }

@@ -79,3 +79,50 @@ test "a file that isn't a psalm is left alone" with scenarios {
     expect desk.wait_for_exit(2s) == 1 and read_file("list") == "milk"
   })
 }
+
+fn saved_marks(name: Str) -> Int {
+  saved = Psalm.from_json(read_file(name) else panic("{name} is missing")) catch _ {
+    panic("{name} is damaged")
+  }
+
+  saved.verses.sum(verse => verse.value.mark_count())
+}
+
+test "the last key's work is saved, however the editor is left" with scenarios {
+  way = each("q", "\x03", "hangup")
+  with_desk(() => {
+    desk = open_desk("23.json")
+    press(desk, "|", "‖")
+    if way == "hangup" { desk.signal(:hup) } else { desk.type_text(way) }
+    expect desk.wait_for_exit(10s) is not none and saved_marks("23.json") == 1
+  })
+}
+
+test "work is saved as it's done, and a second desk can't overwrite it or lose its own"
+    with scenarios {
+  with_desk(() => {
+    first = open_desk("23.json")
+    second = open_desk("23.json")
+    press(first, "|", "‖")
+    expect becomes_true(1s, () => saved_marks("23.json") == 1)
+
+    press(second, "|^", "NOT SAVED: another program has changed the file")
+    second.type_text("q")
+    expect second.wait_for_exit(2s) == 1 and saved_marks("23.json") == 1
+
+    rescued =
+      second.terminal_output().cut_text("your psalm is in ").1 else panic("no copy was named")
+    expect saved_marks(rescued.trim()) == 2
+  })
+}
+
+test "on a full disk, the work is printed at the end" with scenarios {
+  with_desk(() => {
+    desk = open_desk("23.json")
+    scenarios.main_host().edit_disk(disk => disk.free_bytes = 0)
+    press(desk, "|", "NOT SAVED")
+    desk.type_text("q")
+    expect desk.wait_for_exit(2s) == 1 and saved_marks("23.json") == 0
+    expect desk.terminal_output().contains(`{"kind":"bar","letter":0}`)
+  })
+}
