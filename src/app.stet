@@ -1,5 +1,6 @@
 // The editor's state, and what the director can do to it. It knows nothing of the screen.
 import ./psalm { Half, Psalm }
+import ./verse { Verse }
 import ./word { MarkKind, Syllable }
 
 pub data Cursor { half: Half = Half {}, syllable: Size = 0 }
@@ -7,17 +8,22 @@ pub data Cursor { half: Half = Half {}, syllable: Size = 0 }
 // What undo goes back to.
 type Version { psalm: Psalm, cursor: Cursor }
 
+// The verse at the cursor is being typed. Each key rebuilds it from `original`, so a word that's
+// erased and typed again gets its marks back.
+pub type Draft { pub readonly text: Text, original: Verse, before: Frozen<Version> }
+
 pub type App {
   pub readonly psalm: Psalm,
   pub readonly cursor: Cursor = Cursor {},
   pub readonly notice: Text = "",  // Shown until the next key.
+  pub readonly draft: Draft? = none,
   past: List<Frozen<Version>> = [],
   future: List<Frozen<Version>> = [],
 }
 
 pub fn App.new(take opened: Psalm) -> App {
   var app = App { psalm: opened }
-  app.go_to(Half {})
+  if app.psalm.verses.is_empty() { app.insert_verse(0) } else { app.go_to(Half {}) }
   app
 }
 
@@ -89,5 +95,87 @@ pub fn App.clear_marks(edit self) {
   before = @version()
   half = @cursor.half
   @psalm.verses[half.verse].edit_value(each => each.clear_marks(half.side))
+  @record(before)
+}
+
+pub fn App.insert_verse(edit self, index: Size) {
+  @draft = Draft { text: "", original: Verse {}, before: @version() }
+  @psalm.verses.insert(index, Frozen.of(Verse {}))
+  @go_to(Half { verse: index })
+}
+
+pub fn App.add_verse(edit self) {
+  @insert_verse(if @psalm.verses.is_empty() { 0 } else { @cursor.half.verse + 1 })
+}
+
+pub fn App.edit_verse(edit self) {
+  original = @psalm.verses.get(@cursor.half.verse) else return @add_verse()
+  @draft = Draft { text: original.value.text(), original: original.value, before: @version() }
+}
+
+pub fn App.retype(edit self, text: Str) {
+  edit draft = @draft else panic("no verse is being typed")
+  draft.text = text
+  retyped = draft.original.retyped(text)
+  lost = draft.original.mark_count() - retyped.mark_count()
+  if lost > 0 {
+    @tell("This edit removes {hand_marks(lost)}. Undo it afterward with u.")
+  }
+
+  half = Half {
+    verse: @cursor.half.verse,
+    side: if retyped.second.is_empty() { :first } else { :second },
+  }
+
+  @psalm.verses[half.verse] = Frozen.of(retyped)
+  @go_to(half)
+}
+
+fn hand_marks(count: Int) -> Text { count.with_noun("hand-placed mark", "hand-placed marks") }
+
+// A verse that's left blank is removed.
+pub fn App.stop_typing(edit self) {
+  draft = @draft.take() else return
+  typed = @psalm.verses[@cursor.half.verse].value
+  lost = draft.original.mark_count() - typed.mark_count()
+  if typed.is_blank() { @remove_verse() }
+  if lost > 0 {
+    @tell("The edit removed {hand_marks(lost)}. Undo it with u.")
+  }
+
+  if draft.before.psalm == @psalm { @cursor = draft.before.cursor }
+  @record(draft.before)
+}
+
+// After a new verse, this begins another.
+pub fn App.submit_verse(edit self) {
+  goes_on =
+    @draft is some(draft) and draft.original.is_blank() and not Verse.parse(draft.text).is_blank()
+  @stop_typing()
+  if goes_on { @add_verse() }
+}
+
+// Takes a draft that now has several lines, as one step for undo.
+pub fn App.paste_verses(edit self, text: Str) {
+  texts = verse.split_text(text)
+  index = @cursor.half.verse
+  @retype(texts.first() else return @retype(""))
+  for offset in 1..texts.size {
+    @psalm.verses.insert(index + offset, Frozen.of(Verse.parse(texts[offset])))
+  }
+
+  @stop_typing()
+}
+
+fn App.remove_verse(edit self) {
+  _ = @psalm.verses.remove(@cursor.half.verse)
+  @go_to(Half { verse: min(@cursor.half.verse, max(@psalm.verses.size - 1, 0)) })
+}
+
+pub fn App.delete_verse(edit self) {
+  if @psalm.verses.is_empty() { return }
+  before = @version()
+  @tell("Verse {@psalm.verse_number(@cursor.half.verse)} is deleted. Undo that with u.")
+  @remove_verse()
   @record(before)
 }

@@ -42,7 +42,8 @@ fn syllable_cell(words: [Word], line: Line, at: Size) -> Cell {
 
   music = pointed.notes.map(note => note_label(note)).join("")
   fill: Char = if is_mid_word { '-' } else { ' ' }
-  Cell { syllable: at, text: unicode.pad_end(text, unicode.display_width(music) + 1, fill), music }
+  room = unicode.display_width(music) + if next is none { 0 } else { 1 }
+  Cell { syllable: at, text: unicode.pad_end(text, room, fill), music }
 }
 
 // Returns the cells of the recitation, and those from the bar on.

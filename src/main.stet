@@ -89,6 +89,7 @@ fn edit_psalm(options: Options) -> u8 {
     io.report(1, "pointing: can't use the terminal: {e}")
   }
 
+  state.app.stop_typing()
   state.file.save(path, state.app.psalm) catch e {
     Log.line("pointing: can't save: {e}")
     rescue(stem_of(options.file), state.app.psalm)

@@ -126,3 +126,11 @@ test "on a full disk, the work is printed at the end" with scenarios {
     expect desk.terminal_output().contains(`{"kind":"bar","letter":0}`)
   })
 }
+
+test "a verse that's half typed survives Ctrl-C" with scenarios {
+  with_desk(() => {
+    desk = open_desk("new.json")
+    desk.type_text("Praise the Lord\x03")
+    expect desk.wait_for_exit(2s) == 130 and read_file("new.json") == read_file("half.json")
+  })
+}

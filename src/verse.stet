@@ -18,6 +18,34 @@ pub fn Verse.parse(typed: Str) -> Verse {
 
 fn parse_number(text: Str) -> u32? { u32.of(try text.trim_suffix(".").parse_digits(10)) }
 
+fn has_divider(text: Str) -> Bool { text.has('*') or "{text} ".contains(" : ") }
+fn is_numbered(text: Str) -> Bool { parse_number(text.cut(' ').0) is not none }
+
+// Splits pasted text into verses. Each line is one, unless it follows or begins with the divider.
+// In a numbered psalm, a verse may also run over several lines.
+pub fn split_text(pasted: Str) -> List<Text> {
+  lines = pasted.lines().map(line => word.tidy(line))
+  has_numbers = lines.any(line => is_numbered(line))
+  var verses = List<Text>()
+  for at, line in lines {
+    if line.is_empty() { continue }
+    if at > 0
+        and not lines[at - 1].is_empty()
+        and continues(verses[verses.size - 1], line, has_numbers) {
+      verses[verses.size - 1].add(" {line}")
+    } else {
+      verses.push(line)
+    }
+  }
+
+  verses
+}
+
+fn continues(so_far: Str, line: Str, has_numbers: Bool) -> Bool {
+  if is_numbered(line) or (has_divider(so_far) and has_divider(line)) { return false }
+  has_numbers or line.starts_with("*") or so_far.ends_with("*") or so_far.ends_with(" :")
+}
+
 pub fn Verse.text(self) -> Text {
   var parts = List<Text>()
   if @number is some(number) { parts.push("{number}") }

@@ -44,3 +44,9 @@ test "marks follow their words through retyping" {
 test "retyping leaves just the words that were typed" (earlier: Text, typed: Text) {
   expect Verse.parse(earlier).retyped(typed) == Verse.parse(typed)
 }
+
+test "pasted text is split into verses" {
+  expect split_text("a * b\nc\nd *\n  e\n\nf\n* g\n") == ["a * b", "c", "d * e", "f * g"]
+  expect split_text("a :\nb\n2 c\nd *\ne\nf\nGlory * be\n\nAmen")
+    == ["a : b", "2 c d * e f", "Glory * be", "Amen"]
+}

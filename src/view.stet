@@ -8,6 +8,10 @@ import ./line_view
 pub const theme = ui.Theme { selection: Style {}, inactive_selection: Style {} }
 
 table Command | key: Char | label: Str {
+  add         | 'a'       | "add verse"
+  insert      | 'i'       | "insert"
+  retype      | 'e'       | "edit"
+  delete      | 'd'       | "delete"
   bar         | '|'       | "bar"
   accent      | '^'       | "accent"
   clear       | 'x'       | "unmark"
@@ -19,6 +23,10 @@ table Command | key: Char | label: Str {
 
 fn run(edit app: App, command: Command) {
   match command {
+    :add => app.add_verse()
+    :insert => app.insert_verse(app.cursor.half.verse)
+    :retype => app.edit_verse()
+    :delete => app.delete_verse()
     :bar => app.toggle_mark(:bar)
     :accent => app.toggle_mark(:accent)
     :clear => app.clear_marks()
@@ -40,7 +48,7 @@ pub fn show(edit app: App) {
   verse_list(edit app)
   ui.separator()
   if not app.notice.is_empty() { ui.text(app.notice, style: Style { color: :yellow }) }
-  commands(edit app)
+  if app.draft is none { commands(edit app) } else { verse_input(edit app) }
 }
 
 fn heading(app: App) {
@@ -66,8 +74,26 @@ fn verse_list(edit app: App) {
       line_view.show(app.psalm, halves[at], cursor, columns)
     })
 
-    if chosen != position { app.go_to(halves[chosen]) }
+    if chosen != position and app.draft is none { app.go_to(halves[chosen]) }
   })
+}
+
+fn verse_input(edit app: App) {
+  draft = app.draft else return
+  var text = copy draft.text
+
+  // The list mustn't take the keys after Tab or a click.
+  if not ui.has_focus("verse") { ui.focus("verse") }
+  is_submitted = ui.text_input(
+    "verse",
+    edit text,
+    "Type or paste a verse, with * between its halves",
+    max_rows: 4,
+  )
+  if text.has('\n') { app.paste_verses(text) } else if text != draft.text { app.retype(text) }
+  if is_submitted { app.submit_verse() }
+  if ui.is_pressed(:escape) { app.stop_typing() }
+  ui.label("Enter ends the verse  Esc stops typing", style: ui.theme().muted)
 }
 
 fn commands(edit app: App) {

@@ -1,4 +1,5 @@
-import ./driver { Desk, down, left, right, up }
+import ./driver { Desk, down, escape, left, right, up }
+import ./psalm { Psalm }
 import ./samples
 
 test "the screen shows the chant, the pointed verses and the keys" {
@@ -41,4 +42,46 @@ test "a mark that can't be obeyed stays in its flagged line, which n finds" {
   expect desk.screen.contains("The Lord is ‖ my shepherd;") and desk.highlighted == "my"
   expect desk.screen.contains("1 line flagged") and not desk.screen.contains("No line")
   expect desk.screen.contains("! the hand-placed marks don't fit this chant")
+}
+
+test "marks are proposed as a verse is typed" {
+  var desk = Desk.new(Psalm.new())
+  desk.press("O come, let us sing")
+  expect desk.screen.contains("O come, let us | sing")
+  desk.press(" unto the Lord *\t let us rejoice")
+  expect desk.screen.contains("let us sing unto the | Lord *")
+    and desk.screen.contains("let | us re-joice")
+  desk.press("\rquiet\r\r")
+  expect desk.verses() == ["O come, let us sing unto the Lord * let us rejoice", "quiet"]
+  expect desk.app.draft is none
+}
+
+test "verses are inserted, added and deleted at the cursor" {
+  var desk = Desk.new(samples.psalm_of(["two", "four"]))
+  desk.press("athree{escape}{up}ione{escape}")
+  expect desk.verses() == ["one", "two", "three", "four"]
+  desk.press("ddddd|^xn{left}{down}")
+  expect desk.verses().is_empty()
+  desk.press("uu")
+  expect desk.verses() == ["three", "four"]
+}
+
+test "a pasted psalm is one step for undo" {
+  var desk = Desk.new(Psalm.new())
+  desk.press("\x1b[200~1 Praise the Lord *\r  O my soul.\r2 Sing * praises\r\x1b[201~")
+  expect desk.verses() == ["1 Praise the Lord * O my soul.", "2 Sing * praises"]
+  desk.press("u")
+  expect desk.verses().is_empty()
+}
+
+test "erasing a marked word gives a warning, and typing it again restores the mark" {
+  var desk = Desk.new(samples.psalm_of(["Praise the Lord"]))
+  desk.press("|e\x7f")
+  expect desk.screen.contains("This edit removes 1 hand-placed mark.")
+  desk.press("d!\r")
+  expect desk.screen.contains("Praise the ‖ Lord!") and desk.app.notice.is_empty()
+  desk.press("e\x17King\r")
+  expect desk.screen.contains("The edit removed 1 hand-placed mark.")
+  desk.press("u")
+  expect desk.screen.contains("Praise the ‖ Lord!")
 }

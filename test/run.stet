@@ -29,7 +29,9 @@ fn main() {
   terminal = Exec.stream(child, :input) else panic("it has no terminal")
   var screen = tui.Pane.new(80, 24, 0)
   wait_for(terminal, edit screen, "Tone 8G")
-  terminal.add("q".bytes)
+  terminal.add("Praise the Lord".bytes)
+  wait_for(terminal, edit screen, "Praise the | Lord")
+  terminal.add("\r\rq".bytes)
 
   // Read to the end, since it can't end while the terminal's buffer is full.
   while tasks.limit_waits(10s, () => terminal.next()) is not none {}
