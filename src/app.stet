@@ -1,7 +1,8 @@
 // The editor's state, and what the director can do to it. It knows nothing of the screen.
+import ./lesson { Lesson }
 import ./psalm { Half, Psalm }
 import ./verse { Verse }
-import ./word { MarkKind, Syllable }
+import ./word { MarkKind, Reading, Syllable }
 
 pub data Cursor { half: Half = Half {}, syllable: Size = 0 }
 
@@ -12,11 +13,14 @@ type Version { psalm: Psalm, cursor: Cursor }
 // erased and typed again gets its marks back.
 pub type Draft { pub readonly text: Text, original: Verse, before: Frozen<Version> }
 
+pub type Dialog = lesson(Lesson)
+
 pub type App {
   pub readonly psalm: Psalm,
   pub readonly cursor: Cursor = Cursor {},
   pub readonly notice: Text = "",  // Shown until the next key.
   pub readonly draft: Draft? = none,
+  pub dialog: Dialog? = none,
   past: List<Frozen<Version>> = [],
   future: List<Frozen<Version>> = [],
 }
@@ -177,5 +181,34 @@ pub fn App.delete_verse(edit self) {
   before = @version()
   @tell("Verse {@psalm.verse_number(@cursor.half.verse)} is deleted. Undo that with u.")
   @remove_verse()
+  @record(before)
+}
+
+pub fn App.open_lesson(edit self) {
+  syllable = @syllable_at(@cursor.syllable) else return
+  @dialog = :lesson(Lesson.new(@psalm.words(@cursor.half)[syllable.word_index], @psalm.taught))
+}
+
+pub type Reach = everywhere | here
+
+// Sets how the word at the cursor is said.
+pub fn App.teach(edit self, reading: Reading, reach: Reach) {
+  syllable = @syllable_at(@cursor.syllable) else panic("a lesson is about the word at the cursor")
+  before = @version()
+  half = @cursor.half
+  if reach is :everywhere {
+    @psalm.taught[@psalm.words(half)[syllable.word_index].key()] = reading
+  }
+
+  @psalm.verses[half.verse].edit_value(each => {
+    each.half(half.side)[syllable.word_index].own_reading = if reach is :here {
+      reading
+    } else {
+      none
+    }
+  })
+
+  @dialog = none
+  @go_to(half)
   @record(before)
 }

@@ -25,7 +25,7 @@ test "listed words and their regular forms are familiar" {
 }
 
 test "other words aren't guessed at" {
-  expect said(each("Melchizedek", "ass", "ing", "", "Dóminus", "42")) is none
+  expect said(each("Melchizedek", "ass", "ing", "s", "Dóminus", "42")) is none
 }
 
 test "a taught word wins over a listed one, and a word's own reading wins over both" {

@@ -2,6 +2,7 @@
 import extra/term_ui as ui
 import extra/tui { Style }
 import ./app { App }
+import ./dialogs
 import ./line_view
 
 // Reverse video is for the cursor, so a list marks its selected item by itself.
@@ -15,6 +16,7 @@ table Command | key: Char | label: Str {
   bar         | '|'       | "bar"
   accent      | '^'       | "accent"
   clear       | 'x'       | "unmark"
+  word        | 'w'       | "syllables"
   next_flag   | 'n'       | "next flag"
   undo        | 'u'       | "undo"
   redo        | 'r'       | "redo"
@@ -30,6 +32,7 @@ fn run(edit app: App, command: Command) {
     :bar => app.toggle_mark(:bar)
     :accent => app.toggle_mark(:accent)
     :clear => app.clear_marks()
+    :word => app.open_lesson()
     :next_flag => app.go_to_next_flag()
     :undo => app.undo()
     :redo => app.redo()
@@ -49,6 +52,7 @@ pub fn show(edit app: App) {
   ui.separator()
   if not app.notice.is_empty() { ui.text(app.notice, style: Style { color: :yellow }) }
   if app.draft is none { commands(edit app) } else { verse_input(edit app) }
+  dialogs.show(edit app)
 }
 
 fn heading(app: App) {

@@ -19,7 +19,7 @@ pub data Word {
   after: Text = "",
   marks: List<Mark> = [],
   own_reading: Reading? = none,  // How it's said in this place, if that isn't as usual.
-} where marks.all(mark => mark.letter < letters(spelling).size)
+} where not spelling.is_empty() and marks.all(mark => mark.letter < letters(spelling).size)
 
 // A word that hasn't been taught counts as one syllable, whose stress is unknown.
 pub type Stress = stressed | unstressed | unknown
