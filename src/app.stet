@@ -1,4 +1,6 @@
 // The editor's state, and what the director can do to it. It knows nothing of the screen.
+import ./chant { Chant }
+import ./chant_form { ChantForm }
 import ./lesson { Lesson }
 import ./psalm { Half, Psalm }
 import ./verse { Verse }
@@ -13,7 +15,11 @@ type Version { psalm: Psalm, cursor: Cursor }
 // erased and typed again gets its marks back.
 pub type Draft { pub readonly text: Text, original: Verse, before: Frozen<Version> }
 
-pub type Dialog = lesson(Lesson)
+// `flagged` is how many of this psalm's lines wouldn't fit the chant.
+pub data Choice { chant: Chant, flagged: Size }
+pub data ChantMenu { choices: List<Choice>, selected: Size }
+
+pub type Dialog = lesson(Lesson) | chant_menu(ChantMenu) | chant_form(ChantForm)
 
 pub type App {
   pub readonly psalm: Psalm,
@@ -211,4 +217,40 @@ pub fn App.teach(edit self, reading: Reading, reach: Reach) {
   @dialog = none
   @go_to(half)
   @record(before)
+}
+
+pub fn App.open_chant_menu(edit self) {
+  chants = @psalm.chants()
+  var trial = copy @psalm
+  choices = chants.map(each => {
+    trial.choose_chant(each)
+    Choice { chant: each, flagged: trial.flagged().size }
+  })
+
+  @dialog = :chant_menu(ChantMenu { choices, selected: chants.find(@psalm.chant) else 0 })
+}
+
+pub fn App.choose_chant(edit self, chosen: Chant) {
+  claim identical(@psalm, Psalm { ..old @psalm, chant: chosen })
+
+  before = @version()
+  @psalm.choose_chant(chosen)
+  @finish_chant_change(before)
+}
+
+pub fn App.define_chant(edit self, defined: Chant, replaces: Size?) {
+  claim identical(@psalm, Psalm { ..old @psalm, chant: defined, own_chants: @psalm.own_chants })
+
+  before = @version()
+  @psalm.define_chant(defined, replaces)
+  @finish_chant_change(before)
+}
+
+fn App.finish_chant_change(edit self, take before: Frozen<Version>) {
+  @dialog = none
+  @record(before)
+  stranded = @psalm.flagged().sum(half => @psalm.words(half).sum(each => each.marks.size))
+  if stranded > 0 {
+    @tell("Kept {hand_marks(stranded)} in flagged lines. Press n to see them.")
+  }
 }

@@ -74,6 +74,8 @@ pub fn Pattern.notation(self) -> Text {
   "{@reciting_pitch}: {notes.join(" ")}"
 }
 
+pub fn Chant.notation(self) -> Text { "{@first.notation()}  *  {@second.notation()}" }
+
 pub fn Chant.pattern(self, side: Side) -> read Pattern {
   match side {
     :first => @first

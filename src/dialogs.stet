@@ -3,12 +3,15 @@ import unicode
 import extra/term_ui as ui
 import extra/tui { Run, Style }
 import ./app { App }
+import ./chant_form { ChantForm }
 import ./lesson { Lesson }
 import ./word
 
 pub fn show(edit app: App) {
   match app.dialog else return {
     :lesson(_) => box(edit app, "Syllables and stresses", teach)
+    :chant_menu(_) => box(edit app, "Choose a chant", choose_chant)
+    :chant_form(_) => box(edit app, "Describe a chant", describe_chant)
   }
 }
 
@@ -56,4 +59,62 @@ fn divided_word(lesson: Lesson) {
 
   ui.label(stresses)
   ui.styled_text(runs)
+}
+
+fn choose_chant(edit app: App) {
+  some(:chant_menu(menu)) = edit app.dialog else return
+  selected = ui.list("chants", menu.choices.size, menu.selected, height: :fixed(12), at => {
+    choice = menu.choices[at]
+    ui.row(style: Style { reverse: at == menu.selected }, () => {
+      ui.label(choice.chant.name, width: :fill)
+      ui.label(if choice.flagged == 0 { "every line fits" } else { "{choice.flagged} flagged" })
+    })
+
+    hint("  {choice.chant.notation()}")
+  })
+
+  menu.selected = selected
+  hint("↑↓ move   Enter choose   n new chant   e edit   Esc cancel")
+
+  chosen = menu.choices[selected].chant
+  if ui.is_pressed(:enter) { app.choose_chant(chosen) }
+  if ui.is_pressed(:char('n')) { app.dialog = :chant_form(ChantForm.starting_from(chosen)) }
+  if ui.is_pressed(:char('e')) {
+    app.dialog = :chant_form(ChantForm.revising(app.psalm, selected))
+  }
+}
+
+// Returns true at Enter.
+fn field(name: Str, edit value: Text) -> Bool {
+  var is_submitted = false
+  ui.row(() => {
+    ui.label(name, style: Style { bold: ui.has_focus(name) }, width: :fixed(13))
+    is_submitted = ui.text_input(name, edit value)
+  })
+
+  is_submitted
+}
+
+fn describe_chant(edit app: App) {
+  some(:chant_form(form)) = edit app.dialog else return
+  hint("""
+    For each half, write the reciting note, a colon, and the closing notes:
+       ^A   accented: takes a stressed syllable
+        B   plain: takes one syllable of any kind
+       (G)  spare: sung only if there's a syllable for it
+       ~G   slurred: joins the note before if there's no syllable for it
+    """)
+  submissions = [
+    field("Name", edit form.name),
+    field("First half", edit form.first),
+    field("Second half", edit form.second),
+  ]
+  hint("Tab next field   Enter use this chant   Esc cancel")
+
+  described = form.to_chant(app.psalm) catch mistake {
+    return ui.text(mistake.message, style: ui.theme().error)
+  }
+
+  replaces = form.replaces
+  if submissions.has(true) { app.define_chant(described, replaces) }
 }

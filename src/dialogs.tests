@@ -1,4 +1,4 @@
-import ./driver { Desk, down, escape, left, right }
+import ./driver { Desk, down, escape, left, right, up }
 import ./samples
 
 test "an unfamiliar word is taught once, starting from a guess" {
@@ -28,4 +28,36 @@ test "a word can be stressed in one place only" {
   desk.press("{down}{right.repeat(4)}w h")
   expect desk.screen.contains("I will | trust in thee *") and desk.screen.contains("^A~G")
   expect desk.app.psalm.taught.is_empty()
+}
+
+test "the menu counts each chant's flags, and a choice says which marks it can't obey" {
+  var desk = Desk.new(samples.shepherd())
+  desk.press("|")
+  marked = desk.app.psalm
+  desk.press("c{down}")
+  expect desk.highlighted.words().list() == ["Tone", "1g", "1", "flagged"]
+  desk.press("\r")
+  expect desk.screen.contains("Kept 1 hand-placed mark in flagged lines.")
+  expect desk.screen.contains("my ‖ shepherd;") and desk.app.psalm.verses == marked.verses
+  desk.press("c{up}\r")
+  expect desk.app.psalm == marked and not desk.screen.contains("flagged")
+}
+
+const erase_field = "\x15"
+
+test "a chant is described, corrected, used and then revised" {
+  var desk = Desk.new(samples.shepherd())
+  desk.press("cn\r")
+  expect desk.screen.contains("Give the chant a name")
+  desk.press("Tone 2\r")
+  expect desk.screen.contains("Another chant has that name")
+  desk.press("b\t{erase_field}A: G F E\r")
+  expect desk.screen.contains("First half: mark at least one note as accented")
+  desk.press("{left.repeat(3)}^\r")
+  expect desk.screen.contains("Tone 2b   A: G ^F E  *")
+    and desk.screen.contains("is | my shep-herd;")
+
+  desk.press("ceis\r")
+  expect desk.app.psalm.own_chants == [desk.app.psalm.chant]
+    and desk.app.psalm.chant.name == "Tone 2bis"
 }

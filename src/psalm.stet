@@ -58,6 +58,15 @@ pub fn Psalm.choose_chant(edit self, take chosen: Chant) {
   @chant = chosen
 }
 
+// Adds one of the director's own chants and chooses it. `replaces` is its position, if it's a
+// revision.
+pub fn Psalm.define_chant(edit self, defined: Chant, replaces: Size?) {
+  claim identical(self, Psalm { ..old self, chant: defined, own_chants: @own_chants })
+
+  if replaces is some(at) { @own_chants[at] = defined } else { @own_chants.push(defined) }
+  @choose_chant(defined)
+}
+
 // Copies another psalm's taught words and chants, except where this one has its own.
 pub fn Psalm.borrow_from(edit self, other: Psalm) {
   for key, reading in other.taught {

@@ -100,8 +100,7 @@ pub fn Verse.toggle_mark(edit self, side: Side, syllable: Syllable, kind: MarkKi
     for edit each in words { each.lift_marks(mark => mark.kind is :bar) }
   }
 
-  // allow(slow-guard): A word has only a few marks and letters.
-  words[syllable.word_index].marks.push(Mark { kind, letter: syllable.span.start })
+  words[syllable.word_index].place_mark(Mark { kind, letter: syllable.span.start })
 }
 
 pub fn Verse.clear_marks(edit self, side: Side) {

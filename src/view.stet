@@ -17,6 +17,7 @@ table Command | key: Char | label: Str {
   accent      | '^'       | "accent"
   clear       | 'x'       | "unmark"
   word        | 'w'       | "syllables"
+  chant       | 'c'       | "chant"
   next_flag   | 'n'       | "next flag"
   undo        | 'u'       | "undo"
   redo        | 'r'       | "redo"
@@ -33,6 +34,7 @@ fn run(edit app: App, command: Command) {
     :accent => app.toggle_mark(:accent)
     :clear => app.clear_marks()
     :word => app.open_lesson()
+    :chant => app.open_chant_menu()
     :next_flag => app.go_to_next_flag()
     :undo => app.undo()
     :redo => app.redo()
@@ -65,8 +67,7 @@ fn heading(app: App) {
     }
   })
 
-  chant = app.psalm.chant
-  ui.label("{chant.name}   {chant.first.notation()}  *  {chant.second.notation()}")
+  ui.label("{app.psalm.chant.name}   {app.psalm.chant.notation()}")
 }
 
 fn verse_list(edit app: App) {
