@@ -19,7 +19,12 @@ pub type Draft { pub readonly text: Text, original: Verse, before: Frozen<Versio
 pub data Choice { chant: Chant, flagged: Size }
 pub data ChantMenu { choices: List<Choice>, selected: Size }
 
-pub type Dialog = lesson(Lesson) | chant_menu(ChantMenu) | chant_form(ChantForm)
+pub type Dialog =
+  | lesson(Lesson)
+  | chant_menu(ChantMenu)
+  | chant_form(ChantForm)
+  | title(Text)
+  | help
 
 pub type App {
   pub readonly psalm: Psalm,
@@ -27,6 +32,7 @@ pub type App {
   pub readonly notice: Text = "",  // Shown until the next key.
   pub readonly draft: Draft? = none,
   pub dialog: Dialog? = none,
+  pub wants_sheet: Bool = false,  // Asks main to write the sheet.
   past: List<Frozen<Version>> = [],
   future: List<Frozen<Version>> = [],
 }
@@ -253,4 +259,11 @@ fn App.finish_chant_change(edit self, take before: Frozen<Version>) {
   if stranded > 0 {
     @tell("Kept {hand_marks(stranded)} in flagged lines. Press n to see them.")
   }
+}
+
+pub fn App.set_title(edit self, title: Str) {
+  before = @version()
+  @psalm.title = word.tidy(title)
+  @dialog = none
+  @record(before)
 }

@@ -7,11 +7,33 @@ import ./chant_form { ChantForm }
 import ./lesson { Lesson }
 import ./word
 
+const help = """
+  Reading a line
+    |       The choir leaves the reciting note here. ‖ is a bar of yours.
+    ^D ~C   An accented note, and the note after it. ^D~C is both notes
+            on one syllable. Your own accents are underlined.
+    /  ?    A stressed syllable, and a word that the desk doesn't know.
+    !       The line is flagged: it doesn't fit, so nothing is proposed.
+
+  Pointing it
+    ↑↓ ←→   Choose a line, and a syllable in it.
+    |  ^    Place or lift your own bar or accent. x lifts all in the line.
+    w       Set the word's syllable breaks and stresses.
+    n       Go to the next flagged line. If its stresses don't fit, change
+            one with w, or put an accent where you want it with ^.
+    c       Choose a chant, or describe your own. Your marks are kept.
+    p       Write the choir's sheet to a text file.
+
+  Your work is saved as you go.
+  """
+
 pub fn show(edit app: App) {
   match app.dialog else return {
     :lesson(_) => box(edit app, "Syllables and stresses", teach)
     :chant_menu(_) => box(edit app, "Choose a chant", choose_chant)
     :chant_form(_) => box(edit app, "Describe a chant", describe_chant)
+    :title(_) => box(edit app, "The sheet's heading", retitle)
+    :help => box(edit app, "Help (Esc closes)", (edit _app) => ui.text(help))
   }
 }
 
@@ -117,4 +139,9 @@ fn describe_chant(edit app: App) {
 
   replaces = form.replaces
   if submissions.has(true) { app.define_chant(described, replaces) }
+}
+
+fn retitle(edit app: App) {
+  some(:title(title)) = edit app.dialog else return
+  if field("Title", edit title) { app.set_title(copy title) }
 }

@@ -61,3 +61,11 @@ test "a chant is described, corrected, used and then revised" {
   expect desk.app.psalm.own_chants == [desk.app.psalm.chant]
     and desk.app.psalm.chant.name == "Tone 2bis"
 }
+
+test "the help fits the screen, and takes no commands" {
+  var desk = Desk.new(samples.shepherd())
+  desk.press("?d")
+  expect desk.screen.contains("Reading a line") and desk.screen.contains("saved as you go")
+  desk.press(escape)
+  expect desk.app.dialog is none and desk.app.psalm == samples.shepherd()
+}

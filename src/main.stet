@@ -47,12 +47,25 @@ fn autosave(path: Path, edit state: State) {
   if not state.save_error.is_empty() { ui.text(state.save_error, style: ui.theme().error) }
 }
 
+fn write_sheet(stem: Str, edit app: App) {
+  name = "{stem}.sheet.txt"
+  io.save("./{name}", sheet.render(app.psalm)) catch e {
+    return app.tell("Can't write the sheet: {e}")
+  }
+
+  flagged = app.psalm.flagged().size
+  warning = if flagged == 0 { "" } else { ", with {flagged.with_noun("line", "lines")} flagged" }
+  app.tell("The sheet is in {name}{warning}.")
+}
+
 // Takes over the terminal, runs the view until it ends, and then puts the terminal back.
-fn run_on_screen(path: Path, edit state: State) -> ui.Ending {
+fn run_on_screen(file: cli.File, edit state: State) -> ui.Ending {
+  (path, stem) = (file.path(), stem_of(file))
   (ending, received) = terminal.full_screen(time_to_stop, screen => with ScreenIo = screen.io() {
     options = ui.Options { theme: view.theme, uses_alt: false }
     ui.run(edit state, options, (edit draft, edit provider) => with ui.View = edit provider {
       view.show(edit draft.app)
+      if replace(edit draft.app.wants_sheet, false) { write_sheet(stem, edit draft.app) }
       autosave(path, edit draft)
     })
   })
@@ -85,7 +98,7 @@ fn edit_psalm(options: Options) -> u8 {
   var state = State { app: App.new(file.saved), file }
 
   // 130 is how a shell reports Ctrl-C.
-  exit_code: u8 = (if run_on_screen(path, edit state) is :quit { 0 } else { 130 }) catch e {
+  exit_code: u8 = (if run_on_screen(options.file, edit state) is :quit { 0 } else { 130 }) catch e {
     io.report(1, "pointing: can't use the terminal: {e}")
   }
 

@@ -134,3 +134,13 @@ test "a verse that's half typed survives Ctrl-C" with scenarios {
     expect desk.wait_for_exit(2s) == 130 and read_file("new.json") == read_file("half.json")
   })
 }
+
+test "p writes the sheet under its title" with scenarios {
+  with_desk(() => {
+    desk = open_desk("./23.json")
+    press(desk, "tPsalm 23\rp", "The sheet is in 23.sheet.txt.")
+    expect read_file("23.sheet.txt")
+      == sheet.render(Psalm { ..samples.shepherd(), title: "Psalm 23" })
+    press(desk, "aAmen\r\rp", "23.sheet.txt, with 1 line flagged.")
+  })
+}

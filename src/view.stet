@@ -19,8 +19,11 @@ table Command | key: Char | label: Str {
   word        | 'w'       | "syllables"
   chant       | 'c'       | "chant"
   next_flag   | 'n'       | "next flag"
+  title       | 't'       | "title"
+  print       | 'p'       | "print"
   undo        | 'u'       | "undo"
   redo        | 'r'       | "redo"
+  help        | '?'       | "help"
   quit        | 'q'       | "quit"
 }
 
@@ -36,8 +39,11 @@ fn run(edit app: App, command: Command) {
     :word => app.open_lesson()
     :chant => app.open_chant_menu()
     :next_flag => app.go_to_next_flag()
+    :title => app.dialog = :title(app.psalm.title)
+    :print => app.wants_sheet = true
     :undo => app.undo()
     :redo => app.redo()
+    :help => app.dialog = :help
     :quit => ui.quit()
   }
 }
