@@ -15,10 +15,11 @@ import ./view
 // Points a psalm for chanting. FILE is created if it's missing, and saved as you work.
 data Options {
   file: cli.File,
-  print: Bool,  // write the sheet to standard output, without opening the editor
-}
+  print: Bool,        // write the sheet to standard output, without opening the editor
+  borrow: cli.File?,  // copy another psalm's taught words and chants into this one
+} where not (print and borrow is not none), "--borrow can't be used with --print"
 
-Options is cli.Cli { file as "FILE" }
+Options is cli.Cli { file as "FILE", borrow as "--borrow OTHER" }
 
 // How long the program has to finish after a signal such as SIGTERM.
 const time_to_stop = 5s
@@ -95,7 +96,16 @@ fn rescue(stem: Str, unsaved: Psalm) {
 fn edit_psalm(options: Options) -> u8 {
   path = options.file.path()
   file = PsalmFile.open(path) catch e { return io.report(1, "pointing: can't read the psalm: {e}") }
-  var state = State { app: App.new(file.saved), file }
+  var opened = file.saved
+  if options.borrow is some(other) {
+    lender = storage.load(other.path()) catch e {
+      return io.report(1, "pointing: can't borrow: {e}")
+    }
+
+    opened.borrow_from(lender)
+  }
+
+  var state = State { app: App.new(opened), file }
 
   // 130 is how a shell reports Ctrl-C.
   exit_code: u8 = (if run_on_screen(options.file, edit state) is :quit { 0 } else { 130 }) catch e {

@@ -144,3 +144,14 @@ test "p writes the sheet under its title" with scenarios {
     press(desk, "aAmen\r\rp", "23.sheet.txt, with 1 line flagged.")
   })
 }
+
+test "a new psalm borrows the words that another was taught" with scenarios {
+  with_desk(() => {
+    teacher = open_desk("110.json")
+    teacher.type_text("O Dóminus\r\rw\rq")
+    expect teacher.wait_for_exit(2s) == 0
+    press(open_desk("111.json --borrow 110.json"), "Et Dóminus", "Et | Dó-mi-nus")
+    expect run_command("111.json --borrow list").stderr.contains("can't borrow")
+    expect run_command("23.json --print --borrow 110.json").exit_code == 2
+  })
+}
