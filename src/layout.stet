@@ -35,15 +35,18 @@ fn syllable_cell(words: [Word], line: Line, at: Size) -> Cell {
   var text = words[pointed.syllable.word_index].syllable_text(pointed.syllable.span)
   next = line.syllables.get(at + 1)
   is_mid_word = next is some(later) and later.syllable.word_index == pointed.syllable.word_index
-  if is_mid_word and (not pointed.notes.is_empty() or next?.has_bar == true) { text.add("-") }
   if pointed.notes.is_empty() {
+    if is_mid_word and next?.has_bar == true { text.add("-") }
     return Cell { syllable: at, text, music: if pointed.has_accent { "^" } else { "" } }
   }
 
   music = pointed.notes.map(note => note_label(note)).join("")
-  fill: Char = if is_mid_word { '-' } else { ' ' }
   room = unicode.display_width(music) + if next is none { 0 } else { 1 }
-  Cell { syllable: at, text: unicode.pad_end(text, room, fill), music }
+  if is_mid_word {
+    text.add(unicode.center("-", room - unicode.display_width(text)))
+  }
+
+  Cell { syllable: at, text: unicode.pad_end(text, room), music }
 }
 
 // Returns the cells of the recitation, and those from the bar on.
@@ -87,8 +90,15 @@ fn place(edit row: Row, first_column: Int) {
 // The recitation is set flush against the bar, so that the eye runs on into the closing.
 pub fn rows_of(words: [Word], line: Line, margins: Margins) -> List<Row> {
   (recitation, closing) = cells_of(words, line)
-  limit = if closing.is_empty() { margins.right } else { margins.bar }
-  var rows = wrap(recitation, line, limit - margins.left)
+  var rows = if closing.is_empty() {
+    wrap(recitation, line, margins.right - margins.left)
+  } else {
+    // Wrapping from the end fills the row that leads into the bar.
+    wrap(recitation.reversed(), line, margins.bar - margins.left)
+      .map(row => row.reversed())
+      .reversed()
+  }
+
   for edit row in rows { place(edit row, max(margins.bar - width(row), margins.left)) }
 
   var closing_rows = wrap(closing, line, margins.right - margins.bar)

@@ -9,7 +9,7 @@ const proposed = Style { color: :cyan }
 const by_hand = Style { color: :yellow, bold: true }
 
 // `cursor` is the selected syllable, if it's in this half.
-pub fn show(source: Psalm, half: Half, cursor: Size?, columns: Size) {
+pub fn show(source: Psalm, half: Half, cursor: Size?, columns: Size, is_being_typed: Bool) {
   number = "{source.verse_number(half.verse)}".pad_start(3)
   left = number.size + 3
 
@@ -33,7 +33,7 @@ pub fn show(source: Psalm, half: Half, cursor: Size?, columns: Size) {
     }
   })
 
-  if line.flag is some(flag) {
+  if line.flag is some(flag) and not (flag is :empty and is_being_typed) {
     ui.column(padding: (left, 0), () => {
       ui.text("! {flag.message(source.words(half))}", style: ui.theme().error)
     })

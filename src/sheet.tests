@@ -40,6 +40,14 @@ test "a flagged line is printed with its reason and its hand marks" {
     """
 }
 
+test "a long recitation wraps early, and a short syllable makes room for its note" {
+  verse = "Yea, though I walk through the valley of the shadow of death, I will fear no evil"
+  rows = render(samples.psalm_of([verse])).lines()
+  expect rows[4].words().list() == ["1", "Yea,", "though", "I"]
+  expect rows[6].trim()
+    == "walk through the valley of the shadow of death, I will fear no | e- vil *"
+}
+
 test "a page never ends inside a verse" {
   verse = "Praise the Lord * for he is good."
   pages =

@@ -67,6 +67,8 @@ fn heading(app: App) {
   ui.row(gap: 2, () => {
     title = if app.psalm.title.is_empty() { "Untitled" } else { app.psalm.title[..] }
     ui.label(title, style: Style { bold: true }, width: :fill)
+    if app.draft is not none { return }
+
     flagged = app.psalm.flagged().size
     if flagged > 0 {
       ui.label("{flagged.with_noun("line", "lines")} flagged", style: ui.theme().error)
@@ -82,7 +84,8 @@ fn verse_list(edit app: App) {
   ui.with_size((columns, _) => {
     chosen = ui.list("verses", halves.size, position, at => {
       cursor: Size? = if at == position { app.cursor.syllable } else { none }
-      line_view.show(app.psalm, halves[at], cursor, columns)
+      is_being_typed = app.draft is not none and halves[at].verse == app.cursor.half.verse
+      line_view.show(app.psalm, halves[at], cursor, columns, is_being_typed)
     })
 
     if chosen != position and app.draft is none { app.go_to(halves[chosen]) }

@@ -48,6 +48,7 @@ test "marks are proposed as a verse is typed" {
   var desk = Desk.new(Psalm.new())
   desk.press("O come, let us sing")
   expect desk.screen.contains("O come, let us | sing")
+  expect not desk.screen.contains("missing") and not desk.screen.contains("flagged")
   desk.press(" unto the Lord *\t let us rejoice")
   expect desk.screen.contains("let us sing unto the | Lord *")
     and desk.screen.contains("let | us re-joice")

@@ -78,10 +78,8 @@ pub fn Word.has_mark(self, kind: MarkKind, span: Span) -> Bool {
   @marks.any(mark => mark.kind == kind and span.has(mark.letter))
 }
 
-pub fn Word.place_mark(edit self, mark: Mark) {
-  // allow(slow-guard): A word has only a few marks and letters.
-  @marks = @marks + [mark]
-}
+// allow(slow-guard): A word has only a few marks and letters.
+pub fn Word.place_mark(edit self, mark: Mark) { @marks = @marks + [mark] }
 
 pub fn Word.lift_marks(edit self, is_lifted: fn(Mark) -> Bool) {
   // allow(slow-guard): A word has only a few marks and letters.

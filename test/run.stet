@@ -1,7 +1,7 @@
 // Types into the built program, PROGRAM, on a terminal of its own, and checks what it draws.
-//
-// Keep this to starting, a key or two and quitting. Test whole screens with a ui.Session.
+// It pastes as many verses as the whole Psalter has.
 import exec
+import io
 import net
 import settings
 import tasks
@@ -31,9 +31,20 @@ fn main() {
   wait_for(terminal, edit screen, "Tone 8G")
   terminal.add("Praise the Lord".bytes)
   wait_for(terminal, edit screen, "Praise the | Lord")
-  terminal.add("\r\rq".bytes)
+  terminal.add(" * O my soul\r".bytes)
+
+  verse = "Thy word is a lantern unto my feet * and a light unto my paths.\n"
+  terminal.add("\x1b[200~{verse.repeat(2500)}\x1b[201~".bytes)
+  wait_for(terminal, edit screen, "unto my | feet")
+  terminal.add("\x1b[A|c\x1b[B\r".bytes)
+  wait_for(terminal, edit screen, "Kept 1 hand-placed mark")
+  terminal.add("p".bytes)
+  wait_for(terminal, edit screen, "new.sheet.txt")
+  if io.read_text("new.sheet.txt").count("paths.") != 2500 { panic("the sheet lacks verses") }
+  terminal.add("q".bytes)
 
   // Read to the end, since it can't end while the terminal's buffer is full.
   while tasks.limit_waits(10s, () => terminal.next()) is not none {}
   if not exec.wait_for_end(child) is :exited(0) { panic("it didn't end cleanly") }
+  if io.read_text("new.json").count("paths") != 2500 { panic("the file lacks verses") }
 }
