@@ -61,6 +61,16 @@ pub fn point(syllables: [Syllable], closing: [Note]) -> Line {
     }
   }
 
+  // Each syllable is either recited or has closing notes, and the bar couldn't be any later.
+  claim every bar, one in result.syllables {
+    if result.flag is none and one.has_bar {
+      every at, pointed in result.syllables { pointed.notes.is_empty() == (at < bar) }
+        and every other: List<Size> {
+          if is_fitting(syllables, closing, other) { other[0] <= bar }
+        }
+    }
+  }
+
   starts = fit.latest(syllables, closing) else {
     marked = syllables.map(syllable => Pointed {
       syllable,
