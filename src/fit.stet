@@ -63,8 +63,9 @@ fn finishing_table(syllables: [Syllable], closing: [Note]) -> List<List<Bool>> {
   last_row = List.filled_by(syllables.size + 1, at => at == syllables.size)
   var rows = List.filled(closing.size + 1, last_row)
   for n in reverse 0..closing.size {
+    // Each row follows from the one after it.
     invariant rows.size == closing.size + 1
-    invariant every done in n..rows.size { is_finishing_row(syllables, closing, done, rows[done]) }
+      and every done in n..rows.size { is_finishing_row(syllables, closing, done, rows[done]) }
 
     rows[n] = row_before(syllables, closing[n].kind, rows[n + 1])
   }

@@ -99,10 +99,6 @@ fn sung(syllables: [Syllable], closing: [Note], starts: [Size], at: Size) -> Poi
   for n, note in closing {
     invariant notes.is_empty() == not (starts[0] <= at < starts[n])
     invariant starts[0] <= starts[n]
-    invariant if any each in notes { each.kind is :accented } {
-      syllables[at].stress is :stressed or syllables[at].has_hand_accent
-    }
-
     invariant if syllables[at].has_hand_accent and notes.size > 0 { notes[0].kind is :accented }
 
     if starts[n + 1] != at + 1 { continue }

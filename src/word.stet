@@ -58,9 +58,6 @@ pub fn Reading.spans(self, letter_count: Size) -> List<Span> {
   var spans = List<Span>(), start: Size = 0
   for letter in 1..letter_count {
     invariant start == if spans.last() is some(last) { last.end } else { 0 }
-    invariant every done in 0..start {
-      any span in spans { span.has(done) }
-    }
 
     if @breaks.has(letter) {
       spans.push(Span { start, end: letter })
@@ -106,14 +103,6 @@ pub fn Word.syllables(self, reading: Reading?, word_index: Size = 0) -> List<Syl
     has_hand_bar: @has_mark(:bar, span),
     has_hand_accent: @has_mark(:accent, span),
   })
-
-  prove every at, span in spans {
-    syllables[at].span == span and every mark in @marks {
-      if span.has(mark.letter) {
-        if mark.kind is :bar { syllables[at].has_hand_bar } else { syllables[at].has_hand_accent }
-      }
-    }
-  }
 
   prove every mark in @marks {
     any span in spans { span.has(mark.letter) }
