@@ -17,3 +17,23 @@
 5. Choosing another chant never changes my words or my marks.
 6. The closing is worked back from the last stresses: it starts as late as it can.
 7. My work is never lost or overwritten without my being told.
+
+## Other rules
+- A short line may have no recitation, and a plain note may fall on a stressed syllable.
+- An unfamiliar word flags its line only if the closing can't be fitted after it. The guess that `w`
+  starts from is never used until it's accepted.
+- Pronouns, articles, prepositions and auxiliaries of one syllable are unstressed until taught
+  otherwise.
+- A half has one bar, so placing another moves it.
+- In a verse with no `*`, a colon with a space on each side divides the halves.
+- A number that begins a verse isn't sung, and later verses count on from it.
+- Each pasted line is a verse, unless it follows or begins with the divider. In a numbered psalm, a
+  verse runs on to the next number, blank line or second divider. Such a paste ends the typing.
+- A mark belongs to its word. Respelling or removing the word removes the mark, with a warning.
+- Esc keeps what was typed. A verse that's left blank is removed. Undo lasts until the editor closes.
+- If another program changes the psalm's file, the desk stops saving there and says so. Work that's
+  unsaved at the end goes to NAME.TIME.rescued.json in the working folder, or else is printed.
+- The sheet has 76 columns and 60 rows to a page, and a page never ends inside a verse. Flagged
+  lines are printed with their reasons. `p` replaces an earlier sheet of the same name.
+- The exit code is 1 for a failure, 2 for a wrong command line, 3 if `--print` printed a flagged
+  line, and 130 after Ctrl-C.
