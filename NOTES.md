@@ -24,6 +24,8 @@
   starts from is never used until it's accepted.
 - Pronouns, articles, prepositions and auxiliaries of one syllable are unstressed until taught
   otherwise.
+- A chant that the desk would refuse, since a slurred note has no note to join, fits no line. A file
+  that holds one still opens, so that it can be revised.
 - A half has one bar, so placing another moves it.
 - In a verse with no `*`, a colon with a space on each side divides the halves.
 - A number that begins a verse isn't sung, and later verses count on from it.

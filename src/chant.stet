@@ -19,6 +19,14 @@ pub data Note { kind: NoteKind, pitch: Text }
 pub data Pattern { reciting_pitch: Text, closing: List<Note> }
   where closing.any(note => note.kind is :accented)
 
+// Whether it has an accent, and always has a syllable for a slurred note to join. `Pattern.parse`
+// makes no other closing, but a file that was edited by hand may hold one.
+pub fn is_singable(closing: [Note]) -> Bool {
+  closing.any(note => note.kind is :accented) and every n, note in closing {
+    note.kind is not :slurred or any earlier in 0..n { closing[earlier].kind.needs_syllable }
+  }
+}
+
 pub type Side = first | second
 
 pub data Chant { name: Text, first: Pattern, second: Pattern }

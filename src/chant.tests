@@ -23,3 +23,13 @@ test "each built-in tone reads back from its notation" {
   pattern = tones[each(0..tones.size)].pattern(each(Side.all))
   expect Pattern.parse(pattern.notation()) == pattern
 }
+
+test "a director may describe just those closings that can be sung" (kinds: List<NoteKind>) {
+  closing = kinds.map(kind => Note { kind, pitch: "G" })
+  written = "C: {kinds.map(kind => "{kind.prefix}G{kind.suffix}").join(" ")}"
+  if is_singable(closing) {
+    expect Pattern.parse(written).closing == closing
+  } else {
+    expect Pattern.parse(written) fails :no_accent | :nothing_to_slur_from
+  }
+}

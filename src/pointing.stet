@@ -1,11 +1,12 @@
 // Points one half of a verse: says what each syllable is sung to, or why the line can't be sung.
-import ./chant { Note }
+import ./chant { Note, is_singable }
 import ./fit { is_fitting }
 import ./lexicon { Readings }
 import ./word { Syllable, Word }
 
 pub type Flag =
   | empty
+  | unsingable_chant
   | unfamiliar(word_index: Size)
   | too_short(needed: Size)
   | hand_marks_conflict
@@ -39,7 +40,8 @@ pub fn point(syllables: [Syllable], closing: [Note]) -> Line {
   }
 
   // A line is flagged just when there's no way to fit it.
-  claim (result.flag is none) == any starts: List<Size> { is_fitting(syllables, closing, starts) }
+  claim (result.flag is none)
+    == (is_singable(closing) and any starts: List<Size> { is_fitting(syllables, closing, starts) })
 
   // Hand marks always show, and a flagged line has no others.
   claim every pointed in result.syllables {
@@ -71,7 +73,8 @@ pub fn point(syllables: [Syllable], closing: [Note]) -> Line {
     }
   }
 
-  starts = fit.latest(syllables, closing) else {
+  fitting = if is_singable(closing) { fit.latest(syllables, closing) } else { none }
+  starts = fitting else {
     marked = syllables.map(syllable => Pointed {
       syllable,
       has_bar: syllable.has_hand_bar,
@@ -118,6 +121,7 @@ fn sung(syllables: [Syllable], closing: [Note], starts: [Size], at: Size) -> Poi
 // Names what the director should look at first.
 fn why_unfit(syllables: [Syllable], closing: [Note]) -> Flag {
   if syllables.is_empty() { return :empty }
+  if not is_singable(closing) { return :unsingable_chant }
 
   in_reach = syllables.last_items(closing.size)
   if in_reach.last_where(syllable => syllable.stress is :unknown) is some(unknown) {
@@ -134,6 +138,7 @@ fn why_unfit(syllables: [Syllable], closing: [Note]) -> Flag {
 pub fn Flag.message(self, words: [Word]) -> Text {
   match self {
     :empty => "half of the verse is missing: put * between its halves"
+    :unsingable_chant => "this chant has a slurred note with no note to join"
     :unfamiliar(word_index) => "\"{words[word_index].spelling}\" needs its syllables and stresses"
     :too_short(needed) => "too short: the closing needs {needed} syllables"
     :hand_marks_conflict => "the hand-placed marks don't fit this chant"

@@ -37,6 +37,13 @@ test "a file is refused if it's something else, or has a mark that no syllable c
   expect Psalm.from_json(each("", `{}`, "The Lord is my shepherd")) fails json.Error { .. }
 }
 
+test "a line is flagged, and loses no note, if a file's chant has nothing to slur from" {
+  opened = Psalm.from_json(samples.shepherd().to_json().replace("plain", "slurred"))
+  expect opened.line(Half { side: :first }).flag is none
+  expect opened.line(Half { side: :second }).flag?.message([])
+    == "this chant has a slurred note with no note to join"
+}
+
 test "borrowing adds words and chants, and replaces none" {
   ours = Chant { ..chant.tones[0], name: "Ours" }
   theirs = Chant { ..chant.tones[1], name: "Theirs" }
