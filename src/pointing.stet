@@ -53,6 +53,7 @@ pub fn point(syllables: [Syllable], closing: [Note]) -> Line {
     every pointed in result.syllables {
       pointed.has_bar == pointed.syllable.has_hand_bar
         and pointed.has_accent == pointed.syllable.has_hand_accent
+        and pointed.notes.is_empty()
     }
   }
 
@@ -73,6 +74,17 @@ pub fn point(syllables: [Syllable], closing: [Note]) -> Line {
     }
   }
 
+  // A line that isn't flagged has a bar and an accent, and the choir sings its whole closing.
+  claim if result.flag is none {
+    (any pointed in result.syllables { pointed.has_bar })
+      and (any pointed in result.syllables { pointed.has_accent })
+      and omits_only_spares(notes_of(result.syllables), closing)
+      and every pointed in result.syllables { is_one_note_or_slur(pointed) }
+  }
+
+  // So, spare notes aside, the choir hears the very tune that was described.
+  claim if result.flag is none { tune_of(notes_of(result.syllables)) == tune_of(closing) }
+
   fitting = if is_singable(closing) { fit.latest(syllables, closing) } else { none }
   starts = fitting else {
     marked = syllables.map(syllable => Pointed {
@@ -84,38 +96,92 @@ pub fn point(syllables: [Syllable], closing: [Note]) -> Line {
     return Line { syllables: marked, flag: why_unfit(syllables, closing) }
   }
 
-  Line { syllables: List.filled_by(syllables.size, at => sung(syllables, closing, starts, at)) }
+  Line { syllables: sung(syllables, closing, starts) }
 }
 
-fn sung(syllables: [Syllable], closing: [Note], starts: [Size], at: Size) -> Pointed {
-  proved require is_fitting(syllables, closing, starts) and at < syllables.size
-  claim result.syllable == syllables[at] and result.has_bar == (at == starts[0])
-  claim result.notes.is_empty() == (at < starts[0])
-  claim result.has_accent == any note in result.notes { note.kind is :accented }
-  claim if result.has_accent {
-    syllables[at].stress is :stressed or syllables[at].has_hand_accent
-  }
+pub spec fn notes_of(line: [Pointed]) -> [Note] { line.flat_map(pointed => pointed.notes) }
 
-  claim if syllables[at].has_hand_accent { result.has_accent }
+pub spec fn tune_of(notes: [Note]) -> [Note] { notes.filter(note => note.kind is not :spare) }
 
-  var notes = List<Note>()
+// Whether `notes` has the closing's notes once each and in order, less some of its spare ones.
+pub spec fn omits_only_spares(notes: [Note], closing: [Note]) -> Bool {
+  claim if result { tune_of(notes) == tune_of(closing) }
+
+  decreases closing.size
+
+  last = closing.last() else return notes.size == 0
+  earlier = closing[..closing.size - 1]
+  (last.kind is :spare and omits_only_spares(notes, earlier))
+    or (notes.last() == last and omits_only_spares(notes[..notes.size - 1], earlier))
+}
+
+// Only slurred notes share a syllable, and it's shown as accented just when its first note is.
+pub spec fn is_one_note_or_slur(pointed: Pointed) -> Bool {
+  pointed.has_accent == (pointed.notes.first()?.kind == :accented)
+    and every n in 1..pointed.notes.size { pointed.notes[n].kind is :slurred }
+}
+
+fn sung(syllables: [Syllable], closing: [Note], starts: [Size]) -> List<Pointed> {
+  proved require is_singable(closing) and is_fitting(syllables, closing, starts)
+  claim result.size == syllables.size and is_pointed_so_far(result, syllables, starts[0])
+  claim omits_only_spares(notes_of(result), closing)
+  claim any pointed in result { pointed.has_accent }
+
+  var line =
+    syllables[..starts[0]].map(syllable => Pointed { syllable, has_bar: false, has_accent: false })
   for n, note in closing {
-    invariant notes.is_empty() == not (starts[0] <= at < starts[n])
-    invariant starts[0] <= starts[n]
-    invariant if syllables[at].has_hand_accent and notes.size > 0 { notes[0].kind is :accented }
+    invariant starts[0] <= line.size and line.size == starts[n]
+    invariant is_pointed_so_far(line, syllables, starts[0])
+    invariant every k in 0..n {
+      if closing[k].kind.needs_syllable { starts[0] < line.size }
+    }
 
-    if starts[n + 1] != at + 1 { continue }
-    if starts[n] == at {
-      notes.push(note)
-    } else if note.kind is :slurred and not notes.is_empty() {
+    invariant every k in 0..n {
+      if closing[k].kind is :accented { starts[k] < line.size and line[starts[k]].has_accent }
+    }
+
+    invariant omits_only_spares(notes_of(line), closing[..n])
+
+    if starts[n] < starts[n + 1] {
+      line.push(Pointed {
+        syllable: syllables[starts[n]],
+        has_bar: starts[n] == starts[0],
+        has_accent: note.kind is :accented,
+        notes: [note],
+      })
+    } else if note.kind is :slurred {
+      var last = line.pop() else panic("a singable closing has a note to slur from")
+
       // A spare note gives up its syllable sooner than be slurred from.
-      if notes[0].kind is :spare { notes.clear() }
-      notes.push(note)
+      if last.notes is [only] and only.kind is :spare {
+        proof spare_may_go(notes_of(line), only, closing[..n])
+        last.notes.clear()
+      }
+
+      last.notes.push(note)
+      line.push(last)
     }
   }
 
-  has_accent = notes.any(note => note.kind is :accented)
-  Pointed { syllable: syllables[at], has_bar: at == starts[0], has_accent, notes }
+  line
+}
+
+spec fn is_pointed_so_far(line: [Pointed], syllables: [Syllable], bar: Int) -> Bool {
+  line.size <= syllables.size and every at, pointed in line {
+    pointed.syllable == syllables[at]
+      and pointed.has_bar == (at == bar)
+      and pointed.notes.is_empty() == (at < bar)
+      and is_one_note_or_slur(pointed)
+      and (if syllables[at].has_hand_accent { pointed.has_accent })
+      and (if pointed.has_accent {
+        syllables[at].stress is :stressed or syllables[at].has_hand_accent
+      })
+  }
+}
+
+proof fn spare_may_go(notes: [Note], spare: Note, closing: [Note]) {
+  require spare.kind is :spare, omits_only_spares(notes + [spare], closing)
+  claim omits_only_spares(notes, closing)
 }
 
 // Names what the director should look at first.
