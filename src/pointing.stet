@@ -2,7 +2,7 @@
 import ./chant { Note, is_singable }
 import ./fit { is_fitting }
 import ./lexicon { Readings }
-import ./word { Syllable, Word }
+import ./word { Syllable, Word, is_marked_as, is_read_as }
 
 pub type Flag =
   | empty
@@ -18,9 +18,52 @@ pub data Pointed { syllable: Syllable, has_bar: Bool, has_accent: Bool, notes: L
 
 pub data Line { syllables: List<Pointed>, flag: Flag? = none }
 
+// Whether the syllables take in every letter of every word, once and in order.
+pub spec fn spell_out(syllables: [Syllable], letter_counts: [Size]) -> Bool {
+  last = syllables.last() else return letter_counts.size == 0
+  begins_word(syllables[0], 0)
+    and last.word_index == letter_counts.size - 1
+    and ends_word(last, letter_counts)
+    and every at in 1..syllables.size { follows(syllables[at], syllables[at - 1], letter_counts) }
+    and every syllable in syllables {
+      letter_counts.get(syllable.word_index) is some(count)
+        and (syllable.span.start < syllable.span.end or count == 0)
+    }
+}
+
+pub spec fn begins_word(syllable: Syllable, word_index: Int) -> Bool {
+  syllable.word_index == word_index and syllable.span.start == 0
+}
+
+pub spec fn ends_word(syllable: Syllable, letter_counts: [Size]) -> Bool {
+  letter_counts.get(syllable.word_index) == syllable.span.end
+}
+
+pub spec fn follows(next: Syllable, previous: Syllable, letter_counts: [Size]) -> Bool {
+  (next.word_index == previous.word_index and next.span.start == previous.span.end)
+    or (ends_word(previous, letter_counts) and begins_word(next, previous.word_index + 1))
+}
+
 pub fn syllables_of(words: [Word], taught: Readings) -> List<Syllable> {
+  claim spell_out(result, words.map(each => each.letter_count()))
+  claim every syllable in result {
+    words.get(syllable.word_index) is some(own)
+      and is_read_as(syllable, lexicon.reading_of(own, taught))
+      and is_marked_as(syllable, own.marks)
+  }
+
+  claim every word_index, each in words {
+    every mark in each.marks {
+      any syllable in result {
+        syllable.word_index == word_index and syllable.span.has(mark.letter)
+      }
+    }
+  }
+
   var syllables = List<Syllable>()
   for word_index, each in words {
+    invariant spell_out(syllables, words[..word_index].map(done => done.letter_count()))
+
     syllables.append(each.syllables(lexicon.reading_of(each, taught), word_index))
   }
 

@@ -40,6 +40,8 @@ pub fn Span.has(self, letter: Size) -> Bool { @start <= letter < @end }
 // A letter includes its diacritics, however they were typed.
 pub fn letters(spelling: Str) -> List<Str> { unicode.graphemes(spelling).list() }
 
+pub fn Word.letter_count(self) -> Size { letters(@spelling).size }
+
 // The form under which a word is looked up and compared.
 pub fn Word.key(self) -> Text { unicode.nfc(unicode.lower(@spelling)).replace("’", "'") }
 
@@ -55,6 +57,8 @@ pub fn Reading.spans(self, letter_count: Size) -> List<Span> {
     any span in result { span.has(letter) }
   }
 
+  claim every span in result { lies_between(span, @breaks) }
+
   var spans = List<Span>(), start: Size = 0
   for letter in 1..letter_count {
     invariant start == if spans.last() is some(last) { last.end } else { 0 }
@@ -67,6 +71,12 @@ pub fn Reading.spans(self, letter_count: Size) -> List<Span> {
 
   spans.push(Span { start, end: letter_count })
   spans
+}
+
+// Whether it starts its word or follows a break, and has no break inside it.
+pub spec fn lies_between(span: Span, breaks: [Size]) -> Bool {
+  (span.start == 0 or breaks.has(span.start))
+    and every letter in breaks { not (span.start < letter < span.end) }
 }
 
 pub fn Reading.is_stressed(self, span: Span) -> Bool { @stresses.any(letter => span.has(letter)) }
@@ -83,7 +93,36 @@ pub fn Word.lift_marks(edit self, is_lifted: fn(Mark) -> Bool) {
   @marks = @marks.filter(mark => not is_lifted(mark))
 }
 
+// Whether it's divided and stressed as the reading says. With no reading, nothing is guessed.
+pub spec fn is_read_as(syllable: Syllable, reading: Reading?) -> Bool {
+  span = syllable.span
+  known = reading else return syllable.stress is :unknown and span.start == 0
+  has_stress = any letter in known.stresses { span.start <= letter < span.end }
+  lies_between(span, known.breaks)
+    and if has_stress { syllable.stress is :stressed } else { syllable.stress is :unstressed }
+}
+
+// Whether it has the hand marks that were placed on its letters, and no others.
+pub spec fn is_marked_as(syllable: Syllable, marks: [Mark]) -> Bool {
+  (start, end) = (syllable.span.start, syllable.span.end)
+  syllable.has_hand_bar == (any mark in marks { mark.kind is :bar and start <= mark.letter < end })
+    and syllable.has_hand_accent
+      == (any mark in marks { mark.kind is :accent and start <= mark.letter < end })
+}
+
 pub fn Word.syllables(self, reading: Reading?, word_index: Size = 0) -> List<Syllable> {
+  // They run from its first letter to its last, with no gap or overlap.
+  claim result.size > 0
+    and result[0].span.start == 0
+    and result[result.size - 1].span.end == @letter_count()
+  claim every at in 1..result.size { result[at].span.start == result[at - 1].span.end }
+  claim every syllable in result {
+    syllable.word_index == word_index
+      and (syllable.span.start < syllable.span.end or @letter_count() == 0)
+      and is_read_as(syllable, reading)
+      and is_marked_as(syllable, @marks)
+  }
+
   // However the word is divided, each of its marks is on a syllable.
   claim every mark in @marks {
     any syllable in result {
@@ -92,7 +131,7 @@ pub fn Word.syllables(self, reading: Reading?, word_index: Size = 0) -> List<Syl
     }
   }
 
-  spans = (reading else Reading {}).spans(letters(@spelling).size)
+  spans = (reading else Reading {}).spans(@letter_count())
   syllables = spans.map(span => Syllable {
     word_index,
     span,
