@@ -22,6 +22,12 @@ fn parse_entry(entry: Str) -> (Text, Reading) {
 
 // Returns none for an unfamiliar word.
 pub fn reading_of(subject: Word, taught: Readings) -> Reading? {
+  // What the director has said of a word always wins over the desk's own list.
+  claim if subject.own_reading is some(own) { result == own }
+  claim if subject.own_reading is none and taught.get(subject.key()) is some(learned) {
+    result == learned
+  }
+
   if subject.own_reading is not none { return subject.own_reading }
   key = subject.key()
   listed(key, taught) else inflected(key, taught)

@@ -27,6 +27,7 @@ pub spec fn spell_out(syllables: [Syllable], letter_counts: [Size]) -> Bool {
     and every at in 1..syllables.size { follows(syllables[at], syllables[at - 1], letter_counts) }
     and every syllable in syllables {
       letter_counts.get(syllable.word_index) is some(count)
+        and syllable.span.end <= count
         and (syllable.span.start < syllable.span.end or count == 0)
     }
 }
@@ -44,6 +45,11 @@ pub spec fn follows(next: Syllable, previous: Syllable, letter_counts: [Size]) -
     or (ends_word(previous, letter_counts) and begins_word(next, previous.word_index + 1))
 }
 
+pub spec fn is_before(one: Syllable, other: Syllable) -> Bool {
+  one.word_index < other.word_index
+    or (one.word_index == other.word_index and one.span.end <= other.span.start)
+}
+
 pub fn syllables_of(words: [Word], taught: Readings) -> List<Syllable> {
   claim spell_out(result, words.map(each => each.letter_count()))
   claim every syllable in result {
@@ -53,11 +59,15 @@ pub fn syllables_of(words: [Word], taught: Readings) -> List<Syllable> {
   }
 
   claim every word_index, each in words {
-    every mark in each.marks {
+    every letter in 0..each.letter_count() {
       any syllable in result {
-        syllable.word_index == word_index and syllable.span.has(mark.letter)
+        syllable.word_index == word_index and syllable.span.has(letter)
       }
     }
+  }
+
+  claim every at, later in result {
+    every before in 0..at { is_before(result[before], later) }
   }
 
   var syllables = List<Syllable>()
@@ -67,7 +77,37 @@ pub fn syllables_of(words: [Word], taught: Readings) -> List<Syllable> {
     syllables.append(each.syllables(lexicon.reading_of(each, taught), word_index))
   }
 
+  spec counts = words.map(each => each.letter_count())
+  prove every at in 0..syllables.size { is_in_turn(syllables, counts, at) } by {
+    stays_in_turn(syllables, counts, at)
+  }
+
+  prove if syllables.size > 0 { is_in_turn(syllables, counts, syllables.size - 1) }
   syllables
+}
+
+// Whether this syllable comes after all the earlier ones, and no letter has been skipped to reach
+// it.
+spec fn is_in_turn(syllables: [Syllable], letter_counts: [Size], at: Int) -> Bool {
+  current = syllables.get(at) else return false
+  (every before in 0..at { is_before(syllables[before], current) })
+    and every word_index, count in letter_counts {
+      every letter in 0..count {
+        if word_index < current.word_index
+            or (word_index == current.word_index and letter < current.span.end) {
+          any syllable in syllables {
+            syllable.word_index == word_index and syllable.span.has(letter)
+          }
+        }
+      }
+    }
+}
+
+proof fn stays_in_turn(syllables: [Syllable], letter_counts: [Size], at: Int) {
+  require spell_out(syllables, letter_counts), 0 <= at < syllables.size
+  claim is_in_turn(syllables, letter_counts, at)
+
+  if at > 0 { stays_in_turn(syllables, letter_counts, at - 1) }
 }
 
 pub fn point(syllables: [Syllable], closing: [Note]) -> Line {

@@ -27,19 +27,74 @@ pub fn Psalm.to_json(self) -> Text { json.encode(self) + "\n" }
 
 // Every half, in the order that they're sung.
 pub fn Psalm.halves(self) -> List<Half> {
+  claim result.size == 2 * @verses.size
+  claim every at, half in result {
+    half.verse == at / 2 and (half.side is :first) == (at % 2 == 0)
+  }
+
   List.filled_by(2 * @verses.size, at => Half { verse: at / 2, side: Side.all[at % 2] })
 }
 
 // Its position in `Psalm.halves`.
 pub fn Half.position(self) -> Int { 2 * @verse + Int(@side) }
 
-pub fn Psalm.words(self, half: Half) -> [Word] { @verses[half.verse].value.half(half.side) }
+pub fn Psalm.words(self, half: Half) -> [Word] {
+  claim @verses.get(half.verse) is some(whole)
+    and result == if half.side is :first { whole.first } else { whole.second }
 
-pub fn Psalm.line(self, half: Half) -> Line {
-  pointing.point(pointing.syllables_of(@words(half), @taught), @chant.pattern(half.side).closing)
+  @verses[half.verse].value.half(half.side)
 }
 
-pub fn Psalm.flagged(self) -> List<Half> { @halves().filter(half => @line(half).flag is not none) }
+// The screen and the sheet both show this line.
+pub fn Psalm.line(self, half: Half) -> Line {
+  // Its syllables are those of all the half's words, and they're pointed to that half's closing.
+  spec shown = result.syllables.map(pointed => pointed.syllable)
+  spec pattern = if half.side is :first { @chant.first } else { @chant.second }
+  claim shown == pointing.syllables_of(@words(half), @taught)
+  claim result == pointing.point(shown, pattern.closing)
+
+  // Whatever the chant, each mark that she placed shows on the syllable that has its letter.
+  claim every word_index, each in @words(half) {
+    every mark in each.marks {
+      any pointed in result.syllables {
+        pointed.syllable.word_index == word_index
+          and pointed.syllable.span.has(mark.letter)
+          and if mark.kind is :bar { pointed.has_bar } else { pointed.has_accent }
+      }
+    }
+  }
+
+  // No letter is left unsung, and none is sung twice or out of its turn.
+  claim every word_index, each in @words(half) {
+    every letter in 0..word.letters(each.spelling).size {
+      any syllable in shown {
+        syllable.word_index == word_index and syllable.span.has(letter)
+      }
+    }
+  }
+
+  claim every at, later in shown {
+    every before in 0..at { pointing.is_before(shown[before], later) }
+  }
+
+  words = @words(half)
+  syllables = pointing.syllables_of(words, @taught)
+  prove every word_index, each in words {
+    every mark in each.marks {
+      mark.letter < each.letter_count() and any syllable in syllables {
+        syllable.word_index == word_index and syllable.span.has(mark.letter)
+      }
+    }
+  }
+
+  pointing.point(syllables, @chant.pattern(half.side).closing)
+}
+
+pub fn Psalm.flagged(self) -> List<Half> {
+  claim every half in @halves() { result.has(half) == (@line(half).flag is not none) }
+
+  @halves().filter(half => @line(half).flag is not none)
+}
 
 pub fn Psalm.verse_number(self, index: Size) -> Int {
   for at, earlier in reverse @verses[..index + 1] {

@@ -57,7 +57,7 @@ pub fn Reading.spans(self, letter_count: Size) -> List<Span> {
     any span in result { span.has(letter) }
   }
 
-  claim every span in result { lies_between(span, @breaks) }
+  claim every span in result { span.end <= letter_count and lies_between(span, @breaks) }
 
   var spans = List<Span>(), start: Size = 0
   for letter in 1..letter_count {
@@ -118,6 +118,7 @@ pub fn Word.syllables(self, reading: Reading?, word_index: Size = 0) -> List<Syl
   claim every at in 1..result.size { result[at].span.start == result[at - 1].span.end }
   claim every syllable in result {
     syllable.word_index == word_index
+      and syllable.span.end <= @letter_count()
       and (syllable.span.start < syllable.span.end or @letter_count() == 0)
       and is_read_as(syllable, reading)
       and is_marked_as(syllable, @marks)
