@@ -61,6 +61,37 @@ pub fn cells_of(words: [Word], line: Line) -> (List<Cell>, List<Cell>) {
   (cells, closing)
 }
 
+// Cuts text between its letters, into pieces that are as wide as the room allows.
+pub fn cut_text(text: Str, room: Int) -> List<Text> {
+  var pieces = List<Text>(), used = 0
+  for letter in unicode.graphemes(text) {
+    if pieces.is_empty() or used + unicode.display_width(letter) > room {
+      pieces.push("")
+      used = 0
+    }
+
+    pieces[pieces.size - 1].add(letter)
+    used += unicode.display_width(letter)
+  }
+
+  pieces
+}
+
+// Cuts a syllable that's wider than a row, as a long unfamiliar word can be, into a cell for each
+// row.
+fn cut_cell(cell: Cell, room: Int) -> List<Cell> {
+  if unicode.display_width(cell.text) <= room { return [cell] }
+
+  (texts, labels) = (cut_text(cell.text, room), cut_text(cell.music, room))
+  pieces = List.filled_by(max(texts.size, labels.size), at => {
+    music = labels.get(at) else ""
+    text = unicode.pad_end(texts.get(at) else "", min(unicode.display_width(music) + 1, room))
+    Cell { ..cell, text, music }
+  })
+
+  pieces.filter(piece => not (piece.text.is_blank() and piece.music.is_empty()))
+}
+
 // Breaks between words, or between the syllables of a word that's too long for a row.
 fn wrap(cells: [Cell], line: Line, room: Int) -> List<Row> {
   var rows = List<Row>(), used = 0
@@ -90,18 +121,20 @@ fn place(edit row: Row, first_column: Int) {
 // The recitation is set flush against the bar, so that the eye runs on into the closing.
 pub fn rows_of(words: [Word], line: Line, margins: Margins) -> List<Row> {
   (recitation, closing) = cells_of(words, line)
+  room = (if closing.is_empty() { margins.right } else { margins.bar }) - margins.left
+  recited = recitation.flat_map(cell => cut_cell(cell, room))
   var rows = if closing.is_empty() {
-    wrap(recitation, line, margins.right - margins.left)
+    wrap(recited, line, room)
   } else {
     // Wrapping from the end fills the row that leads into the bar.
-    wrap(recitation.reversed(), line, margins.bar - margins.left)
-      .map(row => row.reversed())
-      .reversed()
+    wrap(recited.reversed(), line, room).map(row => row.reversed()).reversed()
   }
 
   for edit row in rows { place(edit row, max(margins.bar - width(row), margins.left)) }
 
-  var closing_rows = wrap(closing, line, margins.right - margins.bar)
+  closing_room = margins.right - margins.bar
+  var closing_rows =
+    wrap(closing.flat_map(cell => cut_cell(cell, closing_room)), line, closing_room)
   for edit row in closing_rows { place(edit row, margins.bar) }
   if not rows.is_empty() and not closing_rows.is_empty() {
     rows[rows.size - 1].append(closing_rows.remove(0))

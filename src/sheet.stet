@@ -36,7 +36,9 @@ fn set_row(label: Str, row: [Cell], text_of: fn(Cell) -> Text) -> Text {
 fn paragraph(text: Str, indent: Int = 0) -> List<Text> {
   rows =
     wrapping.at_spaces(text, F64(page_width - indent), part => F64(unicode.display_width(part)))
-  rows.map(row => " ".repeat(indent) + row)
+  rows
+    .flat_map(row => layout.cut_text(row, page_width - indent))
+    .map(row => " ".repeat(indent) + row)
 }
 
 fn half_rows(source: Psalm, half: Half, margins: Margins) -> List<Text> {

@@ -1,4 +1,6 @@
 import ./chant
+import ./drawn { DrawnPsalm }
+import ./proofreader { Stack }
 import ./samples
 import ./word { Mark }
 
@@ -88,4 +90,61 @@ test "any sheet has each word once and in order, in the page, with its bars in o
   bars = rows.filter(row => row.has('|')).map(row => unicode.display_width(row.cut('|').0))
   expect bars.size == source.halves().size - source.flagged().size
   expect bars.all(column => column == bars[0])
+}
+
+fn expected_stacks(source: Psalm, half: Half) -> List<Stack> {
+  (words, line) = (source.words(half), source.line(half))
+  var stacks = List<Stack>()
+  if half.side is :first { stacks.push(Stack { below: "{half.verse + 1}" }) }
+  for pointed in line.syllables {
+    if pointed.has_bar { stacks.push(Stack { below: "|" }) }
+    stacks.push(proofreader.syllable_stack(words, pointed))
+  }
+
+  if half.side is :first { stacks[stacks.size - 1].below.add("*") }
+  if line.flag is some(flag) { stacks.push(Stack { below: "! {flag.message(words)}" }) }
+  stacks
+}
+
+// The psalm's words have to be in lower case.
+fn proofread(source: Psalm) {
+  printed = render(source).replace(form_feed, "")
+  lines = printed.lines()
+  expect lines.all(row => unicode.display_width(row) <= 76)
+
+  var rows = List<Stack>(), music = ""
+  for row in lines[lines.find("") else lines.size..] {
+    if music.is_empty() and row.chars.any(char => char is 'A'..='G' | '♯' | '^' | '~') {
+      music = row
+    } else {
+      rows.push(Stack { above: replace(edit music, ""), below: row })
+    }
+  }
+
+  expect music.is_empty()
+  proofreader.check(rows, source.halves().flat_map(half => expected_stacks(source, half)))
+
+  // A flagged half may have several hand-placed bars, and it's aligned by its first.
+  var bars = rows.flat_map(row => proofreader.columns_with(row.below, "|")), aligned = Set<Int>()
+  for half in source.halves() {
+    count = source.line(half).syllables.count(pointed => pointed.has_bar)
+    if count > 0 { aligned.add(bars[0]) }
+    bars.remove_range(0, count)
+  }
+
+  expect aligned.size <= 1
+}
+
+test "a word that's wider than its column is wrapped, and pushes nothing out of line" {
+  long = "x".repeat(each(45, 80))
+  var source = samples.psalm_of(["{long} lord * {long}", "the {long}y"])
+  source.taught["{long}y"] = word.Reading { stresses: [0] }
+  proofread(source)
+}
+
+test "with any chant, marks and lessons, each syllable is printed once under its own notes" (
+  drawn_psalm: DrawnPsalm,
+) {
+  set_time_limit(120s)
+  proofread(drawn_psalm.build())
 }

@@ -1,0 +1,77 @@
+// Reads a sheet or a screen as a singer would, by what stands over what. It uses no layout code.
+import unicode
+import ./pointing { Pointed }
+import ./word { Word }
+
+// Some text, and what's written above it: a syllable and its notes, or two whole rows.
+pub data Stack { below: Text, above: Text = "" }
+
+// A syllable with its word's punctuation, under its notes or else its hand-placed accent.
+pub fn syllable_stack(words: [Word], pointed: Pointed) -> Stack {
+  (own, span) = (words[pointed.syllable.word_index], pointed.syllable.span)
+  var parts = word.letters(own.spelling).map(letter => copy letter)
+  parts[0].insert(0, own.before)
+  parts[parts.size - 1].add(own.after)
+
+  notes = pointed.notes.map(note => match note.kind {
+    :accented => "^{note.pitch}"
+    :slurred => "~{note.pitch}"
+    :plain | :spare => "{note.pitch}"
+  })
+
+  Stack {
+    below: parts[span.start..span.end].join(""),
+    above: if notes.is_empty() and pointed.has_accent { "^" } else { notes.join("") },
+  }
+}
+
+// What's in each column of a row. A wide letter's second column is blank.
+fn columns_of(row: Str) -> List<Text> {
+  var columns = List<Text>()
+  for letter in unicode.graphemes(row) {
+    columns.push(letter)
+    columns.grow_by(unicode.display_width(letter) - 1, " ")
+  }
+
+  columns
+}
+
+pub fn columns_with(row: Str, letter: Str) -> List<Int> {
+  columns = columns_of(row)
+  List.filled_by(columns.size, at => Int(at)).filter(at => columns[at] == letter)
+}
+
+// Spaces and hyphens come and go with the layout.
+fn is_ink(letter: Str) -> Bool { letter is not " " | "-" }
+
+pub fn ink_of(text: Str) -> List<Text> { columns_of(text).filter(letter => is_ink(letter)) }
+
+// The rows must have just what's expected, once each and in order. What goes above a syllable must
+// begin at its first letter, and end before the next syllable's.
+pub fn check(rows: [Stack], expected: [Stack]) {
+  var above = List<Text>(), below = List<Text>()
+  for row in rows {
+    above.append(columns_of(row.above))
+    below.append(columns_of(row.below))
+    end = max(above.size, below.size) + 1
+    above.grow_to(end, " ")
+    below.grow_to(end, " ")
+  }
+
+  expect ink_of(below.join("")).join("") == expected.flat_map(each => ink_of(each.below)).join("")
+
+  inked = List.filled_by(below.size, at => at).filter(at => is_ink(below[at])) + [below.size]
+  expect above[..inked[0]].join("").is_blank()
+
+  var done = 0
+  for each in expected {
+    start = inked[done]
+    done += ink_of(each.below).size
+    found = above[start..inked[done]].join("")
+    expect Stack { ..each, above: found.replace(" ", "") } == each
+    expect found.starts_with(" ") == each.above.is_empty()
+
+    // Notes that ran together would read as a slur.
+    if each.above is not "" | "^" | "/" | "?" { expect found.ends_with(" ") }
+  }
+}
