@@ -38,5 +38,6 @@
 - The sheet has 76 columns and 60 rows to a page, and a page never ends inside a verse. Flagged
   lines are printed with their reasons. `p` replaces an earlier sheet of the same name.
 - A word that is wider than its column is wrapped between syllables, or if need be inside one.
+- A window of under 13 columns says "Too narrow" in place of each line. Verses past 999 need more.
 - The exit code is 1 for a failure, 2 for a wrong command line, 3 if `--print` printed a flagged
   line, and 130 after Ctrl-C.

@@ -1,5 +1,6 @@
 // Runs the view with no terminal, for the other tests.
 import extra/term_ui as ui
+import extra/tui { Frame }
 import ./app { App }
 import ./psalm { Psalm }
 import ./view
@@ -10,7 +11,13 @@ pub const right = "\x1b[C"
 pub const left = "\x1b[D"
 pub const escape = "\x1b"
 
-pub data Desk { app: App, session: ui.Session, screen: Text = "", highlighted: Text = "" }
+pub data Desk {
+  app: App,
+  session: ui.Session,
+  frame: Frame = Frame.new((0, 0)),
+  screen: Text = "",
+  highlighted: Text = "",
+}
 
 pub fn Desk.new(take opened: Psalm) -> Desk {
   var desk = Desk { app: App.new(opened), session: ui.Session.new((80, 24), view.theme) }
@@ -20,9 +27,14 @@ pub fn Desk.new(take opened: Psalm) -> Desk {
 
 pub fn Desk.press(edit self, keys: Str) {
   @session.send_keys(keys, uses_alt: false)
-  frame = @session.render((edit provider) => with ui.View = edit provider { view.show(edit @app) })
-  @screen = frame.text().replace("\u{a0}", " ")
-  @highlighted = ui.highlighted_text(frame)
+  @frame = @session.render((edit provider) => with ui.View = edit provider { view.show(edit @app) })
+  @screen = @frame.text().replace("\u{a0}", " ")
+  @highlighted = ui.highlighted_text(@frame)
+}
+
+pub fn Desk.resize(edit self, columns: Int, rows: Int) {
+  @session.resize((columns, rows))
+  @press("")
 }
 
 pub fn Desk.verses(self) -> List<Text> { @app.psalm.verses.map(verse => verse.value.text()) }

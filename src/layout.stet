@@ -10,6 +10,7 @@ import ./word { Word }
 pub data Cell {
   syllable: Size,
   is_bar: Bool = false,
+  is_continued: Bool = false,  // Its syllable began on an earlier row.
   text: Text,
   music: Text = "",
   column: Int = 0,
@@ -86,7 +87,7 @@ fn cut_cell(cell: Cell, room: Int) -> List<Cell> {
   pieces = List.filled_by(max(texts.size, labels.size), at => {
     music = labels.get(at) else ""
     text = unicode.pad_end(texts.get(at) else "", min(unicode.display_width(music) + 1, room))
-    Cell { ..cell, text, music }
+    Cell { ..cell, is_continued: at > 0, text, music }
   })
 
   pieces.filter(piece => not (piece.text.is_blank() and piece.music.is_empty()))

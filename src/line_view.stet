@@ -7,6 +7,7 @@ import ./psalm { Half, Psalm }
 
 const proposed = Style { color: :cyan }
 const by_hand = Style { color: :yellow, bold: true }
+const widest_letter = 2
 
 // `cursor` is the selected syllable, if it's in this half.
 pub fn show(source: Psalm, half: Half, cursor: Size?, columns: Size, is_being_typed: Bool) {
@@ -14,7 +15,16 @@ pub fn show(source: Psalm, half: Half, cursor: Size?, columns: Size, is_being_ty
   left = number.size + 3
 
   // The bar's column doesn't depend on the words, so that it holds still while they're typed.
-  margins = Margins { left, bar: columns * 11 / 20, right: columns - layout.star.size - 1 }
+  margins = Margins {
+    left,
+    bar: max(columns * 11 / 20, left + widest_letter),
+    right: columns - layout.star.size - 1,
+  }
+
+  if margins.right - margins.bar < widest_letter {
+    return ui.text("Too narrow", style: ui.theme().error)
+  }
+
   line = source.line(half)
   rows = layout.rows_of(source.words(half), line, margins)
   ui.canvas(height: :fixed(2 * max(rows.size, 1)), (edit frame) => {
@@ -34,8 +44,9 @@ pub fn show(source: Psalm, half: Half, cursor: Size?, columns: Size, is_being_ty
   })
 
   if line.flag is some(flag) and not (flag is :empty and is_being_typed) {
-    ui.column(padding: (left, 0), () => {
-      ui.text("! {flag.message(source.words(half))}", style: ui.theme().error)
+    ui.row(() => {
+      ui.label("", width: :fixed(left))
+      ui.text("! {flag.message(source.words(half))}", style: ui.theme().error, width: :fill)
     })
   }
 }
@@ -54,9 +65,9 @@ fn draw(edit frame: Frame, top: Int, cell: Cell, pointed: Pointed, cursor: Size?
       cell.music,
       if syllable.has_hand_accent { by_hand } else { proposed },
     )
-  } else if syllable.stress is :unknown {
+  } else if syllable.stress is :unknown and not cell.is_continued {
     frame.put(cell.column, top, "?", Style { color: :magenta })
-  } else if syllable.stress is :stressed and cursor is not none {
+  } else if syllable.stress is :stressed and cursor is not none and not cell.is_continued {
     frame.put(cell.column, top, "/", Style { dim: true })
   }
 

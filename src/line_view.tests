@@ -1,0 +1,94 @@
+import ./drawn { DrawnPsalm }
+import ./driver { Desk }
+import ./proofreader { Stack }
+import ./samples
+import ./view
+
+fn expected_stacks(source: Psalm, half: Half, is_selected: Bool) -> List<Stack> {
+  (words, line) = (source.words(half), source.line(half))
+  var stacks = List<Stack>()
+  if is_selected { stacks.push(Stack { below: ">" }) }
+  if half.side is :first {
+    stacks.push(Stack { below: "{source.verse_number(half.verse)}" })
+  }
+
+  for pointed in line.syllables {
+    syllable = pointed.syllable
+    if pointed.has_bar {
+      stacks.push(Stack { below: if syllable.has_hand_bar { "‖" } else { "|" } })
+    }
+
+    var stack = proofreader.syllable_stack(words, pointed)
+    if stack.above.is_empty() and syllable.stress is :unknown { stack.above = "?" }
+    if stack.above.is_empty() and syllable.stress is :stressed and is_selected { stack.above = "/" }
+    stacks.push(stack)
+  }
+
+  if half.side is :first and not words.is_empty() { stacks[stacks.size - 1].below.add("*") }
+  if line.flag is some(flag) { stacks.push(Stack { below: "! {flag.message(words)}" }) }
+  stacks
+}
+
+// Reads the verses from between the two rules. They take two rows each, and a flag's rows one.
+fn verse_rows(frame: Frame) -> List<Stack> {
+  all = frame.runs()
+  parts = all.split_where(runs => runs.any(run => run.text.contains("─")))
+  var rows = List<Stack>(), music: Text? = none
+  for runs in parts[1] {
+    text = runs.map(run => run.text).join("")
+    if music is none and not runs.any(run => run.style == view.theme.error) {
+      music = text
+    } else {
+      rows.push(Stack { above: music.take() else "", below: text })
+    }
+  }
+
+  rows
+}
+
+fn proofread(source: Psalm, columns: Int, selected: Int = 0) {
+  halves = source.halves()
+  expected = halves.flat_map(half => expected_stacks(source, half, half == halves[selected]))
+
+  // The window is tall enough for a letter to a row.
+  var desk = Desk.new(source)
+  desk.press(driver.down.repeat(selected))
+  desk.resize(columns, 40 + 2 * expected.sum(each => max(each.below.char_count(), each.above.size)))
+  proofreader.check(verse_rows(desk.frame), expected)
+}
+
+type Columns = Int where 1 <= it <= 120
+
+test "at any width, the screen has each syllable once under its own notes" (
+  drawn_psalm: DrawnPsalm,
+  columns: Columns,
+  selected: u8,
+) {
+  set_time_limit(120s)
+  source = drawn_psalm.build()
+  if source.verses.is_empty() { return }
+
+  if columns < 13 {
+    var desk = Desk.new(source)
+    desk.resize(columns, 200 + 10 * source.halves().size)
+    shown = verse_rows(desk.frame).map(row => row.above + row.below).join("")
+
+    // The list keeps a column for its scroll bar.
+    expect shown.replace(" ", "")
+      == "Toonarrow".repeat(if columns == 1 { 0 } else { source.halves().size })
+  } else {
+    proofread(source, columns, selected % source.halves().size)
+  }
+}
+
+test "no letter is cut off or drawn over as the window narrows" {
+  proofread(samples.shepherd(), each(13..=60))
+}
+
+test "a long verse number leaves room for the words" {
+  proofread(samples.psalm_of(["4000000000 Melchizedek is king * and a priest"]), each(20..=40))
+}
+
+test "a flag is shown whole in a narrow window" {
+  proofread(samples.psalm_of(["詩篇"]), each(13..=20))
+}
