@@ -10,7 +10,8 @@ const by_hand = Style { color: :yellow, bold: true }
 const widest_letter = 2
 
 // `cursor` is the selected syllable, if it's in this half.
-pub fn show(source: Psalm, half: Half, cursor: Size?, columns: Size, is_being_typed: Bool) {
+pub fn show(source: Psalm, half: Half, cursor: Size?, window: (Size, Size), is_being_typed: Bool) {
+  (columns, height) = window
   number = "{source.verse_number(half.verse)}".pad_start(3)
   left = number.size + 3
 
@@ -26,7 +27,8 @@ pub fn show(source: Psalm, half: Half, cursor: Size?, columns: Size, is_being_ty
   }
 
   line = source.line(half)
-  rows = layout.rows_of(source.words(half), line, margins)
+  all_rows = layout.rows_of(source.words(half), line, margins)
+  rows = all_rows[first_row_shown(all_rows, cursor, height)..]
   ui.canvas(height: :fixed(2 * max(rows.size, 1)), (edit frame) => {
     if cursor is not none { frame.put(0, 1, ">", Style { bold: true }) }
     for at, row in rows {
@@ -49,6 +51,12 @@ pub fn show(source: Psalm, half: Half, cursor: Size?, columns: Size, is_being_ty
       ui.text("! {flag.message(source.words(half))}", style: ui.theme().error, width: :fill)
     })
   }
+}
+
+// A line that's taller than the window scrolls to keep the cursor in view.
+fn first_row_shown(rows: [layout.Row], cursor: Size?, height: Size) -> Size {
+  cursor_row = rows.find_where(row => row.any(cell => cursor == cell.syllable)) else return 0
+  max(cursor_row + 1 - max(height / 2, 1), 0)
 }
 
 fn draw(edit frame: Frame, top: Int, cell: Cell, pointed: Pointed, cursor: Size?) {

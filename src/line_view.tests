@@ -92,3 +92,15 @@ test "a long verse number leaves room for the words" {
 test "a flag is shown whole in a narrow window" {
   proofread(samples.psalm_of(["詩篇"]), each(13..=20))
 }
+
+test "the cursor brings each syllable into view, in a line that's taller than the window" {
+  source = samples.psalm_of(["we go in to a city ".repeat(each(3, 40))])
+  var desk = Desk.new(source)
+  desk.resize(each(24, 40, 80), 24)
+
+  for pointed in reverse source.line(Half {}).syllables[..desk.app.cursor.syllable + 1] {
+    expected = proofreader.syllable_stack(source.words(Half {}), pointed)
+    expect proofreader.ink_of(desk.highlighted) == proofreader.ink_of(expected.below)
+    desk.press(driver.left)
+  }
+}

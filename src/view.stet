@@ -81,11 +81,11 @@ fn heading(app: App) {
 fn verse_list(edit app: App) {
   halves = app.psalm.halves()
   position = app.cursor.half.position()
-  ui.with_size((columns, _) => {
+  ui.with_size((columns, rows) => {
     chosen = ui.list("verses", halves.size, position, at => {
       cursor: Size? = if at == position { app.cursor.syllable } else { none }
       is_being_typed = app.draft is not none and halves[at].verse == app.cursor.half.verse
-      line_view.show(app.psalm, halves[at], cursor, columns, is_being_typed)
+      line_view.show(app.psalm, halves[at], cursor, (columns, rows), is_being_typed)
     })
 
     if chosen != position and app.draft is none { app.go_to(halves[chosen]) }
