@@ -1,8 +1,10 @@
 // The editor's state, and what the director can do to it. It knows nothing of the screen.
+import extra/tui { Editor }
 import ./chant { Chant }
 import ./chant_form { ChantForm }
 import ./lesson { Lesson }
 import ./psalm { Half, Psalm }
+import ./revision { Revision }
 import ./verse { Verse }
 import ./word { MarkKind, Reading, Syllable }
 
@@ -11,9 +13,14 @@ pub data Cursor { half: Half = Half {}, syllable: Size = 0 }
 // What undo goes back to.
 type Version { psalm: Psalm, cursor: Cursor }
 
-// The verse at the cursor is being typed. Each key rebuilds it from `original`, so a word that's
-// erased and typed again gets its marks back.
-pub type Draft { pub readonly text: Text, original: Verse, before: Frozen<Version> }
+// The verse at the cursor is being typed. Each key rebuilds it from its original, so a word that's
+// erased and typed again gets its marks back. `lost` counts the marks that haven't come back.
+pub type Draft {
+  pub readonly editor: Editor,
+  revision: Revision,
+  lost: Int = 0,
+  before: Frozen<Version>,
+}
 
 // `flagged` is how many of this psalm's lines wouldn't fit the chant.
 pub data Choice { chant: Chant, flagged: Size }
@@ -114,8 +121,16 @@ pub fn App.clear_marks(edit self) {
   @record(before)
 }
 
+fn App.start_typing(edit self, original: Verse) {
+  @draft = Draft {
+    editor: Editor.with_text(original.text(), []),
+    revision: Revision.new(original),
+    before: @version(),
+  }
+}
+
 pub fn App.insert_verse(edit self, index: Size) {
-  @draft = Draft { text: "", original: Verse {}, before: @version() }
+  @start_typing(Verse {})
   @psalm.verses.insert(index, Frozen.of(Verse {}))
   @go_to(Half { verse: index })
 }
@@ -126,25 +141,35 @@ pub fn App.add_verse(edit self) {
 
 pub fn App.edit_verse(edit self) {
   original = @psalm.verses.get(@cursor.half.verse) else return @add_verse()
-  @draft = Draft { text: original.value.text(), original: original.value, before: @version() }
+  @start_typing(copy original.value)
 }
 
-pub fn App.retype(edit self, text: Str) {
+// Takes the editor after each key. Text of several lines ends the typing, as one step for undo.
+pub fn App.retype(edit self, editor: Editor) {
   edit draft = @draft else panic("no verse is being typed")
-  draft.text = text
-  retyped = draft.original.retyped(text)
-  lost = draft.original.mark_count() - retyped.mark_count()
+  text = editor.text()
+  if replace(edit draft.editor, editor).text() == text { return }
+
+  draft.revision.follow(editor.before_cursor, editor.after_cursor)
+  verses = draft.revision.verses()
+  lost = draft.revision.original.mark_count() - verses.sum(each => each.mark_count())
+  draft.lost = lost
   if lost > 0 {
     @tell("This edit removes {hand_marks(lost)}. Undo it afterward with u.")
   }
 
-  half = Half {
-    verse: @cursor.half.verse,
-    side: if retyped.second.is_empty() { :first } else { :second },
+  index = @cursor.half.verse
+  @psalm.verses[index] = Frozen.of(verses.first() else Verse {})
+  for offset in 1..verses.size {
+    @psalm.verses.insert(index + offset, Frozen.of(verses[offset]))
   }
 
-  @psalm.verses[half.verse] = Frozen.of(retyped)
-  @go_to(half)
+  @go_to(Half {
+    verse: index,
+    side: if @psalm.verses[index].second.is_empty() { :first } else { :second },
+  })
+
+  if text.has('\n') { @stop_typing() }
 }
 
 fn hand_marks(count: Int) -> Text { count.with_noun("hand-placed mark", "hand-placed marks") }
@@ -152,11 +177,9 @@ fn hand_marks(count: Int) -> Text { count.with_noun("hand-placed mark", "hand-pl
 // A verse that's left blank is removed.
 pub fn App.stop_typing(edit self) {
   draft = @draft.take() else return
-  typed = @psalm.verses[@cursor.half.verse].value
-  lost = draft.original.mark_count() - typed.mark_count()
-  if typed.is_blank() { @remove_verse() }
-  if lost > 0 {
-    @tell("The edit removed {hand_marks(lost)}. Undo it with u.")
+  if @psalm.verses[@cursor.half.verse].value.is_blank() { @remove_verse() }
+  if draft.lost > 0 {
+    @tell("The edit removed {hand_marks(draft.lost)}. Undo it with u.")
   }
 
   if draft.before.psalm == @psalm { @cursor = draft.before.cursor }
@@ -165,22 +188,11 @@ pub fn App.stop_typing(edit self) {
 
 // After a new verse, this begins another.
 pub fn App.submit_verse(edit self) {
-  goes_on =
-    @draft is some(draft) and draft.original.is_blank() and not Verse.parse(draft.text).is_blank()
+  goes_on = @draft is some(draft)
+    and draft.revision.original.is_blank()
+    and not Verse.parse(draft.editor.text()).is_blank()
   @stop_typing()
   if goes_on { @add_verse() }
-}
-
-// Takes a draft that now has several lines, as one step for undo.
-pub fn App.paste_verses(edit self, text: Str) {
-  texts = verse.split_text(text)
-  index = @cursor.half.verse
-  @retype(texts.first() else return @retype(""))
-  for offset in 1..texts.size {
-    @psalm.verses.insert(index + offset, Frozen.of(Verse.parse(texts[offset])))
-  }
-
-  @stop_typing()
 }
 
 fn App.remove_verse(edit self) {

@@ -1,5 +1,4 @@
 // A verse in two halves, and the changes to it that affect its hand marks.
-import diff
 import ./chant { Side }
 import ./word { Mark, MarkKind, Syllable, Word }
 
@@ -63,26 +62,10 @@ pub fn Verse.half(self, side: Side) -> edit List<Word> {
   }
 }
 
+pub fn Verse.words(self) -> List<Word> { @first + @second }
+
 pub fn Verse.mark_count(self) -> Int {
   @first.sum(each => each.marks.size) + @second.sum(each => each.marks.size)
-}
-
-// Returns the verse with new text. A word that's still there keeps its marks and its own reading,
-// even if its case or punctuation has changed, or it's now in the other half.
-pub fn Verse.retyped(self, typed: Str) -> Verse {
-  fresh = Verse.parse(typed)
-  earlier = @first + @second
-  var words = fresh.first + fresh.second
-  for change in diff.items(earlier.map(each => each.key()), words.map(each => each.key())) {
-    :same(from, to) = change else continue
-
-    // allow(slow-guard): A word has only a few marks and letters.
-    words[to].marks = earlier[from].marks
-    words[to].own_reading = earlier[from].own_reading
-  }
-
-  second = words.split_off(fresh.first.size)
-  Verse { number: fresh.number, first: words, second }
 }
 
 // Places a mark on the syllable, or lifts the one that's there. A half has one bar, so placing a

@@ -32,19 +32,6 @@ test "a second bar moves the first, and a second press lifts a mark" {
   expect verse.mark_count() == 0
 }
 
-test "marks follow their words through retyping" {
-  var verse = Verse.parse("The Lord is my shepherd")
-  verse.toggle_at(1, :bar)
-  verse.toggle_at(5, :accent)
-  expect verse.retyped("For the LORD * is a “Shepherd,”").marks()
-    == ["LORD bar 0", "Shepherd accent 4"]
-  expect verse.retyped("The Lord is my light").marks() == ["Lord bar 0"]
-}
-
-test "retyping leaves just the words that were typed" (earlier: Text, typed: Text) {
-  expect Verse.parse(earlier).retyped(typed) == Verse.parse(typed)
-}
-
 test "pasted text is split into verses" {
   expect split_text("a * b\nc\nd *\n  e\n\nf\n* g\n") == ["a * b", "c", "d * e", "f * g"]
   expect split_text("a :\nb\n2 c\nd *\ne\nf\nGlory * be\n\nAmen")

@@ -94,17 +94,24 @@ fn verse_list(edit app: App) {
 
 fn verse_input(edit app: App) {
   draft = app.draft else return
-  var text = copy draft.text
+  var editor = copy draft.editor
+
+  // Only a command input says where its cursor is. But it would trim a paste's last line break, and
+  // there's no history for it to search.
+  ui.intercept_keys(event => match event {
+    :paste(_) => editor.handle_event(event)
+    else => event is :key(:char('r' | 's'), :ctrl)
+  })
 
   // The list mustn't take the keys after Tab or a click.
   if not ui.has_focus("verse") { ui.focus("verse") }
-  is_submitted = ui.text_input(
+  is_submitted = ui.command_input(
     "verse",
-    edit text,
+    edit editor,
     "Type or paste a verse, with * between its halves",
     max_rows: 4,
   )
-  if text.has('\n') { app.paste_verses(text) } else if text != draft.text { app.retype(text) }
+  app.retype(editor)
   if is_submitted { app.submit_verse() }
   if ui.is_pressed(:escape) { app.stop_typing() }
   ui.label("Enter ends the verse  Esc stops typing", style: ui.theme().muted)

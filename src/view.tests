@@ -86,3 +86,9 @@ test "erasing a marked word gives a warning, and typing it again restores the ma
   desk.press("u")
   expect desk.screen.contains("Praise the ‖ Lord!")
 }
+
+test "a paste that ends its line ends the typing, and Ctrl-R does nothing" {
+  var desk = Desk.new(Psalm.new())
+  desk.press("\x12O \x1b[200~sing * praises\r\x1b[201~")
+  expect desk.verses() == ["O sing * praises"] and desk.app.draft is none
+}

@@ -159,9 +159,8 @@ pub fn Word.syllable_text(self, span: Span) -> Text {
   "{opening}{all[span.start..span.end].join("")}{ending}"
 }
 
-fn is_spoken(letter: Str) -> Bool {
-  letter.chars.any(char => unicode.is_letter(char) or unicode.is_digit(char))
-}
+pub fn is_spoken_char(char: Char) -> Bool { unicode.is_letter(char) or unicode.is_digit(char) }
+fn is_spoken(letter: Str) -> Bool { letter.chars.any(char => is_spoken_char(char)) }
 
 // Replaces each control character with a space.
 pub fn printable(text: Str) -> Text {

@@ -1,0 +1,225 @@
+import unicode
+import ./driver { Desk }
+import ./psalm { Psalm }
+import ./word { Mark, MarkKind, Reading }
+
+// Marks the words at these positions with an accent on their last letter.
+fn marked_verse(text: Str, positions: [Int]) -> Verse {
+  var marked = Verse.parse(text)
+  half = marked.first.size
+  for at in positions {
+    edit subject = if at < half { marked.first[at] } else { marked.second[at - half] }
+    subject.place_mark(Mark { kind: :accent, letter: subject.letter_count() - 1 })
+  }
+
+  marked
+}
+
+// Edits the verse, and returns the psalm's words with a ^ before each one that has a mark.
+fn edited(original: Verse, keys: Str) -> Text {
+  var desk = Desk.new(Psalm { ..Psalm.new(), verses: [Frozen.of(original)] })
+  desk.press("e{keys}")
+  words = desk.app.psalm.verses.flat_map(each => each.value.words())
+  words.map(each => "^".repeat(each.marks.size) + each.spelling).join(" ")
+}
+
+fn retyped(original: Verse, text: Str) -> List<Verse> {
+  var revision = Revision.new(original)
+  revision.follow(text, "")
+  revision.verses()
+}
+
+fn marks_of(verses: [Verse]) -> List<Text> {
+  words = verses.flat_map(each => each.words())
+  words.flat_map(each => each.marks.map(mark => "{each.spelling} {mark.kind.name} {mark.letter}"))
+}
+
+test "marks follow their words through retyping" {
+  var original = Verse.parse("The Lord is my shepherd")
+  original.first[1].place_mark(Mark { kind: :bar, letter: 0 })
+  original.first[4].place_mark(Mark { kind: :accent, letter: 4 })
+  expect marks_of(retyped(original, "For the LORD * is a “Shepherd,”"))
+    == ["LORD bar 0", "Shepherd accent 4"]
+  expect marks_of(retyped(original, "The Lord is my light")) == ["Lord bar 0"]
+}
+
+test "retyping leaves just the words that were typed" (earlier: Text, edits: List<(Text, Text)>) {
+  var revision = Revision.new(Verse.parse(earlier))
+  for (before, after) in edits {
+    revision.follow(before, after)
+    expect revision.verses() == verse.split_text(before + after).map(text => Verse.parse(text))
+  }
+}
+
+const home = "\x01"
+const erase_before = "\x15"
+
+fn paste(text: Str) -> Text { "\x1b[200~{text}\x1b[201~" }
+
+test "a mark doesn't jump to a copy of its word that's typed or pasted before it" {
+  original = marked_verse("Praise the Lord", [2])
+  keys = each("Praise the Lord * ", paste("Praise the Lord * "), paste("Praise the Lord\n"))
+  expect edited(original, home + keys) == "Praise the Lord Praise the ^Lord"
+}
+
+test "an erased word's mark doesn't pass to the same word elsewhere" {
+  twice = marked_verse("12 Lord * Lord", [0])
+  expect edited(twice, "{driver.left.repeat(4)}{erase_before}") == "Lord"
+  expect edited(marked_verse("Lord * sing", [0]), "{driver.left.repeat(4)}{erase_before}\x05 Lord")
+    == "sing Lord"
+}
+
+test "the input's own undo and yank bring back a word's mark" {
+  twice = marked_verse("12 Lord * Lord", [0])
+  expect edited(twice, "{driver.left.repeat(4)}{erase_before}{each("\x1f", "\x19")}")
+    == "^Lord Lord"
+}
+
+data Letter { char: Char, origin: Size? = none }
+
+// A plain model of the box in which a verse is typed. Each letter knows which word it came from.
+type Typist { original: List<Word>, before: List<Letter>, after: List<Letter> = [] }
+
+fn Typist.new(opened: Verse) -> Typist {
+  original = opened.first + opened.second
+  var before = opened.text().chars.map(char => Letter { char }), at = 0
+  for origin, each in original {
+    for char in each.spelling.chars {
+      while before[at].char != char { at += 1 }
+      before[at].origin = origin
+      at += 1
+    }
+  }
+
+  Typist { original, before }
+}
+
+fn Typist.text(self) -> Text { (@before + @after).map(letter => "{letter.char}").join("") }
+
+fn Typist.erase_while(edit self, is_erased: fn(Char) -> Bool) {
+  while @before.last() is some(letter) and is_erased(letter.char) { _ = @before.pop() }
+}
+
+fn Typist.press(edit self, keys: Str) {
+  match keys {
+    "\x1b[D" => if @before.pop() is some(letter) { @after.insert(0, letter) }
+    "\x1b[C" => if not @after.is_empty() { @before.push(@after.remove(0)) }
+    "\x01" => (@before, @after) = ([], @before + @after)
+    "\x05" => (@before, @after) = (@before + @after, [])
+    "\x7f" => _ = @before.pop()
+    "\x1b[3~" => if not @after.is_empty() { _ = @after.remove(0) }
+    "\x15" => @before.clear()
+    "\x0b" => @after.clear()
+    "\x17" => {
+      @erase_while(char => char == ' ')
+      @erase_while(char => char != ' ')
+    }
+    else => {
+      typed = keys.trim_prefix("\x1b[200~").trim_suffix("\x1b[201~")
+      @before.append(typed.chars.map(char => Letter { char }))
+    }
+  }
+}
+
+// Says which of the original words each word is, if the typing has left it whole.
+fn Typist.untouched(self) -> List<Size?> {
+  runs = (@before + @after).split_where(letter => not unicode.is_letter(letter.char))
+  runs.filter(run => not run.is_empty()).map(run => {
+    origin = try run[0].origin
+    is_whole = run.size == @original[origin].spelling.char_count()
+    if is_whole and run.all(letter => letter.origin == origin) { origin } else { none }
+  })
+}
+
+// `parsed` is what the desk has made of the text. No two original words may have the same marks and
+// reading.
+fn Typist.check(self, parsed: [Word]) {
+  // A half that's all punctuation is kept as a word, which was never marked.
+  words =
+    parsed.filter(each => each.spelling[0].is_letter() or each != Word { spelling: each.spelling })
+  untouched = @untouched()
+  expect untouched.size == words.size
+
+  var origins = List<Size>()
+  for at, each in words {
+    origin = @original.find_where(
+      earlier => earlier.marks == each.marks and earlier.own_reading == each.own_reading
+    )
+
+    if untouched[at] is not none { expect origin == untouched[at] }
+    if origin is some(found) {
+      expect @original[found].spelling.lower_ascii() == each.spelling.lower_ascii()
+      origins.push(found)
+    } else {
+      expect each.marks.is_empty() and each.own_reading is none
+    }
+  }
+
+  // No word's marks are copied, or jump over another word.
+  expect origins.is_sorted() and Set.of(origins).size == origins.size
+}
+
+table Stroke   | keys: Str {
+  left         | "\x1b[D"
+  right        | "\x1b[C"
+  home         | "\x01"
+  end          | "\x05"
+  backspace    | "\x7f"
+  delete       | "\x1b[3~"
+  erase_word   | "\x17"
+  erase_before | "\x15"
+  erase_after  | "\x0b"
+  g            | "g"
+  o            | "O"
+  space        | " "
+  comma        | ","
+  star         | "*"
+  word_before  | "\x1b[200~go \x1b[201~"
+  word_after   | "\x1b[200~ go\x1b[201~"
+  half         | "\x1b[200~O go * \x1b[201~"
+  verses       | "\x1b[200~O go\nO \x1b[201~"
+}
+
+// With so few words, most verses repeat one.
+type Short = o | go | god
+type Shorts = List<(Short, MarkKind, u8)> where it.size <= 4
+type Strokes = List<Stroke> where it.size <= 25
+
+test "whatever is typed, marks stay on their own words, or go with a warning" (
+  first: Shorts,
+  second: Shorts,
+  start: u8,
+  strokes: Strokes,
+) {
+  set_time_limit(120s)
+  var original =
+    Verse.parse([first, second].map(half => half.map(each => each.0.name).join(" ")).join(" * "))
+  for at, (_, kind, letter) in first + second {
+    edit marked = if at < first.size {
+      original.first[at]
+    } else {
+      original.second[at - first.size]
+    }
+
+    marked.place_mark(Mark { kind, letter: letter % marked.letter_count() })
+    marked.own_reading = Reading { stresses: [at] }
+  }
+
+  var desk = Desk.new(Psalm { ..Psalm.new(), verses: [Frozen.of(original)] })
+  var typist = Typist.new(original)
+  desk.press("e")
+  for stroke in List.filled(start % (original.text().size + 1), Stroke.left) + strokes {
+    desk.press(stroke.keys)
+    typist.press(stroke.keys)
+    typist.check(desk.app.psalm.verses.flat_map(each => each.first + each.second))
+    if desk.app.draft is none { break }
+  }
+
+  if desk.app.draft is not none { desk.press(driver.escape) }
+  lost = original.mark_count() - desk.app.psalm.verses.sum(each => each.value.mark_count())
+  if lost == 0 {
+    expect desk.app.notice.is_empty()
+  } else {
+    expect desk.screen.contains("The edit removed {lost} hand-placed mark")
+  }
+}
