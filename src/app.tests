@@ -1,6 +1,8 @@
 import ./driver { Desk }
 import ./samples
 import ./sheet
+import ./typist { Typist }
+import ./word { Mark }
 
 table Press  | keys: Str {
   add        | "a"
@@ -26,6 +28,7 @@ table Press  | keys: Str {
   backspace  | "\x7f"
   erase_word | "\x17"
   erase_line | "\x15"
+  home       | "\x01"
   up         | "\x1b[A"
   down       | "\x1b[B"
   right      | "\x1b[C"
@@ -33,15 +36,140 @@ table Press  | keys: Str {
   page_down  | "\x1b[6~"
   click      | "\x1b[<0;20;7M"
   words      | "\x1b[200~ İo\u{301}n’s Lord\x1b[201~"
+  repeats    | "\x1b[200~shepherd nothing \x1b[201~"
   verses     | "\x1b[200~ sing\n\n7 Praise : the Lord\x1b[201~"
 }
 
 fn Desk.mark_count(self) -> Int { @app.psalm.verses.sum(each => each.value.mark_count()) }
 
+// A hand mark, and just where it is.
+data Placed { half: Half, word_index: Size, spelling: Text, mark: Mark }
+
+fn placed_marks(source: Psalm) -> List<Placed> {
+  var all = List<Placed>()
+  for half in source.halves() {
+    for word_index, each in source.words(half) {
+      for mark in each.marks {
+        all.push(Placed { half, word_index, spelling: each.spelling, mark })
+      }
+    }
+  }
+
+  all
+}
+
+fn renumber(edit marks: [Placed], from_verse: Int, distance: Int) {
+  for edit each in marks {
+    if each.half.verse >= from_verse { each.half.verse += distance }
+  }
+}
+
+fn toggle(edit marks: List<Placed>, earlier: App, kind: MarkKind) {
+  half = earlier.cursor.half
+  if earlier.psalm.verses.is_empty() or earlier.psalm.words(half).is_empty() { return }
+
+  Syllable { word_index, span, .. } =
+    earlier.psalm.line(half).syllables[earlier.cursor.syllable].syllable
+  count = marks.size
+  marks.retain(
+    each => (each.half, each.word_index, each.mark.kind) != (half, word_index, kind)
+      or not span.has(each.mark.letter)
+  )
+  if marks.size < count { return }
+
+  if kind is :bar {
+    marks.retain(each => each.half != half or each.mark.kind is :accent)
+  }
+
+  spelling = earlier.psalm.words(half)[word_index].spelling
+  marks.push(Placed { half, word_index, spelling, mark: Mark { kind, letter: span.start } })
+}
+
+// Where the marks should be after any key but typing, undo and redo.
+fn marks_after(earlier: App, press: Press) -> List<Placed> {
+  var marks = placed_marks(earlier.psalm)
+  if earlier.dialog is not none { return marks }
+
+  half = earlier.cursor.half
+  match press {
+    :bar => toggle(edit marks, earlier, :bar)
+    :accent => toggle(edit marks, earlier, :accent)
+    :clear => marks.retain(each => each.half != half)
+    :insert => renumber(edit marks, half.verse, 1)
+    :add => renumber(edit marks, half.verse + 1, 1)
+    :delete => {
+      marks.retain(each => each.half.verse != half.verse)
+      renumber(edit marks, half.verse, -1)
+    }
+    else => {}
+  }
+
+  marks
+}
+
+// Follows the keys, and checks what each one did. `settled` is the psalm before any typing that's
+// under way.
+type Watcher {
+  settled: Psalm,
+  past: List<Psalm> = [],
+  future: List<Psalm> = [],
+  typing: Typist? = none,
+}
+
+fn Watcher.check_typing(edit self, earlier: App, press: Press, now: App) {
+  index = earlier.cursor.half.verse
+  var model = @typing.take() else Typist.new(earlier.psalm.verses[index].value)
+  if press is not :enter | :escape | :tab | :up | :down | :page_down | :click {
+    model.press(press.keys)
+  } else if now.draft is some(draft) {
+    // Where these leave the cursor depends on how the text wraps.
+    model.move_to(word.letters(draft.editor.before_cursor).size)
+  }
+
+  later = earlier.psalm.verses[index + 1..]
+  end = now.psalm.verses.size - later.size
+  expect now.psalm.verses[..index] == earlier.psalm.verses[..index]
+    and now.psalm.verses[end..] == later
+  model.check(now.psalm.verses[index..end].flat_map(each => each.value.words()))
+  if now.draft is not none and press is not :enter { @typing = model }
+}
+
+fn Watcher.check(edit self, earlier: App, press: Press, now: App) {
+  if earlier.draft is not none {
+    @check_typing(earlier, press, now)
+  } else if earlier.dialog is none and press is :undo | :redo {
+    if press is :undo and @past.pop() is some(undone) {
+      @future.push(replace(edit @settled, undone))
+    }
+
+    if press is :redo and @future.pop() is some(redone) {
+      @past.push(replace(edit @settled, redone))
+    }
+
+    expect now.psalm == @settled
+  } else {
+    (found, expected) = (placed_marks(now.psalm), marks_after(earlier, press))
+    expect found.map(each => "{each}").sorted() == expected.map(each => "{each}").sorted()
+  }
+
+  if now.draft is none {
+    @settle(now.psalm)
+  } else if press is :enter {
+    @settle(earlier.psalm)  // One verse has ended, and the next has begun.
+  }
+}
+
+fn Watcher.settle(edit self, current: Psalm) {
+  if current == @settled { return }
+  @past.push(replace(edit @settled, current))
+  @future.clear()
+}
+
 type Presses = List<Press> where it.size <= 60
 type Extent = Int where 1 <= it <= 100
 
-test "whatever is pressed, no mark goes silently, and undo gets everything back" (
+test "whatever is pressed, no mark moves or goes silently, and undo gets everything back" (
+  starts_editing: Bool,
   presses: Presses,
   columns: Extent,
   rows: Extent,
@@ -50,9 +178,17 @@ test "whatever is pressed, no mark goes silently, and undo gets everything back"
   var desk = Desk.new(samples.shepherd())
   desk.press("|{driver.down}{driver.right.repeat(2)}^")
   desk.session.resize((columns, rows))
+  if starts_editing { desk.press("e") }
+
+  var watcher = Watcher {
+    settled: desk.app.psalm,
+    past: desk.app.past.map(version => version.psalm),
+  }
+
   for press in presses {
     (earlier, marks) = (desk.app, desk.mark_count())
     desk.press(press.keys)
+    watcher.check(earlier, press, desk.app)
     if earlier.dialog is some(:chant_menu(_) | :chant_form(_)) {
       expect desk.app.psalm.verses == earlier.psalm.verses
     }

@@ -1,6 +1,6 @@
-import unicode
 import ./driver { Desk }
 import ./psalm { Psalm }
+import ./typist { Typist }
 import ./word { Mark, MarkKind, Reading }
 
 // Marks the words at these positions with an accent on their last letter.
@@ -75,90 +75,6 @@ test "the input's own undo and yank bring back a word's mark" {
     == "^Lord Lord"
 }
 
-data Letter { char: Char, origin: Size? = none }
-
-// A plain model of the box in which a verse is typed. Each letter knows which word it came from.
-type Typist { original: List<Word>, before: List<Letter>, after: List<Letter> = [] }
-
-fn Typist.new(opened: Verse) -> Typist {
-  original = opened.first + opened.second
-  var before = opened.text().chars.map(char => Letter { char }), at = 0
-  for origin, each in original {
-    for char in each.spelling.chars {
-      while before[at].char != char { at += 1 }
-      before[at].origin = origin
-      at += 1
-    }
-  }
-
-  Typist { original, before }
-}
-
-fn Typist.text(self) -> Text { (@before + @after).map(letter => "{letter.char}").join("") }
-
-fn Typist.erase_while(edit self, is_erased: fn(Char) -> Bool) {
-  while @before.last() is some(letter) and is_erased(letter.char) { _ = @before.pop() }
-}
-
-fn Typist.press(edit self, keys: Str) {
-  match keys {
-    "\x1b[D" => if @before.pop() is some(letter) { @after.insert(0, letter) }
-    "\x1b[C" => if not @after.is_empty() { @before.push(@after.remove(0)) }
-    "\x01" => (@before, @after) = ([], @before + @after)
-    "\x05" => (@before, @after) = (@before + @after, [])
-    "\x7f" => _ = @before.pop()
-    "\x1b[3~" => if not @after.is_empty() { _ = @after.remove(0) }
-    "\x15" => @before.clear()
-    "\x0b" => @after.clear()
-    "\x17" => {
-      @erase_while(char => char == ' ')
-      @erase_while(char => char != ' ')
-    }
-    else => {
-      typed = keys.trim_prefix("\x1b[200~").trim_suffix("\x1b[201~")
-      @before.append(typed.chars.map(char => Letter { char }))
-    }
-  }
-}
-
-// Says which of the original words each word is, if the typing has left it whole.
-fn Typist.untouched(self) -> List<Size?> {
-  runs = (@before + @after).split_where(letter => not unicode.is_letter(letter.char))
-  runs.filter(run => not run.is_empty()).map(run => {
-    origin = try run[0].origin
-    is_whole = run.size == @original[origin].spelling.char_count()
-    if is_whole and run.all(letter => letter.origin == origin) { origin } else { none }
-  })
-}
-
-// `parsed` is what the desk has made of the text. No two original words may have the same marks and
-// reading.
-fn Typist.check(self, parsed: [Word]) {
-  // A half that's all punctuation is kept as a word, which was never marked.
-  words =
-    parsed.filter(each => each.spelling[0].is_letter() or each != Word { spelling: each.spelling })
-  untouched = @untouched()
-  expect untouched.size == words.size
-
-  var origins = List<Size>()
-  for at, each in words {
-    origin = @original.find_where(
-      earlier => earlier.marks == each.marks and earlier.own_reading == each.own_reading
-    )
-
-    if untouched[at] is not none { expect origin == untouched[at] }
-    if origin is some(found) {
-      expect @original[found].spelling.lower_ascii() == each.spelling.lower_ascii()
-      origins.push(found)
-    } else {
-      expect each.marks.is_empty() and each.own_reading is none
-    }
-  }
-
-  // No word's marks are copied, or jump over another word.
-  expect origins.is_sorted() and Set.of(origins).size == origins.size
-}
-
 table Stroke   | keys: Str {
   left         | "\x1b[D"
   right        | "\x1b[C"
@@ -206,12 +122,12 @@ test "whatever is typed, marks stay on their own words, or go with a warning" (
   }
 
   var desk = Desk.new(Psalm { ..Psalm.new(), verses: [Frozen.of(original)] })
-  var typist = Typist.new(original)
+  var model = Typist.new(original)
   desk.press("e")
   for stroke in List.filled(start % (original.text().size + 1), Stroke.left) + strokes {
     desk.press(stroke.keys)
-    typist.press(stroke.keys)
-    typist.check(desk.app.psalm.verses.flat_map(each => each.first + each.second))
+    model.press(stroke.keys)
+    model.check(desk.app.psalm.verses.flat_map(each => each.first + each.second))
     if desk.app.draft is none { break }
   }
 

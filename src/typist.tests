@@ -1,0 +1,87 @@
+// A plain model of the box in which a verse is typed. Each letter knows which word it came from.
+import unicode
+import ./verse { Verse }
+import ./word { Word }
+
+data Letter { text: Text, origin: Size? = none }
+
+pub type Typist { original: List<Word>, before: List<Letter>, after: List<Letter> = [] }
+
+fn letters_of(text: Str) -> List<Letter> { word.letters(text).map(each => Letter { text: each }) }
+
+// Finds each word's letters, from the end so as to pass a verse's number. A word that's all
+// punctuation has none.
+fn positions_of(words: [Word], letters: [Letter]) -> List<List<Int>> {
+  var positions = List.filled(words.size, List<Int>()), at = letters.size
+  for index, each in reverse words {
+    if not each.spelling.chars.any(char => unicode.is_letter(char) or char.is_digit()) { continue }
+    for wanted in reverse word.letters(each.spelling) {
+      at = letters[..at].find_last_where(letter => letter.text == wanted)
+        else panic("{each.spelling} wasn't typed")
+      positions[index].push(at)
+    }
+  }
+
+  positions
+}
+
+pub fn Typist.new(opened: Verse) -> Typist {
+  var before = letters_of(opened.text())
+  for origin, positions in positions_of(opened.words(), before) {
+    for at in positions { before[at].origin = origin }
+  }
+
+  Typist { original: opened.words(), before }
+}
+
+pub fn Typist.move_to(edit self, cursor: Size) {
+  @before.append(@after)
+  @after = @before.split_off(cursor)
+}
+
+fn Typist.erase_while(edit self, is_erased: fn(Str) -> Bool) {
+  while @before.last() is some(letter) and is_erased(letter.text) { _ = @before.pop() }
+}
+
+pub fn Typist.press(edit self, keys: Str) {
+  match keys {
+    "\x1b[D" => if not @before.is_empty() { @move_to(@before.size - 1) }
+    "\x1b[C" => if not @after.is_empty() { @move_to(@before.size + 1) }
+    "\x01" => @move_to(0)
+    "\x05" => @move_to(@before.size + @after.size)
+    "\x7f" => _ = @before.pop()
+    "\x1b[3~" => if not @after.is_empty() { _ = @after.remove(0) }
+    "\x15" => @before.clear()
+    "\x0b" => @after.clear()
+    "\x17" => {
+      @erase_while(letter => letter == " ")
+      @erase_while(letter => letter != " ")
+    }
+    else => @before.append(letters_of(keys.trim_prefix("\x1b[200~").trim_suffix("\x1b[201~")))
+  }
+}
+
+fn is_same_word(one: Word, other: Word) -> Bool {
+  one.key() == other.key() and one.marks == other.marks and one.own_reading == other.own_reading
+}
+
+// `words` are what the desk has made of the text.
+pub fn Typist.check(self, words: [Word]) {
+  // A word that the typing has left whole has just the marks that it had.
+  letters = @before + @after
+  for index, positions in positions_of(words, letters) {
+    origin = letters[positions.first() else continue].origin else continue
+    if positions.size == @original[origin].letter_count()
+        and positions.all(at => letters[at].origin == origin) {
+      expect is_same_word(words[index], @original[origin])
+    }
+  }
+
+  // No mark is made up, copied, moved to another word or letter, or moved past another mark.
+  var next = 0
+  for each in words.filter(each => not each.marks.is_empty() or each.own_reading is not none) {
+    while next < @original.size and not is_same_word(each, @original[next]) { next += 1 }
+    expect next < @original.size
+    next += 1
+  }
+}
