@@ -37,3 +37,22 @@ test "pasted text is split into verses" {
   expect split_text("a :\nb\n2 c\nd *\ne\nf\nGlory * be\n\nAmen")
     == ["a : b", "2 c d * e f", "Glory * be", "Amen"]
 }
+
+table Piece  | text: Str {
+  sing       | "Sing,"
+  praise     | "praise"
+  number     | "12"
+  space      | " "
+  star       | "*"
+  colon      | " : "
+  line_break | "\n"
+}
+
+test "however a paste is split, its verses have all of its letters, in order" (
+  pieces: List<Piece>,
+) {
+  pasted = pieces.map(piece => piece.text).join("")
+  kept = split_text(pasted).map(text => Verse.parse(text).text()).join(" ")
+  expect kept.bytes.filter(byte => not " *:".has(byte))
+    == pasted.bytes.filter(byte => not " *:\n".has(byte))
+}
