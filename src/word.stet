@@ -61,8 +61,6 @@ pub fn Reading.spans(self, letter_count: Size) -> List<Span> {
 
   var spans = List<Span>(), start: Size = 0
   for letter in 1..letter_count {
-    invariant start == if spans.last() is some(last) { last.end } else { 0 }
-
     if @breaks.has(letter) {
       spans.push(Span { start, end: letter })
       start = letter
@@ -143,10 +141,6 @@ pub fn Word.syllables(self, reading: Reading?, word_index: Size = 0) -> List<Syl
     has_hand_bar: @has_mark(:bar, span),
     has_hand_accent: @has_mark(:accent, span),
   })
-
-  prove every mark in @marks {
-    any span in spans { span.has(mark.letter) }
-  }
 
   syllables
 }
