@@ -43,20 +43,45 @@ as `C: B C ^A (G) ~G`:
 
 ## What's proved, and what's tested
 
-Given a line's syllables and stresses, it's proved for every chant that:
+### Proved
 
-- Its pointing has each syllable once, in order. Unless it's flagged, it has no second bar, the
-  syllables before the bar are recited, and each one after it has a closing note.
+These hold for every half-verse and every chant, from its stored words to its pointed line:
+
+- Its syllables take in every letter of every word, once and in order.
+- They're divided and stressed as each word's reading says. A reading that you set in one place wins
+  over one that you taught, which wins over the desk's own. A word with no reading isn't guessed at.
+- Each of your marks is in the pointing, on the syllable that has its letter. No other mark counts
+  as yours, and a flagged line has no other marks and no notes.
+- A line that isn't flagged has exactly one bar, and at least one accent. The syllables before the
+  bar are recited, and each one after it has a closing note.
+- Those notes are that half's closing, once each and in order, with only spare ones left out. Only a
+  slurred note joins another on its syllable.
 - An accent is only on a syllable that's stressed, or that you accented yourself.
-- It's flagged exactly when there's no way to fit the closing that obeys your marks and avoids
-  unfamiliar words. Otherwise no such way would put the bar later.
-- Each of your marks is in the pointing, and a flagged line has no others.
+- A line is flagged exactly when there's no way to fit the closing that obeys your marks and avoids
+  unfamiliar words, or a file's chant has a slurred note with no note to join. Otherwise no such way
+  would put the bar later. The list of flagged lines misses none.
+- Choosing or describing a chant changes no word, stress or hand-placed mark.
 
-It's also proved that dividing a word puts each letter in one syllable and each mark on a syllable,
-and that choosing or describing a chant changes no word, stress or hand-placed mark.
+The proofs are about calls that return, so they don't rule out a crash. They start after typed text
+has been split into words, take Unicode's division of a word into letters as given, and stop before
+a line is laid out.
 
-The rest is only tested: splitting text into words, looking up their stresses, which pitch each
-syllable is shown with, carrying marks through an edit, undo, the keys, the screen, the sheet, and
-saving, with failing disks and two desks on one file. The word list and the tones haven't been
-checked against a dictionary or a chant book. That a mark lies inside its word is checked at run
-time.
+### Only tested
+
+- **The sheet and the screen.** Generated psalms, with hand marks, taught words and their own
+  chants, are read back from the sheet, and from a screen of 13 to 120 columns. Each syllable has to
+  be there once and in order, under its own notes, along with each bar and flag. That reading
+  ignores spaces, hyphens and colors.
+- **Marks under editing.** After each random key, a model checks the word and letter that each mark
+  is on, that none went without a warning, and what undo and redo bring back. If you erase several
+  copies of a word and type fewer back, the desk chooses which of their marks return.
+- Splitting text into verses and words, the desk's own readings and regular endings, the reason that
+  a flag gives, and the dialogs.
+- Saving, with failing disks and two desks on one file.
+
+The word list and the tones haven't been checked against a dictionary or a chant book.
+
+### Checked at run time
+
+A mark lies inside its word, and each half of a chant has an accented note. A file that breaks
+either rule is refused.
