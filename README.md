@@ -49,7 +49,7 @@ These hold for every half-verse and every chant, from its stored words to its po
 
 - Its syllables take in every letter of every word, once and in order.
 - They're divided and stressed as each word's reading says. A reading that you set in one place wins
-  over one that you taught, which wins over the desk's own. A word with no reading isn't guessed at.
+  over one that you taught, which wins over the desk's own. A word with no reading is unfamiliar.
 - Each of your marks is in the pointing, on the syllable that has its letter. No other mark counts
   as yours, and a flagged line has no other marks and no notes.
 - A line that isn't flagged has exactly one bar, and at least one accent. The syllables before the
@@ -75,8 +75,8 @@ a line is laid out.
 - **Marks under editing.** After each random key, a model checks the word and letter that each mark
   is on, that none went without a warning, and what undo and redo bring back. If you erase several
   copies of a word and type fewer back, the desk chooses which of their marks return.
-- Splitting text into verses and words, the desk's own readings and regular endings, the reason that
-  a flag gives, and the dialogs.
+- Splitting text into verses and words, finding a word in the desk's list or by its ending, the
+  reason that a flag gives, and the dialogs.
 - Saving, with failing disks and two desks on one file.
 
 The word list and the tones haven't been checked against a dictionary or a chant book.

@@ -22,9 +22,15 @@ pub data Pattern { reciting_pitch: Text, closing: List<Note> }
 // Whether it has an accent, and always has a syllable for a slurred note to join. `Pattern.parse`
 // makes no other closing, but a file that was edited by hand may hold one.
 pub fn is_singable(closing: [Note]) -> Bool {
-  closing.any(note => note.kind is :accented) and every n, note in closing {
-    note.kind is not :slurred or any earlier in 0..n { closing[earlier].kind.needs_syllable }
-  }
+  claim result
+    == ((any note in closing { note.kind is :accented }) and every n, note in closing {
+      if note.kind is :slurred {
+        any earlier in 0..n { closing[earlier].kind is :accented | :plain }
+      }
+    })
+
+  first = closing.find_where(note => note.kind is not :spare) else return false
+  closing[first].kind.needs_syllable and closing.any(note => note.kind is :accented)
 }
 
 pub type Side = first | second
