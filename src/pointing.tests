@@ -45,3 +45,7 @@ test "a flag says why the line doesn't fit" {
   words[0].marks.push(Mark { kind: :accent, letter: 0 })
   expect singing(words, "B ^A ~G") == "the hand-placed marks don't fit this chant"
 }
+
+test "a soft hyphen doesn't make a stressed word of an unstressed syllable" {
+  expect sing("can I lack no\u{ad}thing") == "can I=B lack=C noth=A ing=G"
+}
