@@ -39,3 +39,25 @@ test "however words are divided, their syllables spell the text" (
 
   expect spelled == tidy(text)
 }
+
+// What web pages, word processors and PDFs leave in text that's copied from them.
+table Unseen       | text: Str {
+  soft_hyphen      | "\u{ad}"
+  zero_width_space | "\u{200b}"
+  word_joiner      | "\u{2060}"
+  byte_order_mark  | "\u{feff}"
+  left_to_right    | "\u{200e}"
+  isolate          | "\u{2068}"
+}
+
+test "text that looks the same has the same words" (insertions: List<(u8, Unseen)>) {
+  seen = "“Lo, nothing is the Lord’s loving-kindness — blesse\u{300}d 12”"
+  var pieces = letters(seen).map(letter => copy letter)
+  for (at, unseen) in insertions { pieces.insert(at % (pieces.size + 1), unseen.text) }
+  expect parse_words(pieces.join("")) == parse_words(seen)
+}
+
+test "a joiner that shapes a word's letters is kept" {
+  spelling = each("می\u{200c}خواهم", "क्\u{200d}ष")
+  expect parse_words(spelling) == [Word { spelling }]
+}
