@@ -166,8 +166,23 @@ pub fn printable(text: Str) -> Text {
   safe
 }
 
-// Makes one space of each run of spaces and control characters, and trims the ends.
-pub fn tidy(text: Str) -> Text { unicode.words(printable(text)).join(" ") }
+// Such as a soft hyphen. The two joiners don't count, since they change how letters are drawn.
+fn is_unseen(char: Char) -> Bool {
+  unicode.is_default_ignorable(char)
+    and unicode.category(char) is :format
+    and char is not '\u{200c}' | '\u{200d}'
+}
+
+// Leaves out what can't be seen, makes one space of each run of spaces and control characters, and
+// trims the ends.
+pub fn tidy(text: Str) -> Text {
+  var seen = ""
+  for char in text.chars {
+    if not is_unseen(char) { seen.push_char(char) }
+  }
+
+  unicode.words(printable(seen)).join(" ")
+}
 
 // Splits text into words, whose texts join to give it back, tidied. An apostrophe between letters
 // belongs to the spelling, but a hyphen or a dash separates two words.
