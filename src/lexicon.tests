@@ -42,3 +42,9 @@ test "a guess has a syllable for each group of vowels" {
   expect written("dóminus", guess(Word { spelling: "dóminus" })) == "DÓ-mi-nus"
   expect written("42", guess(Word { spelling: "42" })) == "42"
 }
+
+test "an ending doesn't give a taught word a syllable that nobody sings" {
+  taught: Readings = Map.of(["JES-se", "RE-ge", "PA-tri-arch"], entry => parse_entry(entry))
+  form = each("JES-se's", "RE-ges", "PA-tri-archs")
+  expect said(form.lower_ascii().replace("-", ""), taught) == form
+}
