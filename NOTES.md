@@ -24,6 +24,7 @@
   starts from is never used until it's accepted.
 - Pronouns, articles, prepositions and auxiliaries of one syllable are unstressed until taught
   otherwise.
+- A taught word's regular forms are familiar too, except for `'s` after "ch", which has to be taught.
 - A chant that the desk would refuse, since a slurred note has no note to join, fits no line. A file
   that holds one still opens, so that it can be revised.
 - A half has one bar, so placing another moves it.

@@ -36,11 +36,11 @@ pub fn reading_of(subject: Word, taught: Readings) -> Reading? {
 fn listed(key: Str, taught: Readings) -> Reading? { taught.get(key) else built_in.get(key) }
 
 // When an ending is a syllable of its own.
-type Sounded = always | after_hiss | after_t_or_d
+type Sounded = always | after_hiss | after_hiss_and_e | after_t_or_d
 
 // These endings never move a stress.
 const endings: [(Str, Sounded); 11] = [
-  ("s", :after_hiss),
+  ("s", :after_hiss_and_e),
   ("es", :after_hiss),
   ("'s", :after_hiss),
   ("ed", :after_t_or_d),
@@ -56,8 +56,9 @@ const endings: [(Str, Sounded); 11] = [
 fn Sounded.applies_after(self, stem: Str) -> Bool {
   match self {
     :always => true
-    :after_hiss =>
-      ["s", "x", "z", "ch", "sh", "se", "ze", "ce", "ge"].any(end => stem.ends_with(end))
+    :after_hiss => ["s", "x", "z", "ch", "sh"].any(end => stem.ends_with(end))
+      or Sounded.after_hiss_and_e.applies_after(stem)
+    :after_hiss_and_e => ["se", "ze", "ce", "ge"].any(end => stem.ends_with(end))
     :after_t_or_d => ["t", "d", "te", "de"].any(end => stem.ends_with(end))
   }
 }
@@ -75,8 +76,11 @@ fn inflected(key: Str, taught: Readings) -> Reading? {
       // Words such as "the" and "for" take no endings.
       if reading.stresses.is_empty() { continue }
 
-      // "Trem-bling" has no more syllables than "trem-ble".
-      absorbs_ending = stem != base and ends_in_syllabic_le(stem)
+      // A taught word's spelling doesn't say if it's like "church's" or like "Enoch's".
+      if ending == "'s" and stem.ends_with("ch") and not built_in.has(stem) { continue }
+
+      // "Trem-bling" has no more syllables than "trem-ble", nor "Jes-se's" than "Jes-se".
+      absorbs_ending = ends_in_sung_e(stem, reading) and (stem != base or sounded is not :always)
       if sounded.applies_after(stem) and not absorbs_ending {
         reading.breaks.push(word.letters(sounded_base(base, ending)).size)
       }
@@ -97,9 +101,11 @@ fn is_vowel(letter: Str) -> Bool {
   unicode.nfd(letter).chars.any(char => char is 'a' | 'e' | 'i' | 'o' | 'u' | 'y' | 'æ' | 'œ')
 }
 
-fn ends_in_syllabic_le(stem: Str) -> Bool {
-  rest = stem.strip_suffix("le") else return false
-  word.letters(rest).last() is some(letter) and not is_vowel(letter)
+// Whether a final e is the only vowel in the word's last syllable.
+fn ends_in_sung_e(stem: Str, reading: Reading) -> Bool {
+  letters = word.letters(stem)
+  last = reading.spans(letters.size).last() else panic("a word has a syllable")
+  stem.ends_with("e") and letters[last.start..].count(letter => is_vowel(letter)) == 1
 }
 
 // A rough reading for the director to correct, with a syllable for each group of vowels. It's never
