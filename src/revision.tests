@@ -69,6 +69,14 @@ test "an erased word's mark doesn't pass to the same word elsewhere" {
     == "sing Lord"
 }
 
+test "when a verse is typed afresh, a mark doesn't pass to the same word elsewhere" {
+  cried = marked_verse("Hear me * I cried to the Lord", [6])
+  expect edited(cried, "{erase_before}O Lord my king * help me") == "O Lord my king help me"
+
+  twice = marked_verse("the Lord is the king", [0])
+  expect edited(twice, "{erase_before}praise the king") == "praise the king"
+}
+
 test "the input's own undo and yank bring back a word's mark" {
   twice = marked_verse("12 Lord * Lord", [0])
   expect edited(twice, "{driver.left.repeat(4)}{erase_before}{each("\x1f", "\x19")}")
