@@ -1,3 +1,4 @@
+import ./chant { Side }
 import ./driver { Desk }
 import ./psalm { Psalm }
 import ./typist { Typist }
@@ -109,15 +110,11 @@ type Short = o | go | god
 type Shorts = List<(Short, MarkKind, u8)> where it.size <= 4
 type Strokes = List<Stroke> where it.size <= 25
 
-test "whatever is typed, marks stay on their own words, or go with a warning" (
-  first: Shorts,
-  second: Shorts,
-  start: u8,
-  strokes: Strokes,
-) {
-  set_time_limit(120s)
-  var original =
-    Verse.parse([first, second].map(half => half.map(each => each.0.name).join(" ")).join(" * "))
+fn text_of(half: Shorts) -> Text { half.map(each => each.0.name).join(" ") }
+
+// Every word has a mark, and a reading that holds its position in the verse.
+fn marked_throughout(first: Shorts, second: Shorts) -> Verse {
+  var original = Verse.parse("{text_of(first)} * {text_of(second)}")
   for at, (_, kind, letter) in first + second {
     edit marked = if at < first.size {
       original.first[at]
@@ -129,6 +126,17 @@ test "whatever is typed, marks stay on their own words, or go with a warning" (
     marked.own_reading = Reading { stresses: [at] }
   }
 
+  original
+}
+
+test "whatever is typed, marks stay on their own words, or go with a warning" (
+  first: Shorts,
+  second: Shorts,
+  start: u8,
+  strokes: Strokes,
+) {
+  set_time_limit(120s)
+  original = marked_throughout(first, second)
   var desk = Desk.new(Psalm { ..Psalm.new(), verses: [Frozen.of(original)] })
   var model = Typist.new(original)
   desk.press("e")
@@ -145,5 +153,36 @@ test "whatever is typed, marks stay on their own words, or go with a warning" (
     expect desk.app.notice.is_empty()
   } else {
     expect desk.screen.contains("The edit removed {lost} hand-placed mark")
+  }
+}
+
+// How many times the word at this position is sung before it, and after it.
+fn copies_around(words: [Word], at: Size) -> (Int, Int) {
+  key = words[at].key()
+  (words[..at].count(each => each.key() == key), words[at + 1..].count(each => each.key() == key))
+}
+
+test "in a verse that's typed afresh, a mark returns only where there's no doubt that it belongs" (
+  first: Shorts,
+  second: Shorts,
+  new_first: Shorts?,
+  new_second: Shorts?,
+) {
+  if second.is_empty() { return }  // A verse with no second half may be divided anywhere.
+
+  original = marked_throughout(first, second)
+  var revision = Revision.new(original)
+  revision.follow("", "")
+  revision.follow("{text_of(new_first else first)} * {text_of(new_second else second)}", "")
+  [typed] = revision.verses() else panic("one line is one verse")
+
+  for side in Side.all {
+    (was, now) = (original.half(side), typed.half(side))
+    if word.join(now) == word.join(was) { expect now == was }
+    for at, heir in now {
+      if heir.marks.is_empty() { continue }
+      source = was.find_where(each => each.own_reading == heir.own_reading)
+      expect source is some(from) and copies_around(was, from) == copies_around(now, at)
+    }
   }
 }
