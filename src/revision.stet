@@ -3,6 +3,7 @@
 // Psalms repeat their words, so comparing the old text with the new can't tell which "Lord" is
 // which. Instead each letter remembers the word that it came from.
 import diff
+import ./chant { Side }
 import ./verse { Verse }
 import ./word { Word }
 
@@ -61,7 +62,11 @@ pub fn Revision.verses(self) -> List<Verse> {
     verses.push(parsed)
   }
 
-  carry_marks(@original.words(), edit words, origins)
+  earlier = @original.words()
+  for (from, to) in same_words(@places_in([@original]), @places_in(verses), origins) {
+    inherit(earlier[from], edit words[to])
+  }
+
   for edit each in reverse verses {
     each.second = words.split_off(words.size - each.second.size)
     each.first = words.split_off(words.size - each.first.size)
@@ -70,26 +75,56 @@ pub fn Revision.verses(self) -> List<Verse> {
   verses
 }
 
-// A word is the same one if its letters came from an earlier word, and still spell it. Between two
-// of those, a word that was erased and typed again gets its marks back too.
-fn carry_marks(earlier: [Word], edit words: [Word], origins: [Size?]) {
-  var from = 0, to = 0
+// A word, and the position of its half among those that were typed.
+data Place { key: Text, half: Int }
+
+fn Revision.places_in(self, verses: [Verse]) -> List<Place> {
+  var places = List<Place>()
+  for at, whole in verses {
+    for side in Side.all {
+      // A verse that had no second half may be divided anywhere.
+      half = 2 * at + if @original.second.is_empty() { 0 } else { Int(side) }
+      for each in whole.half(side) { places.push(Place { key: each.key(), half }) }
+    }
+  }
+
+  places
+}
+
+// Pairs the positions of earlier and later words. A word is the same one if its letters came from
+// an earlier word, and still spell it. Between two of those, it may have been typed again.
+fn same_words(earlier: [Place], later: [Place], origins: [Size?]) -> List<(Int, Int)> {
+  var pairs = List<(Int, Int)>(), from = 0, to = 0
   for at, origin in origins {
     same = origin else continue
-    if same < from or earlier[same].key() != words[at].key() { continue }
+    if same < from or earlier[same].key != later[at].key { continue }
 
-    restore_marks(earlier[from..same], edit words[to..at])
-    inherit(earlier[same], edit words[at])
+    pairs.append(typed_again(earlier[..same], from, later[..at], to))
+    pairs.push((same, at))
     (from, to) = (same + 1, at + 1)
   }
 
-  restore_marks(earlier[from..], edit words[to..])
+  pairs + typed_again(earlier, from, later, to)
 }
 
-fn restore_marks(erased: [Word], edit typed: [Word]) {
-  for change in diff.items(erased.map(each => each.key()), typed.map(each => each.key())) {
-    if change is :same(from, to) { inherit(erased[from], edit typed[to]) }
+// Pairs the words that were erased, from `from` on, with those that were typed, from `to` on. Such
+// a word has to be in the same half, as many times as it was, or it could be any copy.
+fn typed_again(earlier: [Place], from: Int, later: [Place], to: Int) -> List<(Int, Int)> {
+  diff.items(number_copies(earlier[from..]), number_copies(later[to..])).filter_map(change => {
+    :same(erased, typed) = change else return none
+    (from + erased, to + typed)
+  })
+}
+
+// Gives each word its position among its half's copies of it, and how many those are.
+fn number_copies(places: [Place]) -> List<(Place, Int, Int)> {
+  var counts = Map<Place, Int>(), numbered = List<(Place, Int)>()
+  for place in places {
+    counts.increment(place)
+    numbered.push((place, counts[place]))
   }
+
+  numbered.map(((place, position)) => (place, position, counts[place]))
 }
 
 fn inherit(earlier: Word, edit heir: Word) {
