@@ -87,6 +87,14 @@ test "erasing a marked word gives a warning, and typing it again restores the ma
   expect desk.screen.contains("Praise the ‖ Lord!")
 }
 
+test "moving a word that was stressed in one place gives a warning" {
+  var desk = Desk.new(samples.psalm_of(["I will trust in thee"]))
+  desk.press("{right.repeat(2)}w he\x17\x17\x01In thee ")
+  expect desk.screen.contains("This edit removes 1 hand-set reading.")
+  desk.press("\r")
+  expect desk.screen.contains("The edit removed 1 hand-set reading.")
+}
+
 test "a paste that ends its line ends the typing, and Ctrl-R does nothing" {
   var desk = Desk.new(Psalm.new())
   desk.press("\x12O \x1b[200~sing * praises\r\x1b[201~")
