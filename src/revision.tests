@@ -186,3 +186,36 @@ test "in a verse that's typed afresh, a mark returns only where there's no doubt
     }
   }
 }
+
+type Handwork = mark | reading | both
+
+test "an edit gives a warning just when it removes something that was set by hand" (
+  first: Shorts,
+  second: Shorts,
+  strokes: Strokes,
+  handwork: Handwork,
+) {
+  set_time_limit(120s)
+  var original = marked_throughout(first, second)
+  for side in Side.all {
+    for edit each in original.half(side) {
+      if handwork is :mark { each.own_reading = none }
+      if handwork is :reading { each.marks.clear() }
+    }
+  }
+
+  var desk = Desk.new(Psalm { ..Psalm.new(), verses: [Frozen.of(original)] })
+  desk.press("e")
+  for stroke in strokes {
+    if desk.app.draft is not none { desk.press(stroke.keys) }
+  }
+
+  if desk.app.draft is not none { desk.press(driver.escape) }
+
+  // This doesn't name a word's fields, so it also covers any that are added.
+  words = desk.app.psalm.verses.flat_map(each => each.value.words())
+  kept = words.count(
+    each => each != Word { before: each.before, spelling: each.spelling, after: each.after }
+  )
+  expect desk.screen.contains("The edit removed") == (kept < original.words().size)
+}
