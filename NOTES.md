@@ -36,7 +36,8 @@
   verse runs on to the next number, blank line or second divider. Such a paste ends the typing.
 - A mark belongs to its word. Respelling or removing the word removes the mark, with a warning.
   It doesn't pass to the same word elsewhere, but comes back if the word is typed again in its place
-  during that edit: in the same half, and as many times as it was erased there.
+  during that edit: in the same half, and as many times as it was erased there. All of that goes
+  for a reading that was set in one place too.
 - Esc keeps what was typed. A verse that's left blank is removed. Undo lasts until the editor closes.
 - If another program changes the psalm's file, the desk stops saving there and says so. Work that's
   unsaved at the end goes to NAME.TIME.rescued.json in the working folder, or else is printed.

@@ -14,11 +14,11 @@ pub data Cursor { half: Half = Half {}, syllable: Size = 0 }
 type Version { psalm: Psalm, cursor: Cursor }
 
 // The verse at the cursor is being typed. Each key rebuilds it from its original, so a word that's
-// erased and typed again gets its marks back. `lost` counts the marks that haven't come back.
+// erased and typed again gets its marks back. `lost` names what hasn't come back.
 pub type Draft {
   pub readonly editor: Editor,
   revision: Revision,
-  lost: Int = 0,
+  lost: Text? = none,
   before: Frozen<Version>,
 }
 
@@ -152,11 +152,9 @@ pub fn App.retype(edit self, editor: Editor) {
 
   draft.revision.follow(editor.before_cursor, editor.after_cursor)
   verses = draft.revision.verses()
-  lost = draft.revision.original.mark_count() - verses.sum(each => each.mark_count())
+  lost = lost_handwork(draft.revision.original, verses)
   draft.lost = lost
-  if lost > 0 {
-    @tell("This edit removes {hand_marks(lost)}. Undo it afterward with u.")
-  }
+  if lost is some(work) { @tell("This edit removes {work}. Undo it afterward with u.") }
 
   index = @cursor.half.verse
   @psalm.verses[index] = Frozen.of(verses.first() else Verse {})
@@ -174,13 +172,24 @@ pub fn App.retype(edit self, editor: Editor) {
 
 fn hand_marks(count: Int) -> Text { count.with_noun("hand-placed mark", "hand-placed marks") }
 
+// Names what was set by hand in the original, and isn't in the verses that it has become.
+fn lost_handwork(original: Verse, verses: [Verse]) -> Text? {
+  marks = original.mark_count() - verses.sum(each => each.mark_count())
+  readings = original.reading_count() - verses.sum(each => each.reading_count())
+  var lost = List<Text>()
+  if marks > 0 { lost.push(hand_marks(marks)) }
+  if readings > 0 {
+    lost.push(readings.with_noun("hand-set reading", "hand-set readings"))
+  }
+
+  if lost.is_empty() { none } else { lost.join(" and ") }
+}
+
 // A verse that's left blank is removed.
 pub fn App.stop_typing(edit self) {
   draft = @draft.take() else return
   if @psalm.verses[@cursor.half.verse].value.is_blank() { @remove_verse() }
-  if draft.lost > 0 {
-    @tell("The edit removed {hand_marks(draft.lost)}. Undo it with u.")
-  }
+  if draft.lost is some(work) { @tell("The edit removed {work}. Undo it with u.") }
 
   if draft.before.psalm == @psalm { @cursor = draft.before.cursor }
   @record(draft.before)

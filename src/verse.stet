@@ -68,6 +68,9 @@ pub fn Verse.mark_count(self) -> Int {
   @first.sum(each => each.marks.size) + @second.sum(each => each.marks.size)
 }
 
+// How many of its words have a reading for just that place.
+pub fn Verse.reading_count(self) -> Int { @words().count(each => each.own_reading is not none) }
+
 // Places a mark on the syllable, or lifts the one that's there. A half has one bar, so placing a
 // bar moves any other.
 pub fn Verse.toggle_mark(edit self, side: Side, syllable: Syllable, kind: MarkKind) {
