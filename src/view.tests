@@ -100,3 +100,11 @@ test "a paste that ends its line ends the typing, and Ctrl-R does nothing" {
   desk.press("\x12O \x1b[200~sing * praises\r\x1b[201~")
   expect desk.verses() == ["O sing * praises"] and desk.app.draft is none
 }
+
+test "a | that's typed or pasted isn't shown as a bar, and she's told" {
+  var desk = Desk.new(Psalm.new())
+  desk.press("\x1b[200~The Lord is | my shepherd * can I | lack no|thing\r\x1b[201~")
+  expect desk.screen.contains("The Lord is my | shep-herd *")
+  expect desk.screen.contains("can | I lack noth-ing")
+  expect desk.screen.contains("A typed | is left out.")
+}
