@@ -148,3 +148,32 @@ test "with any chant, marks and lessons, each syllable is printed once under its
   set_time_limit(120s)
   proofread(drawn_psalm.build())
 }
+
+type Bar = single | double
+
+fn Bar.text(self) -> Str {
+  if self is :single { "|" } else { "‖" }
+}
+
+test "bars that are typed anywhere in a verse make no difference to its sheet" (
+  insertions: List<(u8, Bar)>,
+) {
+  plain = "12 The Lord is my shepherd : therefore can I lack nothing."
+  var typed = copy plain
+  for (at, bar) in insertions.sorted_by(each => -(each.0 % plain.size)) {
+    typed.insert(at % plain.size, bar.text())
+  }
+
+  expect render(samples.psalm_of([typed])) == render(samples.psalm_of([plain]))
+}
+
+test "a line has only its own bar, even if its file has others in its punctuation" {
+  var source = samples.shepherd()
+  (side, at, bar) = (each(chant.Side.all), each(0..5), each(Bar.all))
+  source.verses[0].edit_value(whole => {
+    whole.half(side)[at].before.add(bar.text())
+    whole.half(side)[at].after.add(bar.text())
+  })
+
+  expect render(source) == render(samples.shepherd())
+}
