@@ -29,7 +29,8 @@
   that holds one still opens, so that it can be revised.
 - A half has one bar, so placing another moves it.
 - In a verse with no `*`, a colon with a space on each side divides the halves.
-- A `|` in typed or pasted text is kept as punctuation. It isn't a bar, though it looks like one.
+- A `|` or `‖` in typed or pasted text is left out, with a notice. One in a file's punctuation isn't
+  shown.
 - Unseen characters in typed or pasted text, such as soft hyphens, are left out.
 - A number that begins a verse isn't sung, and later verses count on from it.
 - Each pasted line is a verse, unless it follows or begins with the divider. In a numbered psalm, a

@@ -154,7 +154,11 @@ pub fn App.retype(edit self, editor: Editor) {
   verses = draft.revision.verses()
   lost = lost_handwork(draft.revision.original, verses)
   draft.lost = lost
-  if lost is some(work) { @tell("This edit removes {work}. Undo it afterward with u.") }
+  if lost is some(work) {
+    @tell("This edit removes {work}. Undo it afterward with u.")
+  } else if word.without_bars(text) != text {
+    @tell("A typed | is left out. To place a bar, stop typing and press | on its syllable.")
+  }
 
   index = @cursor.half.verse
   @psalm.verses[index] = Frozen.of(verses.first() else Verse {})

@@ -33,7 +33,10 @@ fn note_label(note: Note) -> Text {
 
 fn syllable_cell(words: [Word], line: Line, at: Size) -> Cell {
   pointed = line.syllables[at]
-  var text = words[pointed.syllable.word_index].syllable_text(pointed.syllable.span)
+  own = words[pointed.syllable.word_index]
+
+  // A file may have a bar in a word's punctuation.
+  var text = word.without_bars(own.syllable_text(pointed.syllable.span))
   next = line.syllables.get(at + 1)
   is_mid_word = next is some(later) and later.syllable.word_index == pointed.syllable.word_index
   if pointed.notes.is_empty() {

@@ -7,13 +7,15 @@ pub data Verse { number: u32? = none, first: List<Word> = [], second: List<Word>
 
 // Reads "12 first half * second half". With no star, a prayer book's " : " divides the halves.
 pub fn Verse.parse(typed: Str) -> Verse {
-  text = word.tidy(typed)
+  text = clean(typed)
   (head, rest) = text.cut(' ')
   number = parse_number(head)
   body = if number is none { text[..] } else { rest else "" }
   (first, second) = if body.has('*') { body.cut('*') } else { body.cut_text(" : ") }
   Verse { number, first: word.parse_words(first), second: word.parse_words(second else "") }
 }
+
+fn clean(typed: Str) -> Text { word.tidy(word.without_bars(typed)) }
 
 fn parse_number(text: Str) -> u32? { u32.of(try text.trim_suffix(".").parse_digits(10)) }
 
@@ -23,7 +25,7 @@ fn is_numbered(text: Str) -> Bool { parse_number(text.cut(' ').0) is not none }
 // Splits pasted text into verses. Each line is one, unless it follows or begins with the divider.
 // In a numbered psalm, a verse may also run over several lines.
 pub fn split_text(pasted: Str) -> List<Text> {
-  lines = pasted.lines().map(line => word.tidy(line))
+  lines = pasted.lines().map(line => clean(line))
   has_numbers = lines.any(line => is_numbered(line))
   var verses = List<Text>()
   for at, line in lines {

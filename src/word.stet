@@ -184,6 +184,9 @@ pub fn tidy(text: Str) -> Text {
   unicode.words(printable(seen)).join(" ")
 }
 
+// Leaves out what a singer would take for a line's bar.
+pub fn without_bars(text: Str) -> Text { text.replace("|", "").replace("‖", "") }
+
 // Splits text into words, whose texts join to give it back, tidied. An apostrophe between letters
 // belongs to the spelling, but a hyphen or a dash separates two words.
 pub fn parse_words(text: Str) -> List<Word> {
