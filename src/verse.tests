@@ -56,3 +56,9 @@ test "however a paste is split, its verses have all of its letters, in order" (
   expect kept.bytes.filter(byte => not " *:".has(byte))
     == pasted.bytes.filter(byte => not " *:\n".has(byte))
 }
+
+test "a pasted line that follows or begins with the divider stays in its verse" {
+  expect split_text("The Lord\n: my king") == ["The Lord : my king"]
+  expect split_text("He said *\nto me : sing") == ["He said * to me : sing"]
+  expect split_text("He said : sing\n* to me") == ["He said : sing * to me"]
+}
