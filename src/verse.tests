@@ -62,3 +62,33 @@ test "a pasted line that follows or begins with the divider stays in its verse" 
   expect split_text("He said *\nto me : sing") == ["He said * to me : sing"]
   expect split_text("He said : sing\n* to me") == ["He said : sing * to me"]
 }
+
+type Divider = star | colon
+type Spacing = one_line | break_before | break_after
+
+// A verse with a star may also have a spaced colon in either half, as punctuation.
+data Printed { divider: Divider, spacing: Spacing, has_colons: (Bool, Bool) }
+
+test "a pasted psalm has the same verses, on whichever side of each divider its lines break" (
+  psalm: List<Printed>,
+  has_numbers: Bool,
+) {
+  var pasted = "", expected = List<Verse>()
+  for at, printed in psalm {
+    is_starred = printed.divider is :star
+    first = if is_starred and printed.has_colons.0 { "He said : sing" } else { "Sing" }
+    second = if is_starred and printed.has_colons.1 { "to me : amen" } else { "praise" }
+    divider = if is_starred { "*" } else { ":" }
+    before = if printed.spacing is :break_before { "\n  " } else { " " }
+    after = if printed.spacing is :break_after { "\n  " } else { " " }
+    if has_numbers { pasted.add("{at + 1} ") }
+    pasted.add("{first}{before}{divider}{after}{second}\n")
+    expected.push(Verse {
+      number: if has_numbers { u32(at + 1) } else { none },
+      first: word.parse_words(first),
+      second: word.parse_words(second),
+    })
+  }
+
+  expect split_text(pasted).map(text => Verse.parse(text)) == expected
+}
