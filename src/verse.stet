@@ -43,8 +43,13 @@ pub fn split_text(pasted: Str) -> List<Text> {
 }
 
 fn continues(so_far: Str, line: Str, has_numbers: Bool) -> Bool {
-  if is_numbered(line) or (has_divider(so_far) and has_divider(line)) { return false }
-  has_numbers or line.starts_with("*") or so_far.ends_with("*") or so_far.ends_with(" :")
+  if is_numbered(line) { return false }
+
+  // Where the break is at a star, a colon is only punctuation.
+  if so_far.ends_with("*") { return not line.has('*') }
+  if line.starts_with("*") { return not so_far.has('*') }
+  if has_divider(so_far) and has_divider(line) { return false }
+  has_numbers or so_far.ends_with(" :") or line.cut(' ').0 == ":"
 }
 
 pub fn Verse.text(self) -> Text {
