@@ -78,6 +78,12 @@ test "when a verse is typed afresh, a mark doesn't pass to the same word elsewhe
   expect edited(twice, "{erase_before}praise the king") == "praise the king"
 }
 
+test "opening a verse to edit it doesn't divide or number it in another way" {
+  original = Verse.parse(each("He said : sing *", "12* Praise him"))
+  [typed] = retyped(original, original.text()) else panic("one line is one verse")
+  expect typed == original
+}
+
 test "the input's own undo and yank bring back a word's mark" {
   twice = marked_verse("12 Lord * Lord", [0])
   expect edited(twice, "{driver.left.repeat(4)}{erase_before}{each("\x1f", "\x19")}")
