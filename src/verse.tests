@@ -92,3 +92,8 @@ test "a pasted psalm has the same verses, on whichever side of each divider its 
 
   expect split_text(pasted).map(text => Verse.parse(text)) == expected
 }
+
+test "the text that's offered for editing reads as the same verse" (pieces: List<Piece>) {
+  verse = Verse.parse(pieces.map(piece => piece.text).join(""))
+  expect Verse.parse(verse.text()) == verse
+}
