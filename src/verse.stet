@@ -8,10 +8,10 @@ pub data Verse { number: u32? = none, first: List<Word> = [], second: List<Word>
 // Reads "12 first half * second half". With no star, a prayer book's " : " divides the halves.
 pub fn Verse.parse(typed: Str) -> Verse {
   text = clean(typed)
-  (head, rest) = text.cut(' ')
+  (opening, second) = if text.has('*') { text.cut('*') } else { text.cut_text(" : ") }
+  (head, rest) = opening.cut(' ')
   number = parse_number(head)
-  body = if number is none { text[..] } else { rest else "" }
-  (first, second) = if body.has('*') { body.cut('*') } else { body.cut_text(" : ") }
+  first = if number is none { opening } else { rest else "" }
   Verse { number, first: word.parse_words(first), second: word.parse_words(second else "") }
 }
 
@@ -56,7 +56,12 @@ pub fn Verse.text(self) -> Text {
   var parts = List<Text>()
   if @number is some(number) { parts.push("{number}") }
   if not @first.is_empty() { parts.push(word.join(@first)) }
-  if not @second.is_empty() { parts.push("* {word.join(@second)}") }
+  if not @second.is_empty() {
+    parts.push("* {word.join(@second)}")
+  } else if parts.join(" ").contains(" : ") {
+    parts.push("*")  // Without it, the colon would divide the halves.
+  }
+
   parts.join(" ")
 }
 
