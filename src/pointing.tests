@@ -49,3 +49,9 @@ test "a flag says why the line doesn't fit" {
 test "a soft hyphen doesn't make a stressed word of an unstressed syllable" {
   expect sing("can I lack no\u{ad}thing") == "can I=B lack=C noth=A ing=G"
 }
+
+test "a flag doesn't blame an unfamiliar word for a bar that comes after it" {
+  var words = word.parse_words("Melchizedek is the king")
+  words[3].marks.push(Mark { kind: :bar, letter: 0 })
+  expect singing(words, "B C ^A (G) (G) ~G") == "the hand-placed marks don't fit this chant"
+}
