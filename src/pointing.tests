@@ -1,5 +1,5 @@
 import ./chant { Pattern }
-import ./word { Mark }
+import ./word { Mark, MarkKind, Reading }
 
 // Returns each syllable with its closing notes, or else the line's flag.
 fn singing(words: [Word], closing: Str) -> Text {
@@ -54,4 +54,45 @@ test "a flag doesn't blame an unfamiliar word for a bar that comes after it" {
   var words = word.parse_words("Melchizedek is the king")
   words[3].marks.push(Mark { kind: :bar, letter: 0 })
   expect singing(words, "B C ^A (G) (G) ~G") == "the hand-placed marks don't fit this chant"
+}
+
+// Every way to say a word in up to four syllables of one letter. No tone needs more than three.
+fn short_readings() -> List<Reading> {
+  var readings = List<Reading>()
+  for count in 1..=4 {
+    letters = List.filled_by(count, at => Size(at))
+    for bits in 0..1 << count {
+      readings.push(Reading {
+        breaks: letters[1..],
+        stresses: letters.filter(at => (bits >> at) & 1 == 1),
+      })
+    }
+  }
+
+  readings
+}
+
+type Familiar = the | king | mercy
+type Tail = List<(Familiar, MarkKind?)> where it.size <= 6
+
+test "a flag asks for a word to be taught just when some reading of it would make the line fit" (
+  tail: Tail,
+  tone: u8,
+  side: chant.Side,
+) {
+  var words = [Word { spelling: "Ogah" }] + tail.map(((familiar, kind)) => Word {
+    spelling: familiar.name,
+    marks: if kind is some(placed) { [Mark { kind: placed, letter: 0 }] } else { [] },
+  })
+
+  closing = chant.tones[tone % chant.tones.size].pattern(side).closing
+  flag = point(syllables_of(words, Map()), closing).flag else return
+
+  would_help = short_readings().any(reading => {
+    words[0].own_reading = reading
+    point(syllables_of(words, Map()), closing).flag is none
+  })
+
+  expect (flag == :unfamiliar(0)) == would_help
+  expect flag is not :too_short(_)
 }
