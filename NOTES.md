@@ -20,8 +20,9 @@
 
 ## Other rules
 - A short line may have no recitation, and a plain note may fall on a stressed syllable.
-- An unfamiliar word flags its line only if the closing can't be fitted after it. The guess that `w`
-  starts from is never used until it's accepted.
+- An unfamiliar word flags its line only if the closing can't be fitted after it. The flag doesn't
+  name the word if the fault is in what follows it. The guess that `w` starts from is never used
+  until it's accepted.
 - Pronouns, articles, prepositions and auxiliaries of one syllable are unstressed until taught
   otherwise.
 - A taught word's regular forms are familiar too, except for `'s` after "ch", which has to be taught.

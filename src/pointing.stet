@@ -273,12 +273,14 @@ fn why_unfit(syllables: [Syllable], closing: [Note]) -> Flag {
   if not is_singable(closing) { return :unsingable_chant }
 
   in_reach = syllables.last_items(closing.size)
-  if in_reach.last_where(syllable => syllable.stress is :unknown) is some(unknown) {
-    return :unfamiliar(unknown.word_index)
-  }
-
   needed = closing.count(note => note.kind.needs_syllable)
-  if syllables.size < needed { return :too_short(needed) }
+  if in_reach.find_last_where(syllable => syllable.stress is :unknown) is some(at) {
+    // At best the word turns out to have a stressed syllable for each note.
+    at_best = List.filled(closing.size, Syllable { stress: :stressed }) + in_reach[at + 1..]
+    if fit.latest(at_best, closing) is not none { return :unfamiliar(in_reach[at].word_index) }
+  } else if syllables.size < needed {
+    return :too_short(needed)
+  }
 
   has_marks = syllables.any(syllable => syllable.has_hand_bar or syllable.has_hand_accent)
   if has_marks { :hand_marks_conflict } else { :stresses_conflict }
