@@ -135,6 +135,14 @@ test "a verse that's half typed survives Ctrl-C" with scenarios {
   })
 }
 
+test "the blank verse that Enter begins isn't saved" with scenarios {
+  with_desk(() => {
+    desk = open_desk("new.json")
+    press(desk, "Praise the Lord\r", "Praise the | Lord")
+    expect becomes_true(2s, () => read_file("new.json") == read_file("half.json"))
+  })
+}
+
 test "p writes the sheet under its title" with scenarios {
   with_desk(() => {
     desk = open_desk("./23.json")
