@@ -1,4 +1,5 @@
 // These tests run the real main on a simulated machine.
+import tasks
 import extra/tui
 import server/scenarios {
   CommandResult, HostProcess, becomes_true, read_file, run_command, start_command,
@@ -140,6 +141,31 @@ test "the blank verse that Enter begins isn't saved" with scenarios {
     desk = open_desk("new.json")
     press(desk, "Praise the Lord\r", "Praise the | Lord")
     expect becomes_true(2s, () => read_file("new.json") == read_file("half.json"))
+  })
+}
+
+table Typing | keys: Str {
+  add        | "a"
+  insert     | "i"
+  retype     | "e"
+  word       | "Sing "
+  star       | "*"
+  erase      | "\x15"
+  enter      | "\r"
+}
+
+type Typings = List<Typing> where it.size <= 6
+
+test "after a pause, the file is just as it would be if the editor were closed" (typings: Typings)
+    with scenarios {
+  set_time_limit(120s)
+  with_desk(() => {
+    desk = open_desk("23.json")
+    desk.type_text(typings.map(typing => typing.keys).join(""))
+    _ = tasks.sleep(2s)
+    while_open = read_file("23.json")
+    desk.type_text("\x03")
+    expect desk.wait_for_exit(2s) == 130 and read_file("23.json") == while_open
   })
 }
 
