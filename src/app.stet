@@ -199,6 +199,14 @@ pub fn App.stop_typing(edit self) {
   @record(draft.before)
 }
 
+// The psalm as it would be if the typing stopped now.
+pub fn App.psalm_to_save(self) -> Psalm {
+  var work = @psalm
+  index = @cursor.half.verse
+  if @draft is not none and work.verses[index].value.is_blank() { _ = work.verses.remove(index) }
+  work
+}
+
 // After a new verse, this begins another.
 pub fn App.submit_verse(edit self) {
   goes_on = @draft is some(draft)

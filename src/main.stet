@@ -39,10 +39,11 @@ fn print_sheet(path: Path) -> u8 {
 
 // The editor keeps working after a failed save, and tries again.
 fn autosave(path: Path, edit state: State) {
-  if not state.file.is_behind(state.app.psalm) { return }
+  work = state.app.psalm_to_save()
+  if not state.file.is_behind(work) { return }
   if ui.every("save", save_interval) {
     state.save_error = ""
-    state.file.save(path, state.app.psalm) catch e { state.save_error = "NOT SAVED: {e}" }
+    state.file.save(path, work) catch e { state.save_error = "NOT SAVED: {e}" }
   }
 
   if not state.save_error.is_empty() { ui.text(state.save_error, style: ui.theme().error) }
@@ -112,10 +113,10 @@ fn edit_psalm(options: Options) -> u8 {
     io.report(1, "pointing: can't use the terminal: {e}")
   }
 
-  state.app.stop_typing()
-  state.file.save(path, state.app.psalm) catch e {
+  work = state.app.psalm_to_save()
+  state.file.save(path, work) catch e {
     Log.line("pointing: can't save: {e}")
-    rescue(stem_of(options.file), state.app.psalm)
+    rescue(stem_of(options.file), work)
     return 1
   }
 
