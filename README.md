@@ -59,7 +59,7 @@ These hold for every half-verse and every chant, from its stored words to its po
 - An accent is only on a syllable that's stressed, or that you accented yourself.
 - A line is flagged exactly when there's no way to fit the closing that obeys your marks and avoids
   unfamiliar words, or a file's chant has a slurred note with no note to join. Otherwise no such way
-  would put the bar later. The list of flagged lines misses none.
+  would put the bar or an accent later. The list of flagged lines misses none.
 - Choosing or describing a chant changes no word, stress or hand-placed mark.
 
 The proofs are about calls that return, so they don't rule out a crash. They start after typed text

@@ -157,6 +157,13 @@ pub fn point(syllables: [Syllable], closing: [Note]) -> Line {
     }
   }
 
+  // The accents are worked back from the last stresses: no way to fit the line has a later one.
+  claim if result.flag is none {
+    fit.latest(syllables, closing) is some(starts) and every n, note in closing {
+      if note.kind is :accented { result.syllables.get(starts[n])?.has_accent == true }
+    }
+  }
+
   // A line that isn't flagged has a bar and an accent, and the choir sings its whole closing.
   claim if result.flag is none {
     (any pointed in result.syllables { pointed.has_bar })
@@ -209,6 +216,9 @@ fn sung(syllables: [Syllable], closing: [Note], starts: [Size]) -> List<Pointed>
   claim result.size == syllables.size and is_pointed_so_far(result, syllables, starts[0])
   claim omits_only_spares(notes_of(result), closing)
   claim any pointed in result { pointed.has_accent }
+  claim every n, note in closing {
+    if note.kind is :accented { starts[n] < result.size and result[starts[n]].has_accent }
+  }
 
   var line =
     syllables[..starts[0]].map(syllable => Pointed { syllable, has_bar: false, has_accent: false })

@@ -118,6 +118,10 @@ pub fn Psalm.choose_chant(edit self, take chosen: Chant) {
 pub fn Psalm.define_chant(edit self, defined: Chant, replaces: Size?) {
   claim identical(self, Psalm { ..old self, chant: defined, own_chants: @own_chants })
 
+  // Her other chants are kept.
+  claim @own_chants.has(defined)
+    and every at, earlier in old @own_chants { replaces == at or @own_chants.get(at) == earlier }
+
   if replaces is some(at) { @own_chants[at] = defined } else { @own_chants.push(defined) }
   @choose_chant(defined)
 }
