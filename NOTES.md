@@ -8,6 +8,23 @@
   to the stresses.
 - **What does "prints" mean?** The sheet is plain text, in a file or on standard output. The program
   doesn't talk to a printer.
+- **Should a typed hyphen be a syllable break?** It separates two words, as in "loving-kindness". So
+  "no-thing" and "up-on" are two words each, and can get an accent on the wrong part, with no flag.
+  The alternative is to read the parts as one word when together they spell a familiar one.
+- **Should a typed `|` place a bar?** It's left out, with a notice. The alternative is to make it a
+  hand-placed bar, so that a psalm that's already pointed could be pasted.
+- **What is a second `*` in a verse?** It's punctuation in the second half, though on the sheet it
+  looks like the divider. The alternative is to flag the line, or to begin another verse.
+- **Which gets a syllable first, a spare note or a later slurred one?** The spare note does, unless
+  the slurred one would then join it. So `^A (G) F ~E` sings "right-eous-ness" as A, G, F~E. The
+  alternative is A, F, E. The six tones are the same either way.
+- **Should Ctrl-C abandon the verse that's being typed?** It saves what's in the box. So erasing a
+  verse and then pressing Ctrl-C removes it and its marks for good, since undo ends with the editor.
+  The alternative is to put the verse back, and lose what was typed.
+- **Should `p` ask before it replaces a sheet?** It doesn't, so changes made to a sheet by hand are
+  lost, and psalms of one name in two folders share a sheet.
+- **May the psalm's file be a link that leads out of the working folder?** It's refused at the start.
+  Allowing it would widen the limits in package.stet.
 
 ## Rules that must always hold
 1. Every syllable is sung exactly once, and in order.
@@ -25,7 +42,8 @@
   until it's accepted.
 - Pronouns, articles, prepositions and auxiliaries of one syllable are unstressed until taught
   otherwise.
-- A taught word's regular forms are familiar too, except for `'s` after "ch", which has to be taught.
+- A taught word's regular forms are familiar too, except for `'s` after "ch". An "-ed" is sounded
+  only after t or d, so "ag-ed" and "learn-ed" have to be taught.
 - A chant that the desk would refuse, since a slurred note has no note to join, fits no line. A file
   that holds one still opens, so that it can be revised.
 - A half has one bar, so placing another moves it.
@@ -36,10 +54,11 @@
 - A number that begins a verse isn't sung, and later verses count on from it.
 - Each pasted line is a verse, unless it follows or begins with the divider. In a numbered psalm, a
   verse runs on to the next number, blank line or second divider. Such a paste ends the typing.
+  A paste does nothing unless a verse or a field is being typed.
 - A mark belongs to its word. Respelling or removing the word removes the mark, with a warning.
   It doesn't pass to the same word elsewhere, but comes back if the word is typed again in its place
-  during that edit: in the same half, and as many times as it was erased there. All of that goes
-  for a reading that was set in one place too.
+  during that edit: in the same half, if the verse had two, and as many times as it was erased
+  there. The same goes for a reading that was set in one place.
 - Esc keeps what was typed. A verse that's left blank is removed. Undo lasts until the editor closes.
 - If another program changes the psalm's file, the desk stops saving there and says so. Work that's
   unsaved at the end goes to NAME.TIME.rescued.json in the working folder, or else is printed.

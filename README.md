@@ -73,8 +73,8 @@ a line is laid out.
   be there once and in order, under its own notes, along with each bar and flag. That reading
   ignores spaces, hyphens and colors.
 - **Marks under editing.** After each random key, a model checks the word and letter that each mark
-  is on, that none went without a warning, and what undo and redo bring back. When a verse is
-  typed afresh, no mark may return in the other half, or on another copy of its word.
+  is on, that none went without a warning, and what undo and redo bring back. When both halves
+  of a verse are typed afresh, no mark may return in the other half, or on another copy of its word.
 - Splitting text into verses and words, finding a word in the desk's list or by its ending, the
   reason that a flag gives, and the dialogs.
 - Saving, with failing disks and two desks on one file.
