@@ -1,5 +1,7 @@
 // Psalms for the other tests.
-import ./psalm { Psalm }
+import ./chant { Side }
+import ./proofreader
+import ./psalm { Half, Psalm }
 import ./verse { Verse }
 
 pub fn psalm_of(verses: [Str]) -> Psalm {
@@ -12,3 +14,21 @@ pub fn shepherd() -> Psalm {
     "He shall feed me in a green pasture, * and lead me forth beside the waters of comfort.",
   ])
 }
+
+// Returns a half of the first verse with its bar and closing notes, or else its flag.
+pub fn singing(source: Psalm, side: Side = :second) -> Text {
+  (words, line) = (source.words(Half { side }), source.line(Half { side }))
+  if line.flag is some(flag) { return "! {flag.message(words)}" }
+
+  parts = line.syllables.map(pointed => {
+    stack = proofreader.syllable_stack(words, pointed)
+    bar = if pointed.has_bar { "| " } else { "" }
+    notes = if stack.above.is_empty() { "" } else { "={stack.above}" }
+    "{bar}{stack.below.trim()}{notes}"
+  })
+
+  parts.join(" ")
+}
+
+// The same for a second half, under Tone 8G.
+pub fn sing(second_half: Str) -> Text { singing(psalm_of(["O praise the Lord * {second_half}"])) }

@@ -108,3 +108,11 @@ test "a | that's typed or pasted isn't shown as a bar, and she's told" {
   expect desk.screen.contains("can | I lack noth-ing")
   expect desk.screen.contains("A typed | is left out.")
 }
+
+test "a hyphened word is shown and edited as it was typed" {
+  typed = "The Lord is my shep-herd; * therefore can I lack no-thing."
+  var desk = Desk.new(samples.psalm_of([typed]))
+  expect desk.screen.contains("my | shep-herd; *") and desk.screen.contains("| I lack no-thing.")
+  desk.press("e")
+  expect desk.screen.contains(typed)
+}
