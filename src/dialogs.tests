@@ -1,4 +1,5 @@
 import ./driver { Desk, down, escape, left, right, up }
+import ./psalm { Half }
 import ./samples
 
 test "an unfamiliar word is taught once, starting from a guess" {
@@ -28,6 +29,31 @@ test "a word can be stressed in one place only" {
   desk.press("{down}{right.repeat(4)}w h")
   expect desk.screen.contains("I will | trust in thee *") and desk.screen.contains("^A~G")
   expect desk.app.psalm.taught.is_empty()
+}
+
+fn Desk.stresses(self, half: Half) -> List<Bool> {
+  @app.psalm.line(half).syllables.map(pointed => pointed.syllable.stress is :stressed)
+}
+
+type Part = Size where it < 4
+type Lessons = List<(Part, app.Reach)> where it.size <= 5
+
+test "a stress that's set on a hyphened word takes effect there, and on no other word" (
+  lessons: Lessons,
+) {
+  set_time_limit(120s)
+  var desk = Desk.new(samples.psalm_of(["no-thing up-on * nothing upon no thing up on"]))
+  var here = [true, false, false, true], elsewhere = [true, false, false, true]
+  for (part, reach) in lessons {
+    desk.press("{left.repeat(3)}{right.repeat(part)}w {if reach is :here { "h" } else { "\r" }}")
+    here[part] = not here[part]
+    if reach is :everywhere {
+      for at in [part, part ^ 1] { elsewhere[at] = here[at] }
+    }
+
+    expect desk.stresses(Half { side: :first }) == here
+    expect desk.stresses(Half { side: :second }) == elsewhere[..] + [true, true, true, false]
+  }
 }
 
 test "the menu counts each chant's flags, and a choice says which marks it can't obey" {
