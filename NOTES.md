@@ -1,6 +1,9 @@
 # Notes
 
 ## Open questions about the spec
+- **May only some of the parts that hyphens join be one word?** It's taken to be all or none. So
+  "lov-ing-kind-ness" is flagged for "ness", and "good-for-no-thing" is accented on "thing" with no
+  flag. The alternative is to look for familiar words among the parts, which needs a rule for ties.
 - **What is a spare note?** It's taken to be a note that is sung only when there's a syllable left
   for it, like the hollow note of a Gregorian tone. So a pattern also has plain notes, which always
   take a syllable, and slurred notes, without which few lines that end on a stress would fit.
@@ -8,9 +11,6 @@
   to the stresses.
 - **What does "prints" mean?** The sheet is plain text, in a file or on standard output. The program
   doesn't talk to a printer.
-- **Should a typed hyphen be a syllable break?** It separates two words, as in "loving-kindness". So
-  "no-thing" and "up-on" are two words each, and can get an accent on the wrong part, with no flag.
-  The alternative is to read the parts as one word when together they spell a familiar one.
 - **Should a typed `|` place a bar?** It's left out, with a notice. The alternative is to make it a
   hand-placed bar, so that a psalm that's already pointed could be pasted.
 - **What is a second `*` in a verse?** It's punctuation in the second half, though on the sheet it
@@ -28,7 +28,8 @@
 
 ## Rules that must always hold
 1. Every syllable is sung exactly once, and in order.
-2. The desk never proposes an accented note on an unstressed syllable.
+2. The desk never proposes an accented note on an unstressed syllable, and my words stay as I
+   spelled them.
 3. A line is flagged if it can't fit the chant, and only then.
 4. A mark that I placed is obeyed, or else its line is flagged and still shows the mark.
 5. Choosing another chant never changes my words or my marks.
@@ -44,6 +45,10 @@
   otherwise.
 - A taught word's regular forms are familiar too, except for `'s` after "ch". An "-ed" is sounded
   only after t or d, so "ag-ed" and "learn-ed" have to be taught.
+- Parts are joined by one hyphen, plain or typeset, with nothing else between them. `--` is a dash.
+- On a familiar word that's typed in parts, `w` teaches the whole word, starting at the chosen part.
+  It can add a break, but can't remove one that's at a hyphen. What was taught of a part by itself,
+  such as "thing", doesn't apply inside such a word.
 - A chant that the desk would refuse, since a slurred note has no note to join, fits no line. A file
   that holds one still opens, so that it can be revised.
 - A half has one bar, so placing another moves it.

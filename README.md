@@ -30,6 +30,12 @@ on with the next verse, or paste a whole psalm. Esc stops typing, and then these
 | `t` `p` | Set the title. Write the sheet to 23.sheet.txt, in the working folder. |
 | `u` `r` `?` `q` | Undo, redo, help and quit. |
 
+A familiar word may be typed with hyphens between its syllables, as in "no-thing" or "sal-va-tion".
+Each part then takes its syllable's stress, and `w` sets the whole word's. The limit is that there
+must be just one part for each syllable, and that all the joined parts must spell one word.
+Otherwise they're separate words, as in "loving-kindness". So "sal-vation" is flagged for "vation",
+and "good-for-no-thing" is accented on "thing" until you correct it.
+
 The desk knows about a thousand of the English Psalter's words, with their regular endings, and six
 Gregorian tones. Describe each half of a chant as its reciting note, a colon and its closing, such
 as `C: B C ^A (G) ~G`:
@@ -50,6 +56,8 @@ These hold for every half-verse and every chant, from its stored words to its po
 - Its syllables take in every letter of every word, once and in order.
 - They're divided and stressed as each word's reading says. A reading that you set in one place wins
   over one that you taught, which wins over the desk's own. A word with no reading is unfamiliar.
+- Where hyphened parts spell a familiar word of as many syllables, each is one syllable with that
+  syllable's stress, unless you set its reading in that place. Other parts are read by themselves.
 - Each of your marks is in the pointing, on the syllable that has its letter. No other mark counts
   as yours, and a flagged line has no other marks and no notes.
 - A line that isn't flagged has exactly one bar, and at least one accent. The syllables before the
@@ -75,8 +83,8 @@ a line is laid out.
 - **Marks under editing.** After each random key, a model checks the word and letter that each mark
   is on, that none went without a warning, and what undo and redo bring back. When both halves
   of a verse are typed afresh, no mark may return in the other half, or on another copy of its word.
-- Splitting text into verses and words, finding a word in the desk's list or by its ending, the
-  reason that a flag gives, and the dialogs.
+- Splitting text into verses and words, telling a hyphen from a dash, finding a word in the desk's
+  list or by its ending, the reason that a flag gives, and the dialogs.
 - Saving, with failing disks and two desks on one file.
 
 The word list and the tones haven't been checked against a dictionary or a chant book.

@@ -2,6 +2,7 @@
 import extra/tui { Editor }
 import ./chant { Chant }
 import ./chant_form { ChantForm }
+import ./hyphens
 import ./lesson { Lesson }
 import ./psalm { Half, Psalm }
 import ./revision { Revision }
@@ -231,7 +232,7 @@ pub fn App.delete_verse(edit self) {
 
 pub fn App.open_lesson(edit self) {
   syllable = @syllable_at(@cursor.syllable) else return
-  @dialog = :lesson(Lesson.new(@psalm.words(@cursor.half)[syllable.word_index], @psalm.taught))
+  @dialog = :lesson(Lesson.new(@psalm.words(@cursor.half), syllable.word_index, @psalm.taught))
 }
 
 pub type Reach = everywhere | here
@@ -241,17 +242,16 @@ pub fn App.teach(edit self, reading: Reading, reach: Reach) {
   syllable = @syllable_at(@cursor.syllable) else panic("a lesson is about the word at the cursor")
   before = @version()
   half = @cursor.half
+  words = copy @psalm.words(half)
+  whole = hyphens.whole_word(words, syllable.word_index, @psalm.taught)
   if reach is :everywhere {
-    @psalm.taught[@psalm.words(half)[syllable.word_index].key()] = reading
+    @psalm.taught[hyphens.fuse(words[whole.start..whole.end]).key()] = reading
   }
 
-  @psalm.verses[half.verse].edit_value(each => {
-    each.half(half.side)[syllable.word_index].own_reading = if reach is :here {
-      reading
-    } else {
-      none
-    }
-  })
+  // If the word now has more syllables than parts, what was taught wouldn't apply here.
+  is_own = reach is :here or hyphens.whole_word(words, syllable.word_index, @psalm.taught) != whole
+  own: Reading? = if is_own { reading } else { none }
+  @psalm.verses[half.verse].edit_value(each => each.set_reading(half.side, whole, own))
 
   @dialog = none
   @go_to(half)

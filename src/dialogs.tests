@@ -31,6 +31,20 @@ test "a word can be stressed in one place only" {
   expect desk.app.psalm.taught.is_empty()
 }
 
+test "a hyphened word is taught whole, keeps its hyphen's break, and may get another" {
+  var desk = Desk.new(samples.psalm_of(["praise him ev-ery"]))
+  desk.press("{right}w-")
+  expect desk.screen.contains("ev - ery")
+  desk.press("{right.repeat(2)}- {each("h", "\r")}")
+  expect samples.singing(desk.app.psalm, :first) == "praise him ev- er | y=^D~C"
+}
+
+test "the parts of an unfamiliar word are taught one at a time" {
+  var desk = Desk.new(samples.psalm_of(["he is my sal-vation"]))
+  desk.press("w\r")
+  expect desk.app.psalm.taught.keys() == ["vation"] and desk.screen.contains("sal-| va-tion")
+}
+
 fn Desk.stresses(self, half: Half) -> List<Bool> {
   @app.psalm.line(half).syllables.map(pointed => pointed.syllable.stress is :stressed)
 }

@@ -17,6 +17,7 @@ pub table Term | text: Str {
   mercy        | "mercy"
   evil         | "evil"
   hyphenated   | "loving-kindness"
+  in_parts     | "no-thing"
   greek        | "σοφία"
   combining    | "do\u{301}minus"
   wide         | "詩篇"

@@ -1,15 +1,33 @@
 // A word whose breaks and stresses the director is setting, a key at a time.
+import ./hyphens
 import ./lexicon { Readings }
 import ./word { Reading, Word }
 
-// `letter` is the one under the cursor.
-pub data Lesson { spelling: Text, reading: Reading, letter: Size = 0 }
+pub data Lesson {
+  spelling: Text,
+  reading: Reading = Reading {},
+  typed_breaks: List<Size> = [],  // Where the verse has hyphens, which a lesson can't remove.
+  letter: Size = 0,               // The one under the cursor.
+}
 
-pub fn Lesson.new(subject: Word, taught: Readings) -> Lesson {
-  Lesson {
-    spelling: subject.spelling,
-    reading: lexicon.reading_of(subject, taught) else lexicon.guess(subject),
+// A word that was typed in parts, such as "no-thing", is taught whole. The cursor starts on the
+// part that's at `chosen`.
+pub fn Lesson.new(words: [Word], chosen: Size, taught: Readings) -> Lesson {
+  whole = hyphens.whole_word(words, chosen, taught)
+  parts = words[whole.start..whole.end]
+  var lesson = Lesson { spelling: hyphens.fuse(parts).spelling }, start: Size = 0
+  for at, known in hyphens.readings_of(parts, taught) {
+    if whole.start + at == chosen { lesson.step(start) }
+    if at > 0 { lesson.typed_breaks.push(start) }
+
+    reading = known else lexicon.guess(parts[at])
+    lesson.reading.breaks.append(reading.breaks.map(letter => Size(start + letter)))
+    lesson.reading.stresses.append(reading.stresses.map(letter => Size(start + letter)))
+    start += parts[at].letter_count()
   }
+
+  lesson.reading.breaks.append(lesson.typed_breaks)
+  lesson
 }
 
 pub fn Lesson.spans(self) -> List<word.Span> { @reading.spans(word.letters(@spelling).size) }
@@ -20,6 +38,7 @@ pub fn Lesson.step(edit self, distance: Int) {
 
 // Adds or removes the break before the cursor.
 pub fn Lesson.toggle_break(edit self) {
+  if @typed_breaks.has(@letter) { return }
   if @reading.breaks.has(@letter) {
     @reading.breaks = @reading.breaks.filter(at => at != @letter)
   } else if @letter > 0 {

@@ -1,6 +1,7 @@
 // Points one half of a verse: says what each syllable is sung to, or why the line can't be sung.
 import ./chant { Note, is_singable }
 import ./fit { is_fitting }
+import ./hyphens
 import ./lexicon { Readings }
 import ./word { Syllable, Word, is_marked_as, is_read_as }
 
@@ -54,7 +55,7 @@ pub fn syllables_of(words: [Word], taught: Readings) -> List<Syllable> {
   claim spell_out(result, words.map(each => each.letter_count()))
   claim every syllable in result {
     words.get(syllable.word_index) is some(own)
-      and is_read_as(syllable, lexicon.reading_of(own, taught))
+      and is_read_as(syllable, hyphens.readings_of(words, taught)[syllable.word_index])
       and is_marked_as(syllable, own.marks)
   }
 
@@ -70,11 +71,12 @@ pub fn syllables_of(words: [Word], taught: Readings) -> List<Syllable> {
     every before in 0..at { is_before(result[before], later) }
   }
 
+  readings = hyphens.readings_of(words, taught)
   var syllables = List<Syllable>()
   for word_index, each in words {
     invariant spell_out(syllables, words[..word_index].map(done => done.letter_count()))
 
-    syllables.append(each.syllables(lexicon.reading_of(each, taught), word_index))
+    syllables.append(each.syllables(readings[word_index], word_index))
   }
 
   spec counts = words.map(each => each.letter_count())

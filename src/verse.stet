@@ -1,6 +1,7 @@
 // A verse in two halves, and the changes to it that affect its hand marks.
 import ./chant { Side }
-import ./word { Mark, MarkKind, Syllable, Word }
+import ./hyphens { Parts }
+import ./word { Mark, MarkKind, Reading, Span, Syllable, Word }
 
 // `number` is set only if one was typed. Other verses count on from the one before.
 pub data Verse { number: u32? = none, first: List<Word> = [], second: List<Word> = [] }
@@ -99,6 +100,15 @@ pub fn Verse.toggle_mark(edit self, side: Side, syllable: Syllable, kind: MarkKi
   }
 
   words[syllable.word_index].place_mark(Mark { kind, letter: syllable.span.start })
+}
+
+// Sets or clears how a word is said in this one place. Each of its parts keeps its own share.
+pub fn Verse.set_reading(edit self, side: Side, whole: Parts, reading: Reading?) {
+  var span = Span {}
+  for edit part in @half(side)[whole.start..whole.end] {
+    span = Span { start: span.end, end: span.end + part.letter_count() }
+    part.own_reading = reading?.within(span)
+  }
 }
 
 pub fn Verse.clear_marks(edit self, side: Side) {

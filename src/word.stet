@@ -79,6 +79,14 @@ pub spec fn lies_between(span: Span, breaks: [Size]) -> Bool {
 
 pub fn Reading.is_stressed(self, span: Span) -> Bool { @stresses.any(letter => span.has(letter)) }
 
+// The reading of just these letters, as a word of their own.
+pub fn Reading.within(self, span: Span) -> Reading {
+  Reading {
+    breaks: @breaks.filter(at => span.start < at < span.end).map(at => Size(at - span.start)),
+    stresses: @stresses.filter(at => span.has(at)).map(at => Size(at - span.start)),
+  }
+}
+
 pub fn Word.has_mark(self, kind: MarkKind, span: Span) -> Bool {
   @marks.any(mark => mark.kind == kind and span.has(mark.letter))
 }
@@ -188,7 +196,7 @@ pub fn tidy(text: Str) -> Text {
 pub fn without_bars(text: Str) -> Text { text.replace("|", "").replace("‖", "") }
 
 // Splits text into words, whose texts join to give it back, tidied. An apostrophe between letters
-// belongs to the spelling, but a hyphen or a dash separates two words.
+// belongs to the spelling, but a hyphen or a dash separates two words, even in "no-thing".
 pub fn parse_words(text: Str) -> List<Word> {
   tidied = tidy(text)
   all = letters(tidied)
