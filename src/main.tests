@@ -2,8 +2,9 @@
 import tasks
 import extra/tui
 import server/scenarios {
-  CommandResult, HostProcess, becomes_true, read_file, run_command, start_command,
+  CommandResult, HostProcess, becomes_true, read_file, run_command, start_command, write_file,
 }
+import ./driver
 import ./samples
 
 fn with_desk(scene: fn()) {
@@ -81,12 +82,14 @@ test "a file that isn't a psalm is left alone" with scenarios {
   })
 }
 
-fn saved_marks(name: Str) -> Int {
-  saved = Psalm.from_json(read_file(name) else panic("{name} is missing")) catch _ {
+fn saved_psalm(name: Str) -> Psalm {
+  Psalm.from_json(read_file(name) else panic("{name} is missing")) catch _ {
     panic("{name} is damaged")
   }
+}
 
-  saved.verses.sum(verse => verse.value.mark_count())
+fn saved_marks(name: Str) -> Int {
+  saved_psalm(name).verses.sum(verse => verse.value.mark_count())
 }
 
 test "the last key's work is saved, however the editor is left" with scenarios {
@@ -187,5 +190,54 @@ test "a new psalm borrows the words that another was taught" with scenarios {
     press(open_desk("111.json --borrow 110.json"), "Et Dóminus", "Et | Dó-mi-nus")
     expect run_command("111.json --borrow list").stderr.contains("can't borrow")
     expect run_command("23.json --print --borrow 110.json").exit_code == 2
+  })
+}
+
+table Exit | code: Int {
+  ctrl_c   | 130
+  hangup   | 129
+  kill     | 137
+}
+
+fn end_desk(desk: HostProcess, exit: Exit) {
+  match exit {
+    :ctrl_c => desk.type_text("\x03")
+    :hangup => desk.signal(:hup)
+    :kill => desk.signal(:kill)
+  }
+
+  expect desk.wait_for_exit(10s) == exit.code
+}
+
+// Makes three.json, with an accent by hand in its second verse, and leaves the cursor there.
+fn open_three() -> (HostProcess, Psalm) {
+  three = samples.psalm_of(["Praise the Lord", "7 Sing to the Lord * O my soul", "Bless his name"])
+  write_file("three.json", three.to_json())
+  desk = open_desk("three.json")
+  desk.type_text("{driver.down.repeat(2)}^")
+  expect becomes_true(2s, () => saved_marks("three.json") == 1)
+  (desk, saved_psalm("three.json"))
+}
+
+test "an erased verse is still in the file, however the desk ends" with scenarios {
+  exit = each(Exit.all)
+  with_desk(() => {
+    (desk, marked) = open_three()
+    press(desk, "e\x15", "Undo it afterward")
+    _ = tasks.sleep(3s)
+    end_desk(desk, exit)
+    expect saved_psalm("three.json") == marked
+  })
+}
+
+test "Esc or Enter removes an erased verse, and undo brings it back" with scenarios {
+  (key, is_undone) = (each(driver.escape, "\r"), each(false, true))
+  with_desk(() => {
+    (desk, marked) = open_three()
+    press(desk, "e\x15{key}", "The edit removed")
+    if is_undone { desk.type_text("u") }
+    end_desk(desk, :ctrl_c)
+    expect saved_psalm("three.json").verses
+      == if is_undone { marked.verses } else { [marked.verses[0], marked.verses[2]] }
   })
 }
