@@ -6,6 +6,7 @@ import server/scenarios {
 }
 import ./driver
 import ./samples
+import ./verse { Verse }
 
 fn with_desk(scene: fn()) {
   saved = samples.shepherd().to_json()
@@ -239,5 +240,72 @@ test "Esc or Enter removes an erased verse, and undo brings it back" with scenar
     end_desk(desk, :ctrl_c)
     expect saved_psalm("three.json").verses
       == if is_undone { marked.verses } else { [marked.verses[0], marked.verses[2]] }
+  })
+}
+
+table Retyping | keys: Str {
+  erase_all    | "\x15"
+  erase_word   | "\x17"
+  erase_letter | "\x7f"
+  word         | "Sing"
+  star         | "*"
+  space        | " "
+  pause        | ""
+}
+
+type Retypings = List<Retyping> where it.size <= 12
+
+// Takes the step, and keeps `box` as the text that's being typed.
+fn retype(desk: HostProcess, edit box: Text, step: Retyping) {
+  desk.type_text(step.keys)
+  match step {
+    :erase_all => box.clear()
+    :erase_word => box.truncate((box.trim_end().find_last(' ') else -1) + 1)
+    :erase_letter => _ = box.pop()
+    :word | :star | :space => box.add(step.keys)
+    :pause => _ = tasks.sleep(1s)
+  }
+}
+
+test "an erased verse is put back at once, if the file had only some of it" with scenarios {
+  with_desk(() => {
+    (desk, marked) = open_three()
+    desk.type_text("e{"\x17".repeat(7)}")
+    expect becomes_true(2s, () => saved_psalm("three.json").verses[1].value.text() == "7 Sing")
+    desk.type_text(each("\x15", "\x17"))
+    _ = tasks.sleep(50ms)
+    end_desk(desk, :kill)
+    expect saved_psalm("three.json") == marked
+  })
+}
+
+test "however an edit is cut short, the file has the box's words, or else the verse as it was" (
+  steps: Retypings,
+  erases_words: Bool,
+  exit: Exit,
+) with scenarios {
+  set_time_limit(120s)
+  with_desk(() => {
+    (desk, marked) = open_three()
+    var box = marked.verses[1].value.text()
+    desk.type_text("e")
+
+    // That many take all of its words, and leave its number.
+    for step in steps + List.filled(if erases_words { 8 } else { 0 }, Retyping.erase_word) {
+      retype(desk, edit box, step)
+    }
+
+    // A kill may lose the last moment's typing, but it can't leave a verse half erased.
+    typed = Verse.parse(box)
+    _ = tasks.sleep(if typed.words().is_empty() { 50ms } else { 1s })
+    end_desk(desk, exit)
+
+    saved = saved_psalm("three.json")
+    if typed.words().is_empty() {
+      expect saved == marked
+    } else {
+      expect saved.verses.map(each => each.value.text())
+        == ["Praise the Lord", typed.text(), "Bless his name"]
+    }
   })
 }
