@@ -18,9 +18,6 @@
 - **Which gets a syllable first, a spare note or a later slurred one?** The spare note does, unless
   the slurred one would then join it. So `^A (G) F ~E` sings "right-eous-ness" as A, G, F~E. The
   alternative is A, F, E. The six tones are the same either way.
-- **Should Ctrl-C abandon the verse that's being typed?** It saves what's in the box. So erasing a
-  verse and then pressing Ctrl-C removes it and its marks for good, since undo ends with the editor.
-  The alternative is to put the verse back, and lose what was typed.
 - **Should `p` ask before it replaces a sheet?** It doesn't, so changes made to a sheet by hand are
   lost, and psalms of one name in two folders share a sheet.
 - **May the psalm's file be a link that leads out of the working folder?** It's refused at the start.
@@ -65,6 +62,8 @@
   during that edit: in the same half, if the verse had two, and as many times as it was erased
   there. The same goes for a reading that was set in one place.
 - Esc keeps what was typed. A verse that's left blank is removed. Undo lasts until the editor closes.
+- While an old verse's box is blank, or has only a number, the file holds that verse as it was before
+  the edit, however the desk ends. A box with words is saved as it is, and a new blank verse isn't.
 - If another program changes the psalm's file, the desk stops saving there and says so. Work that's
   unsaved at the end goes to NAME.TIME.rescued.json in the working folder, or else is printed.
 - The sheet has 76 columns and 60 rows to a page, and a page never ends inside a verse. Flagged

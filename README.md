@@ -85,7 +85,8 @@ a line is laid out.
   of a verse are typed afresh, no mark may return in the other half, or on another copy of its word.
 - Splitting text into verses and words, telling a hyphen from a dash, finding a word in the desk's
   list or by its ending, the reason that a flag gives, and the dialogs.
-- Saving, with failing disks and two desks on one file.
+- Saving, with failing disks, two desks on one file, and edits that Ctrl-C, a hangup or a kill cuts
+  short.
 
 The word list and the tones haven't been checked against a dictionary or a chant book.
 

@@ -200,12 +200,18 @@ pub fn App.stop_typing(edit self) {
   @record(draft.before)
 }
 
-// The psalm as it would be if the typing stopped now.
+// Whether the verse that's being typed had words, and now has none, though it may have its number.
+pub fn App.is_verse_erased(self) -> Bool {
+  @draft is some(draft)
+    and draft.revision.original.has_words()
+    and not @psalm.verses[@cursor.half.verse].value.has_words()
+}
+
+// Undo ends with the editor, so typing that has left nothing isn't saved until it's stopped.
 pub fn App.psalm_to_save(self) -> Psalm {
-  var work = @psalm
-  index = @cursor.half.verse
-  if @draft is not none and work.verses[index].value.is_blank() { _ = work.verses.remove(index) }
-  work
+  draft = @draft else return @psalm
+  is_blank = @psalm.verses[@cursor.half.verse].value.is_blank()
+  if is_blank or @is_verse_erased() { draft.before.psalm } else { @psalm }
 }
 
 // After a new verse, this begins another.

@@ -39,9 +39,13 @@ fn print_sheet(path: Path) -> u8 {
 
 // The editor keeps working after a failed save, and tries again.
 fn autosave(path: Path, edit state: State) {
+  // The file may hold the last few letters of a verse that's been erased, so that can't wait.
+  is_erased = state.app.is_verse_erased()
+  is_urgent = ui.has_changed("erased", "{is_erased}") and is_erased
+
   work = state.app.psalm_to_save()
   if not state.file.is_behind(work) { return }
-  if ui.every("save", save_interval) {
+  if ui.every("save", save_interval) or is_urgent {
     state.save_error = ""
     state.file.save(path, work) catch e { state.save_error = "NOT SAVED: {e}" }
   }

@@ -67,6 +67,7 @@ pub fn Verse.text(self) -> Text {
 }
 
 pub fn Verse.is_blank(self) -> Bool { self == Verse {} }
+pub fn Verse.has_words(self) -> Bool { not (@first.is_empty() and @second.is_empty()) }
 
 pub fn Verse.half(self, side: Side) -> edit List<Word> {
   match side {
