@@ -37,6 +37,22 @@ fn open_desk(arguments: Str) -> HostProcess {
   desk
 }
 
+table Exit | code: Int {
+  ctrl_c   | 130
+  hangup   | 129
+  kill     | 137
+}
+
+fn end_desk(desk: HostProcess, exit: Exit) {
+  match exit {
+    :ctrl_c => desk.type_text("\x03")
+    :hangup => desk.signal(:hup)
+    :kill => desk.signal(:kill)
+  }
+
+  expect desk.wait_for_exit(10s) == exit.code
+}
+
 const leave_full_screen = "\x1b[?1049l"
 
 test "q quits, and the terminal is put back" with scenarios {
@@ -183,6 +199,46 @@ test "p writes the sheet under its title" with scenarios {
   })
 }
 
+const question = "Replace 23.sheet.txt?"
+const written = "The sheet is in 23.sheet.txt"
+const declined = "23.sheet.txt is left as it was"
+
+fn annotate_sheet() -> Text {
+  annotated = (read_file("23.sheet.txt") else "") + "Slower here\n"
+  write_file("23.sheet.txt", annotated)
+  annotated
+}
+
+test "p replaces its own sheet, but asks about one that she has written on" with scenarios {
+  with_desk(() => {
+    desk = open_desk("23.json")
+    press(desk, "p", written)
+    press(desk, "{driver.left}|", "‖")
+    press(desk, "p", "{written}, with 1 line flagged.")
+
+    annotated = annotate_sheet()
+    press(desk, "p", question)
+    press(desk, "d", declined)
+    expect read_file("23.sheet.txt") == annotated and screen(desk).contains("The Lord is")
+
+    press(desk, "py", written)
+    desk.type_text("q")
+    expect desk.wait_for_exit(2s) == 0 and saved_psalm("23.json").verses.size == 2
+    expect read_file("23.sheet.txt") == run_command("23.json --print").stdout
+  })
+}
+
+test "p asks about an earlier desk's sheet, unless it's the same as the new one" with scenarios {
+  with_desk(() => {
+    for (keys, expected) in [("p", written), ("p", written), ("{driver.left}|p"[..], question)] {
+      desk = open_desk("23.json")
+      press(desk, keys, expected)
+      end_desk(desk, :ctrl_c)
+      expect read_file("23.sheet.txt") == sheet.render(samples.shepherd())
+    }
+  })
+}
+
 test "a new psalm borrows the words that another was taught" with scenarios {
   with_desk(() => {
     teacher = open_desk("110.json")
@@ -192,22 +248,6 @@ test "a new psalm borrows the words that another was taught" with scenarios {
     expect run_command("111.json --borrow list").stderr.contains("can't borrow")
     expect run_command("23.json --print --borrow 110.json").exit_code == 2
   })
-}
-
-table Exit | code: Int {
-  ctrl_c   | 130
-  hangup   | 129
-  kill     | 137
-}
-
-fn end_desk(desk: HostProcess, exit: Exit) {
-  match exit {
-    :ctrl_c => desk.type_text("\x03")
-    :hangup => desk.signal(:hup)
-    :kill => desk.signal(:kill)
-  }
-
-  expect desk.wait_for_exit(10s) == exit.code
 }
 
 // Makes three.json, with an accent by hand in its second verse, and leaves the cursor there.
