@@ -239,6 +239,86 @@ test "p asks about an earlier desk's sheet, unless it's the same as the new one"
   })
 }
 
+table Answer | keys: Str {
+  yes        | "y"
+  capital    | "Y"
+  no         | "n"
+  delete     | "d"
+  undo       | "u"
+  print      | "p"
+  quit       | "q"
+  enter      | "\r"
+  tab        | "\t"
+  escape     | "\x1b"
+  ctrl_y     | "\x19"
+  down       | "\x1b[B"
+}
+
+type Title = a | b | c
+
+// What's done to the sheet from outside. `swap` puts in one that the desk could have written.
+type Meddling = annotate | empty | garble | swap(Title) | remove
+type Printing = print(Answer) | retitle(Title) | meddle(Meddling) | reopen
+type Printings = List<Printing> where it.size <= 12
+
+fn titled(title: Title) -> Psalm { Psalm { ..samples.shepherd(), title: title.name } }
+
+fn meddle(meddling: Meddling) {
+  match meddling {
+    :annotate => write_file("23.sheet.txt", concat([sheet_bytes() else [], " "]))
+    :empty => write_file("23.sheet.txt", "")
+    :garble => write_file("23.sheet.txt", [0xff, 0xfe])
+    :swap(title) => write_file("23.sheet.txt", sheet.render(titled(title)))
+    :remove => scenarios.remove_file("23.sheet.txt")
+  }
+}
+
+fn sheet_bytes() -> List<u8>? { scenarios.read_file_bytes("23.sheet.txt") }
+
+test "p asks just when it would replace what this desk didn't last write, and only y lets it" (
+  steps: Printings,
+  last_answer: Answer,
+) with scenarios {
+  set_time_limit(120s)
+  with_desk(() => {
+    var current = titled(:a), ours: List<u8>? = none
+    write_file("23.json", current.to_json())
+    var desk = open_desk("23.json")
+    for step in [Printing.print(:no)] + steps + [Printing.print(last_answer)] {
+      match step {
+        :print(answer) => {
+          (found, fresh) = (sheet_bytes(), sheet.render(current).into_bytes())
+          is_asked = found is not none and found != fresh and found != ours
+          is_written = not is_asked or answer is :yes
+          desk.type_text("p")
+          _ = tasks.sleep(200ms)
+          expect screen(desk).contains(question) == is_asked
+          if is_asked {
+            expect sheet_bytes() == found
+            press(desk, answer.keys, if is_written { written } else { declined })
+          }
+
+          if is_written { ours = fresh }
+          expect sheet_bytes() == if is_written { ours } else { found }
+          expect screen(desk).contains(">  1") and not screen(desk).contains(question)
+        }
+        :retitle(title) => {
+          desk.type_text("t\x15{title.name}\r")
+          current = titled(title)
+        }
+        :meddle(meddling) => meddle(meddling)
+        :reopen => {
+          end_desk(desk, :ctrl_c)
+          (desk, ours) = (open_desk("23.json"), none)
+        }
+      }
+    }
+
+    end_desk(desk, :ctrl_c)
+    expect saved_psalm("23.json") == current
+  })
+}
+
 test "a new psalm borrows the words that another was taught" with scenarios {
   with_desk(() => {
     teacher = open_desk("110.json")
