@@ -18,8 +18,6 @@
 - **Which gets a syllable first, a spare note or a later slurred one?** The spare note does, unless
   the slurred one would then join it. So `^A (G) F ~E` sings "right-eous-ness" as A, G, F~E. The
   alternative is A, F, E. The six tones are the same either way.
-- **Should `p` ask before it replaces a sheet?** It doesn't, so changes made to a sheet by hand are
-  lost, and psalms of one name in two folders share a sheet.
 - **May the psalm's file be a link that leads out of the working folder?** It's refused at the start.
   Allowing it would widen the limits in package.stet.
 
@@ -67,7 +65,10 @@
 - If another program changes the psalm's file, the desk stops saving there and says so. Work that's
   unsaved at the end goes to NAME.TIME.rescued.json in the working folder, or else is printed.
 - The sheet has 76 columns and 60 rows to a page, and a page never ends inside a verse. Flagged
-  lines are printed with their reasons. `p` replaces an earlier sheet of the same name.
+  lines are printed with their reasons.
+- `p` asks first if the sheet's file holds neither the new sheet nor just what this desk last wrote
+  there since it was opened. `y` replaces it. Any other key leaves it, says so and does nothing else,
+  except that Ctrl-C still ends the desk. A sheet that can't be read isn't replaced.
 - A word that is wider than its column is wrapped between syllables, or if need be inside one.
 - A window of under 13 columns says "Too narrow" in place of each line. Verses past 999 need more.
 - The exit code is 1 for a failure, 2 for a wrong command line, 3 if `--print` printed a flagged

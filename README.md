@@ -27,7 +27,7 @@ on with the next verse, or paste a whole psalm. Esc stops typing, and then these
 | `w` | Set a word's syllable breaks and stresses, everywhere or only here. |
 | `c` | Choose a chant, or describe your own. |
 | `n` | Go to the next flagged line. |
-| `t` `p` | Set the title. Write the sheet to 23.sheet.txt, in the working folder. |
+| `t` `p` | Set the title. Write the sheet to 23.sheet.txt, in the working folder. It asks before replacing what this desk didn't write. |
 | `u` `r` `?` `q` | Undo, redo, help and quit. |
 
 A familiar word may be typed with hyphens between its syllables, as in "no-thing" or "sal-va-tion".
@@ -86,7 +86,7 @@ a line is laid out.
 - Splitting text into verses and words, telling a hyphen from a dash, finding a word in the desk's
   list or by its ending, the reason that a flag gives, and the dialogs.
 - Saving, with failing disks, two desks on one file, and edits that Ctrl-C, a hangup or a kill cuts
-  short.
+  short. That `p` asks before it replaces a sheet that isn't this desk's.
 
 The word list and the tones haven't been checked against a dictionary or a chant book.
 

@@ -32,7 +32,11 @@ pub type Dialog =
   | chant_menu(ChantMenu)
   | chant_form(ChantForm)
   | title(Text)
+  | replace_sheet(name: Text)
   | help
+
+// A request is confirmed once she has said that the file may be replaced, whatever it holds.
+pub type SheetRequest = unconfirmed | confirmed
 
 pub type App {
   pub readonly psalm: Psalm,
@@ -40,7 +44,7 @@ pub type App {
   pub readonly notice: Text = "",  // Shown until the next key.
   pub readonly draft: Draft? = none,
   pub dialog: Dialog? = none,
-  pub wants_sheet: Bool = false,  // Asks main to write the sheet.
+  pub sheet_request: SheetRequest? = none,  // Asks main to write the sheet.
   past: List<Frozen<Version>> = [],
   future: List<Frozen<Version>> = [],
 }

@@ -33,6 +33,7 @@ pub fn show(edit app: App) {
     :chant_menu(_) => box(edit app, "Choose a chant", choose_chant)
     :chant_form(_) => box(edit app, "Describe a chant", describe_chant)
     :title(_) => box(edit app, "The sheet's heading", retitle)
+    :replace_sheet(_) => box(edit app, "The sheet", confirm_sheet)
     :help => box(edit app, "Help (Esc closes)", (edit _app) => ui.text(help))
   }
 }
@@ -144,4 +145,22 @@ fn describe_chant(edit app: App) {
 fn retitle(edit app: App) {
   some(:title(title)) = edit app.dialog else return
   if field("Title", edit title) { app.set_title(copy title) }
+}
+
+fn confirm_sheet(edit app: App) {
+  some(:replace_sheet(name)) = copy app.dialog else return
+  ui.text("Replace {name}? It's an earlier sheet, or it has been changed outside the desk.")
+  hint("y replace it   Any other key leaves it as it is")
+
+  ui.intercept_keys(event => {
+    match event {
+      :key(:char('c'), :ctrl) => return false
+      :key(:char('y'), :plain) => app.sheet_request = :confirmed
+      :key(_, _) => app.tell("{name} is left as it was.")
+      else => return false
+    }
+
+    app.dialog = none
+    true
+  })
 }

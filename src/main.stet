@@ -6,10 +6,10 @@ import io
 import screen_io { ScreenIo }
 import terminal
 import extra/term_ui as ui
-import ./app { App }
+import ./app { App, SheetRequest }
 import ./psalm { Psalm }
 import ./sheet
-import ./storage { PsalmFile }
+import ./storage { ChangedElsewhere, PsalmFile, SheetFile }
 import ./view
 
 // Points a psalm for chanting. FILE is created if it's missing, and saved as you work.
@@ -25,7 +25,7 @@ Options is cli.Cli { file as "FILE", borrow as "--borrow OTHER" }
 const time_to_stop = 5s
 const save_interval = 500ms
 
-type State { app: App, file: PsalmFile, save_error: Text = "" }
+type State { app: App, file: PsalmFile, sheet_file: SheetFile, save_error: Text = "" }
 
 fn print_sheet(path: Path) -> u8 {
   source = storage.load(path) catch e { return io.report(1, "pointing: can't read the psalm: {e}") }
@@ -53,10 +53,13 @@ fn autosave(path: Path, edit state: State) {
   if not state.save_error.is_empty() { ui.text(state.save_error, style: ui.theme().error) }
 }
 
-fn write_sheet(stem: Str, edit app: App) {
+fn write_sheet(stem: Str, request: SheetRequest, edit file: SheetFile, edit app: App) {
   name = "{stem}.sheet.txt"
-  io.save("./{name}", sheet.render(app.psalm)) catch e {
-    return app.tell("Can't write the sheet: {e}")
+  file.save("./{name}", sheet.render(app.psalm), replaces_any: request is :confirmed) catch e {
+    return match e {
+      ChangedElsewhere(_) => app.dialog = :replace_sheet(name)
+      io.Error(reason) => app.tell("Can't write the sheet: {reason}")
+    }
   }
 
   flagged = app.psalm.flagged().size
@@ -71,7 +74,10 @@ fn run_on_screen(file: cli.File, edit state: State) -> ui.Ending {
     options = ui.Options { theme: view.theme, uses_alt: false }
     ui.run(edit state, options, (edit draft, edit provider) => with ui.View = edit provider {
       view.show(edit draft.app)
-      if replace(edit draft.app.wants_sheet, false) { write_sheet(stem, edit draft.app) }
+      if draft.app.sheet_request.take() is some(request) {
+        write_sheet(stem, request, edit draft.sheet_file, edit draft.app)
+      }
+
       autosave(path, edit draft)
     })
   })
@@ -110,7 +116,7 @@ fn edit_psalm(options: Options) -> u8 {
     opened.borrow_from(lender)
   }
 
-  var state = State { app: App.new(opened), file }
+  var state = State { app: App.new(opened), file, sheet_file: SheetFile.new() }
 
   // 130 is how a shell reports Ctrl-C.
   exit_code: u8 = (if run_on_screen(options.file, edit state) is :quit { 0 } else { 130 }) catch e {

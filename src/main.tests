@@ -221,6 +221,7 @@ test "p replaces its own sheet, but asks about one that she has written on" with
     press(desk, "d", declined)
     expect read_file("23.sheet.txt") == annotated and screen(desk).contains("The Lord is")
 
+    press(desk, "pd", declined)  // A key that's typed ahead is an answer too.
     press(desk, "py", written)
     desk.type_text("q")
     expect desk.wait_for_exit(2s) == 0 and saved_psalm("23.json").verses.size == 2

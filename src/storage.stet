@@ -1,4 +1,4 @@
-// A psalm's file. A save never replaces what someone else has written there since it was read.
+// A psalm's file and its sheet's. A save never replaces someone else's writing unless it's told to.
 import io
 import ./psalm { Psalm }
 
@@ -45,4 +45,21 @@ pub fn PsalmFile.save(edit self, path: Path, current: Psalm) {
 
   @contents = encoded
   @saved = current
+}
+
+// `written` is what this desk last wrote there.
+pub type SheetFile { written: Frozen<List<u8>>? = none }
+
+pub fn SheetFile.new() -> SheetFile { SheetFile {} }
+
+// Unless `replaces_any`, this fails if the file holds neither this sheet nor the last one.
+pub fn SheetFile.save(edit self, path: Path, sheet: Str, replaces_any: Bool) {
+  encoded = Frozen.of(copy sheet.bytes)
+  io.update(path, found => {
+    is_kept = found is some(bytes) and bytes != encoded.value and bytes != @written?.value
+    if is_kept and not replaces_any { fail ChangedElsewhere {} }
+    encoded.value
+  })
+
+  @written = encoded
 }

@@ -40,7 +40,7 @@ fn run(edit app: App, command: Command) {
     :chant => app.open_chant_menu()
     :next_flag => app.go_to_next_flag()
     :title => app.dialog = :title(app.psalm.title)
-    :print => app.wants_sheet = true
+    :print => app.sheet_request = :unconfirmed
     :undo => app.undo()
     :redo => app.redo()
     :help => app.dialog = :help
