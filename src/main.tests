@@ -92,6 +92,15 @@ test "--print writes the sheet, and says if it has flags" with scenarios {
   })
 }
 
+test "--print says that a second star is a flag" with scenarios {
+  with_desk(() => {
+    verse = "Praise the Lord * O my soul * praise his holy name."
+    write_file("103.json", samples.psalm_of([verse]).to_json())
+    printed = run_command("103.json --print")
+    expect printed.exit_code == 3 and printed.stdout.contains("! a verse has only one *")
+  })
+}
+
 test "a file that isn't a psalm is left alone" with scenarios {
   with_desk(() => {
     desk = start_command("list", has_terminal: true)

@@ -76,3 +76,13 @@ test "other hyphened parts are separate words" {
   expect samples.sing("for his loving-kindness.") == "for his | lov=B ing-=C kind=^A ness.=~G"
   expect samples.sing("he is my sal-vation.") == `! "vation" needs its syllables and stresses`
 }
+
+const stray_star = "! a verse has only one *, so remove this one or begin another verse"
+
+test "a second star flags its half, and leaves the other pointed" {
+  source = samples.psalm_of(["Praise the Lord * O my soul * praise his holy name."])
+  expect samples.singing(source, :first) == "Praise the | Lord=^D~C"
+  expect samples.singing(source, :second) == stray_star
+  expect samples.sing("O my soul, praise his holy name.")
+    == "O my soul, praise his | ho=B ly=C name.=^A~G"
+}

@@ -116,3 +116,10 @@ test "a hyphened word is shown and edited as it was typed" {
   desk.press("e")
   expect desk.screen.contains(typed)
 }
+
+test "a line with a second star is counted and found, and keeps its marks" {
+  var desk = Desk.new(samples.psalm_of(["Praise the Lord * O my soul praise his holy name."]))
+  desk.press("{down}|e{left.repeat(21)}* \r{up}n")
+  expect desk.screen.contains("1 line flagged") and desk.screen.contains("a verse has only one *")
+  expect desk.screen.contains("O my soul * praise his ‖ holy name.") and desk.highlighted == "ho"
+}
