@@ -53,6 +53,13 @@ pub fn Psalm.line(self, half: Half) -> Line {
   claim shown == pointing.syllables_of(@words(half), @taught)
   claim result == pointing.point(shown, pattern.closing)
 
+  // The choir is never given notes for a half with a star in it, at which they'd pause.
+  spec has_star = any each in @words(half) {
+    each.before.has('*') or each.spelling.has('*') or each.after.has('*')
+  }
+
+  claim if has_star { result.flag is not none }
+
   // Whatever the chant, each mark that she placed shows on the syllable that has its letter.
   claim every word_index, each in @words(half) {
     every mark in each.marks {

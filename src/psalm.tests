@@ -1,3 +1,4 @@
+import ./drawn { DrawnPsalm }
 import ./samples
 import ./word { Mark, Reading }
 
@@ -85,4 +86,29 @@ test "a second star flags its half, and leaves the other pointed" {
   expect samples.singing(source, :second) == stray_star
   expect samples.sing("O my soul, praise his holy name.")
     == "O my soul, praise his | ho=B ly=C name.=^A~G"
+}
+
+test "wherever a second star is typed, it's flagged" {
+  typed = "12 (O praise) the Lord * “no-thing” is, like him."
+  at = each(0..=word.letters(typed).size)
+  letters = word.letters(typed)
+  source = samples.psalm_of(["{letters[..at].join("")}{each("*", " * ")}{letters[at..].join("")}"])
+  expect samples.singing(source) == stray_star
+  expect samples.sing(each("*", "* *", "… *")) == stray_star
+}
+
+test "a stray star is the reason that's given, whatever else is wrong with its line" (
+  drawn_psalm: DrawnPsalm,
+  position: u8,
+) {
+  var source = drawn_psalm.build()
+  for side in Side.all {
+    if source.verses.is_empty() or source.words(Half { side }).is_empty() { continue }
+    source.verses[0].edit_value(each => {
+      edit words = each.half(side)
+      words[position % words.size].after.add("*")
+    })
+
+    expect samples.singing(source, side) == stray_star
+  }
 }
