@@ -13,8 +13,6 @@
   doesn't talk to a printer.
 - **Should a typed `|` place a bar?** It's left out, with a notice. The alternative is to make it a
   hand-placed bar, so that a psalm that's already pointed could be pasted.
-- **What is a second `*` in a verse?** It's punctuation in the second half, though on the sheet it
-  looks like the divider. The alternative is to flag the line, or to begin another verse.
 - **Which gets a syllable first, a spare note or a later slurred one?** The spare note does, unless
   the slurred one would then join it. So `^A (G) F ~E` sings "right-eous-ness" as A, G, F~E. The
   alternative is A, F, E. The six tones are the same either way.
@@ -25,7 +23,7 @@
 1. Every syllable is sung exactly once, and in order.
 2. The desk never proposes an accented note on an unstressed syllable, and my words stay as I
    spelled them.
-3. A line is flagged if it can't fit the chant, and only then.
+3. A line is flagged if it can't be sung to the chant, and only then. A stray `*` is one such cause.
 4. A mark that I placed is obeyed, or else its line is flagged and still shows the mark.
 5. Choosing another chant never changes my words or my marks.
 6. The closing is worked back from the last stresses: it starts as late as it can.
@@ -48,6 +46,7 @@
   that holds one still opens, so that it can be revised.
 - A half has one bar, so placing another moves it.
 - In a verse with no `*`, a colon with a space on each side divides the halves.
+- A half with a stray `*` is flagged under every chant, and that reason comes before any other.
 - A `|` or `‖` in typed or pasted text is left out, with a notice. One in a file's punctuation isn't
   shown.
 - Unseen characters in typed or pasted text, such as soft hyphens, are left out.

@@ -65,9 +65,10 @@ These hold for every half-verse and every chant, from its stored words to its po
 - Those notes are that half's closing, once each and in order, with only spare ones left out. Only a
   slurred note joins another on its syllable.
 - An accent is only on a syllable that's stressed, or that you accented yourself.
-- A line is flagged exactly when there's no way to fit the closing that obeys your marks and avoids
-  unfamiliar words, or a file's chant has a slurred note with no note to join. Otherwise no such way
-  would put the bar or an accent later. The list of flagged lines misses none.
+- A line is flagged exactly when it holds a stray `*`, or there's no way to fit the closing that obeys
+  your marks and avoids unfamiliar words, or a file's chant has a slurred note with no note to join.
+  Otherwise no such way would put the bar or an accent later. The list of flagged lines misses none.
+- A stray `*` is the reason given for every line that holds one, and for no other.
 - Choosing or describing a chant changes no word, stress or hand-placed mark.
 
 The proofs are about calls that return, so they don't rule out a crash. They start after typed text
@@ -84,7 +85,7 @@ a line is laid out.
   is on, that none went without a warning, and what undo and redo bring back. When both halves
   of a verse are typed afresh, no mark may return in the other half, or on another copy of its word.
 - Splitting text into verses and words, telling a hyphen from a dash, finding a word in the desk's
-  list or by its ending, the reason that a flag gives, and the dialogs.
+  list or by its ending, the other reasons that a flag gives, and the dialogs.
 - Saving, with failing disks, two desks on one file, and edits that Ctrl-C, a hangup or a kill cuts
   short. That `p` asks before it replaces a sheet that isn't this desk's.
 

@@ -6,6 +6,7 @@ import ./lexicon { Readings }
 import ./word { Syllable, Word, is_marked_as, is_read_as }
 
 pub type Flag =
+  | stray_star
   | empty
   | unsingable_chant
   | unfamiliar(word_index: Size)
@@ -112,7 +113,7 @@ proof fn stays_in_turn(syllables: [Syllable], letter_counts: [Size], at: Int) {
   if at > 0 { stays_in_turn(syllables, letter_counts, at - 1) }
 }
 
-pub fn point(syllables: [Syllable], closing: [Note]) -> Line {
+pub fn point(syllables: [Syllable], closing: [Note], has_star: Bool = false) -> Line {
   // Every syllable is there once, and in order.
   claim result.syllables.size == syllables.size
   claim every at, pointed in result.syllables { pointed.syllable == syllables[at] }
@@ -124,9 +125,12 @@ pub fn point(syllables: [Syllable], closing: [Note]) -> Line {
     }
   }
 
-  // A line is flagged just when there's no way to fit it.
+  // A line is flagged just when it has a star in it, or there's no way to fit it.
   claim (result.flag is none)
-    == (is_singable(closing) and any starts: List<Size> { is_fitting(syllables, closing, starts) })
+    == (not has_star
+      and is_singable(closing)
+      and any starts: List<Size> { is_fitting(syllables, closing, starts) })
+  claim (result.flag is some(:stray_star)) == has_star
 
   // Hand marks always show, and a flagged line has no others.
   claim every pointed in result.syllables {
@@ -177,7 +181,12 @@ pub fn point(syllables: [Syllable], closing: [Note]) -> Line {
   // So, spare notes aside, the choir hears the very tune that was described.
   claim if result.flag is none { tune_of(notes_of(result.syllables)) == tune_of(closing) }
 
-  fitting = if is_singable(closing) { fit.latest(syllables, closing) } else { none }
+  fitting = if not has_star and is_singable(closing) {
+    fit.latest(syllables, closing)
+  } else {
+    none
+  }
+
   starts = fitting else {
     marked = syllables.map(syllable => Pointed {
       syllable,
@@ -185,7 +194,7 @@ pub fn point(syllables: [Syllable], closing: [Note]) -> Line {
       has_accent: syllable.has_hand_accent,
     })
 
-    return Line { syllables: marked, flag: why_unfit(syllables, closing) }
+    return Line { syllables: marked, flag: why_unfit(syllables, closing, has_star) }
   }
 
   Line { syllables: sung(syllables, closing, starts) }
@@ -280,7 +289,8 @@ proof fn spare_may_go(notes: [Note], spare: Note, closing: [Note]) {
 }
 
 // Names what the director should look at first.
-fn why_unfit(syllables: [Syllable], closing: [Note]) -> Flag {
+fn why_unfit(syllables: [Syllable], closing: [Note], has_star: Bool) -> Flag {
+  if has_star { return :stray_star }
   if syllables.is_empty() { return :empty }
   if not is_singable(closing) { return :unsingable_chant }
 
@@ -300,6 +310,7 @@ fn why_unfit(syllables: [Syllable], closing: [Note]) -> Flag {
 
 pub fn Flag.message(self, words: [Word]) -> Text {
   match self {
+    :stray_star => "a verse has only one *, so remove this one or begin another verse"
     :empty => "half of the verse is missing: put * between its halves"
     :unsingable_chant => "this chant has a slurred note with no note to join"
     :unfamiliar(word_index) => "\"{words[word_index].spelling}\" needs its syllables and stresses"

@@ -50,15 +50,15 @@ pub fn Psalm.line(self, half: Half) -> Line {
   // Its syllables are those of all the half's words, and they're pointed to that half's closing.
   spec shown = result.syllables.map(pointed => pointed.syllable)
   spec pattern = if half.side is :first { @chant.first } else { @chant.second }
-  claim shown == pointing.syllables_of(@words(half), @taught)
-  claim result == pointing.point(shown, pattern.closing)
-
-  // The choir is never given notes for a half with a star in it, at which they'd pause.
   spec has_star = any each in @words(half) {
     each.before.has('*') or each.spelling.has('*') or each.after.has('*')
   }
 
-  claim if has_star { result.flag is not none }
+  claim shown == pointing.syllables_of(@words(half), @taught)
+  claim result == pointing.point(shown, pattern.closing, has_star)
+
+  // The choir is never given notes for a half with a star in it, at which they'd pause.
+  claim has_star == (result.flag is some(:stray_star))
 
   // Whatever the chant, each mark that she placed shows on the syllable that has its letter.
   claim every word_index, each in @words(half) {
@@ -94,7 +94,7 @@ pub fn Psalm.line(self, half: Half) -> Line {
     }
   }
 
-  pointing.point(syllables, @chant.pattern(half.side).closing)
+  pointing.point(syllables, @chant.pattern(half.side).closing, words.any(each => each.has_star()))
 }
 
 pub fn Psalm.flagged(self) -> List<Half> {

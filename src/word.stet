@@ -47,6 +47,9 @@ pub fn Word.key(self) -> Text { unicode.nfc(unicode.lower(@spelling)).replace("â
 
 pub fn Word.text(self) -> Text { "{@before}{@spelling}{@after}" }
 
+// The star that divides a verse isn't kept in its words, so any that's there is a stray.
+pub fn Word.has_star(self) -> Bool { @before.has('*') or @spelling.has('*') or @after.has('*') }
+
 // Divides a word of this many letters into syllables.
 pub fn Reading.spans(self, letter_count: Size) -> List<Span> {
   // Each letter is in just one syllable, and they're in order.
