@@ -112,3 +112,8 @@ test "a stray star is the reason that's given, whatever else is wrong with its l
     expect samples.singing(source, side) == stray_star
   }
 }
+
+test "\"aged\" has two syllables, and \"learned\" one" {
+  expect samples.sing("I am wiser than the aged.") == "I am wiser | than=B the=C a=^A ged.=~G"
+  expect samples.sing("all that I learned.") == "all | that=B I=C learned.=^A~G"
+}
