@@ -177,3 +177,15 @@ test "parts are one word's syllables just when hyphens join them, and their numb
 
   expect stresses_of(texts.join(" "), taught) == expected
 }
+
+test "a word whose -ed is always sung is never read with a silent one" {
+  forms = """
+    A-ged be-LOV-ed BLESS-ed CRAG-ged CROOK-ed DOG-ged HA-tred HUN-dred JAG-ged KIN-dred NA-ked
+    RAG-ged RUG-ged SA-cred WICK-ed WRETCH-ed
+    """
+
+  // One that's unfamiliar does no harm, since its line is flagged.
+  for form in forms.words() {
+    if said(parse_entry(form).0) is some(read_as) { expect read_as == form }
+  }
+}
