@@ -37,7 +37,7 @@
 - Pronouns, articles, prepositions and auxiliaries of one syllable are unstressed until taught
   otherwise.
 - A taught word's regular forms are familiar too, except for `'s` after "ch". An "-ed" is sounded
-  only after t or d, so "ag-ed" and "learn-ed" have to be taught.
+  only after t or d, or in a listed word such as "a-ged". So "learn-ed" has to be taught.
 - Parts are joined by one hyphen, plain or typeset, with nothing else between them. `--` is a dash.
 - On a familiar word that's typed in parts, `w` teaches the whole word, starting at the chosen part.
   It can add a break, but can't remove one that's at a hyphen. What was taught of a part by itself,

@@ -41,7 +41,7 @@ WOUND WRATH WRONG WROUGHT YEA YEAR YIELD YOUNG YOUTH
 
 AAR-on ab-HOR a-BIDE A-ble a-BOUT a-BOVE A-bra-ham a-BROAD a-BUN-dance a-BUN-dant ac-CEPT
 ac-CEPT-a-ble ac-CORD ac-KNOWL-edge a-DORE AD-ver-SAR-ies ad-VER-si-ty a-FAR af-FLICT af-FLIC-tion
-a-FRAID AF-ter a-GAIN a-GAINST a-LIKE a-LIVE AL-le-LU-ia al-MIGHT-y a-LONE a-LONG a-LOUD AL-so
+a-FRAID AF-ter a-GAIN a-GAINST A-ged a-LIKE a-LIVE AL-le-LU-ia al-MIGHT-y a-LONE a-LONG a-LOUD AL-so
 AL-tar al-THOUGH AL-to-GETH-er AL-way a-MEN a-MONG AN-cient AN-gel AN-ger AN-gry a-NOINT an-OTH-er
 AN-swer AN-y ap-PEAR AP-ple ap-POINT a-RIGHT a-RISE AR-mies AR-my a-ROSE a-ROUND AR-row a-SHAMED
 ASH-es a-SIDE as-SEM-bly a-STRAY a-THIRST a-WAKE a-WAY BAR-ren BAT-tle BEAU-ti-ful BEAU-ty be-CAME
