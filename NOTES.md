@@ -4,20 +4,6 @@
 - **May only some of the parts that hyphens join be one word?** It's taken to be all or none. So
   "lov-ing-kind-ness" is flagged for "ness", and "good-for-no-thing" is accented on "thing" with no
   flag. The alternative is to look for familiar words among the parts, which needs a rule for ties.
-- **What is a spare note?** It's taken to be a note that is sung only when there's a syllable left
-  for it, like the hollow note of a Gregorian tone. So a pattern also has plain notes, which always
-  take a syllable, and slurred notes, without which few lines that end on a stress would fit.
-- **May a hand-placed accent fall on an unstressed syllable?** Yes. Only proposed accents are held
-  to the stresses.
-- **What does "prints" mean?** The sheet is plain text, in a file or on standard output. The program
-  doesn't talk to a printer.
-- **Should a typed `|` place a bar?** It's left out, with a notice. The alternative is to make it a
-  hand-placed bar, so that a psalm that's already pointed could be pasted.
-- **Which gets a syllable first, a spare note or a later slurred one?** The spare note does, unless
-  the slurred one would then join it. So `^A (G) F ~E` sings "right-eous-ness" as A, G, F~E. The
-  alternative is A, F, E. The six tones are the same either way.
-- **May the psalm's file be a link that leads out of the working folder?** It's refused at the start.
-  Allowing it would widen the limits in package.stet.
 
 ## Rules that must always hold
 1. Every syllable is sung exactly once, and in order.
@@ -30,6 +16,10 @@
 7. My work is never lost or overwritten without my being told.
 
 ## Other rules
+- A spare note is sung only when there's a syllable left for it, like the hollow note of a Gregorian
+  tone. It gets its syllable before a later slurred note does, unless that one would then join it.
+  So `^A (G) F ~E` sings "right-eous-ness" as A, G, F~E.
+- A hand-placed accent may fall on an unstressed syllable.
 - A short line may have no recitation, and a plain note may fall on a stressed syllable.
 - An unfamiliar word flags its line only if the closing can't be fitted after it. The flag doesn't
   name the word if the fault is in what follows it. The guess that `w` starts from is never used
@@ -47,8 +37,8 @@
 - A half has one bar, so placing another moves it.
 - In a verse with no `*`, a colon with a space on each side divides the halves.
 - A half with a stray `*` is flagged under every chant, and that reason comes before any other.
-- A `|` or `‖` in typed or pasted text is left out, with a notice. One in a file's punctuation isn't
-  shown.
+- A `|` or `‖` in typed or pasted text is left out, with a notice, since a psalter's bars were placed
+  for another chant. One in a file's punctuation isn't shown.
 - Unseen characters in typed or pasted text, such as soft hyphens, are left out.
 - A number that begins a verse isn't sung, and later verses count on from it.
 - Each pasted line is a verse, unless it follows or begins with the divider. In a numbered psalm, a
@@ -59,15 +49,17 @@
   during that edit: in the same half, if the verse had two, and as many times as it was erased
   there. The same goes for a reading that was set in one place.
 - Esc keeps what was typed. A verse that's left blank is removed. Undo lasts until the editor closes.
-- While an old verse's box is blank, or has only a number, the file holds that verse as it was before
-  the edit, however the desk ends. A box with words is saved as it is, and a new blank verse isn't.
+- While an old verse's box is blank, or has only a number, the file holds that verse as it was
+  before the edit, however the desk ends. A box with words is saved, and a new blank verse isn't.
 - If another program changes the psalm's file, the desk stops saving there and says so. Work that's
   unsaved at the end goes to NAME.TIME.rescued.json in the working folder, or else is printed.
+- A psalm's file that's a link leading out of the working folder is refused at the start.
+- The sheet is plain text, in a file or on standard output. The desk doesn't talk to a printer.
 - The sheet has 76 columns and 60 rows to a page, and a page never ends inside a verse. Flagged
   lines are printed with their reasons.
 - `p` asks first if the sheet's file holds neither the new sheet nor just what this desk last wrote
-  there since it was opened. `y` replaces it. Any other key leaves it, says so and does nothing else,
-  except that Ctrl-C still ends the desk. A sheet that can't be read isn't replaced.
+  there since it was opened. `y` replaces it. Any other key leaves it, says so and does nothing
+  else, except that Ctrl-C still ends the desk. A sheet that can't be read isn't replaced.
 - A word that is wider than its column is wrapped between syllables, or if need be inside one.
 - A window of under 13 columns says "Too narrow" in place of each line. Verses past 999 need more.
 - The exit code is 1 for a failure, 2 for a wrong command line, 3 if `--print` printed a flagged

@@ -44,7 +44,7 @@ as `C: B C ^A (G) ~G`:
 |-|-|-|
 | `^A` | accented | One stressed syllable. |
 | `B` | plain | One syllable of any kind. |
-| `(G)` | spare | One syllable if there's one over. Otherwise it's left out. |
+| `(G)` | spare | One syllable if there's one over. Otherwise it's left out. It gets its syllable before a later slurred note does, unless that note would then join it. |
 | `~G` | slurred | One syllable if there is one. Otherwise it joins the syllable before. |
 
 ## What's proved, and what's tested
@@ -65,9 +65,10 @@ These hold for every half-verse and every chant, from its stored words to its po
 - Those notes are that half's closing, once each and in order, with only spare ones left out. Only a
   slurred note joins another on its syllable.
 - An accent is only on a syllable that's stressed, or that you accented yourself.
-- A line is flagged exactly when it holds a stray `*`, or there's no way to fit the closing that obeys
-  your marks and avoids unfamiliar words, or a file's chant has a slurred note with no note to join.
-  Otherwise no such way would put the bar or an accent later. The list of flagged lines misses none.
+- A line is flagged exactly when it holds a stray `*`, or there's no way to fit the closing that
+  obeys your marks and avoids unfamiliar words, or a file's chant has a slurred note with no note to
+  join. Otherwise no such way would put the bar or an accent later. The list of flagged lines misses
+  none.
 - A stray `*` is the reason given for every line that holds one, and for no other.
 - Choosing or describing a chant changes no word, stress or hand-placed mark.
 

@@ -26,6 +26,11 @@ test "spare and slurred notes adapt to what follows the last stress" {
   expect sing("and thy countenance is") == "and=B thy=C coun=A te=E nance=F is=G"
 }
 
+test "a spare note gets its syllable before a later slurred one, unless that would join it" {
+  expect sing("righteousness", "^A (G) F ~E") == "right=A eous=G ness=F=E"
+  expect sing("nothing", "^A (G) ~E") == "noth=A ing=E"
+}
+
 test "a closing with two accents takes the last two stresses" {
   expect sing("the strength of our salvation", "^D (B) (B) ~B ^C (A) ~A")
     == "the strength=D of=B our=B sal=B va=C tion=A"
