@@ -10,6 +10,7 @@ pub data Parts { start: Size, end: Size }
 // too, which isn't shown.
 pub fn follows_hyphen(words: [Word], at: Int) -> Bool {
   0 < at < words.size
+    and not words[at - 1].after.has(' ')  // This only saves time, since most gaps have a space.
     and word.without_bars(words[at - 1].after + words[at].before) is "-" | "\u{2010}" | "\u{2011}"
 }
 
