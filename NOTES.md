@@ -37,8 +37,8 @@
 - A half has one bar, so placing another moves it.
 - In a verse with no `*`, a colon with a space on each side divides the halves.
 - A half with a stray `*` is flagged under every chant, and that reason comes before any other.
-- A `|` or `‖` in typed or pasted text is left out, with a notice, since a psalter's bars were placed
-  for another chant. One in a file's punctuation isn't shown.
+- A `|` or `‖` in typed or pasted text is left out, with a notice, since a psalter's bars were
+  placed for another chant. One in a file's punctuation isn't shown.
 - Unseen characters in typed or pasted text, such as soft hyphens, are left out.
 - A number that begins a verse isn't sung, and later verses count on from it.
 - Each pasted line is a verse, unless it follows or begins with the divider. In a numbered psalm, a

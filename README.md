@@ -57,7 +57,8 @@ These hold for every half-verse and every chant, from its stored words to its po
 - They're divided and stressed as each word's reading says. A reading that you set in one place wins
   over one that you taught, which wins over the desk's own. A word with no reading is unfamiliar.
 - Where hyphened parts spell a familiar word of as many syllables, each is one syllable with that
-  syllable's stress, unless you set its reading in that place. Other parts are read by themselves.
+  syllable's stress, whatever you taught of the part alone, unless you set its reading in that
+  place. Other parts are read by themselves.
 - Each of your marks is in the pointing, on the syllable that has its letter. No other mark counts
   as yours, and a flagged line has no other marks and no notes.
 - A line that isn't flagged has exactly one bar, and at least one accent. The syllables before the
@@ -85,8 +86,9 @@ a line is laid out.
 - **Marks under editing.** After each random key, a model checks the word and letter that each mark
   is on, that none went without a warning, and what undo and redo bring back. When both halves
   of a verse are typed afresh, no mark may return in the other half, or on another copy of its word.
-- Splitting text into verses and words, telling a hyphen from a dash, finding a word in the desk's
-  list or by its ending, the other reasons that a flag gives, and the dialogs.
+- Splitting text into verses and words, telling a hyphen from a dash, spelling a word from its
+  parts, finding a word in the desk's list or by its ending, the other reasons that a flag gives,
+  and the dialogs. So it's only tested that a stress set with `w` takes effect.
 - Saving, with failing disks, two desks on one file, and edits that Ctrl-C, a hangup or a kill cuts
   short. That `p` asks before it replaces a sheet that isn't this desk's.
 
