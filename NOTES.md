@@ -1,19 +1,24 @@
 # Notes
 
 ## Open questions about the spec
-- **May only some of the parts that hyphens join be one word?** It's taken to be all or none. So
-  "lov-ing-kind-ness" is flagged for "ness", and "good-for-no-thing" is accented on "thing" with no
-  flag. The alternative is to look for familiar words among the parts, which needs a rule for ties.
+- **What does `f` do on a word that has one of several `†`?** It's taken to lift just that word's,
+  so that one of two is left as the flex. The alternative is to keep that one and remove the others.
+- **Does a pasted line that ends in `†` run on past a blank line, or into a numbered one?** It's
+  taken not to, as with `*`. So the `†` is flagged, and the next verse's number isn't sung.
 
 ## Rules that must always hold
-1. Every syllable is sung exactly once, and in order.
+1. Every syllable is sung exactly once, and in order, across a flex too.
 2. The desk never proposes an accented note on an unstressed syllable, and my words stay as I
    spelled them.
-3. A line is flagged if it can't be sung to the chant, and only then. A stray `*` is one such cause.
+3. A line is flagged if it can't be sung to the chant, and only then. A stray `*` or `†` is one
+   such cause, and so is an unfamiliar word that the intonation reaches.
 4. A mark that I placed is obeyed, or else its line is flagged and still shows the mark.
 5. Choosing another chant never changes my words or my marks.
 6. The closing is worked back from the last stresses: it starts as late as it can.
 7. My work is never lost or overwritten without my being told.
+8. An intonation is sung whole and in order, or not at all. It never shares a syllable with a
+   closing, and never moves a bar or an accent.
+9. Placing, moving or lifting a `†` never changes my words or drops a hand mark.
 
 ## Other rules
 - A spare note is sung only when there's a syllable left for it, like the hollow note of a Gregorian
@@ -21,29 +26,44 @@
   So `^A (G) F ~E` sings "right-eous-ness" as A, G, F~E.
 - A hand-placed accent may fall on an unstressed syllable.
 - A short line may have no recitation, and a plain note may fall on a stressed syllable.
-- An unfamiliar word flags its line only if the closing can't be fitted after it. The flag doesn't
-  name the word if the fault is in what follows it. The guess that `w` starts from is never used
-  until it's accepted.
+- An unfamiliar word flags its line only if the closing can't be fitted after it, or the intonation
+  reaches it before the bar. The flag doesn't name the word if the fault is in what follows it. The
+  guess that `w` starts from is never used until it's accepted.
+- The intonation flags the first unfamiliar word that it reaches, even if there seem to be too few
+  syllables before the bar, since nobody knows yet how many that word has.
 - Pronouns, articles, prepositions and auxiliaries of one syllable are unstressed until taught
   otherwise.
 - A taught word's regular forms are familiar too, except for `'s` after "ch". An "-ed" is sounded
   only after t or d, or in a listed word such as "a-ged". So "learn-ed" has to be taught.
 - Parts are joined by one hyphen, plain or typeset, with nothing else between them. `--` is a dash.
+- All the parts that hyphens join are one word, or none are. So "lov-ing-kind-ness" is flagged for
+  "ness". But `f` passes all of them, even in "loving-kindness".
 - On a familiar word that's typed in parts, `w` teaches the whole word, starting at the chosen part.
   It can add a break, but can't remove one that's at a hyphen. What was taught of a part by itself,
   such as "thing", doesn't apply inside such a word.
 - A chant that the desk would refuse, since a slurred note has no note to join, fits no line. A file
   that holds one still opens, so that it can be revised.
-- A half has one bar, so placing another moves it.
+- A line has one bar, so placing another moves it. If lifting or moving a `†` brings two of mine
+  into one line, it's flagged and shows both.
 - In a verse with no `*`, a colon with a space on each side divides the halves.
-- A half with a stray `*` is flagged under every chant, and that reason comes before any other.
+- A line with a stray `*` is flagged under every chant, and that reason comes before any other. A
+  stray `†` comes next, and then a chant's having no flex.
+- A `†` between two words belongs to the first, however it's spaced. Their punctuation stays with
+  them. One that's typed beside a hyphen parts the words there.
+- `f` adds no space where the words had none, as at a dash. Lifting a `†` leaves a space if the
+  words would run together. The cursor stays on its syllable.
+- A new chant starts with the intonation and flex of the one that was selected. A flex has no
+  reciting note of its own.
+- An old file's chant is a built-in tone if it has that tone's name and halves, and isn't one of my
+  own. A `†` in an old file counts like any other.
+- The sheet's heading leaves out a part that the chant lacks. A stray `†` isn't a flex there.
 - A `|` or `‖` in typed or pasted text is left out, with a notice, since a psalter's bars were
   placed for another chant. One in a file's punctuation isn't shown.
 - Unseen characters in typed or pasted text, such as soft hyphens, are left out.
 - A number that begins a verse isn't sung, and later verses count on from it.
-- Each pasted line is a verse, unless it follows or begins with the divider. In a numbered psalm, a
-  verse runs on to the next number, blank line or second divider. Such a paste ends the typing.
-  A paste does nothing unless a verse or a field is being typed.
+- Each pasted line is a verse, unless it follows a `†`, or follows or begins with the divider. In a
+  numbered psalm, a verse runs on to the next number, blank line or second divider. Such a paste
+  ends the typing. A paste does nothing unless a verse or a field is being typed.
 - A mark belongs to its word. Respelling or removing the word removes the mark, with a warning.
   It doesn't pass to the same word elsewhere, but comes back if the word is typed again in its place
   during that edit: in the same half, if the verse had two, and as many times as it was erased
