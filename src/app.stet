@@ -4,12 +4,12 @@ import ./chant { Chant }
 import ./chant_form { ChantForm }
 import ./hyphens
 import ./lesson { Lesson }
-import ./psalm { Half, Psalm }
+import ./psalm { LineId, Psalm }
 import ./revision { Revision }
 import ./verse { Verse }
 import ./word { MarkKind, Reading, Syllable }
 
-pub data Cursor { half: Half = Half {}, syllable: Size = 0 }
+pub data Cursor { line: LineId = LineId {}, syllable: Size = 0 }
 
 // What undo goes back to.
 type Version { psalm: Psalm, cursor: Cursor }
@@ -51,7 +51,7 @@ pub type App {
 
 pub fn App.new(take opened: Psalm) -> App {
   var app = App { psalm: opened }
-  if app.psalm.verses.is_empty() { app.insert_verse(0) } else { app.go_to(Half {}) }
+  if app.psalm.verses.is_empty() { app.insert_verse(0) } else { app.go_to(LineId {}) }
   app
 }
 
@@ -79,11 +79,11 @@ pub fn App.redo(edit self) {
 pub fn App.tell(edit self, take notice: Text) { @notice = notice }
 
 // Puts the cursor where there's most likely work: on the word that holds the line up, or its bar.
-pub fn App.go_to(edit self, half: Half) {
-  @cursor = Cursor { half }
+pub fn App.go_to(edit self, id: LineId) {
+  @cursor = Cursor { line: id }
   if @psalm.verses.is_empty() { return }
 
-  line = @psalm.line(half)
+  line = @psalm.line(id)
   found = line.syllables.find_where(pointed => {
     if line.flag is some(:unfamiliar(index)) {
       pointed.syllable.word_index == index
@@ -97,7 +97,7 @@ pub fn App.go_to(edit self, half: Half) {
 
 fn App.syllable_at(self, at: Int) -> Syllable? {
   if @psalm.verses.is_empty() { return none }
-  @psalm.line(@cursor.half).syllables.get(at)?.syllable
+  @psalm.line(@cursor.line).syllables.get(at)?.syllable
 }
 
 pub fn App.step(edit self, distance: Int) {
@@ -106,23 +106,23 @@ pub fn App.step(edit self, distance: Int) {
 
 pub fn App.go_to_next_flag(edit self) {
   flagged = @psalm.flagged()
-  later = flagged.first_where(half => half.position() > @cursor.half.position())
+  later = flagged.first_where(id => id.position() > @cursor.line.position())
   @go_to(later else flagged.first() else return @tell("No line is flagged."))
 }
 
 pub fn App.toggle_mark(edit self, kind: MarkKind) {
   syllable = @syllable_at(@cursor.syllable) else return
   before = @version()
-  half = @cursor.half
-  @psalm.verses[half.verse].edit_value(each => each.toggle_mark(half.side, syllable, kind))
+  id = @cursor.line
+  @psalm.verses[id.verse].edit_value(each => each.toggle_mark(id.role, syllable, kind))
   @record(before)
 }
 
 pub fn App.clear_marks(edit self) {
   if @psalm.verses.is_empty() { return }
   before = @version()
-  half = @cursor.half
-  @psalm.verses[half.verse].edit_value(each => each.clear_marks(half.side))
+  id = @cursor.line
+  @psalm.verses[id.verse].edit_value(each => each.clear_marks(id.role))
   @record(before)
 }
 
@@ -137,15 +137,15 @@ fn App.start_typing(edit self, original: Verse) {
 pub fn App.insert_verse(edit self, index: Size) {
   @start_typing(Verse {})
   @psalm.verses.insert(index, Frozen.of(Verse {}))
-  @go_to(Half { verse: index })
+  @go_to(LineId { verse: index })
 }
 
 pub fn App.add_verse(edit self) {
-  @insert_verse(if @psalm.verses.is_empty() { 0 } else { @cursor.half.verse + 1 })
+  @insert_verse(if @psalm.verses.is_empty() { 0 } else { @cursor.line.verse + 1 })
 }
 
 pub fn App.edit_verse(edit self) {
-  original = @psalm.verses.get(@cursor.half.verse) else return @add_verse()
+  original = @psalm.verses.get(@cursor.line.verse) else return @add_verse()
   @start_typing(copy original.value)
 }
 
@@ -165,15 +165,15 @@ pub fn App.retype(edit self, editor: Editor) {
     @tell("A typed | is left out. To place a bar, stop typing and press | on its syllable.")
   }
 
-  index = @cursor.half.verse
+  index = @cursor.line.verse
   @psalm.verses[index] = Frozen.of(verses.first() else Verse {})
   for offset in 1..verses.size {
     @psalm.verses.insert(index + offset, Frozen.of(verses[offset]))
   }
 
-  @go_to(Half {
+  @go_to(LineId {
     verse: index,
-    side: if @psalm.verses[index].second.is_empty() { :first } else { :second },
+    role: if @psalm.verses[index].second.is_empty() { :first } else { :second },
   })
 
   if text.has('\n') { @stop_typing() }
@@ -197,7 +197,7 @@ fn lost_handwork(original: Verse, verses: [Verse]) -> Text? {
 // A verse that's left blank is removed.
 pub fn App.stop_typing(edit self) {
   draft = @draft.take() else return
-  if @psalm.verses[@cursor.half.verse].value.is_blank() { @remove_verse() }
+  if @psalm.verses[@cursor.line.verse].value.is_blank() { @remove_verse() }
   if draft.lost is some(work) { @tell("The edit removed {work}. Undo it with u.") }
 
   if draft.before.psalm == @psalm { @cursor = draft.before.cursor }
@@ -208,13 +208,13 @@ pub fn App.stop_typing(edit self) {
 pub fn App.is_verse_erased(self) -> Bool {
   @draft is some(draft)
     and draft.revision.original.has_words()
-    and not @psalm.verses[@cursor.half.verse].value.has_words()
+    and not @psalm.verses[@cursor.line.verse].value.has_words()
 }
 
 // Undo ends with the editor, so typing that has left nothing isn't saved until it's stopped.
 pub fn App.psalm_to_save(self) -> Psalm {
   draft = @draft else return @psalm
-  is_blank = @psalm.verses[@cursor.half.verse].value.is_blank()
+  is_blank = @psalm.verses[@cursor.line.verse].value.is_blank()
   if is_blank or @is_verse_erased() { draft.before.psalm } else { @psalm }
 }
 
@@ -228,21 +228,21 @@ pub fn App.submit_verse(edit self) {
 }
 
 fn App.remove_verse(edit self) {
-  _ = @psalm.verses.remove(@cursor.half.verse)
-  @go_to(Half { verse: min(@cursor.half.verse, max(@psalm.verses.size - 1, 0)) })
+  _ = @psalm.verses.remove(@cursor.line.verse)
+  @go_to(LineId { verse: min(@cursor.line.verse, max(@psalm.verses.size - 1, 0)) })
 }
 
 pub fn App.delete_verse(edit self) {
   if @psalm.verses.is_empty() { return }
   before = @version()
-  @tell("Verse {@psalm.verse_number(@cursor.half.verse)} is deleted. Undo that with u.")
+  @tell("Verse {@psalm.verse_number(@cursor.line.verse)} is deleted. Undo that with u.")
   @remove_verse()
   @record(before)
 }
 
 pub fn App.open_lesson(edit self) {
   syllable = @syllable_at(@cursor.syllable) else return
-  @dialog = :lesson(Lesson.new(@psalm.words(@cursor.half), syllable.word_index, @psalm.taught))
+  @dialog = :lesson(Lesson.new(@psalm.words(@cursor.line), syllable.word_index, @psalm.taught))
 }
 
 pub type Reach = everywhere | here
@@ -251,8 +251,8 @@ pub type Reach = everywhere | here
 pub fn App.teach(edit self, reading: Reading, reach: Reach) {
   syllable = @syllable_at(@cursor.syllable) else panic("a lesson is about the word at the cursor")
   before = @version()
-  half = @cursor.half
-  words = copy @psalm.words(half)
+  id = @cursor.line
+  words = copy @psalm.words(id)
   whole = hyphens.whole_word(words, syllable.word_index, @psalm.taught)
   if reach is :everywhere {
     @psalm.taught[hyphens.fuse(words[whole.start..whole.end]).key()] = reading
@@ -261,10 +261,10 @@ pub fn App.teach(edit self, reading: Reading, reach: Reach) {
   // If the word now has more syllables than parts, what was taught wouldn't apply here.
   is_own = reach is :here or hyphens.whole_word(words, syllable.word_index, @psalm.taught) != whole
   own: Reading? = if is_own { reading } else { none }
-  @psalm.verses[half.verse].edit_value(each => each.set_reading(half.side, whole, own))
+  @psalm.verses[id.verse].edit_value(each => each.set_reading(id.role, whole, own))
 
   @dialog = none
-  @go_to(half)
+  @go_to(id)
   @record(before)
 }
 
@@ -298,7 +298,7 @@ pub fn App.define_chant(edit self, defined: Chant, replaces: Size?) {
 fn App.finish_chant_change(edit self, take before: Frozen<Version>) {
   @dialog = none
   @record(before)
-  stranded = @psalm.flagged().sum(half => @psalm.words(half).sum(each => each.marks.size))
+  stranded = @psalm.flagged().sum(id => @psalm.words(id).sum(each => each.marks.size))
   if stranded > 0 {
     @tell("Kept {hand_marks(stranded)} in flagged lines. Press n to see them.")
   }

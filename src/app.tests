@@ -43,14 +43,14 @@ table Press  | keys: Str {
 fn Desk.mark_count(self) -> Int { @app.psalm.verses.sum(each => each.value.mark_count()) }
 
 // A hand mark, and just where it is.
-data Placed { half: Half, word_index: Size, spelling: Text, mark: Mark }
+data Placed { id: LineId, word_index: Size, spelling: Text, mark: Mark }
 
 fn placed_marks(source: Psalm) -> List<Placed> {
   var all = List<Placed>()
-  for half in source.halves() {
-    for word_index, each in source.words(half) {
+  for id in source.line_ids() {
+    for word_index, each in source.words(id) {
       for mark in each.marks {
-        all.push(Placed { half, word_index, spelling: each.spelling, mark })
+        all.push(Placed { id, word_index, spelling: each.spelling, mark })
       }
     }
   }
@@ -60,29 +60,29 @@ fn placed_marks(source: Psalm) -> List<Placed> {
 
 fn renumber(edit marks: [Placed], from_verse: Int, distance: Int) {
   for edit each in marks {
-    if each.half.verse >= from_verse { each.half.verse += distance }
+    if each.id.verse >= from_verse { each.id.verse += distance }
   }
 }
 
 fn toggle(edit marks: List<Placed>, earlier: App, kind: MarkKind) {
-  half = earlier.cursor.half
-  if earlier.psalm.verses.is_empty() or earlier.psalm.words(half).is_empty() { return }
+  id = earlier.cursor.line
+  if earlier.psalm.verses.is_empty() or earlier.psalm.words(id).is_empty() { return }
 
   Syllable { word_index, span, .. } =
-    earlier.psalm.line(half).syllables[earlier.cursor.syllable].syllable
+    earlier.psalm.line(id).syllables[earlier.cursor.syllable].syllable
   count = marks.size
   marks.retain(
-    each => (each.half, each.word_index, each.mark.kind) != (half, word_index, kind)
+    each => (each.id, each.word_index, each.mark.kind) != (id, word_index, kind)
       or not span.has(each.mark.letter)
   )
   if marks.size < count { return }
 
   if kind is :bar {
-    marks.retain(each => each.half != half or each.mark.kind is :accent)
+    marks.retain(each => each.id != id or each.mark.kind is :accent)
   }
 
-  spelling = earlier.psalm.words(half)[word_index].spelling
-  marks.push(Placed { half, word_index, spelling, mark: Mark { kind, letter: span.start } })
+  spelling = earlier.psalm.words(id)[word_index].spelling
+  marks.push(Placed { id, word_index, spelling, mark: Mark { kind, letter: span.start } })
 }
 
 // Where the marks should be after any key but typing, undo and redo.
@@ -90,16 +90,16 @@ fn marks_after(earlier: App, press: Press) -> List<Placed> {
   var marks = placed_marks(earlier.psalm)
   if earlier.dialog is not none { return marks }
 
-  half = earlier.cursor.half
+  id = earlier.cursor.line
   match press {
     :bar => toggle(edit marks, earlier, :bar)
     :accent => toggle(edit marks, earlier, :accent)
-    :clear => marks.retain(each => each.half != half)
-    :insert => renumber(edit marks, half.verse, 1)
-    :add => renumber(edit marks, half.verse + 1, 1)
+    :clear => marks.retain(each => each.id != id)
+    :insert => renumber(edit marks, id.verse, 1)
+    :add => renumber(edit marks, id.verse + 1, 1)
     :delete => {
-      marks.retain(each => each.half.verse != half.verse)
-      renumber(edit marks, half.verse, -1)
+      marks.retain(each => each.id.verse != id.verse)
+      renumber(edit marks, id.verse, -1)
     }
     else => {}
   }
@@ -117,7 +117,7 @@ type Watcher {
 }
 
 fn Watcher.check_typing(edit self, earlier: App, press: Press, now: App) {
-  index = earlier.cursor.half.verse
+  index = earlier.cursor.line.verse
   var model = @typing.take() else Typist.new(earlier.psalm.verses[index].value)
   if press is not :enter | :escape | :tab | :up | :down | :page_down | :click {
     model.press(press.keys)

@@ -35,6 +35,12 @@ pub fn is_singable(closing: [Note]) -> Bool {
 
 pub type Side = first | second
 
+// Which of a verse's lines this is, and so which closing it's sung to.
+pub table Role | side: Side {
+  first        | :first
+  second       | :second
+}
+
 pub data Chant { name: Text, first: Pattern, second: Pattern }
 
 pub type PatternError = no_reciting_note | not_a_note(Text) | no_accent | nothing_to_slur_from
@@ -89,6 +95,8 @@ pub fn Pattern.notation(self) -> Text {
 }
 
 pub fn Chant.notation(self) -> Text { "{@first.notation()}  *  {@second.notation()}" }
+
+pub fn Chant.closing(self, role: Role) -> [Note] { @pattern(role.side).closing }
 
 pub fn Chant.pattern(self, side: Side) -> read Pattern {
   match side {

@@ -1,5 +1,5 @@
 import ./driver { Desk, down, escape, left, right, up }
-import ./psalm { Half }
+import ./psalm { LineId }
 import ./samples
 
 test "an unfamiliar word is taught once, starting from a guess" {
@@ -45,8 +45,8 @@ test "the parts of an unfamiliar word are taught one at a time" {
   expect desk.app.psalm.taught.keys() == ["vation"] and desk.screen.contains("sal-| va-tion")
 }
 
-fn Desk.stresses(self, half: Half) -> List<Bool> {
-  @app.psalm.line(half).syllables.map(pointed => pointed.syllable.stress is :stressed)
+fn Desk.stresses(self, id: LineId) -> List<Bool> {
+  @app.psalm.line(id).syllables.map(pointed => pointed.syllable.stress is :stressed)
 }
 
 type Part = Size where it < 4
@@ -65,8 +65,8 @@ test "a stress that's set on a hyphened word takes effect there, and on no other
       for at in [part, part ^ 1] { elsewhere[at] = here[at] }
     }
 
-    expect desk.stresses(Half { side: :first }) == here
-    expect desk.stresses(Half { side: :second }) == elsewhere[..] + [true, true, true, false]
+    expect desk.stresses(LineId { role: :first }) == here
+    expect desk.stresses(LineId { role: :second }) == elsewhere[..] + [true, true, true, false]
   }
 }
 

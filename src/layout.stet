@@ -1,4 +1,4 @@
-// Sets a pointed half-verse in rows, with its bar at a given column. The screen and the printed
+// Sets a pointed line in rows, with its bar at a given column. The screen and the printed
 // sheet both draw from this.
 import unicode
 import ./chant { Note }

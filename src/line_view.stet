@@ -1,18 +1,18 @@
-// Draws one half of a verse, with its notes above its words.
+// Draws one line of a verse, with its notes above its words.
 import extra/term_ui as ui
 import extra/tui { Frame, Style }
 import ./layout { Cell, Margins }
 import ./pointing { Pointed }
-import ./psalm { Half, Psalm }
+import ./psalm { LineId, Psalm }
 
 const proposed = Style { color: :cyan }
 const by_hand = Style { color: :yellow, bold: true }
 const widest_letter = 2
 
-// `cursor` is the selected syllable, if it's in this half.
-pub fn show(source: Psalm, half: Half, cursor: Size?, window: (Size, Size), is_being_typed: Bool) {
+// `cursor` is the selected syllable, if it's in this line.
+pub fn show(source: Psalm, id: LineId, cursor: Size?, window: (Size, Size), is_being_typed: Bool) {
   (columns, height) = window
-  number = "{source.verse_number(half.verse)}".pad_start(3)
+  number = "{source.verse_number(id.verse)}".pad_start(3)
   left = number.size + 3
 
   // The bar's column doesn't depend on the words, so that it holds still while they're typed.
@@ -26,8 +26,8 @@ pub fn show(source: Psalm, half: Half, cursor: Size?, window: (Size, Size), is_b
     return ui.text("Too narrow", style: ui.theme().error)
   }
 
-  line = source.line(half)
-  all_rows = layout.rows_of(source.words(half), line, margins)
+  line = source.line(id)
+  all_rows = layout.rows_of(source.words(id), line, margins)
   rows = all_rows[first_row_shown(all_rows, cursor, height)..]
   ui.canvas(height: :fixed(2 * max(rows.size, 1)), (edit frame) => {
     if cursor is not none { frame.put(0, 1, ">", Style { bold: true }) }
@@ -37,7 +37,7 @@ pub fn show(source: Psalm, half: Half, cursor: Size?, window: (Size, Size), is_b
       }
     }
 
-    if half.side is :first {
+    if id.role is :first {
       frame.put(1, 1, number, Style { dim: true })
       if rows.last() is some(row) {
         frame.put(row[0].column + layout.width(row), 2 * rows.size - 1, layout.star, Style {})
@@ -48,7 +48,7 @@ pub fn show(source: Psalm, half: Half, cursor: Size?, window: (Size, Size), is_b
   if line.flag is some(flag) and not (flag is :empty and is_being_typed) {
     ui.row(() => {
       ui.label("", width: :fixed(left))
-      ui.text("! {flag.message(source.words(half))}", style: ui.theme().error, width: :fill)
+      ui.text("! {flag.message(source.words(id))}", style: ui.theme().error, width: :fill)
     })
   }
 }

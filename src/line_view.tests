@@ -4,12 +4,12 @@ import ./proofreader { Stack }
 import ./samples
 import ./view
 
-fn expected_stacks(source: Psalm, half: Half, is_selected: Bool) -> List<Stack> {
-  (words, line) = (source.words(half), source.line(half))
+fn expected_stacks(source: Psalm, id: LineId, is_selected: Bool) -> List<Stack> {
+  (words, line) = (source.words(id), source.line(id))
   var stacks = List<Stack>()
   if is_selected { stacks.push(Stack { below: ">" }) }
-  if half.side is :first {
-    stacks.push(Stack { below: "{source.verse_number(half.verse)}" })
+  if id.role is :first {
+    stacks.push(Stack { below: "{source.verse_number(id.verse)}" })
   }
 
   for pointed in line.syllables {
@@ -24,7 +24,7 @@ fn expected_stacks(source: Psalm, half: Half, is_selected: Bool) -> List<Stack> 
     stacks.push(stack)
   }
 
-  if half.side is :first and not words.is_empty() { stacks[stacks.size - 1].below.add("*") }
+  if id.role is :first and not words.is_empty() { stacks[stacks.size - 1].below.add("*") }
   if line.flag is some(flag) { stacks.push(Stack { below: "! {flag.message(words)}" }) }
   stacks
 }
@@ -47,8 +47,8 @@ fn verse_rows(frame: Frame) -> List<Stack> {
 }
 
 fn proofread(source: Psalm, columns: Int, selected: Int = 0) {
-  halves = source.halves()
-  expected = halves.flat_map(half => expected_stacks(source, half, half == halves[selected]))
+  ids = source.line_ids()
+  expected = ids.flat_map(id => expected_stacks(source, id, id == ids[selected]))
 
   // The window is tall enough for a letter to a row.
   var desk = Desk.new(source)
@@ -70,14 +70,14 @@ test "at any width, the screen has each syllable once under its own notes" (
 
   if columns < 13 {
     var desk = Desk.new(source)
-    desk.resize(columns, 200 + 10 * source.halves().size)
+    desk.resize(columns, 200 + 10 * source.line_ids().size)
     shown = verse_rows(desk.frame).map(row => row.above + row.below).join("")
 
     // The list keeps a column for its scroll bar.
     expect shown.replace(" ", "")
-      == "Toonarrow".repeat(if columns == 1 { 0 } else { source.halves().size })
+      == "Toonarrow".repeat(if columns == 1 { 0 } else { source.line_ids().size })
   } else {
-    proofread(source, columns, selected % source.halves().size)
+    proofread(source, columns, selected % source.line_ids().size)
   }
 }
 
@@ -98,8 +98,8 @@ test "the cursor brings each syllable into view, in a line that's taller than th
   var desk = Desk.new(source)
   desk.resize(each(24, 40, 80), 24)
 
-  for pointed in reverse source.line(Half {}).syllables[..desk.app.cursor.syllable + 1] {
-    expected = proofreader.syllable_stack(source.words(Half {}), pointed)
+  for pointed in reverse source.line(LineId {}).syllables[..desk.app.cursor.syllable + 1] {
+    expected = proofreader.syllable_stack(source.words(LineId {}), pointed)
     expect proofreader.ink_of(desk.highlighted) == proofreader.ink_of(expected.below)
     desk.press(driver.left)
   }

@@ -1,4 +1,4 @@
-// Points one half of a verse: says what each syllable is sung to, or why the line can't be sung.
+// Points one line of a verse: says what each syllable is sung to, or why the line can't be sung.
 import ./chant { Note, is_singable }
 import ./fit { is_fitting }
 import ./hyphens

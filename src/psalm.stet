@@ -1,7 +1,7 @@
 // Everything that's saved in a psalm's file. Proposed marks aren't, since they follow from the
 // rest.
 import json { Json }
-import ./chant { Chant, Side }
+import ./chant { Chant, Role }
 import ./lexicon { Readings }
 import ./pointing { Line }
 import ./verse { Verse }
@@ -17,51 +17,49 @@ pub data Psalm {
 
 pub Psalm is Json { is_saved = true }
 
-// Names one half of one verse.
-pub data Half { verse: Size = 0, side: Side = :first }
+// Names one line of one verse.
+pub data LineId { verse: Size = 0, role: Role = :first }
 
 pub fn Psalm.new() -> Psalm { Psalm { title: "", chant: chant.tones[0], verses: [] } }
 
 pub fn Psalm.from_json(saved: [u8]) -> Psalm { json.decode_saved<Psalm>(saved) }
 pub fn Psalm.to_json(self) -> Text { json.encode(self) + "\n" }
 
-// Every half, in the order that they're sung.
-pub fn Psalm.halves(self) -> List<Half> {
+// Every line, in the order that they're sung.
+pub fn Psalm.line_ids(self) -> List<LineId> {
   claim result.size == 2 * @verses.size
-  claim every at, half in result {
-    half.verse == at / 2 and (half.side is :first) == (at % 2 == 0)
-  }
+  claim every at, id in result { id.verse == at / 2 and (id.role is :first) == (at % 2 == 0) }
 
-  List.filled_by(2 * @verses.size, at => Half { verse: at / 2, side: Side.all[at % 2] })
+  List.filled_by(2 * @verses.size, at => LineId { verse: at / 2, role: Role.all[at % 2] })
 }
 
-// Its position in `Psalm.halves`.
-pub fn Half.position(self) -> Int { 2 * @verse + Int(@side) }
+// Its position in `Psalm.line_ids`.
+pub fn LineId.position(self) -> Int { 2 * @verse + Int(@role) }
 
-pub fn Psalm.words(self, half: Half) -> [Word] {
-  claim @verses.get(half.verse) is some(whole)
-    and result == if half.side is :first { whole.first } else { whole.second }
+pub fn Psalm.words(self, id: LineId) -> [Word] {
+  claim @verses.get(id.verse) is some(whole)
+    and result == if id.role is :first { whole.first } else { whole.second }
 
-  @verses[half.verse].value.half(half.side)
+  @verses[id.verse].value.line(id.role)
 }
 
 // The screen and the sheet both show this line.
-pub fn Psalm.line(self, half: Half) -> Line {
+pub fn Psalm.line(self, id: LineId) -> Line {
   // Its syllables are those of all the half's words, and they're pointed to that half's closing.
   spec shown = result.syllables.map(pointed => pointed.syllable)
-  spec pattern = if half.side is :first { @chant.first } else { @chant.second }
-  spec has_star = any each in @words(half) {
+  spec pattern = if id.role is :first { @chant.first } else { @chant.second }
+  spec has_star = any each in @words(id) {
     each.before.has('*') or each.spelling.has('*') or each.after.has('*')
   }
 
-  claim shown == pointing.syllables_of(@words(half), @taught)
+  claim shown == pointing.syllables_of(@words(id), @taught)
   claim result == pointing.point(shown, pattern.closing, has_star)
 
   // The choir is never given notes for a half with a star in it, at which they'd pause.
   claim has_star == (result.flag is some(:stray_star))
 
   // Whatever the chant, each mark that she placed shows on the syllable that has its letter.
-  claim every word_index, each in @words(half) {
+  claim every word_index, each in @words(id) {
     every mark in each.marks {
       any pointed in result.syllables {
         pointed.syllable.word_index == word_index
@@ -72,7 +70,7 @@ pub fn Psalm.line(self, half: Half) -> Line {
   }
 
   // No letter is left unsung, and none is sung twice or out of its turn.
-  claim every word_index, each in @words(half) {
+  claim every word_index, each in @words(id) {
     every letter in 0..word.letters(each.spelling).size {
       any syllable in shown {
         syllable.word_index == word_index and syllable.span.has(letter)
@@ -84,7 +82,7 @@ pub fn Psalm.line(self, half: Half) -> Line {
     every before in 0..at { pointing.is_before(shown[before], later) }
   }
 
-  words = @words(half)
+  words = @words(id)
   syllables = pointing.syllables_of(words, @taught)
   prove every word_index, each in words {
     every mark in each.marks {
@@ -94,13 +92,13 @@ pub fn Psalm.line(self, half: Half) -> Line {
     }
   }
 
-  pointing.point(syllables, @chant.pattern(half.side).closing, words.any(each => each.has_star()))
+  pointing.point(syllables, @chant.closing(id.role), words.any(each => each.has_star()))
 }
 
-pub fn Psalm.flagged(self) -> List<Half> {
-  claim every half in @halves() { result.has(half) == (@line(half).flag is not none) }
+pub fn Psalm.flagged(self) -> List<LineId> {
+  claim every id in @line_ids() { result.has(id) == (@line(id).flag is not none) }
 
-  @halves().filter(half => @line(half).flag is not none)
+  @line_ids().filter(id => @line(id).flag is not none)
 }
 
 pub fn Psalm.verse_number(self, index: Size) -> Int {

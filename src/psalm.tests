@@ -14,8 +14,8 @@ test "a chant that can't obey a mark flags its line, and the mark is still there
   expect marked.flagged().is_empty()
 
   marked.choose_chant(chant.tones[1])
-  expect marked.line(Half {}).flag == :hand_marks_conflict
-  expect marked.line(Half {}).syllables[4].has_bar
+  expect marked.line(LineId {}).flag == :hand_marks_conflict
+  expect marked.line(LineId {}).syllables[4].has_bar
 
   marked.choose_chant(chant.tones[0])
   expect marked == marked_psalm()
@@ -40,8 +40,8 @@ test "a file is refused if it's something else, or has a mark that no syllable c
 
 test "a line is flagged, and loses no note, if a file's chant has nothing to slur from" {
   opened = Psalm.from_json(samples.shepherd().to_json().replace("plain", "slurred"))
-  expect opened.line(Half { side: :first }).flag is none
-  expect opened.line(Half { side: :second }).flag?.message([])
+  expect opened.line(LineId { role: :first }).flag is none
+  expect opened.line(LineId { role: :second }).flag?.message([])
     == "this chant has a slurred note with no note to join"
 }
 
@@ -102,14 +102,14 @@ test "a stray star is the reason that's given, whatever else is wrong with its l
   position: u8,
 ) {
   var source = drawn_psalm.build()
-  for side in Side.all {
-    if source.verses.is_empty() or source.words(Half { side }).is_empty() { continue }
+  for role in Role.all {
+    if source.verses.is_empty() or source.words(LineId { role }).is_empty() { continue }
     source.verses[0].edit_value(each => {
-      edit words = each.half(side)
+      edit words = each.line(role)
       words[position % words.size].after.add("*")
     })
 
-    expect samples.singing(source, side) == stray_star
+    expect samples.singing(source, role) == stray_star
   }
 }
 

@@ -1,7 +1,7 @@
 // Psalms for the other tests.
-import ./chant { Side }
+import ./chant { Role }
 import ./proofreader
-import ./psalm { Half, Psalm }
+import ./psalm { LineId, Psalm }
 import ./verse { Verse }
 
 pub fn psalm_of(verses: [Str]) -> Psalm {
@@ -15,9 +15,9 @@ pub fn shepherd() -> Psalm {
   ])
 }
 
-// Returns a half of the first verse with its bar and closing notes, or else its flag.
-pub fn singing(source: Psalm, side: Side = :second) -> Text {
-  (words, line) = (source.words(Half { side }), source.line(Half { side }))
+// Returns a line of the first verse with its bar and closing notes, or else its flag.
+pub fn singing(source: Psalm, role: Role = :second) -> Text {
+  (words, line) = (source.words(LineId { role }), source.line(LineId { role }))
   if line.flag is some(flag) { return "! {flag.message(words)}" }
 
   parts = line.syllables.map(pointed => {

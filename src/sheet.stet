@@ -1,9 +1,9 @@
 // The choir's sheet, as plain text for a fixed-width font.
 import unicode
 import unicode/wrapping
-import ./chant { Side }
+import ./chant { Role }
 import ./layout { Cell, Margins }
-import ./psalm { Half, Psalm }
+import ./psalm { LineId, Psalm }
 import ./word
 
 // These fit both A4 and Letter paper, at a printer's usual size for plain text.
@@ -15,9 +15,9 @@ const form_feed = "\x0c"
 // everything, the recitations wrap first, but they keep at least half of the page.
 fn margins_for(source: Psalm) -> Margins {
   var left = 0, longest_recitation = 0, longest_closing = 0
-  for half in source.halves() {
-    (recitation, closing) = layout.cells_of(source.words(half), source.line(half))
-    left = max(left, "{source.verse_number(half.verse)}  ".size)
+  for id in source.line_ids() {
+    (recitation, closing) = layout.cells_of(source.words(id), source.line(id))
+    left = max(left, "{source.verse_number(id.verse)}  ".size)
     longest_recitation = max(longest_recitation, layout.width(recitation))
     longest_closing = max(longest_closing, layout.width(closing))
   }
@@ -41,11 +41,11 @@ fn paragraph(text: Str, indent: Int = 0) -> List<Text> {
     .map(row => " ".repeat(indent) + row)
 }
 
-fn half_rows(source: Psalm, half: Half, margins: Margins) -> List<Text> {
-  line = source.line(half)
-  var label = if half.side is :first { "{source.verse_number(half.verse)}" } else { "" }
+fn line_rows(source: Psalm, id: LineId, margins: Margins) -> List<Text> {
+  line = source.line(id)
+  var label = if id.role is :first { "{source.verse_number(id.verse)}" } else { "" }
   var rows = List<Text>()
-  for row in layout.rows_of(source.words(half), line, margins) {
+  for row in layout.rows_of(source.words(id), line, margins) {
     if row.any(cell => not cell.music.is_empty()) {
       rows.push(set_row("", row, cell => cell.music))
     }
@@ -53,13 +53,13 @@ fn half_rows(source: Psalm, half: Half, margins: Margins) -> List<Text> {
     rows.push(set_row(replace(edit label, ""), row, cell => cell.text))
   }
 
-  if half.side is :first {
+  if id.role is :first {
     if rows.is_empty() { rows.push(label) }
     rows[rows.size - 1].add(layout.star)
   }
 
   if line.flag is some(flag) {
-    rows.append(paragraph("! {flag.message(source.words(half))}", margins.left))
+    rows.append(paragraph("! {flag.message(source.words(id))}", margins.left))
   }
 
   rows
@@ -74,7 +74,7 @@ pub fn render(source: Psalm) -> Text {
   margins = margins_for(source)
   var pages = List<List<Text>>()
   for verse in 0..source.verses.size {
-    rows = Side.all.flat_map(side => half_rows(source, Half { verse, side }, margins))
+    rows = Role.all.flat_map(role => line_rows(source, LineId { verse, role }, margins))
     if page.size + 1 + rows.size > page_height { pages.push(replace(edit page, [])) }
     page.push("")
     page.append(rows)

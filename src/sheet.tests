@@ -88,20 +88,20 @@ test "any sheet has each word once and in order, in the page, with its bars in o
   expect printed.lines().all(row => unicode.display_width(row) <= page_width)
 
   bars = rows.filter(row => row.has('|')).map(row => unicode.display_width(row.cut('|').0))
-  expect bars.size == source.halves().size - source.flagged().size
+  expect bars.size == source.line_ids().size - source.flagged().size
   expect bars.all(column => column == bars[0])
 }
 
-fn expected_stacks(source: Psalm, half: Half) -> List<Stack> {
-  (words, line) = (source.words(half), source.line(half))
+fn expected_stacks(source: Psalm, id: LineId) -> List<Stack> {
+  (words, line) = (source.words(id), source.line(id))
   var stacks = List<Stack>()
-  if half.side is :first { stacks.push(Stack { below: "{half.verse + 1}" }) }
+  if id.role is :first { stacks.push(Stack { below: "{id.verse + 1}" }) }
   for pointed in line.syllables {
     if pointed.has_bar { stacks.push(Stack { below: "|" }) }
     stacks.push(proofreader.syllable_stack(words, pointed))
   }
 
-  if half.side is :first { stacks[stacks.size - 1].below.add("*") }
+  if id.role is :first { stacks[stacks.size - 1].below.add("*") }
   if line.flag is some(flag) { stacks.push(Stack { below: "! {flag.message(words)}" }) }
   stacks
 }
@@ -122,12 +122,12 @@ fn proofread(source: Psalm) {
   }
 
   expect music.is_empty()
-  proofreader.check(rows, source.halves().flat_map(half => expected_stacks(source, half)))
+  proofreader.check(rows, source.line_ids().flat_map(id => expected_stacks(source, id)))
 
   // A flagged half may have several hand-placed bars, and it's aligned by its first.
   var bars = rows.flat_map(row => proofreader.columns_with(row.below, "|")), aligned = Set<Int>()
-  for half in source.halves() {
-    count = source.line(half).syllables.count(pointed => pointed.has_bar)
+  for id in source.line_ids() {
+    count = source.line(id).syllables.count(pointed => pointed.has_bar)
     if count > 0 { aligned.add(bars[0]) }
     bars.remove_range(0, count)
   }

@@ -1,5 +1,5 @@
 // A verse in two halves, and the changes to it that affect its hand marks.
-import ./chant { Side }
+import ./chant { Role, Side }
 import ./hyphens { Parts }
 import ./word { Mark, MarkKind, Reading, Span, Syllable, Word }
 
@@ -76,6 +76,8 @@ pub fn Verse.half(self, side: Side) -> edit List<Word> {
   }
 }
 
+pub fn Verse.line(self, role: Role) -> edit [Word] { @half(role.side)[..] }
+
 pub fn Verse.words(self) -> List<Word> { @first + @second }
 
 pub fn Verse.mark_count(self) -> Int {
@@ -85,10 +87,10 @@ pub fn Verse.mark_count(self) -> Int {
 // How many of its words have a reading for just that place.
 pub fn Verse.reading_count(self) -> Int { @words().count(each => each.own_reading is not none) }
 
-// Places a mark on the syllable, or lifts the one that's there. A half has one bar, so placing a
+// Places a mark on the syllable, or lifts the one that's there. A line has one bar, so placing a
 // bar moves any other.
-pub fn Verse.toggle_mark(edit self, side: Side, syllable: Syllable, kind: MarkKind) {
-  edit words = @half(side)
+pub fn Verse.toggle_mark(edit self, role: Role, syllable: Syllable, kind: MarkKind) {
+  edit words = @line(role)
   if words[syllable.word_index].has_mark(kind, syllable.span) {
     words[syllable.word_index].lift_marks(
       mark => mark.kind == kind and syllable.span.has(mark.letter)
@@ -104,14 +106,14 @@ pub fn Verse.toggle_mark(edit self, side: Side, syllable: Syllable, kind: MarkKi
 }
 
 // Sets or clears how a word is said in this one place. Each of its parts keeps its own share.
-pub fn Verse.set_reading(edit self, side: Side, whole: Parts, reading: Reading?) {
+pub fn Verse.set_reading(edit self, role: Role, whole: Parts, reading: Reading?) {
   var span = Span {}
-  for edit part in @half(side)[whole.start..whole.end] {
+  for edit part in @line(role)[whole.start..whole.end] {
     span = Span { start: span.end, end: span.end + part.letter_count() }
     part.own_reading = reading?.within(span)
   }
 }
 
-pub fn Verse.clear_marks(edit self, side: Side) {
-  for edit each in @half(side) { each.marks.clear() }
+pub fn Verse.clear_marks(edit self, role: Role) {
+  for edit each in @line(role) { each.marks.clear() }
 }

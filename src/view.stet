@@ -30,7 +30,7 @@ table Command | key: Char | label: Str {
 fn run(edit app: App, command: Command) {
   match command {
     :add => app.add_verse()
-    :insert => app.insert_verse(app.cursor.half.verse)
+    :insert => app.insert_verse(app.cursor.line.verse)
     :retype => app.edit_verse()
     :delete => app.delete_verse()
     :bar => app.toggle_mark(:bar)
@@ -79,16 +79,16 @@ fn heading(app: App) {
 }
 
 fn verse_list(edit app: App) {
-  halves = app.psalm.halves()
-  position = app.cursor.half.position()
+  ids = app.psalm.line_ids()
+  position = app.cursor.line.position()
   ui.with_size((columns, rows) => {
-    chosen = ui.list("verses", halves.size, position, at => {
+    chosen = ui.list("verses", ids.size, position, at => {
       cursor: Size? = if at == position { app.cursor.syllable } else { none }
-      is_being_typed = app.draft is not none and halves[at].verse == app.cursor.half.verse
-      line_view.show(app.psalm, halves[at], cursor, (columns, rows), is_being_typed)
+      is_being_typed = app.draft is not none and ids[at].verse == app.cursor.line.verse
+      line_view.show(app.psalm, ids[at], cursor, (columns, rows), is_being_typed)
     })
 
-    if chosen != position and app.draft is none { app.go_to(halves[chosen]) }
+    if chosen != position and app.draft is none { app.go_to(ids[chosen]) }
   })
 }
 
