@@ -41,9 +41,23 @@ pub table Role | side: Side {
   second       | :second
 }
 
-pub data Chant { name: Text, first: Pattern, second: Pattern }
+// A closing like a pattern's, or nothing if the chant has no flex.
+pub type Flex = List<Note> where it.is_empty() or it.any(note => note.kind is :accented)
 
-pub type PatternError = no_reciting_note | not_a_note(Text) | no_accent | nothing_to_slur_from
+pub data Chant {
+  name: Text,
+  first: Pattern,
+  second: Pattern,
+  intonation: List<Text> = [],  // The pitches of its opening notes, which are all plain.
+  flex: Flex = [],
+}
+
+pub type PatternError =
+  | no_reciting_note
+  | not_a_note(Text)
+  | no_accent
+  | nothing_to_slur_from
+  | not_plain(Text)
 
 pub fn PatternError.message(self) -> Text {
   match self {
@@ -51,6 +65,7 @@ pub fn PatternError.message(self) -> Text {
     :not_a_note(written) => "{written} isn't a note. Write G, ^G, (G) or ~G"
     :no_accent => "mark at least one note as accented, as in ^D"
     :nothing_to_slur_from => "a slurred note needs a plain or accented note before it"
+    :not_plain(written) => "{written} isn't a plain note, such as G"
   }
 }
 
@@ -75,8 +90,26 @@ pub fn Pattern.parse(written: Str) -> Pattern {
   (head, some(tail)) = written.cut(':') else fail PatternError.no_reciting_note
   if not is_pitch(head.trim()) { fail PatternError.no_reciting_note }
 
+  Pattern { reciting_pitch: head.trim(), closing: parse_closing(tail) }
+}
+
+pub fn parse_flex(written: Str) -> Flex {
+  if written.is_blank() { [] } else { parse_closing(written) }
+}
+
+pub fn parse_intonation(written: Str) -> List<Text> {
+  var pitches = List<Text>()
+  for word in written.words() {
+    if not is_pitch(word) { fail PatternError.not_plain(word) }
+    pitches.push(word)
+  }
+
+  pitches
+}
+
+fn parse_closing(written: Str) -> List<Note> {
   var closing = List<Note>()
-  for word in tail.words() {
+  for word in written.words() {
     note = parse_note(word)
     if note.kind is :slurred and not closing.any(earlier => earlier.kind.needs_syllable) {
       fail PatternError.nothing_to_slur_from
@@ -86,13 +119,14 @@ pub fn Pattern.parse(written: Str) -> Pattern {
   }
 
   if not closing.any(note => note.kind is :accented) { fail PatternError.no_accent }
-  Pattern { reciting_pitch: head.trim(), closing }
+  closing
 }
 
-pub fn Pattern.notation(self) -> Text {
-  notes = @closing.map(note => "{note.kind.prefix}{note.pitch}{note.kind.suffix}")
-  "{@reciting_pitch}: {notes.join(" ")}"
+pub fn notation_of(closing: [Note]) -> Text {
+  closing.map(note => "{note.kind.prefix}{note.pitch}{note.kind.suffix}").join(" ")
 }
+
+pub fn Pattern.notation(self) -> Text { "{@reciting_pitch}: {notation_of(@closing)}" }
 
 pub fn Chant.notation(self) -> Text { "{@first.notation()}  *  {@second.notation()}" }
 
@@ -105,8 +139,14 @@ pub fn Chant.pattern(self, side: Side) -> read Pattern {
   }
 }
 
-fn tone(name: Str, first: Str, second: Str) -> Chant {
-  (Chant { name, first: Pattern.parse(first), second: Pattern.parse(second) }) catch _ {
+fn tone(name: Str, intonation: Str, flex: Str, first: Str, second: Str) -> Chant {
+  (Chant {
+    name,
+    first: Pattern.parse(first),
+    second: Pattern.parse(second),
+    intonation: parse_intonation(intonation),
+    flex: parse_flex(flex),
+  }) catch _ {
     panic("a built-in tone is written wrongly")
   }
 }
@@ -114,10 +154,22 @@ fn tone(name: Str, first: Str, second: Str) -> Chant {
 // Gregorian psalm tones, adapted to English. Its stresses can be side by side or far apart, so the
 // note after each accent is slurred, and there's a second spare note.
 pub const tones: List<Chant> = [
-  tone("Tone 8G", "C: ^D (C) (C) ~C", "C: B C ^A (G) (G) ~G"),
-  tone("Tone 1g", "A: ^Bb (A) (A) ~A ^G (A) (A) ~A", "A: G F ^GA (G) (G) ~G"),
-  tone("Tone 2", "F: ^G (F) (F) ~F", "F: E ^C (D) (D) ~D"),
-  tone("Tone 5", "C: ^D (C) (C) ~C", "C: ^D (B) (B) ~B ^C (A) (A) ~A"),
-  tone("Tone 6", "A: G ^A (F) (F) ~F", "A: F GA ^G (F) (F) ~F"),
-  tone("Tone 7a", "D: ^F (E) (E) ~E ^D (E) (E) ~E", "D: ^E (D) (D) ~D ^C (C) (C) ~BA"),
+  tone("Tone 8G", "G A", "^C (A) (A) ~A", "C: ^D (C) (C) ~C", "C: B C ^A (G) (G) ~G"),
+  tone(
+    "Tone 1g",
+    "F GA",
+    "^A (G) (G) ~G",
+    "A: ^Bb (A) (A) ~A ^G (A) (A) ~A",
+    "A: G F ^GA (G) (G) ~G",
+  ),
+  tone("Tone 2", "C D", "^F (D) (D) ~D", "F: ^G (F) (F) ~F", "F: E ^C (D) (D) ~D"),
+  tone("Tone 5", "F A", "^C (A) (A) ~A", "C: ^D (C) (C) ~C", "C: ^D (B) (B) ~B ^C (A) (A) ~A"),
+  tone("Tone 6", "F GA", "^A (G) (G) ~G", "A: G ^A (F) (F) ~F", "A: F GA ^G (F) (F) ~F"),
+  tone(
+    "Tone 7a",
+    "CB CD",
+    "^D (C) (C) ~C",
+    "D: ^F (E) (E) ~E ^D (E) (E) ~E",
+    "D: ^E (D) (D) ~D ^C (C) (C) ~BA",
+  ),
 ]

@@ -33,3 +33,31 @@ test "a director may describe just those closings that can be sung" (kinds: List
     expect Pattern.parse(written) fails :no_accent | :nothing_to_slur_from
   }
 }
+
+test "each built-in tone has its intonation and its flex" {
+  expect tones.map(tone => "{tone.name}: {tone.intonation.join(" ")}, {notation_of(tone.flex)}")
+    == [
+      "Tone 8G: G A, ^C (A) (A) ~A",
+      "Tone 1g: F GA, ^A (G) (G) ~G",
+      "Tone 2: C D, ^F (D) (D) ~D",
+      "Tone 5: F A, ^C (A) (A) ~A",
+      "Tone 6: F GA, ^A (G) (G) ~G",
+      "Tone 7a: CB CD, ^D (C) (C) ~C",
+    ]
+}
+
+test "an intonation has only plain notes, or none" {
+  expect parse_intonation(" sol  F♯ GA ") == ["sol", "F♯", "GA"]
+  expect parse_intonation(each("", " ")).is_empty()
+  expect parse_intonation("G {each("^A", "(A)", "~A", "A:")}") fails :not_plain(_)
+}
+
+test "a flex is blank, or else a closing that can be sung" (kinds: List<NoteKind>) {
+  closing = kinds.map(kind => Note { kind, pitch: "G" })
+  written = " {notation_of(closing)}"
+  if closing.is_empty() or is_singable(closing) {
+    expect parse_flex(written) == closing
+  } else {
+    expect parse_flex(written) fails :no_accent | :nothing_to_slur_from
+  }
+}

@@ -22,7 +22,18 @@ pub data LineId { verse: Size = 0, role: Role = :first }
 
 pub fn Psalm.new() -> Psalm { Psalm { title: "", chant: chant.tones[0], verses: [] } }
 
-pub fn Psalm.from_json(saved: [u8]) -> Psalm { json.decode_saved<Psalm>(saved) }
+// A file holds a copy of its chant. In an old one, a built-in tone has no intonation or flex.
+pub fn Psalm.from_json(saved: [u8]) -> Psalm {
+  var opened = json.decode_saved<Psalm>(saved)
+  if opened.own_chants.has(opened.chant) { return opened }
+
+  for tone in chant.tones {
+    if opened.chant == (Chant { ..tone, intonation: [], flex: [] }) { opened.chant = tone }
+  }
+
+  opened
+}
+
 pub fn Psalm.to_json(self) -> Text { json.encode(self) + "\n" }
 
 // Every line, in the order that they're sung.

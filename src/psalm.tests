@@ -117,3 +117,23 @@ test "\"aged\" has two syllables, and \"learned\" one" {
   expect samples.sing("I am wiser than the aged.") == "I am wiser | than=B the=C a=^A ged.=~G"
   expect samples.sing("all that I learned.") == "all | that=B I=C learned.=^A~G"
 }
+
+test "an old file's built-in tone gains an intonation and a flex, and her own chants don't" {
+  tone = chant.tones[each(0..chant.tones.size)]
+  expect Psalm.from_json(samples.old_file(Psalm { ..Psalm.new(), chant: tone })).chant == tone
+
+  ours = Chant { name: each("Ours", tone.name[..]), first: tone.first, second: tone.second }
+  opened =
+    Psalm.from_json(samples.old_file(Psalm { ..Psalm.new(), chant: ours, own_chants: [ours] }))
+  expect opened.chant == ours and opened.own_chants == [ours]
+
+  altered = Chant { name: tone.name, first: tone.second, second: tone.first }
+  expect Psalm.from_json(samples.old_file(Psalm { ..Psalm.new(), chant: altered })).chant == altered
+}
+
+test "a file is refused if its flex has no accent" {
+  saved = samples.shepherd().to_json()
+  expect Psalm.from_json(
+    saved.replace(`"flex":[{"kind":"accented"`, `"flex":[{"kind":"plain"`)
+  ) fails json.Error { .. }
+}

@@ -1,5 +1,5 @@
 // Psalms for the other tests.
-import ./chant { Role }
+import ./chant { Chant, Role }
 import ./proofreader
 import ./psalm { LineId, Psalm }
 import ./verse { Verse }
@@ -32,3 +32,11 @@ pub fn singing(source: Psalm, role: Role = :second) -> Text {
 
 // The same for a second half, under Tone 8G.
 pub fn sing(second_half: Str) -> Text { singing(psalm_of(["O praise the Lord * {second_half}"])) }
+
+// The psalm as the desk saved it before chants had an intonation and a flex.
+pub fn old_file(source: Psalm) -> Text {
+  bare = Psalm { ..source, chant: Chant { ..source.chant, intonation: [], flex: [] } }
+  saved = bare.to_json().replace(`,"intonation":[],"flex":[]`, "")
+  expect not saved.contains("inton") and not saved.contains("flex")
+  saved
+}
