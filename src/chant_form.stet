@@ -4,7 +4,14 @@ import ./psalm { Psalm }
 import ./word
 
 // `replaces` is the position of the own chant that this revises, or none for a new one.
-pub data ChantForm { name: Text, first: Text, second: Text, replaces: Size? }
+pub data ChantForm {
+  name: Text,
+  first: Text,
+  second: Text,
+  intonation: Text,
+  flex: Text,
+  replaces: Size?,
+}
 
 pub data Mistake { message: Text }
 
@@ -13,6 +20,8 @@ pub fn ChantForm.starting_from(model: Chant) -> ChantForm {
     name: "",
     first: model.first.notation(),
     second: model.second.notation(),
+    intonation: model.intonation.join(" "),
+    flex: chant.notation_of(model.flex),
     replaces: none,
   }
 }
@@ -31,11 +40,16 @@ pub fn ChantForm.revising(source: Psalm, at: Size) -> ChantForm {
 pub fn ChantForm.to_chant(self, source: Psalm) -> Chant {
   first = Pattern.parse(@first) catch e { fail Mistake { message: "First half: {e.message()}" } }
   second = Pattern.parse(@second) catch e { fail Mistake { message: "Second half: {e.message()}" } }
+  intonation = chant.parse_intonation(@intonation) catch e {
+    fail Mistake { message: "Intonation: {e.message()}" }
+  }
+
+  flex = chant.parse_flex(@flex) catch e { fail Mistake { message: "Flex: {e.message()}" } }
   name = word.tidy(@name)
   if name.is_empty() { fail Mistake { message: "Give the chant a name" } }
   if source.chants().find_where(other => other.name == name) is some(at) and @replaces != at {
     fail Mistake { message: "Another chant has that name" }
   }
 
-  Chant { name, first, second }
+  Chant { name, first, second, intonation, flex }
 }

@@ -126,11 +126,15 @@ fn describe_chant(edit app: App) {
         B   plain: takes one syllable of any kind
        (G)  spare: sung only if there's a syllable for it
        ~G   slurred: joins the note before if there's no syllable for it
+    The intonation is plain notes, and the flex is closing notes with no
+    reciting note. Either may be blank.
     """)
   submissions = [
     field("Name", edit form.name),
     field("First half", edit form.first),
     field("Second half", edit form.second),
+    field("Intonation", edit form.intonation),
+    field("Flex", edit form.flex),
   ]
   hint("Tab next field   Enter use this chant   Esc cancel")
 

@@ -1,3 +1,4 @@
+import ./chant { Chant }
 import ./driver { Desk, down, escape, left, right, up }
 import ./psalm { LineId }
 import ./samples
@@ -100,6 +101,26 @@ test "a chant is described, corrected, used and then revised" {
   desk.press("ceis\r")
   expect desk.app.psalm.own_chants == [desk.app.psalm.chant]
     and desk.app.psalm.chant.name == "Tone 2bis"
+}
+
+test "a chant's intonation and flex are checked, may be blank, and are there to revise" {
+  var desk = Desk.new(samples.shepherd())
+  desk.press("cnOurs\t\t\t")
+  expect desk.screen.contains("Intonation   G A") and desk.screen.contains("Flex         ^C (A)")
+  desk.press("{erase_field}^G A\r")
+  expect desk.screen.contains("Intonation: ^G isn't a plain note")
+  desk.press("{erase_field}\t{erase_field}C B\r")
+  expect desk.screen.contains("Flex: mark at least one note as accented")
+    and desk.screen.contains("For each half")
+  expect desk.app.psalm == samples.shepherd()
+
+  desk.press("{erase_field}\r")
+  expect desk.app.psalm.chant == Chant { ..chant.tones[0], name: "Ours", intonation: [], flex: [] }
+  desk.press("ce\t\t\tE F G\t^C (B) ~B\r")
+  revised = desk.app.psalm.chant
+  expect revised.intonation == ["E", "F", "G"] and chant.notation_of(revised.flex) == "^C (B) ~B"
+  desk.press("ce\r")
+  expect desk.app.psalm.own_chants == [revised] and desk.app.dialog is none
 }
 
 test "the help fits the screen, and takes no commands" {
