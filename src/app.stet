@@ -1,6 +1,6 @@
 // The editor's state, and what the director can do to it. It knows nothing of the screen.
 import extra/tui { Editor }
-import ./chant { Chant }
+import ./chant { Chant, Role }
 import ./chant_form { ChantForm }
 import ./hyphens
 import ./lesson { Lesson }
@@ -51,7 +51,7 @@ pub type App {
 
 pub fn App.new(take opened: Psalm) -> App {
   var app = App { psalm: opened }
-  if app.psalm.verses.is_empty() { app.insert_verse(0) } else { app.go_to(LineId {}) }
+  if app.psalm.verses.is_empty() { app.insert_verse(0) } else { app.go_to_verse(0) }
   app
 }
 
@@ -95,6 +95,11 @@ pub fn App.go_to(edit self, id: LineId) {
   @cursor.syllable = found else max(line.syllables.size - 1, 0)
 }
 
+fn App.go_to_verse(edit self, verse: Size) {
+  role = if @psalm.verses.is_empty() { Role.first } else { @psalm.verses[verse].value.opening() }
+  @go_to(LineId { verse, role })
+}
+
 fn App.syllable_at(self, at: Int) -> Syllable? {
   if @psalm.verses.is_empty() { return none }
   @psalm.line(@cursor.line).syllables.get(at)?.syllable
@@ -106,7 +111,7 @@ pub fn App.step(edit self, distance: Int) {
 
 pub fn App.go_to_next_flag(edit self) {
   flagged = @psalm.flagged()
-  later = flagged.first_where(id => id.position() > @cursor.line.position())
+  later = flagged.first_where(id => @cursor.line.is_before(id))
   @go_to(later else flagged.first() else return @tell("No line is flagged."))
 }
 
@@ -229,7 +234,7 @@ pub fn App.submit_verse(edit self) {
 
 fn App.remove_verse(edit self) {
   _ = @psalm.verses.remove(@cursor.line.verse)
-  @go_to(LineId { verse: min(@cursor.line.verse, max(@psalm.verses.size - 1, 0)) })
+  @go_to_verse(min(@cursor.line.verse, max(@psalm.verses.size - 1, 0)))
 }
 
 pub fn App.delete_verse(edit self) {

@@ -35,8 +35,10 @@ pub fn is_singable(closing: [Note]) -> Bool {
 
 pub type Side = first | second
 
-// Which of a verse's lines this is, and so which closing it's sung to.
+// Which of a verse's lines this is, and so which closing it's sung to. Only a first half that's
+// divided has a flex line.
 pub table Role | side: Side {
+  flex         | :first
   first        | :first
   second       | :second
 }
@@ -130,7 +132,9 @@ pub fn Pattern.notation(self) -> Text { "{@reciting_pitch}: {notation_of(@closin
 
 pub fn Chant.notation(self) -> Text { "{@first.notation()}  *  {@second.notation()}" }
 
-pub fn Chant.closing(self, role: Role) -> [Note] { @pattern(role.side).closing }
+pub fn Chant.closing(self, role: Role) -> [Note] {
+  if role is :flex { @flex } else { @pattern(role.side).closing }
+}
 
 pub fn Chant.pattern(self, side: Side) -> read Pattern {
   match side {

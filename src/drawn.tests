@@ -18,6 +18,8 @@ pub table Term | text: Str {
   evil         | "evil"
   hyphenated   | "loving-kindness"
   in_parts     | "no-thing"
+  breath       | "(breath) †"
+  tight        | "†glory"
   greek        | "σοφία"
   combining    | "do\u{301}minus"
   wide         | "詩篇"
@@ -37,7 +39,7 @@ pub data DrawnReading { breaks: List<Few>, stresses: List<Few> }
 
 // A closing is an accent with a few notes on each side.
 pub type Notes = List<(NoteKind, Pitch)> where it.size <= 3
-pub type DrawnChant = tone(Few) | own((Notes, Notes), (Notes, Notes))
+pub type DrawnChant = tone(Few) | own((Notes, Notes), (Notes, Notes), flex: (Notes, Notes)?)
 
 pub type Override = mark(MarkKind, Few) | teach(DrawnReading) | teach_here(DrawnReading)
 
@@ -66,10 +68,11 @@ pub fn DrawnPsalm.build(self) -> Psalm {
   var built = samples.psalm_of(texts.map(text => text[..]))
   built.choose_chant(match @chant {
     :tone(at) => chant.tones[at]
-    :own(first, second) => Chant {
+    :own(first, second, flex) => Chant {
       name: "Ours",
       first: pattern_of(first),
       second: pattern_of(second),
+      flex: if flex is some(around) { pattern_of(around).closing } else { [] },
     }
   })
 

@@ -1,7 +1,8 @@
 // Sets a pointed line in rows, with its bar at a given column. The screen and the printed
 // sheet both draw from this.
 import unicode
-import ./chant { Note }
+import ./chant { Note, Role }
+import ./dagger
 import ./pointing { Line }
 import ./word { Word }
 
@@ -24,6 +25,13 @@ pub data Margins { left: Int, bar: Int, right: Int }
 // Follows the first half of a verse. Leave room for it beyond the right margin.
 pub const star = " *"
 
+// What follows each line. None is wider than the star.
+pub table ending(role: Role) -> Str {
+  :flex   => " †"
+  :first  => star
+  :second => ""
+}
+
 pub fn width(cells: [Cell]) -> Int { cells.sum(cell => unicode.display_width(cell.text)) }
 
 // A spare note that's sung is like any other, so it loses its brackets.
@@ -31,13 +39,20 @@ fn note_label(note: Note) -> Text {
   if note.kind is :spare { note.pitch } else { "{note.kind.prefix}{note.pitch}" }
 }
 
-fn syllable_cell(words: [Word], line: Line, at: Size) -> Cell {
+fn syllable_cell(words: [Word], line: Line, is_divided: Bool, at: Size) -> Cell {
   pointed = line.syllables[at]
   own = words[pointed.syllable.word_index]
 
   // A file may have a bar in a word's punctuation.
   var text = word.without_bars(own.syllable_text(pointed.syllable.span))
   next = line.syllables.get(at + 1)
+
+  // The † that divides a half is drawn after its flex line, wherever in the gap it was typed.
+  if is_divided {
+    text = dagger.without(text)
+    if next is none { text.truncate(text.trim_end().size) }
+  }
+
   is_mid_word = next is some(later) and later.syllable.word_index == pointed.syllable.word_index
   if pointed.notes.is_empty() {
     if is_mid_word and next?.has_bar == true { text.add("-") }
@@ -54,11 +69,11 @@ fn syllable_cell(words: [Word], line: Line, at: Size) -> Cell {
 }
 
 // Returns the cells of the recitation, and those from the bar on.
-pub fn cells_of(words: [Word], line: Line) -> (List<Cell>, List<Cell>) {
+pub fn cells_of(words: [Word], line: Line, is_divided: Bool) -> (List<Cell>, List<Cell>) {
   var cells = List<Cell>()
   for at, pointed in line.syllables {
     if pointed.has_bar { cells.push(Cell { syllable: at, is_bar: true, text: "| " }) }
-    cells.push(syllable_cell(words, line, at))
+    cells.push(syllable_cell(words, line, is_divided, at))
   }
 
   closing = cells.split_off(cells.find_where(cell => cell.is_bar) else cells.size)
@@ -123,8 +138,8 @@ fn place(edit row: Row, first_column: Int) {
 }
 
 // The recitation is set flush against the bar, so that the eye runs on into the closing.
-pub fn rows_of(words: [Word], line: Line, margins: Margins) -> List<Row> {
-  (recitation, closing) = cells_of(words, line)
+pub fn rows_of(words: [Word], line: Line, is_divided: Bool, margins: Margins) -> List<Row> {
+  (recitation, closing) = cells_of(words, line, is_divided)
   room = (if closing.is_empty() { margins.right } else { margins.bar }) - margins.left
   recited = recitation.flat_map(cell => cut_cell(cell, room))
   var rows = if closing.is_empty() {

@@ -27,7 +27,7 @@ pub fn show(source: Psalm, id: LineId, cursor: Size?, window: (Size, Size), is_b
   }
 
   line = source.line(id)
-  all_rows = layout.rows_of(source.words(id), line, margins)
+  all_rows = layout.rows_of(source.words(id), line, source.is_divided(id), margins)
   rows = all_rows[first_row_shown(all_rows, cursor, height)..]
   ui.canvas(height: :fixed(2 * max(rows.size, 1)), (edit frame) => {
     if cursor is not none { frame.put(0, 1, ">", Style { bold: true }) }
@@ -37,11 +37,10 @@ pub fn show(source: Psalm, id: LineId, cursor: Size?, window: (Size, Size), is_b
       }
     }
 
-    if id.role is :first {
-      frame.put(1, 1, number, Style { dim: true })
-      if rows.last() is some(row) {
-        frame.put(row[0].column + layout.width(row), 2 * rows.size - 1, layout.star, Style {})
-      }
+    if source.is_opening(id) { frame.put(1, 1, number, Style { dim: true }) }
+    if rows.last() is some(row) {
+      end = row[0].column + layout.width(row)
+      frame.put(end, 2 * rows.size - 1, layout.ending(id.role), Style {})
     }
   })
 

@@ -5,10 +5,10 @@ import ./samples
 import ./view
 
 fn expected_stacks(source: Psalm, id: LineId, is_selected: Bool) -> List<Stack> {
-  (words, line) = (source.words(id), source.line(id))
+  (words, line) = (proofreader.words_of(source, id), source.line(id))
   var stacks = List<Stack>()
   if is_selected { stacks.push(Stack { below: ">" }) }
-  if id.role is :first {
+  if proofreader.begins_verse(source, id) {
     stacks.push(Stack { below: "{source.verse_number(id.verse)}" })
   }
 
@@ -24,6 +24,7 @@ fn expected_stacks(source: Psalm, id: LineId, is_selected: Bool) -> List<Stack> 
     stacks.push(stack)
   }
 
+  if id.role is :flex { stacks[stacks.size - 1].below.add("†") }
   if id.role is :first and not words.is_empty() { stacks[stacks.size - 1].below.add("*") }
   if line.flag is some(flag) { stacks.push(Stack { below: "! {flag.message(words)}" }) }
   stacks
@@ -84,6 +85,8 @@ test "at any width, the screen has each syllable once under its own notes" (
 test "no letter is cut off or drawn over as the window narrows" {
   proofread(samples.shepherd(), each(13..=60))
 }
+
+test "nor is a flex line's †" { proofread(samples.psalm_of([samples.wings]), each(13..=60)) }
 
 test "a long verse number leaves room for the words" {
   proofread(samples.psalm_of(["4000000000 Melchizedek is king * and a priest"]), each(20..=40))

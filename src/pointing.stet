@@ -5,8 +5,15 @@ import ./hyphens
 import ./lexicon { Readings }
 import ./word { Syllable, Word, is_marked_as, is_read_as }
 
+// A reason for a flag that isn't in the line's syllables.
+pub table Obstacle | message: Str {
+  stray_star       | "a verse has only one *, so remove this one or begin another verse"
+  stray_dagger     | "a verse may have one †, and only between the words of its first half"
+  no_flex          | "this chant has no flex"
+}
+
 pub type Flag =
-  | stray_star
+  | blocked(Obstacle)
   | empty
   | unsingable_chant
   | unfamiliar(word_index: Size)
@@ -113,7 +120,7 @@ proof fn stays_in_turn(syllables: [Syllable], letter_counts: [Size], at: Int) {
   if at > 0 { stays_in_turn(syllables, letter_counts, at - 1) }
 }
 
-pub fn point(syllables: [Syllable], closing: [Note], has_star: Bool = false) -> Line {
+pub fn point(syllables: [Syllable], closing: [Note], obstacle: Obstacle? = none) -> Line {
   // Every syllable is there once, and in order.
   claim result.syllables.size == syllables.size
   claim every at, pointed in result.syllables { pointed.syllable == syllables[at] }
@@ -125,12 +132,12 @@ pub fn point(syllables: [Syllable], closing: [Note], has_star: Bool = false) -> 
     }
   }
 
-  // A line is flagged just when it has a star in it, or there's no way to fit it.
+  // A line is flagged just when it has an obstacle, or there's no way to fit it.
   claim (result.flag is none)
-    == (not has_star
+    == (obstacle is none
       and is_singable(closing)
       and any starts: List<Size> { is_fitting(syllables, closing, starts) })
-  claim (result.flag is some(:stray_star)) == has_star
+  claim every reason: Obstacle { (result.flag == :blocked(reason)) == (obstacle == reason) }
 
   // Hand marks always show, and a flagged line has no others.
   claim every pointed in result.syllables {
@@ -181,7 +188,7 @@ pub fn point(syllables: [Syllable], closing: [Note], has_star: Bool = false) -> 
   // So, spare notes aside, the choir hears the very tune that was described.
   claim if result.flag is none { tune_of(notes_of(result.syllables)) == tune_of(closing) }
 
-  fitting = if not has_star and is_singable(closing) {
+  fitting = if obstacle is none and is_singable(closing) {
     fit.latest(syllables, closing)
   } else {
     none
@@ -194,7 +201,7 @@ pub fn point(syllables: [Syllable], closing: [Note], has_star: Bool = false) -> 
       has_accent: syllable.has_hand_accent,
     })
 
-    return Line { syllables: marked, flag: why_unfit(syllables, closing, has_star) }
+    return Line { syllables: marked, flag: why_unfit(syllables, closing, obstacle) }
   }
 
   Line { syllables: sung(syllables, closing, starts) }
@@ -289,8 +296,8 @@ proof fn spare_may_go(notes: [Note], spare: Note, closing: [Note]) {
 }
 
 // Names what the director should look at first.
-fn why_unfit(syllables: [Syllable], closing: [Note], has_star: Bool) -> Flag {
-  if has_star { return :stray_star }
+fn why_unfit(syllables: [Syllable], closing: [Note], obstacle: Obstacle?) -> Flag {
+  if obstacle is some(reason) { return :blocked(reason) }
   if syllables.is_empty() { return :empty }
   if not is_singable(closing) { return :unsingable_chant }
 
@@ -310,7 +317,7 @@ fn why_unfit(syllables: [Syllable], closing: [Note], has_star: Bool) -> Flag {
 
 pub fn Flag.message(self, words: [Word]) -> Text {
   match self {
-    :stray_star => "a verse has only one *, so remove this one or begin another verse"
+    :blocked(reason) => copy reason.message
     :empty => "half of the verse is missing: put * between its halves"
     :unsingable_chant => "this chant has a slurred note with no note to join"
     :unfamiliar(word_index) => "\"{words[word_index].spelling}\" needs its syllables and stresses"

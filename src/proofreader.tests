@@ -1,10 +1,24 @@
 // Reads a sheet or a screen as a singer would, by what stands over what. It uses no layout code.
 import unicode
 import ./pointing { Pointed }
+import ./psalm { LineId, Psalm }
 import ./word { Word }
 
 // Some text, and what's written above it: a syllable and its notes, or two whole rows.
 pub data Stack { below: Text, above: Text = "" }
+
+pub fn begins_verse(source: Psalm, id: LineId) -> Bool {
+  source.line_ids().first_where(other => other.verse == id.verse) == id
+}
+
+// A line's words, less the † that divides its half.
+pub fn words_of(source: Psalm, id: LineId) -> List<Word> {
+  is_divided = id.role is not :second and source.line_ids().has(LineId { ..id, role: :flex })
+  source.words(id).map(each => {
+    if not is_divided { return copy each }
+    Word { ..each, before: each.before.replace("†", ""), after: each.after.replace("†", "") }
+  })
+}
 
 // A syllable with its word's punctuation, under its notes or else its hand-placed accent.
 pub fn syllable_stack(words: [Word], pointed: Pointed) -> Stack {

@@ -2,8 +2,9 @@
 // rest.
 import json { Json }
 import ./chant { Chant, Role }
+import ./dagger
 import ./lexicon { Readings }
-import ./pointing { Line }
+import ./pointing { Line, Obstacle }
 import ./verse { Verse }
 import ./word { Word }
 
@@ -38,36 +39,84 @@ pub fn Psalm.to_json(self) -> Text { json.encode(self) + "\n" }
 
 // Every line, in the order that they're sung.
 pub fn Psalm.line_ids(self) -> List<LineId> {
-  claim result.size == 2 * @verses.size
-  claim every at, id in result { id.verse == at / 2 and (id.role is :first) == (at % 2 == 0) }
+  claim every id: LineId { result.has(id) == @has_line(id) }
+  claim every at in 1..result.size { result[at - 1].is_before(result[at]) }
 
-  List.filled_by(2 * @verses.size, at => LineId { verse: at / 2, role: Role.all[at % 2] })
+  var ids = List<LineId>()
+  for verse, whole in @verses {
+    if whole.value.has_flex() { ids.push(LineId { verse, role: :flex }) }
+    ids.push(LineId { verse, role: :first })
+    ids.push(LineId { verse, role: :second })
+  }
+
+  ids
 }
 
-// Its position in `Psalm.line_ids`.
-pub fn LineId.position(self) -> Int { 2 * @verse + Int(@role) }
+pub spec fn Psalm.has_line(self, id: LineId) -> Bool {
+  @verses.get(id.verse) is some(whole) and (id.role is not :flex or whole.value.has_flex())
+}
+
+pub fn LineId.is_before(self, other: LineId) -> Bool {
+  @verse < other.verse or (@verse == other.verse and Int(@role) < Int(other.role))
+}
+
+// Whether its verse begins with this line.
+pub fn Psalm.is_opening(self, id: LineId) -> Bool { id.role == @verses[id.verse].value.opening() }
 
 pub fn Psalm.words(self, id: LineId) -> [Word] {
   claim @verses.get(id.verse) is some(whole)
-    and result == if id.role is :first { whole.first } else { whole.second }
+    and result == match id.role {
+      :flex => whole.first[..dagger.flex_size(whole.first)]
+      :first => whole.first[dagger.flex_size(whole.first)..]
+      :second => whole.second[..]
+    }
 
   @verses[id.verse].value.line(id.role)
 }
 
+// Whether it's one of the two lines of a half that has a flex.
+pub fn Psalm.is_divided(self, id: LineId) -> Bool {
+  @verses[id.verse].value.is_divided(id.role.side)
+}
+
+// What keeps a line from being pointed, whatever its syllables are.
+fn Psalm.obstacle(self, id: LineId) -> Obstacle? {
+  if @words(id).any(each => each.has_star()) { return :stray_star }
+  if @verses[id.verse].value.has_stray_dagger(id.role.side) { return :stray_dagger }
+  if id.role is :flex and @chant.flex.is_empty() { :no_flex } else { none }
+}
+
 // The screen and the sheet both show this line.
 pub fn Psalm.line(self, id: LineId) -> Line {
-  // Its syllables are those of all the half's words, and they're pointed to that half's closing.
+  // Its syllables are those of all the line's words, and they're pointed to that line's closing.
   spec shown = result.syllables.map(pointed => pointed.syllable)
-  spec pattern = if id.role is :first { @chant.first } else { @chant.second }
+  spec closing = match id.role {
+    :flex => @chant.flex[..]
+    :first => @chant.first.closing[..]
+    :second => @chant.second.closing[..]
+  }
+
   spec has_star = any each in @words(id) {
     each.before.has('*') or each.spelling.has('*') or each.after.has('*')
   }
 
   claim shown == pointing.syllables_of(@words(id), @taught)
-  claim result == pointing.point(shown, pattern.closing, has_star)
+  claim result == pointing.point(shown, closing, @obstacle(id))
 
-  // The choir is never given notes for a half with a star in it, at which they'd pause.
-  claim has_star == (result.flag is some(:stray_star))
+  // The choir is never given notes for a line with a star in it, at which they'd pause.
+  claim has_star == (result.flag is some(:blocked(:stray_star)))
+
+  // Nor for one with any † but the one that divides a first half, or a flex that the chant lacks.
+  spec whole = @verses[id.verse].value
+  spec has_stray_dagger = if id.role is :second {
+    dagger.count(whole.second) > 0
+  } else {
+    dagger.count(whole.first) > 0 and dagger.flex_size(whole.first) == 0
+  }
+
+  claim (result.flag is some(:blocked(:stray_dagger))) == (has_stray_dagger and not has_star)
+  claim (result.flag is some(:blocked(:no_flex)))
+    == (id.role is :flex and @chant.flex.is_empty() and not has_star and not has_stray_dagger)
 
   // Whatever the chant, each mark that she placed shows on the syllable that has its letter.
   claim every word_index, each in @words(id) {
@@ -103,7 +152,7 @@ pub fn Psalm.line(self, id: LineId) -> Line {
     }
   }
 
-  pointing.point(syllables, @chant.closing(id.role), words.any(each => each.has_star()))
+  pointing.point(syllables, @chant.closing(id.role), @obstacle(id))
 }
 
 pub fn Psalm.flagged(self) -> List<LineId> {

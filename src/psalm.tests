@@ -137,3 +137,42 @@ test "a file is refused if its flex has no accent" {
     saved.replace(`"flex":[{"kind":"accented"`, `"flex":[{"kind":"plain"`)
   ) fails json.Error { .. }
 }
+
+fn roles(source: Psalm) -> List<Role> { source.line_ids().map(id => id.role) }
+
+test "a † divides a first half into two lines, however it's spaced" {
+  source = samples.psalm_of([samples.wings.replace(", † ", each(", † ", ",† ", ", †", ",†"))])
+  expect roles(source) == [:flex, :first, :second]
+  expect samples.singing(source, :flex) == "He shall de fend thee un der his | wings,=^C~A"
+  expect samples.singing(source, :first) == "and thou shalt be safe un der his | feath=^D ers=~C"
+  expect samples.singing(source) == samples.sing(samples.wings.cut('*').1 else "")
+}
+
+const stray_dagger = "! a verse may have one †, and only between the words of its first half"
+
+test "any other † leaves its half undivided, and flags only that half" {
+  both = samples.psalm_of([
+    "Praise the Lord † O my soul † and all that is within me * praise † his holy name.",
+  ])
+  expect roles(both) == [:first, :second]
+  expect samples.singing(both, each(:first, :second)) == stray_dagger
+
+  first = each("† Praise the Lord", "Praise the Lord †", "Praise †† the Lord", "†", "12 † Praise")
+  source = samples.psalm_of(["{first} * O my soul."])
+  expect roles(source) == [:first, :second] and samples.singing(source, :first) == stray_dagger
+  expect samples.singing(source) == "| O=B my=C soul.=^A~G"
+}
+
+test "a stray † doesn't undo the other half's flex, and only a stray star is an earlier reason" {
+  source = samples.psalm_of(["Praise the Lord † O my soul * O † Melchizedek"])
+  expect source.flagged() == [LineId { role: :second }] and roles(source).size == 3
+  expect samples.singing(source) == stray_dagger
+  expect samples.sing("O my † soul * praise him") == stray_star
+}
+
+test "under a chant with no flex, only the flex line is flagged" {
+  var source = samples.psalm_of([samples.wings])
+  source.choose_chant(Chant { ..source.chant, flex: [] })
+  expect source.flagged() == [LineId { role: :flex }]
+  expect samples.singing(source, :flex) == "! this chant has no flex"
+}

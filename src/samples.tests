@@ -15,9 +15,13 @@ pub fn shepherd() -> Psalm {
   ])
 }
 
+pub const wings =
+  "He shall defend thee under his wings, † and thou shalt be safe under his feathers"
+    + " * his faithfulness and truth shall be thy shield and buckler."
+
 // Returns a line of the first verse with its bar and closing notes, or else its flag.
 pub fn singing(source: Psalm, role: Role = :second) -> Text {
-  (words, line) = (source.words(LineId { role }), source.line(LineId { role }))
+  (words, line) = (proofreader.words_of(source, LineId { role }), source.line(LineId { role }))
   if line.flag is some(flag) { return "! {flag.message(words)}" }
 
   parts = line.syllables.map(pointed => {

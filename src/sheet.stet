@@ -1,7 +1,6 @@
 // The choir's sheet, as plain text for a fixed-width font.
 import unicode
 import unicode/wrapping
-import ./chant { Role }
 import ./layout { Cell, Margins }
 import ./psalm { LineId, Psalm }
 import ./word
@@ -16,7 +15,8 @@ const form_feed = "\x0c"
 fn margins_for(source: Psalm) -> Margins {
   var left = 0, longest_recitation = 0, longest_closing = 0
   for id in source.line_ids() {
-    (recitation, closing) = layout.cells_of(source.words(id), source.line(id))
+    (recitation, closing) =
+      layout.cells_of(source.words(id), source.line(id), source.is_divided(id))
     left = max(left, "{source.verse_number(id.verse)}  ".size)
     longest_recitation = max(longest_recitation, layout.width(recitation))
     longest_closing = max(longest_closing, layout.width(closing))
@@ -43,9 +43,9 @@ fn paragraph(text: Str, indent: Int = 0) -> List<Text> {
 
 fn line_rows(source: Psalm, id: LineId, margins: Margins) -> List<Text> {
   line = source.line(id)
-  var label = if id.role is :first { "{source.verse_number(id.verse)}" } else { "" }
+  var label = if source.is_opening(id) { "{source.verse_number(id.verse)}" } else { "" }
   var rows = List<Text>()
-  for row in layout.rows_of(source.words(id), line, margins) {
+  for row in layout.rows_of(source.words(id), line, source.is_divided(id), margins) {
     if row.any(cell => not cell.music.is_empty()) {
       rows.push(set_row("", row, cell => cell.music))
     }
@@ -53,9 +53,9 @@ fn line_rows(source: Psalm, id: LineId, margins: Margins) -> List<Text> {
     rows.push(set_row(replace(edit label, ""), row, cell => cell.text))
   }
 
-  if id.role is :first {
+  if id.role.side is :first {
     if rows.is_empty() { rows.push(label) }
-    rows[rows.size - 1].add(layout.star)
+    rows[rows.size - 1].add(layout.ending(id.role))
   }
 
   if line.flag is some(flag) {
@@ -73,8 +73,8 @@ pub fn render(source: Psalm) -> Text {
 
   margins = margins_for(source)
   var pages = List<List<Text>>()
-  for verse in 0..source.verses.size {
-    rows = Role.all.flat_map(role => line_rows(source, LineId { verse, role }, margins))
+  for verse in source.line_ids().chunks_by(id => id.verse) {
+    rows = verse.flat_map(id => line_rows(source, id, margins))
     if page.size + 1 + rows.size > page_height { pages.push(replace(edit page, [])) }
     page.push("")
     page.append(rows)

@@ -24,6 +24,19 @@ test "the closings line up under their notes" {
     """
 }
 
+test "a flex line ends in its †, and shares the column of bars" {
+  source =
+    samples.psalm_of([samples.wings.replace(", † ", each(", † ", ",† ", ", †", ",†", " †, "))])
+  expect render(source).lines()[4..].join("\n") == """
+                                                 ^C~A
+    1           He shall defend thee under his | wings, †
+                                                 ^D    ~C
+              and thou shalt be safe under his | feath-ers *
+                                                 B      C   ^A   ~G
+       his faithfulness and truth shall be thy | shield and buck-ler.
+    """
+}
+
 test "a flagged line is printed with its reason and its hand marks" {
   var source = samples.psalm_of(["Praise the Lord * Amen", "* O Melchizedek"])
   source.verses[0].edit_value(each => each.second[0].marks.push(Mark { kind: :bar, letter: 1 }))
@@ -93,14 +106,15 @@ test "any sheet has each word once and in order, in the page, with its bars in o
 }
 
 fn expected_stacks(source: Psalm, id: LineId) -> List<Stack> {
-  (words, line) = (source.words(id), source.line(id))
+  (words, line) = (proofreader.words_of(source, id), source.line(id))
   var stacks = List<Stack>()
-  if id.role is :first { stacks.push(Stack { below: "{id.verse + 1}" }) }
+  if proofreader.begins_verse(source, id) { stacks.push(Stack { below: "{id.verse + 1}" }) }
   for pointed in line.syllables {
     if pointed.has_bar { stacks.push(Stack { below: "|" }) }
     stacks.push(proofreader.syllable_stack(words, pointed))
   }
 
+  if id.role is :flex { stacks[stacks.size - 1].below.add("†") }
   if id.role is :first { stacks[stacks.size - 1].below.add("*") }
   if line.flag is some(flag) { stacks.push(Stack { below: "! {flag.message(words)}" }) }
   stacks
@@ -124,7 +138,7 @@ fn proofread(source: Psalm) {
   expect music.is_empty()
   proofreader.check(rows, source.line_ids().flat_map(id => expected_stacks(source, id)))
 
-  // A flagged half may have several hand-placed bars, and it's aligned by its first.
+  // A flagged line may have several hand-placed bars, and it's aligned by its first.
   var bars = rows.flat_map(row => proofreader.columns_with(row.below, "|")), aligned = Set<Int>()
   for id in source.line_ids() {
     count = source.line(id).syllables.count(pointed => pointed.has_bar)

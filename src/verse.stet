@@ -1,5 +1,6 @@
 // A verse in two halves, and the changes to it that affect its hand marks.
 import ./chant { Role, Side }
+import ./dagger
 import ./hyphens { Parts }
 import ./word { Mark, MarkKind, Reading, Span, Syllable, Word }
 
@@ -76,7 +77,26 @@ pub fn Verse.half(self, side: Side) -> edit List<Word> {
   }
 }
 
-pub fn Verse.line(self, role: Role) -> edit [Word] { @half(role.side)[..] }
+pub fn Verse.has_flex(self) -> Bool { dagger.flex_size(@first) > 0 }
+
+// Which line it begins with.
+pub fn Verse.opening(self) -> Role {
+  if @has_flex() { :flex } else { :first }
+}
+
+pub fn Verse.line(self, role: Role) -> edit [Word] {
+  match role {
+    :flex => @first[..dagger.flex_size(@first)]
+    :first => @first[dagger.flex_size(@first)..]
+    :second => @second[..]
+  }
+}
+
+pub fn Verse.is_divided(self, side: Side) -> Bool { side is :first and @has_flex() }
+
+pub fn Verse.has_stray_dagger(self, side: Side) -> Bool {
+  dagger.count(@half(side)) > 0 and not @is_divided(side)
+}
 
 pub fn Verse.words(self) -> List<Word> { @first + @second }
 

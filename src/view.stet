@@ -80,7 +80,7 @@ fn heading(app: App) {
 
 fn verse_list(edit app: App) {
   ids = app.psalm.line_ids()
-  position = app.cursor.line.position()
+  position = ids.partition_point(id => id.is_before(app.cursor.line))
   ui.with_size((columns, rows) => {
     chosen = ui.list("verses", ids.size, position, at => {
       cursor: Size? = if at == position { app.cursor.syllable } else { none }

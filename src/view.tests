@@ -123,3 +123,22 @@ test "a line with a second star is counted and found, and keeps its marks" {
   expect desk.screen.contains("1 line flagged") and desk.screen.contains("a verse has only one *")
   expect desk.screen.contains("O my soul * praise his ‖ holy name.") and desk.highlighted == "ho"
 }
+
+test "the arrows, n and the count of flags take a flex line as a line of its own" {
+  var desk = Desk.new(samples.psalm_of([samples.wings]))
+  expect desk.highlighted == "wings," and desk.screen.contains("his | wings, †")
+  desk.press("{right}{left}|{down}")
+  expect desk.highlighted == "feath-" and desk.screen.contains("1 line flagged")
+  desk.press("{left.repeat(20)}|{down}")
+  expect desk.screen.contains("2 lines flagged")
+  desk.press("n")
+  expect desk.highlighted == "his"
+  desk.press("n")
+  expect desk.highlighted == "and"
+}
+
+test "a word is taught in the line after a flex" {
+  var desk = Desk.new(samples.psalm_of(["Praise the Lord † I will trust in thee * O my soul"]))
+  desk.press("{down}{right.repeat(2)}w h")
+  expect samples.singing(desk.app.psalm, :first) == "I will trust in | thee=^D~C"
+}
