@@ -24,10 +24,10 @@ fn parse_number(text: Str) -> u32? { u32.of(try text.trim_suffix(".").parse_digi
 fn has_divider(text: Str) -> Bool { text.has('*') or "{text} ".contains(" : ") }
 fn is_numbered(text: Str) -> Bool { parse_number(text.cut(' ').0) is not none }
 
-// Splits pasted text into verses. Each line is one, unless it follows or begins with the divider.
-// In a numbered psalm, a verse may also run over several lines.
+// Splits pasted text into verses. Each line is one, unless it follows a †, or follows or begins
+// with the divider. In a numbered psalm, a verse may also run over several lines.
 pub fn split_text(pasted: Str) -> List<Text> {
-  lines = pasted.lines().map(line => clean(line))
+  lines = join_flexes(pasted.lines().map(line => clean(line)))
   has_numbers = lines.any(line => is_numbered(line))
   var verses = List<Text>()
   for at, line in lines {
@@ -42,6 +42,21 @@ pub fn split_text(pasted: Str) -> List<Text> {
   }
 
   verses
+}
+
+// This comes first, so that a flex line is known to belong to a verse with a divider of its own.
+fn join_flexes(take lines: List<Text>) -> List<Text> {
+  var joined = List<Text>()
+  for line in take lines {
+    runs_on = joined.last() is some(last) and last.ends_with(dagger.sign)
+    if runs_on and not line.is_empty() and not is_numbered(line) {
+      joined[joined.size - 1].add(" {line}")
+    } else {
+      joined.push(line)
+    }
+  }
+
+  joined
 }
 
 fn continues(so_far: Str, line: Str, has_numbers: Bool) -> Bool {

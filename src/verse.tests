@@ -44,6 +44,7 @@ table Piece  | text: Str {
   number     | "12"
   space      | " "
   star       | "*"
+  dagger     | "†"
   colon      | " : "
   line_break | "\n"
 }
@@ -63,11 +64,17 @@ test "a pasted line that follows or begins with the divider stays in its verse" 
   expect split_text("He said : sing\n* to me") == ["He said : sing * to me"]
 }
 
+test "a pasted line that ends in † runs on, unless a blank line or a number follows it" {
+  expect split_text("a, † \n  b *\nc\nd†\ne * f") == ["a, † b * c", "d† e * f"]
+  expect split_text("1 a * b\nGlory †\nbe * c") == ["1 a * b", "Glory † be * c"]
+  expect split_text("a †\n\nb †\n2 c †") == ["a †", "b †", "2 c †"]
+}
+
 type Divider = star | colon
 type Spacing = one_line | break_before | break_after
 
 // A verse with a star may also have a spaced colon in either half, as punctuation.
-data Printed { divider: Divider, spacing: Spacing, has_colons: (Bool, Bool) }
+data Printed { divider: Divider, spacing: Spacing, has_colons: (Bool, Bool), has_flex: Bool }
 
 test "a pasted psalm has the same verses, on whichever side of each divider its lines break" (
   psalm: List<Printed>,
@@ -76,7 +83,8 @@ test "a pasted psalm has the same verses, on whichever side of each divider its 
   var pasted = "", expected = List<Verse>()
   for at, printed in psalm {
     is_starred = printed.divider is :star
-    first = if is_starred and printed.has_colons.0 { "He said : sing" } else { "Sing" }
+    flex = if printed.has_flex { "O come, †\n  " } else { "" }
+    first = flex + if is_starred and printed.has_colons.0 { "He said : sing" } else { "Sing" }
     second = if is_starred and printed.has_colons.1 { "to me : amen" } else { "praise" }
     divider = if is_starred { "*" } else { ":" }
     before = if printed.spacing is :break_before { "\n  " } else { " " }

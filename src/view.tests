@@ -142,3 +142,9 @@ test "a word is taught in the line after a flex" {
   desk.press("{down}{right.repeat(2)}w h")
   expect samples.singing(desk.app.psalm, :first) == "I will trust in | thee=^D~C"
 }
+
+test "a verse that's pasted as three lines is pointed in the same three" {
+  var desk = Desk.new(Psalm.new())
+  desk.press("\x1b[200~{samples.wings.replace("† ", "†\r").replace("* ", "*\r")}\x1b[201~")
+  expect desk.app.psalm == samples.psalm_of([samples.wings])
+}
