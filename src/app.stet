@@ -2,6 +2,7 @@
 import extra/tui { Editor }
 import ./chant { Chant, Role }
 import ./chant_form { ChantForm }
+import ./dagger
 import ./hyphens
 import ./lesson { Lesson }
 import ./psalm { LineId, Psalm }
@@ -129,6 +130,42 @@ pub fn App.clear_marks(edit self) {
   id = @cursor.line
   @psalm.verses[id.verse].edit_value(each => each.clear_marks(id.role))
   @record(before)
+}
+
+// Puts the flex after the word at the cursor, or lifts it from there.
+pub fn App.toggle_flex(edit self) {
+  LineId { verse, role } = @cursor.line
+  if role is :second { return @tell("Only a first half can have a flex.") }
+
+  syllable = @syllable_at(@cursor.syllable) else return
+  words = @psalm.verses[verse].first
+  chosen = syllable.word_index + if role is :flex { 0 } else { dagger.flex_size(words) }
+  next = hyphens.chain_around(words, chosen).end
+  if next == words.size {
+    return @tell("A flex can't follow the last word of its half.")
+  }
+
+  before = @version()
+  @psalm.verses[verse].edit_value(each => dagger.toggle(edit each.first, next))
+  @go_to_letter(verse, chosen, syllable.span.start)
+  @record(before)
+}
+
+// Finds a letter of a word in a first half, whichever line it's in.
+fn App.go_to_letter(edit self, verse: Size, chosen: Size, letter: Size) {
+  flex_size = dagger.flex_size(@psalm.verses[verse].first)
+  (role, word_index) = if chosen < flex_size {
+    (Role.flex, Int(chosen))
+  } else {
+    (Role.first, chosen - flex_size)
+  }
+
+  line = LineId { verse, role }
+  found = @psalm.line(line).syllables.find_where(
+    pointed => pointed.syllable.word_index == word_index and pointed.syllable.span.has(letter)
+  )
+
+  @cursor = Cursor { line, syllable: found else panic("every letter is in a syllable") }
 }
 
 fn App.start_typing(edit self, original: Verse) {

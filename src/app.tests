@@ -1,3 +1,4 @@
+import ./chant { Side }
 import ./driver { Desk }
 import ./samples
 import ./sheet
@@ -12,6 +13,7 @@ table Press  | keys: Str {
   bar        | "|"
   accent     | "^"
   clear      | "x"
+  flex       | "f"
   lesson     | "w"
   here       | "h"
   chants     | "c"
@@ -22,6 +24,7 @@ table Press  | keys: Str {
   hyphen     | "-"
   space      | " "
   star       | "*"
+  dagger     | "†"
   enter      | "\r"
   tab        | "\t"
   escape     | "\x1b"
@@ -43,14 +46,27 @@ table Press  | keys: Str {
 fn Desk.mark_count(self) -> Int { @app.psalm.verses.sum(each => each.value.mark_count()) }
 
 // A hand mark, and just where it is.
-data Placed { id: LineId, word_index: Size, spelling: Text, mark: Mark }
+// `word_index` counts from the start of its half, so that a † makes no difference to it.
+data Placed { verse: Size, side: Side, word_index: Int, spelling: Text, mark: Mark }
+
+// How many words of its half come before a line.
+fn words_before(source: Psalm, id: LineId) -> Int {
+  if id.role is :first { source.verses[id.verse].first.size - source.words(id).size } else { 0 }
+}
+
+fn Placed.is_in(self, source: Psalm, id: LineId) -> Bool {
+  (@verse, @side) == (id.verse, id.role.side)
+    and 0 <= @word_index - words_before(source, id) < source.words(id).size
+}
 
 fn placed_marks(source: Psalm) -> List<Placed> {
   var all = List<Placed>()
-  for id in source.line_ids() {
-    for word_index, each in source.words(id) {
-      for mark in each.marks {
-        all.push(Placed { id, word_index, spelling: each.spelling, mark })
+  for verse, whole in source.verses {
+    for side in Side.all {
+      for word_index, each in whole.value.half(side) {
+        for mark in each.marks {
+          all.push(Placed { verse, side, word_index, spelling: each.spelling, mark })
+        }
       }
     }
   }
@@ -60,7 +76,7 @@ fn placed_marks(source: Psalm) -> List<Placed> {
 
 fn renumber(edit marks: [Placed], from_verse: Int, distance: Int) {
   for edit each in marks {
-    if each.id.verse >= from_verse { each.id.verse += distance }
+    if each.verse >= from_verse { each.verse += distance }
   }
 }
 
@@ -70,19 +86,22 @@ fn toggle(edit marks: List<Placed>, earlier: App, kind: MarkKind) {
 
   Syllable { word_index, span, .. } =
     earlier.psalm.line(id).syllables[earlier.cursor.syllable].syllable
+  in_half = words_before(earlier.psalm, id) + word_index
   count = marks.size
   marks.retain(
-    each => (each.id, each.word_index, each.mark.kind) != (id, word_index, kind)
+    each => not each.is_in(earlier.psalm, id)
+      or (each.word_index, each.mark.kind) != (in_half, kind)
       or not span.has(each.mark.letter)
   )
   if marks.size < count { return }
 
   if kind is :bar {
-    marks.retain(each => each.id != id or each.mark.kind is :accent)
+    marks.retain(each => not each.is_in(earlier.psalm, id) or each.mark.kind is :accent)
   }
 
   spelling = earlier.psalm.words(id)[word_index].spelling
-  marks.push(Placed { id, word_index, spelling, mark: Mark { kind, letter: span.start } })
+  mark = Mark { kind, letter: span.start }
+  marks.push(Placed { verse: id.verse, side: id.role.side, word_index: in_half, spelling, mark })
 }
 
 // Where the marks should be after any key but typing, undo and redo.
@@ -94,11 +113,11 @@ fn marks_after(earlier: App, press: Press) -> List<Placed> {
   match press {
     :bar => toggle(edit marks, earlier, :bar)
     :accent => toggle(edit marks, earlier, :accent)
-    :clear => marks.retain(each => each.id != id)
+    :clear => marks.retain(each => not each.is_in(earlier.psalm, id))
     :insert => renumber(edit marks, id.verse, 1)
     :add => renumber(edit marks, id.verse + 1, 1)
     :delete => {
-      marks.retain(each => each.id.verse != id.verse)
+      marks.retain(each => each.verse != id.verse)
       renumber(edit marks, id.verse, -1)
     }
     else => {}
@@ -169,6 +188,7 @@ type Presses = List<Press> where it.size <= 60
 type Extent = Int where 1 <= it <= 100
 
 test "whatever is pressed, no mark moves or goes silently, and undo gets everything back" (
+  starts_divided: Bool,
   starts_editing: Bool,
   presses: Presses,
   columns: Extent,
@@ -177,6 +197,7 @@ test "whatever is pressed, no mark moves or goes silently, and undo gets everyth
   set_time_limit(120s)
   var desk = Desk.new(samples.shepherd())
   desk.press("|{driver.down}{driver.right.repeat(2)}^")
+  if starts_divided { desk.press("{driver.up}{driver.left.repeat(2)}f") }
   desk.session.resize((columns, rows))
   if starts_editing { desk.press("e") }
 
@@ -192,6 +213,8 @@ test "whatever is pressed, no mark moves or goes silently, and undo gets everyth
     if earlier.dialog is some(:chant_menu(_) | :chant_form(_)) {
       expect desk.app.psalm.verses == earlier.psalm.verses
     }
+
+    expect desk.app.psalm.verses.is_empty() or desk.app.psalm.line_ids().has(desk.app.cursor.line)
 
     was_asked = earlier.draft is none
       and earlier.dialog is none

@@ -34,3 +34,43 @@ pub fn flex_size(words: [Word]) -> Size {
 
 // Takes out each †, with the space before it.
 pub fn without(text: Str) -> Text { text.replace(" {sign}", "").replace(sign, "") }
+
+// Lifts the † that's before this word. If there's none, puts one there and removes any other.
+pub fn toggle(edit words: [Word], at: Size) {
+  require 0 < at < words.size
+  claim differ_only_in_punctuation(words, old words)
+
+  if is_before(words, at) { return lift(edit words, at) }
+
+  for other in 1..words.size {
+    invariant differ_only_in_punctuation(words, old words)
+
+    if is_before(words, other) { lift(edit words, other) }
+  }
+
+  words[0].before = copy without(words[0].before).trim_start()
+  words[words.size - 1].after = without(words[words.size - 1].after)
+
+  // With no new space at a dash, lifting it leaves just what was typed.
+  edit gap = words[at - 1].after
+  gap.add(if gap.ends_with(" ") { "{sign} " } else { copy sign })
+}
+
+fn lift(edit words: [Word], at: Size) {
+  require 0 < at < words.size
+  claim differ_only_in_punctuation(words, old words)
+
+  (after, before) = (without(words[at - 1].after), without(words[at].before))
+  would_join = word.parse_words("a{after}{before}a").size == 1
+  words[at - 1].after = if would_join { "{after} " } else { after }
+  words[at].before = before
+}
+
+// Whether they're the same words, with the same hand marks and readings.
+pub spec fn differ_only_in_punctuation(words: [Word], earlier: [Word]) -> Bool {
+  words.size == earlier.size and every at, each in words {
+    each.spelling == earlier[at].spelling
+      and each.marks == earlier[at].marks
+      and each.own_reading == earlier[at].own_reading
+  }
+}

@@ -37,4 +37,15 @@ pub fn Desk.resize(edit self, columns: Int, rows: Int) {
   @press("")
 }
 
+// Moves along the line to the first syllable that begins with this text.
+pub fn Desk.choose(edit self, text: Str) {
+  count = @app.psalm.line(@app.cursor.line).syllables.size
+  @press(left.repeat(count))
+  for _ in 1..count {
+    if not @highlighted.starts_with(text) { @press(right) }
+  }
+
+  expect @highlighted.starts_with(text)
+}
+
 pub fn Desk.verses(self) -> List<Text> { @app.psalm.verses.map(verse => verse.value.text()) }

@@ -22,7 +22,7 @@ pub spec fn is_chain(words: [Word], chain: Parts) -> Bool {
     and every at in chain.start + 1..chain.end { follows_hyphen(words, at) }
 }
 
-fn chain_around(words: [Word], at: Size) -> Parts {
+pub fn chain_around(words: [Word], at: Size) -> Parts {
   require at < words.size
   claim is_chain(words, result) and result.start <= at < result.end
 

@@ -19,6 +19,9 @@ pub const wings =
   "He shall defend thee under his wings, † and thou shalt be safe under his feathers"
     + " * his faithfulness and truth shall be thy shield and buckler."
 
+pub const love =
+  "Because he hath set his love upon me, † therefore will I deliver him * I will set him up."
+
 // Returns a line of the first verse with its bar and closing notes, or else its flag.
 pub fn singing(source: Psalm, role: Role = :second) -> Text {
   (words, line) = (proofreader.words_of(source, LineId { role }), source.line(LineId { role }))

@@ -16,6 +16,7 @@ table Command | key: Char | label: Str {
   bar         | '|'       | "bar"
   accent      | '^'       | "accent"
   clear       | 'x'       | "unmark"
+  flex        | 'f'       | "flex"
   word        | 'w'       | "syllables"
   chant       | 'c'       | "chant"
   next_flag   | 'n'       | "next flag"
@@ -36,6 +37,7 @@ fn run(edit app: App, command: Command) {
     :bar => app.toggle_mark(:bar)
     :accent => app.toggle_mark(:accent)
     :clear => app.clear_marks()
+    :flex => app.toggle_flex()
     :word => app.open_lesson()
     :chant => app.open_chant_menu()
     :next_flag => app.go_to_next_flag()

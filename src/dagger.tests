@@ -1,0 +1,121 @@
+import ./driver { Desk, down, escape, up }
+import ./samples
+import ./sheet
+import ./verse { Verse }
+
+test "f divides a first half, says why it can't elsewhere, and is one step for undo" {
+  plain = samples.psalm_of([samples.wings.replace("† ", "")])
+  var desk = Desk.new(plain)
+  desk.choose("wings")
+  desk.press("f")
+  divided = samples.psalm_of([samples.wings])
+  expect desk.app.psalm == divided and desk.highlighted == "wings,"
+  desk.press("e")
+  expect desk.screen.contains("wings, † and")
+
+  desk.press(escape)
+  desk.press("{down}f")
+  expect desk.highlighted == "feath-" and desk.screen.contains("can't follow the last word")
+  desk.press(down)
+  desk.choose("truth")
+  desk.press("f")
+  expect desk.screen.contains("Only a first half") and desk.app.psalm == divided
+
+  desk.press("u")
+  expect sheet.render(desk.app.psalm) == sheet.render(plain) and desk.highlighted == "wings,"
+  desk.press("r")
+  expect desk.app.psalm == divided
+}
+
+// Presses f on a syllable of the verse's first line, and returns its text.
+fn after_f(typed: Str, syllable: Str) -> Text {
+  var desk = Desk.new(samples.psalm_of([typed]))
+  desk.choose(syllable)
+  desk.press("f")
+  expect desk.highlighted.starts_with(syllable)
+  desk.verses()[0]
+}
+
+test "f goes after a word's punctuation and all of its hyphened parts" {
+  expect after_f("“Sing!” — (O sing)", "“Sing") == "“Sing!” — † (O sing)"
+  expect after_f("Sing—O sing", "Sing") == "Sing—†O sing"
+  expect after_f("lack no-thing, Lord", each("no", "thing")) == "lack no-thing, † Lord"
+  expect after_f("thy loving-kindness is", "lov") == "thy loving-kindness † is"
+  expect after_f("I lack no-thing", "no") == "I lack no-thing"
+}
+
+test "f removes every other † in the half, or lifts just the word's own" {
+  expect after_f("O sing to † the Lord", "sing") == "O sing † to the Lord"
+  expect after_f("† O sing to †† the †Lord † * a † b", "sing") == "O sing † to the Lord * a † b"
+  expect after_f("O † sing to † the Lord", "to") == "O † sing to the Lord"
+  expect after_f("lack no-thing † Lord", "no") == "lack no-thing Lord"
+  expect after_f("O sing †", "sing") == "O sing †"
+}
+
+test "lifting a † doesn't run two words together" {
+  expect after_f("O sing{each("†", " †", "† ", " † ")}to him", "sing") == "O sing to him"
+  expect after_f("O sing†’tis he", "sing") == "O sing’ tis he"
+}
+
+test "each line has its own bar, and both outlast the lifting of the †" {
+  var desk = Desk.new(samples.psalm_of([samples.love]))
+  desk.choose("love")
+  desk.press("|{down}")
+  desk.choose("liv")
+  desk.press("|{up}")
+  marked = desk.app.psalm
+  expect samples.singing(marked, :flex) == "Be cause he hath set his | love=^C up=A on=A me,=~A"
+  expect samples.singing(marked, :first) == "there fore will I de | liv=^D er=C him=~C"
+
+  desk.choose("me")
+  desk.press("f")
+  expect desk.screen.contains("1 line flagged") and desk.app.psalm.line_ids().size == 2
+  expect desk.screen.contains("his ‖ love") and desk.screen.contains("de-‖ liver")
+  desk.press("f")
+  expect desk.app.psalm == marked
+  desk.press("x")
+  expect desk.screen.count("‖") == 1 and desk.screen.contains("de-‖ liv-er")
+}
+
+table Gap    | text: Str {
+  space      | " "
+  comma      | ", "
+  dash       | "—"
+  hyphen     | "-"
+  quote      | " “"
+  apostrophe | "’"
+  colon      | " : "
+  spaced     | " † "
+  tight      | "†"
+}
+
+type Gaps = List<List<Gap>> where 1 <= it.size <= 5
+
+test "however a half is punctuated, f leaves one † where it's put, and the same words to edit" (
+  opening: List<Gap>,
+  gaps: Gaps,
+  position: u8,
+) {
+  between = gaps.map(pieces => pieces.map(piece => piece.text).join(""))
+  typed = Verse.parse("{opening.map(piece => piece.text).join("")}go{between.join("go")} * sing")
+  if typed.first.size < 2 { return }
+
+  at: Size = 1 + position % (typed.first.size - 1)
+  var changed = copy typed
+  toggle(edit changed.first, at)
+  if is_before(typed.first, at) {
+    expect not is_before(changed.first, at)
+  } else {
+    expect flex_size(changed.first) == at
+  }
+
+  expect Verse.parse(changed.text()) == changed
+  expect ink(changed.text()) == ink(typed.text())
+
+  if count(typed.first) == 0 {
+    toggle(edit changed.first, at)
+    expect changed == typed
+  }
+}
+
+fn ink(text: Str) -> Text { text.replace(" ", "").replace("†", "") }
