@@ -346,6 +346,17 @@ fn App.finish_chant_change(edit self, take before: Frozen<Version>) {
   }
 }
 
+pub fn App.step_intoned(edit self) {
+  before = @version()
+  @psalm.intoned = @psalm.intoned.next()
+  @record(before)
+  @tell(match @psalm.intoned {
+    :no_verse => "No verse is intoned."
+    :first_verse => "The first verse is intoned."
+    :every_verse => "All verses are intoned."
+  })
+}
+
 pub fn App.set_title(edit self, title: Str) {
   before = @version()
   @psalm.title = word.tidy(title)

@@ -14,6 +14,7 @@ table Press  | keys: Str {
   accent     | "^"
   clear      | "x"
   flex       | "f"
+  intone     | "o"
   lesson     | "w"
   here       | "h"
   chants     | "c"

@@ -59,12 +59,13 @@ test "lifting a † doesn't run two words together" {
 
 test "each line has its own bar, and both outlast the lifting of the †" {
   var desk = Desk.new(samples.psalm_of([samples.love]))
+  desk.press("o")
   desk.choose("love")
   desk.press("|{down}")
   desk.choose("liv")
   desk.press("|{up}")
   marked = desk.app.psalm
-  expect samples.singing(marked, :flex) == "Be cause he hath set his | love=^C up=A on=A me,=~A"
+  expect samples.singing(marked, :flex) == "Be=G cause=A he hath set his | love=^C up=A on=A me,=~A"
   expect samples.singing(marked, :first) == "there fore will I de | liv=^D er=C him=~C"
 
   desk.choose("me")

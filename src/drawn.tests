@@ -1,5 +1,6 @@
 // Generated psalms, with hand marks, taught words and the director's own chants.
 import ./chant { Chant, Note, NoteKind, Pattern, Side }
+import ./intonation { Intoned }
 import ./psalm { Psalm }
 import ./samples
 import ./word { Mark, MarkKind, Reading }
@@ -39,7 +40,11 @@ pub data DrawnReading { breaks: List<Few>, stresses: List<Few> }
 
 // A closing is an accent with a few notes on each side.
 pub type Notes = List<(NoteKind, Pitch)> where it.size <= 3
-pub type DrawnChant = tone(Few) | own((Notes, Notes), (Notes, Notes), flex: (Notes, Notes)?)
+pub type Pitches = List<Pitch> where it.size <= 4
+
+pub type DrawnChant =
+  | tone(Few)
+  | own((Notes, Notes), (Notes, Notes), intonation: Pitches, flex: (Notes, Notes)?)
 
 pub type Override = mark(MarkKind, Few) | teach(DrawnReading) | teach_here(DrawnReading)
 
@@ -47,7 +52,7 @@ pub type Override = mark(MarkKind, Few) | teach(DrawnReading) | teach_here(Drawn
 pub type Terms = List<Term> where it.size <= 12
 pub type Overrides = List<(Few, Override)> where it.size <= 3
 pub data DrawnHalf { terms: Terms, overrides: Overrides }
-pub data DrawnPsalm { verses: List<[DrawnHalf; 2]>, chant: DrawnChant }
+pub data DrawnPsalm { verses: List<[DrawnHalf; 2]>, chant: DrawnChant, intoned: Intoned }
 
 fn DrawnReading.build(self) -> Reading {
   Reading { breaks: @breaks.map(at => Size(at)), stresses: @stresses.map(at => Size(at)) }
@@ -66,12 +71,14 @@ pub fn DrawnPsalm.build(self) -> Psalm {
     halves => halves.map(half => half.terms.map(term => term.text).join(" ")).join(" * ")
   )
   var built = samples.psalm_of(texts.map(text => text[..]))
+  built.intoned = @intoned
   built.choose_chant(match @chant {
     :tone(at) => chant.tones[at]
-    :own(first, second, flex) => Chant {
+    :own(first, second, pitches, flex) => Chant {
       name: "Ours",
       first: pattern_of(first),
       second: pattern_of(second),
+      intonation: pitches.map(pitch => copy pitch.name),
       flex: if flex is some(around) { pattern_of(around).closing } else { [] },
     }
   })

@@ -22,7 +22,8 @@ pub type Flag =
   | stresses_conflict
 
 // The marks here are those that are shown, whether proposed or placed by hand. `notes` is empty for
-// a syllable that's recited, and throughout a line that's flagged.
+// a syllable that's recited, and throughout a line that's flagged. Any before the bar are an
+// intonation's.
 pub data Pointed { syllable: Syllable, has_bar: Bool, has_accent: Bool, notes: List<Note> = [] }
 
 pub data Line { syllables: List<Pointed>, flag: Flag? = none }
@@ -145,13 +146,7 @@ pub fn point(syllables: [Syllable], closing: [Note], obstacle: Obstacle? = none)
       and (if pointed.syllable.has_hand_accent { pointed.has_accent })
   }
 
-  claim if result.flag is not none {
-    every pointed in result.syllables {
-      pointed.has_bar == pointed.syllable.has_hand_bar
-        and pointed.has_accent == pointed.syllable.has_hand_accent
-        and pointed.notes.is_empty()
-    }
-  }
+  claim if result.flag is not none { has_only_hand_marks(result.syllables) }
 
   // Unless it's warned, the choir is never told to leave the reciting note in two places.
   claim if result.flag is none {
@@ -194,17 +189,26 @@ pub fn point(syllables: [Syllable], closing: [Note], obstacle: Obstacle? = none)
     none
   }
 
-  starts = fitting else {
-    marked = syllables.map(syllable => Pointed {
-      syllable,
-      has_bar: syllable.has_hand_bar,
-      has_accent: syllable.has_hand_accent,
-    })
-
-    return Line { syllables: marked, flag: why_unfit(syllables, closing, obstacle) }
-  }
-
+  starts = fitting else return flagged_line(syllables, why_unfit(syllables, closing, obstacle))
   Line { syllables: sung(syllables, closing, starts) }
+}
+
+pub fn flagged_line(syllables: [Syllable], flag: Flag) -> Line {
+  marked = syllables.map(syllable => Pointed {
+    syllable,
+    has_bar: syllable.has_hand_bar,
+    has_accent: syllable.has_hand_accent,
+  })
+
+  Line { syllables: marked, flag }
+}
+
+pub spec fn has_only_hand_marks(line: [Pointed]) -> Bool {
+  every pointed in line {
+    pointed.has_bar == pointed.syllable.has_hand_bar
+      and pointed.has_accent == pointed.syllable.has_hand_accent
+      and pointed.notes.is_empty()
+  }
 }
 
 pub spec fn notes_of(line: [Pointed]) -> [Note] { line.flat_map(pointed => pointed.notes) }

@@ -3,6 +3,7 @@
 import json { Json }
 import ./chant { Chant, Role }
 import ./dagger
+import ./intonation { Intoned }
 import ./lexicon { Readings }
 import ./pointing { Line, Obstacle }
 import ./verse { Verse }
@@ -12,6 +13,7 @@ pub data Psalm {
   title: Text,
   chant: Chant,
   own_chants: List<Chant> = [],
+  intoned: Intoned = :no_verse,
   taught: Readings = Map(),
   verses: List<Frozen<Verse>>,  // The versions that undo keeps share their unchanged verses.
 }
@@ -100,14 +102,27 @@ pub fn Psalm.line(self, id: LineId) -> Line {
     each.before.has('*') or each.spelling.has('*') or each.after.has('*')
   }
 
+  spec whole = @verses[id.verse].value
+  spec is_intoned = (@intoned is :every_verse or (@intoned is :first_verse and id.verse == 0))
+    and id.role == if dagger.flex_size(whole.first) > 0 { Role.flex } else { Role.first }
+  spec plain = pointing.point(shown, closing, @obstacle(id))
+
   claim shown == pointing.syllables_of(@words(id), @taught)
-  claim result == pointing.point(shown, closing, @obstacle(id))
+  claim result == if is_intoned { intonation.intone(plain, @chant.intonation) } else { plain }
+
+  // Intoned or not, the choir gets the same bar and accents, and the same notes from the bar on.
+  claim if result.flag is none {
+    plain.flag is none and every at, pointed in result.syllables {
+      pointed.has_bar == plain.syllables[at].has_bar
+        and pointed.has_accent == plain.syllables[at].has_accent
+        and (plain.syllables[at].notes.is_empty() or pointed.notes == plain.syllables[at].notes)
+    }
+  }
 
   // The choir is never given notes for a line with a star in it, at which they'd pause.
   claim has_star == (result.flag is some(:blocked(:stray_star)))
 
   // Nor for one with any † but the one that divides a first half, or a flex that the chant lacks.
-  spec whole = @verses[id.verse].value
   spec has_stray_dagger = if id.role is :second {
     dagger.count(whole.second) > 0
   } else {
@@ -152,7 +167,12 @@ pub fn Psalm.line(self, id: LineId) -> Line {
     }
   }
 
-  pointing.point(syllables, @chant.closing(id.role), @obstacle(id))
+  line = pointing.point(syllables, @chant.closing(id.role), @obstacle(id))
+  if @intoned.includes(id.verse) and @is_opening(id) {
+    intonation.intone(line, @chant.intonation)
+  } else {
+    line
+  }
 }
 
 pub fn Psalm.flagged(self) -> List<LineId> {

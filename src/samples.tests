@@ -22,9 +22,10 @@ pub const wings =
 pub const love =
   "Because he hath set his love upon me, † therefore will I deliver him * I will set him up."
 
-// Returns a line of the first verse with its bar and closing notes, or else its flag.
-pub fn singing(source: Psalm, role: Role = :second) -> Text {
-  (words, line) = (proofreader.words_of(source, LineId { role }), source.line(LineId { role }))
+// Returns a line with its bar and notes, or else its flag.
+pub fn singing(source: Psalm, role: Role = :second, verse: Size = 0) -> Text {
+  id = LineId { verse, role }
+  (words, line) = (proofreader.words_of(source, id), source.line(id))
   if line.flag is some(flag) { return "! {flag.message(words)}" }
 
   parts = line.syllables.map(pointed => {
@@ -43,7 +44,8 @@ pub fn sing(second_half: Str) -> Text { singing(psalm_of(["O praise the Lord * {
 // The psalm as the desk saved it before chants had an intonation and a flex.
 pub fn old_file(source: Psalm) -> Text {
   bare = Psalm { ..source, chant: Chant { ..source.chant, intonation: [], flex: [] } }
-  saved = bare.to_json().replace(`,"intonation":[],"flex":[]`, "")
+  saved =
+    bare.to_json().replace(`,"intonation":[],"flex":[]`, "").replace(`,"intoned":"no_verse"`, "")
   expect not saved.contains("inton") and not saved.contains("flex")
   saved
 }

@@ -17,6 +17,7 @@ table Command | key: Char | label: Str {
   accent      | '^'       | "accent"
   clear       | 'x'       | "unmark"
   flex        | 'f'       | "flex"
+  intone      | 'o'       | "intone"
   word        | 'w'       | "syllables"
   chant       | 'c'       | "chant"
   next_flag   | 'n'       | "next flag"
@@ -38,6 +39,7 @@ fn run(edit app: App, command: Command) {
     :accent => app.toggle_mark(:accent)
     :clear => app.clear_marks()
     :flex => app.toggle_flex()
+    :intone => app.step_intoned()
     :word => app.open_lesson()
     :chant => app.open_chant_menu()
     :next_flag => app.go_to_next_flag()
