@@ -2,6 +2,7 @@ import ./chant { Chant }
 import ./driver { Desk, down, escape, left, right, up }
 import ./psalm { LineId }
 import ./samples
+import ./sheet
 
 test "an unfamiliar word is taught once, starting from a guess" {
   var desk = Desk.new(samples.psalm_of(["O Melchizedek the * word of Melchizedek."]))
@@ -129,4 +130,21 @@ test "the help fits the screen, and takes no commands" {
   expect desk.screen.contains("Reading a line") and desk.screen.contains("saved as you go")
   desk.press(escape)
   expect desk.app.dialog is none and desk.app.psalm == samples.shepherd()
+}
+
+test "her own chant has no intonation or flex until she gives it them" {
+  var desk = Desk.new(samples.psalm_of([samples.wings]))
+  desk.press("cnOurs\t\t\t{erase_field}\t{erase_field}\rc")
+  expect desk.highlighted.words().list() == ["Ours", "1", "flagged"]
+  desk.press(escape)
+  expect desk.app.psalm.flagged() == [LineId { role: :flex }]
+
+  printed = sheet.render(desk.app.psalm)
+  desk.press("o")
+  expect sheet.render(desk.app.psalm) == printed
+
+  desk.press("ce\t\t\tE F G\t^C (B) ~B\r")
+  expect desk.app.psalm.flagged().is_empty()
+  expect samples.singing(desk.app.psalm, :flex)
+    == "He=E shall=F de=G fend thee un der his | wings,=^C~B"
 }

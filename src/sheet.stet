@@ -1,6 +1,7 @@
 // The choir's sheet, as plain text for a fixed-width font.
 import unicode
 import unicode/wrapping
+import ./chant
 import ./layout { Cell, Margins }
 import ./psalm { LineId, Psalm }
 import ./word
@@ -65,12 +66,24 @@ fn line_rows(source: Psalm, id: LineId, margins: Margins) -> List<Text> {
   rows
 }
 
-pub fn render(source: Psalm) -> Text {
-  var page = if source.title.is_empty() { List<Text>() } else { paragraph(source.title) }
-  page.append(paragraph(source.chant.name))
-  page.append(paragraph("{source.chant.first.notation()}{layout.star}", 2))
-  page.append(paragraph(source.chant.second.notation(), 2))
+fn heading(source: Psalm) -> List<Text> {
+  var rows = if source.title.is_empty() { List<Text>() } else { paragraph(source.title) }
+  rows.append(paragraph(source.chant.name))
+  rows.append(paragraph("{source.chant.first.notation()}{layout.star}", 2))
+  rows.append(paragraph(source.chant.second.notation(), 2))
+  if source.intoned is not :no_verse and not source.chant.intonation.is_empty() {
+    rows.append(paragraph("Intonation: {source.chant.intonation.join(" ")}", 2))
+  }
 
+  if source.verses.any(each => each.value.has_flex()) and not source.chant.flex.is_empty() {
+    rows.append(paragraph("Flex: {chant.notation_of(source.chant.flex)}", 2))
+  }
+
+  rows
+}
+
+pub fn render(source: Psalm) -> Text {
+  var page = heading(source)
   margins = margins_for(source)
   var pages = List<List<Text>>()
   for verse in source.line_ids().chunks_by(id => id.verse) {

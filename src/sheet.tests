@@ -1,5 +1,6 @@
 import ./chant
 import ./drawn { DrawnPsalm }
+import ./intonation { Intoned }
 import ./proofreader { Stack }
 import ./samples
 import ./word { Mark }
@@ -27,7 +28,7 @@ test "the closings line up under their notes" {
 test "a flex line ends in its †, and shares the column of bars" {
   source =
     samples.psalm_of([samples.wings.replace(", † ", each(", † ", ",† ", ", †", ",†", " †, "))])
-  expect render(source).lines()[4..].join("\n") == """
+  expect render(source).lines()[5..].join("\n") == """
                                                  ^C~A
     1           He shall defend thee under his | wings, †
                                                  ^D    ~C
@@ -35,6 +36,34 @@ test "a flex line ends in its †, and shares the column of bars" {
                                                  B      C   ^A   ~G
        his faithfulness and truth shall be thy | shield and buck-ler.
     """
+}
+
+test "an intonation stands over its syllables, and is in the heading with the flex" {
+  expect render(Psalm { ..samples.psalm_of([samples.love]), intoned: :first_verse }) == """
+    Tone 8G
+      C: ^D (C) (C) ~C *
+      C: B C ^A (G) (G) ~G
+      Intonation: G A
+      Flex: ^C (A) (A) ~A
+
+       G  A                               ^C ~A
+    1  Be-cause he hath set his love up-| on me, †
+                                          ^D  C  ~C
+                    therefore will I de-| liv-er him *
+                                          B   C   ^A~G
+                                 I will | set him up.
+
+    """
+}
+
+test "the heading has an intonation or a flex only if it's used, and the chant has it" {
+  (verse, intoned) = (each("O † my soul", "O my soul", "O my soul †"), each(Intoned.all))
+  var source = Psalm { ..samples.psalm_of(["Praise the Lord", verse]), intoned }
+  expect render(source).contains("Intonation") == (intoned is not :no_verse)
+  expect render(source).contains("Flex") == (verse == "O † my soul")
+
+  source.choose_chant(chant.Chant { ..source.chant, intonation: [], flex: [] })
+  expect render(source).lines()[3] == ""
 }
 
 test "a flagged line is printed with its reason and its hand marks" {
