@@ -4,6 +4,7 @@ import extra/tui
 import server/scenarios {
   CommandResult, HostProcess, becomes_true, read_file, run_command, start_command, write_file,
 }
+import ./chant { Chant }
 import ./driver
 import ./samples
 import ./verse { Verse }
@@ -337,6 +338,69 @@ test "a new psalm borrows the words that another was taught" with scenarios {
     press(open_desk("111.json --borrow 110.json"), "Et Dóminus", "Et | Dó-mi-nus")
     expect run_command("111.json --borrow list").stderr.contains("can't borrow")
     expect run_command("23.json --print --borrow 110.json").exit_code == 2
+  })
+}
+
+test "her own chant is borrowed with its intonation and its flex" with scenarios {
+  with_desk(() => {
+    ours = Chant { ..chant.tones[2], name: "Ours" }
+    write_file("110.json", Psalm { ..samples.shepherd(), own_chants: [ours] }.to_json())
+    end_desk(open_desk("23.json --borrow 110.json"), :ctrl_c)
+    expect saved_psalm("23.json").own_chants == [ours]
+  })
+}
+
+test "which verses are intoned is saved, and a flag that it brings is counted" with scenarios {
+  with_desk(() => {
+    verses = ["Blessed be the Lord * for evermore.", "Melchizedek is a priest * O praise the Lord."]
+    write_file("110.json", samples.psalm_of(verses).to_json())
+    expect run_command("110.json --print").exit_code == 0
+
+    desk = open_desk("110.json")
+    press(desk, "oo", "All verses are intoned.")
+    end_desk(desk, :ctrl_c)
+    printed = run_command("110.json --print")
+    expect printed.exit_code == 3 and printed.stdout.contains(`! "Melchizedek" needs`)
+    press(open_desk("110.json"), "o", "No verse is intoned.")
+  })
+}
+
+test "--print counts a flex line's flag apart from the next line's" with scenarios {
+  with_desk(() => {
+    write_file("136.json", samples.psalm_of(["O Sihon † and Og * O praise the Lord."]).to_json())
+    printed = run_command("136.json --print")
+    expect printed.exit_code == 3 and printed.stderr == "pointing: flagged lines: 2\n"
+  })
+}
+
+test "an old file prints as it did, and its tone has an intonation and a flex" with scenarios {
+  with_desk(() => {
+    verse = "He shall defend thee under his wings, and thou shalt be safe under his feathers"
+      + " * I will set him up."
+    write_file("91.json", samples.old_file(Psalm {
+      ..samples.psalm_of([verse]),
+      chant: chant.tones[2],
+    }))
+
+    expect run_command("91.json --print").stdout == """
+      Tone 2
+        F: ^G (F) (F) ~F *
+        F: E ^C (D) (D) ~D
+
+      1                                              He shall defend
+                                                                       ^G    ~F
+              thee under his wings, and thou shalt be safe under his | feath-ers *
+                                                                       E   ^C~D
+                                                          I will set | him up.
+
+      """
+
+    desk = start_command("91.json", has_terminal: true)
+    press(desk, "", "Tone 2")
+    press(desk, "o{driver.left.repeat(9)}f", "wings, †")
+    end_desk(desk, :ctrl_c)
+    expect samples.singing(saved_psalm("91.json"), :flex)
+      == "He=C shall=D de fend thee un der his | wings,=^F~D"
   })
 }
 
