@@ -134,6 +134,14 @@ pub fn App.clear_marks(edit self) {
 
 // Puts the flex after the word at the cursor, or lifts it from there.
 pub fn App.toggle_flex(edit self) {
+  // Only the punctuation of first halves changes, and never a word, a reading or a hand mark.
+  claim identical(@psalm, Psalm { ..old @psalm, verses: @psalm.verses })
+  claim @psalm.verses.size == (old @psalm).verses.size and every at, whole in @psalm.verses {
+    earlier = (old @psalm).verses[at]
+    dagger.differ_only_in_punctuation(whole.first, earlier.first)
+      and (whole.number, whole.second) == (earlier.number, earlier.second)
+  }
+
   LineId { verse, role } = @cursor.line
   if role is :second { return @tell("Only a first half can have a flex.") }
 

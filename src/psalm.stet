@@ -55,7 +55,8 @@ pub fn Psalm.line_ids(self) -> List<LineId> {
 }
 
 pub spec fn Psalm.has_line(self, id: LineId) -> Bool {
-  @verses.get(id.verse) is some(whole) and (id.role is not :flex or whole.value.has_flex())
+  @verses.get(id.verse) is some(whole)
+    and (id.role is not :flex or dagger.flex_size(whole.first) > 0)
 }
 
 pub fn LineId.is_before(self, other: LineId) -> Bool {
@@ -74,6 +75,18 @@ pub fn Psalm.words(self, id: LineId) -> [Word] {
     }
 
   @verses[id.verse].value.line(id.role)
+}
+
+// However a first half is divided, the choir sings each of its words once and in order.
+pub proof fn lines_hold_every_word(source: Psalm, verse: Size) {
+  require verse < source.verses.size
+
+  claim if source.words(LineId { verse, role: :flex }) returns flex {
+    if source.words(LineId { verse, role: :first }) returns rest {
+      flex + rest == source.verses[verse].first
+        and source.has_line(LineId { verse, role: :flex }) == (flex.size > 0)
+    }
+  }
 }
 
 // Whether it's one of the two lines of a half that has a flex.
