@@ -5,15 +5,18 @@ import ./word { Word }
 
 pub const sign = "†"
 
-fn count_in(each: Word) -> Int {
-  each.before.count(sign) + each.spelling.count(sign) + each.after.count(sign)
+// The first test only saves time, since this runs for every word that's shown.
+fn count_in(text: Str) -> Int {
+  if text.is_ascii() { 0 } else { text.count(sign) }
 }
 
-pub fn count(words: [Word]) -> Int { words.sum(each => count_in(each)) }
+pub fn count(words: [Word]) -> Int {
+  words.sum(each => count_in(each.before) + count_in(each.spelling) + count_in(each.after))
+}
 
 // Whether there's a † between this word and the one before.
 pub fn is_before(words: [Word], at: Int) -> Bool {
-  0 < at < words.size and words[at - 1].after.count(sign) + words[at].before.count(sign) > 0
+  0 < at < words.size and count_in(words[at - 1].after) + count_in(words[at].before) > 0
 }
 
 // How many of a first half's words are in its flex line, or 0 if it isn't divided.
