@@ -24,6 +24,8 @@ on with the next verse, or paste a whole psalm. Esc stops typing, and then these
 | arrows | Choose a line, and a syllable in it. |
 | `a` `i` `e` `d` | Add a verse after this one, insert one before it, edit it or delete it. |
 | `\|` `^` `x` | Place or lift your own bar or accent, or lift all your marks in the line. |
+| `f` | Put the flex, `†`, after this word, or lift it. |
+| `o` | Intone no verse, the psalm's first, or all of them. |
 | `w` | Set a word's syllable breaks and stresses, everywhere or only here. |
 | `c` | Choose a chant, or describe your own. |
 | `n` | Go to the next flagged line. |
@@ -47,13 +49,53 @@ as `C: B C ^A (G) ~G`:
 | `(G)` | spare | One syllable if there's one over. Otherwise it's left out. It gets its syllable before a later slurred note does, unless that note would then join it. |
 | `~G` | slurred | One syllable if there is one. Otherwise it joins the syllable before. |
 
+## The flex and the intonation
+
+       G  A                               ^C ~A
+    1  Be-cause he hath set his love up-| on me, †
+                                          ^D  C  ~C
+                    therefore will I de-| liv-er him *
+                                          B   C   ^A~G
+                                 I will | set him up.
+
+One `†` between the words of a first half divides it into two lines. The first is pointed to the
+chant's flex, and the second to the first half's closing. Each has its own bar, hand marks and flag.
+Type the `†`, or press `f` on the word before it, which removes any other in that half. Hyphened
+parts count as one word there, and `f` on the word that has the `†` lifts it. Your marks stay on
+their words either way. A pasted line that ends in `†` runs on into the next.
+
+Any other `†` (at either end, more than one, or in a second half) leaves its half undivided and
+flagged. A flex line is also flagged under a chant that has no flex.
+
+An intoned verse begins with the chant's intonation, a note to a syllable whatever the stress. It's
+sung only before the bar of the verse's first line. If there are too few syllables there, it's left
+out whole, with no flag. A flagged line gets none, and an unfamiliar word that it reaches before the
+bar flags the line. What you choose with `o` is saved, and outlasts a change of chant.
+
+| Tone | Intonation | Flex |
+|-|-|-|
+| 8G | `G A` | `^C (A) (A) ~A` |
+| 1g, 6 | `F GA` | `^A (G) (G) ~G` |
+| 2 | `C D` | `^F (D) (D) ~D` |
+| 5 | `F A` | `^C (A) (A) ~A` |
+| 7a | `CB CD` | `^D (C) (C) ~C` |
+
+Your own chants have a field for each, which may be blank, and `--borrow` copies them. An intonation
+has only plain notes, and a flex is a closing with no reciting note. The sheet's heading adds the
+intonation while `o` is on, and the flex if a verse has one.
+
+An older file opens with no verse intoned. Its built-in tone gains both parts, and its own chants
+have neither.
+
 ## What's proved, and what's tested
 
 ### Proved
 
-These hold for every half-verse and every chant, from its stored words to its pointed line:
+These hold for every line and every chant, from its stored words to its pointed line:
 
-- Its syllables take in every letter of every word, once and in order.
+- A first half is two lines just when it has one `†`, between its words, and it's divided there.
+  The two have all of its words, in order. The list of lines has each once, in order.
+- A line's syllables take in every letter of every word, once and in order.
 - They're divided and stressed as each word's reading says. A reading that you set in one place wins
   over one that you taught, which wins over the desk's own. A word with no reading is unfamiliar.
 - Where hyphened parts spell a familiar word of as many syllables, each is one syllable with that
@@ -62,33 +104,44 @@ These hold for every half-verse and every chant, from its stored words to its po
 - Each of your marks is in the pointing, on the syllable that has its letter. No other mark counts
   as yours, and a flagged line has no other marks and no notes.
 - A line that isn't flagged has exactly one bar, and at least one accent. The syllables before the
-  bar are recited, and each one after it has a closing note.
-- Those notes are that half's closing, once each and in order, with only spare ones left out. Only a
+  bar are recited or intoned, and each one after it has a closing note.
+- Those notes are that line's closing, once each and in order, with only spare ones left out. Only a
   slurred note joins another on its syllable.
 - An accent is only on a syllable that's stressed, or that you accented yourself.
-- A line is flagged exactly when it holds a stray `*`, or there's no way to fit the closing that
-  obeys your marks and avoids unfamiliar words, or a file's chant has a slurred note with no note to
-  join. Otherwise no such way would put the bar or an accent later. The list of flagged lines misses
-  none.
-- A stray `*` is the reason given for every line that holds one, and for no other.
-- Choosing or describing a chant changes no word, stress or hand-placed mark.
+- Only an intoned verse's first line has an intonation. Unless that line is flagged, it's sung
+  whole, a note to a syllable from the start, just when all of it comes before the bar. It moves no
+  bar or accent, and changes no note of the closing.
+- A line is flagged exactly when it holds a stray `*` or `†`, or it's a flex that the chant lacks,
+  or there's no way to fit the closing that obeys your marks and avoids unfamiliar words, or a
+  file's chant has a slurred note with no note to join, or its intonation reaches an unfamiliar word
+  before the bar. Otherwise no such way would put the bar or an accent later. The list of flagged
+  lines misses none.
+- A stray `*` is the reason given for every line that holds one, and for no other. The same goes for
+  a stray `†` in the lines that are left, and then for a chant's having no flex. A line that only
+  its intonation flags names an unfamiliar word that it reaches.
+- Choosing or describing a chant changes no word, stress or hand-placed mark, nor which verses are
+  intoned.
+- `f` changes no word's spelling, no reading that you set and no hand-placed mark.
 
 The proofs are about calls that return, so they don't rule out a crash. They start after typed text
-has been split into words, take Unicode's division of a word into letters as given, and stop before
-a line is laid out.
+has been split into words, take as given Unicode's division of a word into letters and the count of
+`†` in a word, and stop before a line is laid out.
 
 ### Only tested
 
-- **The sheet and the screen.** Generated psalms, with hand marks, taught words and their own
-  chants, are read back from the sheet, and from a screen of 13 to 120 columns. Each syllable has to
-  be there once and in order, under its own notes, along with each bar and flag. That reading
-  ignores spaces, hyphens and colors.
+- **The sheet and the screen.** Generated psalms, with hand marks, taught words, flexes, intonations
+  and their own chants, are read back from the sheet, and from a screen of 13 to 120 columns. Each
+  syllable has to be there once and in order, under its own notes, along with each bar and flag.
+  That reading ignores spaces, hyphens and colors.
 - **Marks under editing.** After each random key, a model checks the word and letter that each mark
   is on, that none went without a warning, and what undo and redo bring back. When both halves
   of a verse are typed afresh, no mark may return in the other half, or on another copy of its word.
 - Splitting text into verses and words, telling a hyphen from a dash, spelling a word from its
   parts, finding a word in the desk's list or by its ending, the other reasons that a flag gives,
   and the dialogs. So it's only tested that a stress set with `w` takes effect.
+- Finding a `†` in a word, where `f` puts it, and that `f` leaves the other punctuation alone. That
+  marks outlast a `†` that's typed or erased, the steps of `o`, and the sheet's heading.
+- Opening an older file.
 - Saving, with failing disks, two desks on one file, and edits that Ctrl-C, a hangup or a kill cuts
   short. That `p` asks before it replaces a sheet that isn't this desk's.
 
@@ -96,5 +149,5 @@ The word list and the tones haven't been checked against a dictionary or a chant
 
 ### Checked at run time
 
-A mark lies inside its word, and each half of a chant has an accented note. A file that breaks
-either rule is refused.
+A mark lies inside its word, and each half of a chant has an accented note, as does its flex if it
+has one. A file that breaks either rule is refused.

@@ -13,11 +13,16 @@ const help = """
     ^D ~C   An accented note, and the note after it. ^D~C is both notes
             on one syllable. Your own accents are underlined.
     /  ?    A stressed syllable, and a word that the desk doesn't know.
+    †       A flex: a first half stops for breath, and is two lines. Any
+            other † is flagged. A pasted line that ends in † runs on.
     !       The line is flagged: it doesn't fit, so nothing is proposed.
 
   Pointing it
     ↑↓ ←→   Choose a line, and a syllable in it.
     |  ^    Place or lift your own bar or accent. x lifts all in the line.
+    f       Put the † after this word, or lift it. You can also type it.
+    o       Intone no verse, the first or all. The opening notes are sung
+            only if they all fit before the bar of the verse's first line.
     w       Set the word's syllable breaks and stresses.
     n       Go to the next flagged line. If its stresses don't fit, change
             one with w, or put an accent where you want it with ^.

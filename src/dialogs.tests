@@ -128,6 +128,7 @@ test "the help fits the screen, and takes no commands" {
   var desk = Desk.new(samples.shepherd())
   desk.press("?d")
   expect desk.screen.contains("Reading a line") and desk.screen.contains("saved as you go")
+  expect desk.screen.contains("Put the † after") and desk.screen.contains("Intone no verse")
   desk.press(escape)
   expect desk.app.dialog is none and desk.app.psalm == samples.shepherd()
 }
