@@ -1,5 +1,5 @@
 // Types into the built program, PROGRAM, on a terminal of its own, and checks what it draws.
-// It pastes as many verses as the whole Psalter has.
+// It pastes as many verses as the whole Psalter has, and then as many again with a flex.
 import exec
 import io
 import net
@@ -41,6 +41,17 @@ fn main() {
   terminal.add("p".bytes)
   wait_for(terminal, edit screen, "new.sheet.txt")
   if io.read_text("new.sheet.txt").count("paths.") != 2500 { panic("the sheet lacks verses") }
+
+  divided = "He shall defend thee under his wings, †\nand thou shalt be safe * from the snare.\n"
+  terminal.add("a\x1b[200~{divided.repeat(2500)}\x1b[201~".bytes)
+  wait_for(terminal, edit screen, "wings, †")
+  terminal.add("oo".bytes)
+  wait_for(terminal, edit screen, "All verses are intoned.")
+  terminal.add("p".bytes)
+  wait_for(terminal, edit screen, "new.sheet.txt")
+  sheet = io.read_text("new.sheet.txt")
+  if sheet.count("wings, †\n") != 2500 { panic("the sheet lacks flexes") }
+  if sheet.count(" F  GA ") != 2500 { panic("the sheet lacks intonations") }
   terminal.add("q".bytes)
 
   // Read to the end, since it can't end while the terminal's buffer is full.
