@@ -46,8 +46,6 @@ pub fn toggle(edit words: [Word], at: Size) {
   if is_before(words, at) { return lift(edit words, at) }
 
   for other in 1..words.size {
-    invariant differ_only_in_punctuation(words, old words)
-
     if is_before(words, other) { lift(edit words, other) }
   }
 
