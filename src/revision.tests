@@ -105,6 +105,7 @@ table Stroke   | keys: Str {
   space        | " "
   comma        | ","
   star         | "*"
+  dagger       | "†"
   word_before  | "\x1b[200~go \x1b[201~"
   word_after   | "\x1b[200~ go\x1b[201~"
   half         | "\x1b[200~O go * \x1b[201~"
