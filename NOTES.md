@@ -1,10 +1,9 @@
 # Notes
 
 ## Open questions about the spec
-- **What does `f` do on a word that has one of several `†`?** It's taken to lift just that word's,
-  so that one of two is left as the flex. The alternative is to keep that one and remove the others.
-- **Does a pasted line that ends in `†` run on past a blank line, or into a numbered one?** It's
-  taken not to, as with `*`. So the `†` is flagged, and the next verse's number isn't sung.
+- **Does a hyphen in place of a space keep a line from being a repeat?** It's taken to only where it
+  makes one word of the parts. So "no-thing" isn't "no thing", but "loving-kindness" is "loving
+  kindness". The alternatives are that a hyphen always counts, or never does.
 
 ## Rules that must always hold
 1. Every syllable is sung exactly once, and in order, across a flex too.
@@ -19,6 +18,8 @@
 8. An intonation is sung whole and in order, or not at all. It never shares a syllable with a
    closing, and never moves a bar or an accent.
 9. Placing, moving or lifting a `†` never changes my words or drops a hand mark.
+10. `m` changes no word, and touches no line but the chosen line's repeats.
+11. A copied mark is on the same letter of the same word as the one that it came from.
 
 ## Other rules
 - A spare note is sung only when there's a syllable left for it, like the hollow note of a Gregorian
@@ -52,6 +53,15 @@
   them. One that's typed beside a hyphen parts the words there.
 - `f` adds no space where the words had none, as at a dash. Lifting a `†` leaves a space if the
   words would run together. The cursor stays on its syllable.
+- On a word that has one of several `†`, `f` lifts only that word's.
+- A pasted line that ends in `†` doesn't run on past a blank line, or into a numbered one.
+- `m` removes a repeat's hand marks that the chosen line lacks, and says how many, by rule 7. If the
+  chosen line has two bars, both are copied.
+- A repeat already matches if it has the same marks on the same letters, in whatever order they were
+  placed. A mark on another letter of the same syllable doesn't match.
+- If a line has no hand mark and no repeat, `m` says the first. With no verses, it does nothing.
+- For `m`, an undivided first half is the line before the `*`, even if it has a stray `†` or its
+  verse has no `*`. The kind of apostrophe, or how a diacritic was typed, doesn't make another word.
 - A new chant starts with the intonation and flex of the one that was selected. A flex has no
   reciting note of its own.
 - An old file's chant is a built-in tone if it has that tone's name and halves, and isn't one of my
