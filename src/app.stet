@@ -6,6 +6,7 @@ import ./dagger
 import ./hyphens
 import ./lesson { Lesson }
 import ./psalm { LineId, Psalm }
+import ./refrain
 import ./revision { Revision }
 import ./verse { Verse }
 import ./word { MarkKind, Reading, Syllable }
@@ -130,6 +131,36 @@ pub fn App.clear_marks(edit self) {
   id = @cursor.line
   @psalm.verses[id.verse].edit_value(each => each.clear_marks(id.role))
   @record(before)
+}
+
+// Copies the hand marks of the line at the cursor to its repeats.
+pub fn App.mark_repeats(edit self) {
+  if @psalm.verses.is_empty() { return }
+  model = copy @psalm.words(@cursor.line)
+  if model.all(each => each.marks.is_empty()) {
+    return @tell("This line has no hand mark to copy.")
+  }
+
+  repeats = refrain.repeats_of(@psalm, @cursor.line)
+  if repeats.is_empty() { return @tell("This line has no repeat.") }
+
+  differing = repeats.filter(id => not refrain.has_same_marks(@psalm.words(id), model))
+  if differing.is_empty() { return @tell("This line's repeats already match.") }
+
+  displaced = differing.sum(id => refrain.marks_displaced(@psalm.words(id), model))
+  before = @version()
+  for id in differing {
+    @psalm.verses[id.verse].edit_value(each => each.copy_marks(id.role, model))
+  }
+
+  @record(before)
+  warning = if displaced == 0 {
+    ""
+  } else {
+    " That removed {hand_marks(displaced)}. Undo it with u."
+  }
+
+  @tell("{differing.size.with_noun("line", "lines")} changed.{warning}")
 }
 
 // Puts the flex after the word at the cursor, or lifts it from there.

@@ -31,3 +31,26 @@ pub fn repeats_of(source: Psalm, chosen: LineId) -> List<LineId> {
       and has_same_words(source.words(id), words, source.taught)
   )
 }
+
+// Whether each word has the same hand marks in both, in whatever order they were placed.
+pub fn has_same_marks(line: [Word], model: [Word]) -> Bool {
+  require line.size == model.size
+
+  for at, each in line {
+    theirs = model[at].marks
+    if each.marks.any(mark => not theirs.has(mark)) { return false }
+    if theirs.any(mark => not each.marks.has(mark)) { return false }
+  }
+
+  true
+}
+
+// How many of a line's hand marks would go, if it were given the model's.
+pub fn marks_displaced(line: [Word], model: [Word]) -> Int {
+  var count = 0
+  for at, each in line {
+    count += each.marks.count(mark => not model[at].marks.has(mark))
+  }
+
+  count
+}

@@ -1,4 +1,5 @@
 import ./chant { Role }
+import ./driver { Desk, down, right, up }
 import ./samples
 
 // The verses in which this line of the first verse is repeated.
@@ -49,4 +50,142 @@ test "a repeat has the same place in its verse" {
   expect repeated_in(verses, :flex) == [1]
   expect repeated_in(verses, :first) == [2, 3, 5, 6]
   expect repeated_in(verses, :second) == [4]
+}
+
+fn second_halves(source: Psalm) -> List<Text> {
+  List.filled_by(source.verses.size, verse => samples.singing(source, :second, verse))
+}
+
+fn mark_counts(source: Psalm) -> List<Int> { source.verses.map(each => each.value.mark_count()) }
+
+// The Benedicite, with an accent on the second "him" of verse 2, where the cursor is.
+fn accented_once() -> Desk {
+  var desk = Desk.new(samples.benedicite())
+  desk.press(down.repeat(3))
+  desk.choose("fy")
+  desk.press("{right}^")
+  desk
+}
+
+test "m copies an accent to the repeats before and after it, and leaves the cursor" {
+  var desk = accented_once()
+  (cursor, typed) = (desk.app.cursor, desk.verses())
+  desk.press("m")
+  expect desk.app.notice == "2 lines changed." and desk.screen.contains("2 lines changed.")
+  expect desk.app.cursor == cursor and desk.highlighted == "him" and desk.verses() == typed
+  expect second_halves(desk.app.psalm)[..3] == [
+    "praise him, and mag ni fy | him=^D for=~B ev=^C er.=~A",
+    "praise him, and mag ni fy | him=^D for=~B ev=^C er.=~A",
+    "Praise him and mag ni fy | him=^D for=~B ev=^C er!=~A",
+  ]
+  expect desk.app.psalm.flagged() == [LineId { verse: 3, role: :second }]
+}
+
+test "m doesn't copy proposed marks, and says that a line has none by hand" {
+  var desk = Desk.new(samples.benedicite())
+  expect desk.app.psalm.flagged() == List.filled_by(4, verse => LineId { verse, role: :second })
+  desk.press("{down.repeat(3)}m")
+  expect desk.screen.contains("no hand mark") and desk.app.psalm == samples.benedicite()
+  desk.press("u")
+  expect desk.screen.contains("nothing to undo")
+
+  desk = Desk.new(samples.turn_us_again())
+  desk.press("m")
+  expect desk.screen.contains("no hand mark") and desk.app.psalm == samples.turn_us_again()
+}
+
+test "m is one step for undo, and none if the repeats already match" {
+  var desk = accented_once()
+  desk.press("m")
+  copied = desk.app.psalm
+  desk.press("m")
+  expect desk.screen.contains("repeats already match") and desk.app.psalm == copied
+  desk.press("u")
+  expect mark_counts(desk.app.psalm) == [0, 1, 0, 0] and desk.screen.contains("3 lines flagged")
+
+  // An m that changes nothing doesn't cost her the redo.
+  desk.press("{up}mr")
+  expect desk.app.psalm == copied
+}
+
+test "the copies are her own marks, in the file and under another chant, and aren't linked" {
+  var desk = accented_once()
+  desk.press("m")
+  desk = Desk.new(Psalm.from_json(desk.app.psalm.to_json()))
+  desk.press("c{up.repeat(5)}\r")
+  expect desk.app.psalm.chant.name == "Tone 8G"
+  sung = second_halves(desk.app.psalm)
+  expect sung[..3] == [
+    "praise him, and mag | ni=B fy=C him=^A for=G ev=G er.=~G",
+    "praise him, and mag | ni=B fy=C him=^A for=G ev=G er.=~G",
+    "Praise him and mag | ni=B fy=C him=^A for=G ev=G er!=~G",
+  ]
+  expect sung[3].contains("fy | him")
+
+  desk.press("{down.repeat(3)}x")
+  cleared = second_halves(desk.app.psalm)
+  expect cleared[1].contains("fy | him") and (cleared[0], cleared[2]) == (sung[0], sung[2])
+  desk.press("{down.repeat(2)}m")
+  expect desk.app.notice == "1 line changed." and second_halves(desk.app.psalm) == sung
+}
+
+test "a flex line's bar goes only to other flex lines" {
+  var desk = Desk.new(samples.turn_us_again())
+  desk.choose("gain")
+  desk.press("|m")
+  expect desk.app.notice == "1 line changed." and mark_counts(desk.app.psalm) == [1, 1, 0]
+  expect samples.singing(desk.app.psalm, :flex, each(0, 1)) == "Turn us a | gain,=^C O=A God,=~A"
+}
+
+test "m works from a flagged line, and flags its repeat" {
+  var desk = Desk.new(samples.turn_us_again())
+  desk.choose("us")
+  desk.press("|m")
+  expect desk.app.notice == "1 line changed." and desk.screen.count("Turn ‖ us again") == 2
+  expect desk.app.psalm.flagged() == [LineId { role: :flex }, LineId { verse: 1, role: :flex }]
+}
+
+test "m says that a line has no repeat, and makes no step for undo" {
+  plain = samples.psalm_of([
+    "Let the people praise thee, O God * let all the people praise thee.",
+    "Let the people praise thee, O God * let all the peo-ple praise thee.",
+  ])
+  var desk = Desk.new(plain)
+  desk.press(down)
+  desk.choose("all")
+  desk.press("|m")
+  expect desk.screen.contains("no repeat") and mark_counts(desk.app.psalm) == [1, 0]
+  expect samples.singing(desk.app.psalm, :second, 1).contains("| peo")
+  desk.press("u")
+  expect desk.app.psalm == plain
+}
+
+test "m says when it removes a repeat's own marks" {
+  var desk = accented_once()
+  desk.press("|{down.repeat(2)}")
+  desk.choose("mag")
+  desk.press("|^{right.repeat(3)}^{up.repeat(2)}")
+  marked = desk.app.psalm
+  desk.press("m")
+  expect desk.screen.contains("2 lines changed. That removed 2 hand-placed marks. Undo it with u.")
+  expect mark_counts(desk.app.psalm) == [2, 2, 2, 0]
+  desk.press("u")
+  expect desk.app.psalm == marked
+}
+
+test "marks that were placed in another order already match" {
+  var desk = Desk.new(samples.psalm_of(["Praise the Lord", "Praise the Lord"]))
+  desk.press("|^{down.repeat(2)}^|m")
+  expect desk.screen.contains("already match")
+}
+
+test "a mark goes on the same letter, however the repeat's word is divided" {
+  var desk = Desk.new(samples.psalm_of(["the Lord be blessed", "The Lord be BLESSED"]))
+  desk.app.teach(word.Reading { stresses: [0] }, :here)
+  desk.press(down.repeat(2))
+  desk.app.teach(word.Reading { breaks: [4], stresses: [0] }, :here)
+  desk.press("{right}^m")
+  blessed = desk.app.psalm.verses[0].first[3]
+  expect blessed.marks == [word.Mark { kind: :accent, letter: 4 }]
+  expect blessed.own_reading == word.Reading { stresses: [0] }
 }

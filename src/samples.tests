@@ -49,3 +49,24 @@ pub fn old_file(source: Psalm) -> Text {
   expect not saved.contains("inton") and not saved.contains("flex")
   saved
 }
+
+// Three verses have a refrain that Tone 5 can't fit without an accent by hand.
+pub fn benedicite() -> Psalm {
+  canticle = psalm_of([
+    "O all ye works of the Lord, bless ye the Lord * praise him, and magnify him for ever.",
+    "O ye angels of the Lord, bless ye the Lord * praise him, and magnify him for ever.",
+    "O ye heavens, bless ye the Lord * Praise him and magnify him for ever!",
+    "O let the earth bless the Lord * yea, let it praise him, and magnify him for ever.",
+  ])
+
+  tone = chant.tones.first_where(each => each.name == "Tone 5") else panic("there's no Tone 5")
+  Psalm { ..canticle, chant: tone }
+}
+
+pub fn turn_us_again() -> Psalm {
+  psalm_of([
+    "Turn us again, O God, † thou God of hosts * and we shall be whole.",
+    "Turn us again, O God, † and shew thy face * and we shall be whole.",
+    "Turn us again, O God * turn us again, O God.",
+  ])
+}

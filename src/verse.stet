@@ -152,3 +152,9 @@ pub fn Verse.set_reading(edit self, role: Role, whole: Parts, reading: Reading?)
 pub fn Verse.clear_marks(edit self, role: Role) {
   for edit each in @line(role) { each.marks.clear() }
 }
+
+// Gives a line the hand marks of another that has the same words, in place of its own.
+pub fn Verse.copy_marks(edit self, role: Role, model: [Word]) {
+  // allow(slow-guard): A word has only a few marks and letters.
+  for at, edit each in @line(role) { each.marks = model[at].marks }
+}

@@ -16,6 +16,7 @@ table Command | key: Char | label: Str {
   bar         | '|'       | "bar"
   accent      | '^'       | "accent"
   clear       | 'x'       | "unmark"
+  repeats     | 'm'       | "mark repeats"
   flex        | 'f'       | "flex"
   intone      | 'o'       | "intone"
   word        | 'w'       | "syllables"
@@ -38,6 +39,7 @@ fn run(edit app: App, command: Command) {
     :bar => app.toggle_mark(:bar)
     :accent => app.toggle_mark(:accent)
     :clear => app.clear_marks()
+    :repeats => app.mark_repeats()
     :flex => app.toggle_flex()
     :intone => app.step_intoned()
     :word => app.open_lesson()

@@ -61,7 +61,7 @@ test "verses are inserted, added and deleted at the cursor" {
   var desk = Desk.new(samples.psalm_of(["two", "four"]))
   desk.press("athree{escape}{up}ione{escape}")
   expect desk.verses() == ["one", "two", "three", "four"]
-  desk.press("ddddd|^xn{left}{down}")
+  desk.press("ddddd|^xmn{left}{down}")
   expect desk.verses().is_empty()
   desk.press("uu")
   expect desk.verses() == ["three", "four"]
