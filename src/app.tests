@@ -13,6 +13,7 @@ table Press  | keys: Str {
   bar        | "|"
   accent     | "^"
   clear      | "x"
+  refrain    | "m"
   flex       | "f"
   intone     | "o"
   lesson     | "w"
@@ -105,6 +106,25 @@ fn toggle(edit marks: List<Placed>, earlier: App, kind: MarkKind) {
   marks.push(Placed { verse: id.verse, side: id.role.side, word_index: in_half, spelling, mark })
 }
 
+// refrain.tests has a model of which lines are repeats.
+fn copy_to_repeats(edit marks: List<Placed>, source: Psalm, chosen: LineId) {
+  originals = marks.filter(each => each.is_in(source, chosen))
+  if originals.is_empty() { return }
+
+  for id in refrain.repeats_of(source, chosen) {
+    marks.retain(each => not each.is_in(source, id))
+    for each in originals {
+      in_line = each.word_index - words_before(source, chosen)
+      marks.push(Placed {
+        ..each,
+        verse: id.verse,
+        word_index: words_before(source, id) + in_line,
+        spelling: source.words(id)[in_line].spelling,
+      })
+    }
+  }
+}
+
 // Where the marks should be after any key but typing, undo and redo.
 fn marks_after(earlier: App, press: Press) -> List<Placed> {
   var marks = placed_marks(earlier.psalm)
@@ -115,6 +135,7 @@ fn marks_after(earlier: App, press: Press) -> List<Placed> {
     :bar => toggle(edit marks, earlier, :bar)
     :accent => toggle(edit marks, earlier, :accent)
     :clear => marks.retain(each => not each.is_in(earlier.psalm, id))
+    :refrain => copy_to_repeats(edit marks, earlier.psalm, id)
     :insert => renumber(edit marks, id.verse, 1)
     :add => renumber(edit marks, id.verse + 1, 1)
     :delete => {
@@ -190,6 +211,7 @@ type Extent = Int where 1 <= it <= 100
 
 test "whatever is pressed, no mark moves or goes silently, and undo gets everything back" (
   starts_divided: Bool,
+  starts_repeated: Bool,
   starts_editing: Bool,
   presses: Presses,
   columns: Extent,
@@ -199,6 +221,11 @@ test "whatever is pressed, no mark moves or goes silently, and undo gets everyth
   var desk = Desk.new(samples.shepherd())
   desk.press("|{driver.down}{driver.right.repeat(2)}^")
   if starts_divided { desk.press("{driver.up}{driver.left.repeat(2)}f") }
+  if starts_repeated {
+    desk.press("a{desk.verses()[0].lower_ascii()}{driver.escape}")
+    desk.press("{driver.left}^{driver.up.repeat(2)}")
+  }
+
   desk.session.resize((columns, rows))
   if starts_editing { desk.press("e") }
 

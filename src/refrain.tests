@@ -1,6 +1,9 @@
+import ./app { App }
 import ./chant { Role }
 import ./driver { Desk, down, right, up }
 import ./samples
+import ./verse { Verse }
+import ./word { Mark, MarkKind, Reading }
 
 // The verses in which this line of the first verse is repeated.
 fn repeated_in(verses: [Str], role: Role) -> List<Size> {
@@ -181,11 +184,109 @@ test "marks that were placed in another order already match" {
 
 test "a mark goes on the same letter, however the repeat's word is divided" {
   var desk = Desk.new(samples.psalm_of(["the Lord be blessed", "The Lord be BLESSED"]))
-  desk.app.teach(word.Reading { stresses: [0] }, :here)
+  desk.app.teach(Reading { stresses: [0] }, :here)
   desk.press(down.repeat(2))
-  desk.app.teach(word.Reading { breaks: [4], stresses: [0] }, :here)
+  desk.app.teach(Reading { breaks: [4], stresses: [0] }, :here)
   desk.press("{right}^m")
   blessed = desk.app.psalm.verses[0].first[3]
-  expect blessed.marks == [word.Mark { kind: :accent, letter: 4 }]
-  expect blessed.own_reading == word.Reading { stresses: [0] }
+  expect blessed.marks == [Mark { kind: :accent, letter: 4 }]
+  expect blessed.own_reading == Reading { stresses: [0] }
+}
+
+// Ways to type a few lines. Two have the same words just when they have the same `words`.
+table Phrase | text: Str          | words: Int {
+  plain      | "lack nothing"     | 0
+  loud       | "“LACK, Nothing!”" | 0
+  in_parts   | "lack no-thing"    | 1
+  apart      | "lack no thing"    | 2
+  dashed     | "Lack—no—thing"    | 2
+  reversed   | "nothing lack"     | 3
+}
+
+type Few = Size where it < 7
+type Placings = List<(Few, MarkKind, Few)> where it.size <= 3
+data DrawnLine { phrase: Phrase, placings: Placings }
+data DrawnVerse { flex: DrawnLine?, first: DrawnLine, second: DrawnLine }
+type DrawnVerses = List<DrawnVerse> where 1 <= it.size <= 8
+
+// Returns the psalm, and which words each of its lines has.
+fn build(verses: [DrawnVerse]) -> (Psalm, Map<LineId, Int>) {
+  var built = Psalm.new(), wording = Map<LineId, Int>()
+  for verse, drawn in verses {
+    flex = if drawn.flex is some(line) { "{line.phrase.text} † " } else { "" }
+    var whole = Verse.parse("{flex}{drawn.first.phrase.text} * {drawn.second.phrase.text}")
+    lines: List<DrawnLine?> = [drawn.flex, drawn.first, drawn.second]
+    for role in Role.all {
+      line = lines[Int(role)] else continue
+      wording[LineId { verse, role }] = line.phrase.words
+      edit words = whole.line(role)
+      words[0].own_reading = Reading { stresses: [verse] }
+      for (at, kind, letter) in line.placings {
+        edit marked = words[at % words.size]
+        marked.place_mark(Mark { kind, letter: letter % marked.letter_count() })
+      }
+    }
+
+    built.verses.push(Frozen.of(whole))
+  }
+
+  (built, wording)
+}
+
+fn marks_in(source: Psalm, id: LineId) -> Set<Text> {
+  var marks = Set<Text>()
+  for at, each in source.words(id) { marks.extend(each.marks.map(mark => "{at} {mark}")) }
+  marks
+}
+
+fn unmarked(source: Psalm) -> Psalm {
+  var bare = copy source
+  for id in source.line_ids() {
+    bare.verses[id.verse].edit_value(each => each.clear_marks(id.role))
+  }
+
+  bare
+}
+
+test "m makes just the repeats match, changes nothing else, and says what it did" (
+  verses: DrawnVerses,
+  position: u8,
+) {
+  (before, wording) = build(verses)
+  ids = wording.keys()
+  chosen = ids[position % ids.size]
+  var desk = App.new(before)
+  desk.go_to(chosen)
+  cursor = desk.cursor
+  desk.mark_repeats()
+
+  wanted = marks_in(before, chosen)
+  repeats =
+    ids.filter(id => id != chosen and id.role == chosen.role and wording[id] == wording[chosen])
+  changed = repeats.filter(id => not wanted.is_empty() and marks_in(before, id) != wanted)
+  for id in ids {
+    if changed.has(id) {
+      expect marks_in(desk.psalm, id) == wanted
+    } else {
+      expect desk.psalm.words(id) == before.words(id)
+    }
+  }
+
+  expect unmarked(desk.psalm) == unmarked(before) and desk.cursor == cursor
+  expect desk.notice.contains(
+    if wanted.is_empty() {
+      "no hand mark"
+    } else if repeats.is_empty() {
+      "no repeat"
+    } else if changed.is_empty() {
+      "already match"
+    } else {
+      "{changed.size.with_noun("line", "lines")} changed."
+    }
+  )
+  expect desk.notice.contains("removed")
+    == changed.any(id => not wanted.has_all(marks_in(before, id)))
+
+  desk.undo()
+  expect desk.psalm == before and desk.notice.contains("nothing to undo") == changed.is_empty()
 }
