@@ -24,6 +24,7 @@ on with the next verse, or paste a whole psalm. Esc stops typing, and then these
 | arrows | Choose a line, and a syllable in it. |
 | `a` `i` `e` `d` | Add a verse after this one, insert one before it, edit it or delete it. |
 | `\|` `^` `x` | Place or lift your own bar or accent, or lift all your marks in the line. |
+| `m` | Copy your marks in this line to its repeats. |
 | `f` | Put the flex, `†`, after this word, or lift it. |
 | `o` | Intone no verse, the psalm's first, or all of them. |
 | `w` | Set a word's syllable breaks and stresses, everywhere or only here. |
@@ -86,6 +87,23 @@ intonation while `o` is on, and the flex if a verse has one.
 
 An older file opens with no verse intoned. Its built-in tone gains both parts, and its own chants
 have neither.
+
+## Marking a refrain once
+
+Place your bar and accents in one line, and press `m` to copy them to its repeats in this psalm,
+earlier or later. It works from a flagged line too, and it's one step for undo.
+
+A repeat has the same words in the same order, whatever their capitals and the punctuation around
+them, but "peo-ple" isn't "people". It also has the same place in its verse: a flex line, the line
+before the `*`, or a second half.
+
+Each mark goes on the same letter of the same word, and the repeat's other hand marks are removed.
+The desk says how many lines changed, and how many marks went, if any did. Proposed marks aren't
+copied, nor are syllables or stresses that you set in one place. The copies are your own marks from
+then on, so a later change to one line leaves the others alone.
+
+If the line has no hand mark or no repeat, or its repeats already match, `m` says which and changes
+nothing.
 
 ## What's proved, and what's tested
 

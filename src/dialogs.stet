@@ -20,6 +20,7 @@ const help = """
   Pointing it
     ↑↓ ←→   Choose a line, and a syllable in it.
     |  ^    Place or lift your own bar or accent. x lifts all in the line.
+    m       Copy your marks in this line to its repeats, so they match.
     f       Put the † after this word, or lift it. You can also type it.
     o       Intone no verse, the first or all. The opening notes are sung
             only if they all fit before the bar of the verse's first line.
@@ -28,7 +29,6 @@ const help = """
             one with w, or put an accent where you want it with ^.
     c       Choose a chant, or describe your own. Your marks are kept.
     p       Write the choir's sheet to a text file.
-
   Your work is saved as you go.
   """
 

@@ -129,6 +129,7 @@ test "the help fits the screen, and takes no commands" {
   desk.press("?d")
   expect desk.screen.contains("Reading a line") and desk.screen.contains("saved as you go")
   expect desk.screen.contains("Put the † after") and desk.screen.contains("Intone no verse")
+  expect desk.screen.contains("m       Copy your marks in this line to its repeats, so they match.")
   desk.press(escape)
   expect desk.app.dialog is none and desk.app.psalm == samples.shepherd()
 }
