@@ -373,6 +373,20 @@ test "--print counts a flex line's flag apart from the next line's" with scenari
   })
 }
 
+test "a bar that m copies from a flagged line is saved, and --print flags both" with scenarios {
+  with_desk(() => {
+    write_file("80.json", samples.turn_us_again().to_json())
+    desk = open_desk("80.json")
+    press(desk, "{driver.left.repeat(6)}{driver.right}|m", "1 line changed.")
+    desk.type_text("q")
+    expect desk.wait_for_exit(2s) == 0 and saved_marks("80.json") == 2
+
+    printed = run_command("80.json --print")
+    expect printed.exit_code == 3 and printed.stderr == "pointing: flagged lines: 2\n"
+    expect printed.stdout.count("Turn | us again") == 2
+  })
+}
+
 test "an old file prints as it did, and its tone has an intonation and a flex" with scenarios {
   with_desk(() => {
     verse = "He shall defend thee under his wings, and thou shalt be safe under his feathers"

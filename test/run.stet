@@ -1,5 +1,6 @@
 // Types into the built program, PROGRAM, on a terminal of its own, and checks what it draws.
-// It pastes as many verses as the whole Psalter has, and then as many again with a flex.
+// It pastes as many verses as the whole Psalter has, and then as many again with a flex, which
+// it marks all at once.
 import exec
 import io
 import net
@@ -52,10 +53,16 @@ fn main() {
   sheet = io.read_text("new.sheet.txt")
   if sheet.count("wings, †\n") != 2500 { panic("the sheet lacks flexes") }
   if sheet.count(" F  GA ") != 2500 { panic("the sheet lacks intonations") }
+
+  terminal.add("^m".bytes)
+  wait_for(terminal, edit screen, "2,499 lines changed.")
+  terminal.add("m".bytes)
+  wait_for(terminal, edit screen, "already match")
   terminal.add("q".bytes)
 
   // Read to the end, since it can't end while the terminal's buffer is full.
   while tasks.limit_waits(10s, () => terminal.next()) is not none {}
   if not exec.wait_for_end(child) is :exited(0) { panic("it didn't end cleanly") }
   if io.read_text("new.json").count("paths") != 2500 { panic("the file lacks verses") }
+  if io.read_text("new.json").count(`"accent"`) != 2500 { panic("the file lacks copied marks") }
 }
