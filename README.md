@@ -140,6 +140,9 @@ These hold for every line and every chant, from its stored words to its pointed 
 - Choosing or describing a chant changes no word, stress or hand-placed mark, nor which verses are
   intoned.
 - `f` changes no word's spelling, no reading that you set and no hand-placed mark.
+- `m` changes no word, punctuation or reading, and leaves the cursor where it is. If the chosen line
+  has a hand mark, each of its repeats then has just that line's hand marks, on the same letters of
+  the same words. Every other line is as it was. Which spellings count as one word is only tested.
 
 The proofs are about calls that return, so they don't rule out a crash. They start after typed text
 has been split into words, take as given Unicode's division of a word into letters and the count of
@@ -159,6 +162,8 @@ has been split into words, take as given Unicode's division of a word into lette
   and the dialogs. So it's only tested that a stress set with `w` takes effect.
 - Finding a `†` in a word, where `f` puts it, and that `f` leaves the other punctuation alone. That
   marks outlast a `†` that's typed or erased, the steps of `o`, and the sheet's heading.
+- That `m` overlooks capitals and tells a word in parts from two words, what it says, the marks that
+  it counts as removed, and its step for undo. Generated psalms are checked against a plain model.
 - Opening an older file.
 - Saving, with failing disks, two desks on one file, and edits that Ctrl-C, a hangup or a kill cuts
   short. That `p` asks before it replaces a sheet that isn't this desk's.

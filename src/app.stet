@@ -135,6 +135,23 @@ pub fn App.clear_marks(edit self) {
 
 // Copies the hand marks of the line at the cursor to its repeats.
 pub fn App.mark_repeats(edit self) {
+  spec earlier = old @psalm
+  spec chosen = (old @cursor).line
+
+  // Only hand marks change, and never a word, its punctuation or its reading.
+  claim identical(@psalm, Psalm { ..earlier, verses: @psalm.verses }) and @cursor == old @cursor
+  claim refrain.differ_only_in_marks(@psalm, earlier)
+
+  // If there are marks to copy, each repeat has just those. Any other line is as it was.
+  spec has_marks = any each in earlier.words_in(chosen) { each.marks.size > 0 }
+  claim every id: LineId {
+    if has_marks and refrain.is_repeat(earlier, chosen, id) {
+      refrain.are_marked_alike(@psalm.words_in(id), earlier.words_in(chosen))
+    } else {
+      @psalm.words_in(id) == earlier.words_in(id)
+    }
+  }
+
   if @psalm.verses.is_empty() { return }
   model = copy @psalm.words(@cursor.line)
   if model.all(each => each.marks.is_empty()) {
@@ -149,10 +166,7 @@ pub fn App.mark_repeats(edit self) {
 
   displaced = differing.sum(id => refrain.marks_displaced(@psalm.words(id), model))
   before = @version()
-  for id in differing {
-    @psalm.verses[id.verse].edit_value(each => each.copy_marks(id.role, model))
-  }
-
+  refrain.copy_marks(edit @psalm, differing, model)
   @record(before)
   warning = if displaced == 0 {
     ""

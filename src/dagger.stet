@@ -10,9 +10,11 @@ fn count_in(text: Str) -> Int {
   if text.is_ascii() { 0 } else { text.count(sign) }
 }
 
-pub fn count(words: [Word]) -> Int {
-  words.sum(each => count_in(each.before) + count_in(each.spelling) + count_in(each.after))
+fn count_on(each: Word) -> Int {
+  count_in(each.before) + count_in(each.spelling) + count_in(each.after)
 }
+
+pub fn count(words: [Word]) -> Int { words.sum(each => count_on(each)) }
 
 // Whether there's a † between this word and the one before.
 pub fn is_before(words: [Word], at: Int) -> Bool {
@@ -27,12 +29,58 @@ pub fn flex_size(words: [Word]) -> Size {
     if count(words) == 1 and is_before(words, at) { result > 0 }
   }
 
+  claim result == division(words)
+
   if count(words) != 1 { return 0 }
   for at in 1..words.size {
+    invariant first_from(words, 1) == first_from(words, at)
+
     if is_before(words, at) { return at }
   }
 
   0
+}
+
+// The same for proofs, where the count can't overflow.
+pub spec fn division(words: [Word]) -> Int {
+  claim 0 <= result <= words.size
+
+  if words.sum(each => count_on(each)) == 1 { first_from(words, 1) } else { 0 }
+}
+
+// The first word from `at` on that follows a †, or else 0.
+spec fn first_from(words: [Word], at: Int) -> Int {
+  claim 0 <= result <= words.size
+  decreases words.size - at
+
+  if not 0 < at < words.size { return 0 }
+  if count_in(words[at - 1].after) + count_in(words[at].before) > 0 { return at }
+  first_from(words, at + 1)
+}
+
+pub proof fn marks_move_no_flex(words: [Word], earlier: [Word]) {
+  require word.differ_only_in_marks(words, earlier)
+  claim division(words) == division(earlier)
+
+  marks_add_no_dagger(words, earlier)
+  marks_move_no_dagger(words, earlier, 1)
+}
+
+proof fn marks_add_no_dagger(words: [Word], earlier: [Word]) {
+  require word.differ_only_in_marks(words, earlier)
+  claim words.sum(each => count_on(each)) == earlier.sum(each => count_on(each))
+
+  if words.size > 0 {
+    marks_add_no_dagger(words[..words.size - 1], earlier[..words.size - 1])
+  }
+}
+
+proof fn marks_move_no_dagger(words: [Word], earlier: [Word], at: Int) {
+  require word.differ_only_in_marks(words, earlier)
+  claim first_from(words, at) == first_from(earlier, at)
+  decreases words.size - at
+
+  if 0 < at < words.size { marks_move_no_dagger(words, earlier, at + 1) }
 }
 
 // Takes out each †, with the space before it.

@@ -74,7 +74,14 @@ pub fn Psalm.words(self, id: LineId) -> [Word] {
       :second => whole.second[..]
     }
 
+  claim result == @words_in(id)
+
   @verses[id.verse].value.line(id.role)
+}
+
+// The same for proofs. A line that isn't there has no words.
+pub spec fn Psalm.words_in(self, id: LineId) -> [Word] {
+  if @verses.get(id.verse) is some(whole) { whole.value.words_in(id.role) } else { [] }
 }
 
 // However a first half is divided, the choir sings each of its words once and in order.

@@ -107,6 +107,15 @@ pub fn Verse.line(self, role: Role) -> edit [Word] {
   }
 }
 
+// The same for proofs.
+pub spec fn Verse.words_in(self, role: Role) -> [Word] {
+  match role {
+    :flex => @first[..dagger.division(@first)]
+    :first => @first[dagger.division(@first)..]
+    :second => @second[..]
+  }
+}
+
 pub fn Verse.is_divided(self, side: Side) -> Bool { side is :first and @has_flex() }
 
 pub fn Verse.has_stray_dagger(self, side: Side) -> Bool {
@@ -155,6 +164,16 @@ pub fn Verse.clear_marks(edit self, role: Role) {
 
 // Gives a line the hand marks of another that has the same words, in place of its own.
 pub fn Verse.copy_marks(edit self, role: Role, model: [Word]) {
-  // allow(slow-guard): A word has only a few marks and letters.
-  for at, edit each in @line(role) { each.marks = model[at].marks }
+  claim @number == (old self).number
+  claim word.differ_only_in_marks(@first, (old self).first)
+    and word.differ_only_in_marks(@second, (old self).second)
+  claim @words_in(role).size == model.size
+    and every at, each in @words_in(role) { each.marks == model[at].marks }
+  claim every other: Role {
+    other == role or @words_in(other) == (old self).words_in(other)
+  }
+
+  spec earlier = @first
+  word.copy_marks(edit @line(role), model)
+  proof dagger.marks_move_no_flex(@first, earlier)
 }

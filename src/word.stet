@@ -238,3 +238,23 @@ fn begin_word(edit words: List<Word>, gap: Str, letter: Str) {
 }
 
 pub fn join(words: [Word]) -> Text { words.map(word => word.text()).join("") }
+
+// Gives each word the hand marks of the model's word in that position, in place of its own.
+pub fn copy_marks(edit words: [Word], model: [Word]) {
+  require words.size == model.size
+  claim differ_only_in_marks(words, old words)
+  claim every at, each in words { each.marks == model[at].marks }
+
+  // allow(slow-guard): A word has only a few marks and letters.
+  for at in 0..words.size { words[at].marks = model[at].marks }
+}
+
+// Whether they're the same words, with the same punctuation and readings.
+pub spec fn differ_only_in_marks(words: [Word], earlier: [Word]) -> Bool {
+  words.size == earlier.size and every at, each in words {
+    each.before == earlier[at].before
+      and each.spelling == earlier[at].spelling
+      and each.after == earlier[at].after
+      and each.own_reading == earlier[at].own_reading
+  }
+}
