@@ -63,7 +63,6 @@ pub proof fn marks_move_no_flex(words: [Word], earlier: [Word]) {
   claim division(words) == division(earlier)
 
   marks_add_no_dagger(words, earlier)
-  marks_move_no_dagger(words, earlier, 1)
 }
 
 proof fn marks_add_no_dagger(words: [Word], earlier: [Word]) {
@@ -73,14 +72,6 @@ proof fn marks_add_no_dagger(words: [Word], earlier: [Word]) {
   if words.size > 0 {
     marks_add_no_dagger(words[..words.size - 1], earlier[..words.size - 1])
   }
-}
-
-proof fn marks_move_no_dagger(words: [Word], earlier: [Word], at: Int) {
-  require word.differ_only_in_marks(words, earlier)
-  claim first_from(words, at) == first_from(earlier, at)
-  decreases words.size - at
-
-  if 0 < at < words.size { marks_move_no_dagger(words, earlier, at + 1) }
 }
 
 // Takes out each †, with the space before it.
