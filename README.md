@@ -109,44 +109,60 @@ nothing.
 
 ### Proved
 
-These hold for every line and every chant, from its stored words to its pointed line:
+These rules hold for every line and every chant. The proofs start once your text has been split into
+words, and stop before a line is laid out on the screen or the sheet. They don't rule out a crash.
+
+They also trust the desk's idea of a word: its letters, the `†` in it, which spellings are the same
+word, and how a word that you haven't taught is said. So "stressed" means stressed as the desk reads
+the word. If it reads a word wrongly, an accent can fall on the wrong syllable with no flag.
+
+Words and syllables:
 
 - A first half is two lines just when it has one `†`, between its words, and it's divided there.
-  The two have all of its words, in order. The list of lines has each once, in order.
+  The two have all of its words, in order. No line of the psalm is skipped, repeated or out of turn.
 - A line's syllables take in every letter of every word, once and in order.
-- They're divided and stressed as each word's reading says. A reading that you set in one place wins
-  over one that you taught, which wins over the desk's own. A word with no reading is unfamiliar.
+- A word is divided and stressed as you set it in that place, or else as you taught it, or else as
+  the desk knows it. If there's none of those, it's unfamiliar.
 - Where hyphened parts spell a familiar word of as many syllables, each is one syllable with that
-  syllable's stress, whatever you taught of the part alone, unless you set its reading in that
-  place. Other parts are read by themselves.
+  syllable's stress. What you set in that place still wins, but not what you taught of a part
+  alone. Other parts are read as separate words.
+
+Marks and notes:
+
 - Each of your marks is in the pointing, on the syllable that has its letter. No other mark counts
   as yours, and a flagged line has no other marks and no notes.
 - A line that isn't flagged has exactly one bar, and at least one accent. The syllables before the
   bar are recited or intoned, and each one after it has a closing note.
 - Those notes are that line's closing, once each and in order, with only spare ones left out. Only a
-  slurred note joins another on its syllable.
+  slurred note joins another on its syllable. Which spare notes are sung, and when a slurred note
+  gets its own syllable, are only tested.
 - An accent is only on a syllable that's stressed, or that you accented yourself.
-- Only an intoned verse's first line has an intonation. Unless that line is flagged, it's sung
-  whole, a note to a syllable from the start, just when all of it comes before the bar. It moves no
-  bar or accent, and changes no note of the closing.
-- A line is flagged exactly when it holds a stray `*` or `†`, or it's a flex that the chant lacks,
-  or there's no way to fit the closing that obeys your marks and avoids unfamiliar words, or a
-  file's chant has a slurred note with no note to join, or its intonation reaches an unfamiliar word
-  before the bar. Otherwise no such way would put the bar or an accent later. The list of flagged
-  lines misses none.
-- A stray `*` is the reason given for every line that holds one, and for no other. The same goes for
-  a stray `†` in the lines that are left, and then for a chant's having no flex. A line that only
-  its intonation flags names an unfamiliar word that it reaches.
+- No other way of fitting the closing would put the bar or an accent later.
+- Only an intoned verse's first line has an intonation. If that line isn't flagged and has room
+  before its bar, the intonation is sung whole, a note to a syllable from the start. Otherwise it's
+  left out. It moves no bar or accent, and changes no note of the closing.
+
+Flags:
+
+- A line is flagged for these causes and no others, and the list of flagged lines misses none:
+  - It holds a stray `*`.
+  - It holds a stray `†`.
+  - It's a flex line, and the chant has no flex.
+  - No way of fitting the closing obeys the stresses and your marks, and avoids unfamiliar words.
+  - The chant, from a file that was edited by hand, has a slurred note with no note to join.
+  - Its intonation reaches an unfamiliar word before the bar.
+- A flag names one of the first three causes just when the line has it, and has none above it. If
+  the intonation is the only cause, the flag names an unfamiliar word that it reaches.
+
+Changes:
+
 - Choosing or describing a chant changes no word, stress or hand-placed mark, nor which verses are
   intoned.
-- `f` changes no word's spelling, no reading that you set and no hand-placed mark.
-- `m` changes no word, punctuation or reading, and leaves the cursor where it is. If the chosen line
-  has a hand mark, each of its repeats then has just that line's hand marks, on the same letters of
-  the same words. Every other line is as it was. Which spellings count as one word is only tested.
-
-The proofs are about calls that return, so they don't rule out a crash. They start after typed text
-has been split into words, take as given Unicode's division of a word into letters and the count of
-`†` in a word, and stop before a line is laid out.
+- `f` changes no word's spelling, no syllables or stresses that you set, and no hand-placed mark.
+- `m` changes no word, punctuation, syllable or stress, and leaves the cursor where it is. If the
+  chosen line has a hand mark, each of its repeats then has just that line's hand marks, on the same
+  letters of the same words. Every other line is as it was. How capitals, punctuation and hyphens
+  bear on what counts as a repeat is only tested.
 
 ### Only tested
 
