@@ -56,3 +56,57 @@ These look deliberate, or are gaps that README.md or NOTES.md names. Each was tr
   did "Glory be to the Father," for the last verse, where the Gloria's `*` was on its next line.
 - **Ctrl-C doesn't cancel an edit.** Erasing "thing." from "nothing." and pressing Ctrl-C saved
   "lack no", and undo ends with the desk.
+
+## 2027-01-08, a second review, at 5c102c0
+
+The code is the same as at beeea1b, so the bugs above are still open.
+
+### What was tried
+All of this was on the built program, in a terminal, where the first review hadn't looked.
+- Marks under the verse box's editing keys. In 1,483 random edits of verses that repeat their words,
+  by typing, pasting, Backspace, Delete, Ctrl-K, Ctrl-U and Ctrl-Y, each untouched word kept just its
+  own marks. Ctrl-W and Ctrl-_ were tried by hand.
+- The dialogs of `w`, `c` and `t`, with clicks behind one and in a window of 18 rows. The endings of
+  taught words, and teaching a word that has a hand mark.
+- `--borrow` twice, from the psalm itself and into a finished psalm. Odd command lines and file
+  names, and files outside the working folder.
+- Files saved by the build at dcfd160, before there were flexes. Ctrl-Z in the middle of a verse,
+  and then closing the terminal, which lost nothing.
+- A sheet of 400 verses with flexes, intonations, wide letters and a long chant. Its 81 pages kept
+  to 76 by 60, and `p` and `--print` gave the same bytes.
+
+### Bugs, worst first
+1. **Undoing an erasure while typing can move a hand mark to the other half, with no warning.**
+   - Input: under Tone 8G, `The Lord is with him * and all kings shall serve him`, with `^` on the
+     first "him". Press `e`, go back to just before "and", and press Ctrl-K, which erases the second
+     half. Press Ctrl-_, the box's undo, which brings it back, and then Enter.
+   - Right: the verse is as it was, with the accent on the first "him", which was never touched.
+     NOTES.md has "A mark belongs to its word" and "It doesn't pass to the same word elsewhere".
+   - Seen: the accent is on the second "him", and is saved there. There's no notice and no flag, and
+     `--print` exits with 0. Both lines have changed: `with | him` is now `The | Lord is with him`,
+     and `all | kings shall serve him` is now `kings | shall serve him`.
+   - A bar does the same, from the first "Lord" of
+     `O give thanks unto the Lord * and praise the name of the Lord`. Ctrl-Y in place of Ctrl-_ is
+     right.
+2. **Once "axe" is taught, "axes" is sung as one syllable, with no flag.** This one is small.
+   - Input: under Tone 8G, `They smite it with an axe * they break it down with axes`. Press `w` on
+     "axe", then Right, `-` and Enter, to teach it as one stressed syllable.
+   - Right: ^A on "ax" and ~G on "es", as "prais-es" is divided, or else "axes" stays flagged.
+     NOTES.md has "A taught word's regular forms are familiar too", and every syllable is to be sung.
+   - Seen: the flag on "axes" goes, and the sheet has `| down with axes`, with ^A~G on the whole word.
+
+### For the owner to decide
+Each was tried, and could hurt.
+- **A paste that has a line break ends the typing with no notice, so the next words run as
+  commands.** NOTES.md has the rule, but README.md says only that Esc stops typing. After a paste of
+  two verses, typing `Lord, have mercy * and hear us.` and Enter intoned the psalm and deleted verse 1.
+  The comma cleared the notice. A second paste, in place of that typing, is dropped with no notice.
+- **`--borrow` can repoint a finished psalm, with no notice and no undo.** Borrowing from a psalm
+  where "him" was taught as stressed moved both bars of bug 1's verse, when it had no hand marks, and
+  `u` had nothing to undo. It also skips a chant whose name this psalm already has, and doesn't say
+  so. So a chant that was corrected in the other psalm stays wrong here.
+- **`w` can leave a hand mark on another syllable, with no notice,** since a mark stays on its
+  letter. `^` on the unfamiliar "Manasseh", which is then taught as "Ma-NAS-seh", puts ^A on "Ma",
+  with no flag. A bar in `glo-| ry` goes to the word's start when it's taught as "glor-y".
+- **Teaching a noun can hide an adjective's flag.** Once "crook" is taught, "crooked" is one
+  syllable, with no flag. It's the same rule as for "learned" above, but nobody says it that way.
