@@ -141,9 +141,7 @@ test "work is saved as it's done, and a second desk can't overwrite it or lose i
     second.type_text("q")
     expect second.wait_for_exit(2s) == 1 and saved_marks("23.json") == 1
 
-    rescued =
-      second.terminal_output().cut_text("your psalm is in ").1 else panic("no copy was named")
-    expect saved_marks(rescued.trim()) == 2
+    expect saved_marks(rescued_name(second) else panic("no copy was named")) == 2
   })
 }
 
@@ -515,5 +513,79 @@ test "however an edit is cut short, the file has the box's words, or else the ve
       expect saved.verses.map(each => each.value.text())
         == ["Praise the Lord", typed.text(), "Bless his name"]
     }
+  })
+}
+
+const shepherd = "The Lord is my shepherd * therefore can I lack nothing"
+const pasture = "He shall feed me * in a green pasture"
+const not_saved = "NOT SAVED: another program has changed the file"
+
+// Makes p.json with the shepherd, and returns its desk and its bytes.
+fn open_shepherd() -> (HostProcess, Text) {
+  older = samples.psalm_of([shepherd]).to_json()
+  write_file("p.json", older)
+  (open_desk("p.json"), older)
+}
+
+// Adds the pasture, and waits until it's saved.
+fn add_pasture(desk: HostProcess) -> Psalm {
+  both = samples.psalm_of([shepherd, pasture])
+  desk.type_text("a{pasture}{driver.escape}")
+  _ = tasks.sleep(1s)
+  expect saved_psalm("p.json") == both
+  both
+}
+
+// The file that the desk named as it ended.
+fn rescued_name(desk: HostProcess) -> Text? {
+  (try desk.terminal_output().cut_text("your psalm is in ").1).trim()
+}
+
+test "if the file is replaced or emptied after the last save, the psalm is rescued" with scenarios {
+  is_emptied = each(false, true)
+  with_desk(() => {
+    (desk, older) = open_shepherd()
+    both = add_pasture(desk)
+    theirs = if is_emptied { "" } else { older[..] }
+    write_file("p.json", theirs)
+    desk.type_text("q")
+    expect desk.wait_for_exit(2s) == 1 and read_file("p.json") == theirs
+    expect run_command("{rescued_name(desk) else ""} --print").stdout == sheet.render(both)
+  })
+}
+
+test "if the file is removed after the last save, it's written again" with scenarios {
+  with_desk(() => {
+    (desk, _) = open_shepherd()
+    both = add_pasture(desk)
+    scenarios.remove_file("p.json")
+    desk.type_text("q")
+    expect desk.wait_for_exit(2s) == 0 and rescued_name(desk) is none
+    expect read_file("p.json") == both.to_json()
+  })
+}
+
+test "undo doesn't clear the warning that the file has changed" with scenarios {
+  with_desk(() => {
+    (desk, older) = open_shepherd()
+    both = add_pasture(desk)
+    write_file("p.json", older)
+    press(desk, "|", not_saved)
+    desk.type_text("u")
+    _ = tasks.sleep(1s)
+    expect screen(desk).contains(not_saved)
+    desk.type_text("q")
+    expect desk.wait_for_exit(2s) == 1 and read_file("p.json") == older
+    expect saved_psalm(rescued_name(desk) else "") == both
+  })
+}
+
+test "a psalm that was only looked at isn't written anywhere" with scenarios {
+  with_desk(() => {
+    (desk, _) = open_shepherd()
+    desk.type_text("{driver.down}{driver.left}{driver.up}")
+    write_file("p.json", "")
+    desk.type_text("q")
+    expect desk.wait_for_exit(2s) == 0 and read_file("p.json") == "" and rescued_name(desk) is none
   })
 }
