@@ -589,3 +589,72 @@ test "a psalm that was only looked at isn't written anywhere" with scenarios {
     expect desk.wait_for_exit(2s) == 0 and read_file("p.json") == "" and rescued_name(desk) is none
   })
 }
+
+table Work | keys: Str {
+  look     | "\x1b[B"
+  open_box | "e\r"
+  bar      | "|"
+  verse    | "aSing\r\r"
+  delete   | "d"
+  undo     | "u"
+}
+
+type Sync = replace | empty | remove
+type Happening = work(Work) | sync(Sync) | pause
+type Happenings = List<Happening> where it.size <= 8
+type Leaving = quit | ctrl_c | hangup
+
+test "a psalm that was changed ends in its file or a named one, and nobody's writing is replaced" (
+  happenings: Happenings,
+  leaving: Leaving,
+) with scenarios {
+  set_time_limit(120s)
+  with_desk(() => {
+    (desk, older) = open_shepherd()
+    opened = saved_psalm("p.json")
+
+    // The twin takes the same keys, and has no file. `outside` is what the last sync left.
+    var twin = driver.Desk.new(opened), is_changed = false, outside: Text? = older
+    for happening in happenings {
+      match happening {
+        :work(work) => {
+          if twin.app.psalm.verses.is_empty() and work is :open_box { continue }
+          desk.type_text(work.keys)
+          twin.press(work.keys)
+          is_changed = is_changed or twin.app.psalm != opened
+        }
+        :sync(sync) => {
+          outside = match sync {
+            :replace => titled(:a).to_json()
+            :empty => ""
+            :remove => none
+          }
+
+          write_file("p.json", outside else "")
+          if outside is none { scenarios.remove_file("p.json") }
+        }
+        :pause => _ = tasks.sleep(1s)
+      }
+
+      _ = tasks.sleep(7ms)
+    }
+
+    match leaving {
+      :quit => desk.type_text("q")
+      :ctrl_c => desk.type_text("\x03")
+      :hangup => desk.signal(:hup)
+    }
+
+    is_rescued = is_changed and outside is not none and outside != older
+    expect desk.wait_for_exit(10s) == match leaving {
+      :quit => if is_rescued { 1 } else { 0 }
+      :ctrl_c => if is_rescued { 1 } else { 130 }
+      :hangup => 129
+    }
+
+    work = twin.app.psalm.to_json()
+    expect read_file("p.json") == if is_changed and not is_rescued { work } else { outside }
+    expect rescued_name(desk).map(name => read_file(name) == work)
+      == if is_rescued { true } else { none }
+  })
+}
