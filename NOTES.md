@@ -20,6 +20,8 @@
 9. Placing, moving or lifting a `†` never changes my words or drops a hand mark.
 10. `m` changes no word, and touches no line but the chosen line's repeats.
 11. A copied mark is on the same letter of the same word as the one that it came from.
+12. When the desk ends after I've changed a psalm, that psalm is in its file, or I'm told where it
+    is.
 
 ## Other rules
 - A spare note is sung only when there's a syllable left for it, like the hollow note of a Gregorian
@@ -81,8 +83,10 @@
 - Esc keeps what was typed. A verse that's left blank is removed. Undo lasts until the editor closes.
 - While an old verse's box is blank, or has only a number, the file holds that verse as it was
   before the edit, however the desk ends. A box with words is saved, and a new blank verse isn't.
-- If another program changes the psalm's file, the desk stops saving there and says so. Work that's
-  unsaved at the end goes to NAME.TIME.rescued.json in the working folder, or else is printed.
+- If another program changes the psalm's file, the desk stops saving there. It says so at the next
+  edit or at the end, and undo doesn't clear the warning. A changed psalm that isn't in its file at
+  the end goes to NAME.TIME.rescued.json in the working folder, or else is printed.
+- An edit that I undid still counts as changing the psalm, and so does what `--borrow` adds.
 - A psalm's file that's a link leading out of the working folder is refused at the start.
 - The sheet is plain text, in a file or on standard output. The desk doesn't talk to a printer.
 - The sheet has 76 columns and 60 rows to a page, and a page never ends inside a verse. Flagged

@@ -50,6 +50,10 @@ as `C: B C ^A (G) ~G`:
 | `(G)` | spare | One syllable if there's one over. Otherwise it's left out. It gets its syllable before a later slurred note does, unless that note would then join it. |
 | `~G` | slurred | One syllable if there is one. Otherwise it joins the syllable before. |
 
+If another program changes the file of a psalm that you've changed, the desk leaves that file alone.
+When it ends, it puts your psalm in a rescued file and says where. A removed file is written again.
+If you only looked at the psalm, the desk writes nothing.
+
 ## The flex and the intonation
 
        G  A                               ^C ~A
@@ -181,8 +185,9 @@ Changes:
 - That `m` overlooks capitals and tells a word in parts from two words, what it says, the marks that
   it counts as removed, and its step for undo. Generated psalms are checked against a plain model.
 - Opening an older file.
-- Saving, with failing disks, two desks on one file, and edits that Ctrl-C, a hangup or a kill cuts
-  short. That `p` asks before it replaces a sheet that isn't this desk's.
+- Saving, with failing disks, two desks on one file, a file that's replaced, emptied or removed
+  while it's open, and edits that Ctrl-C, a hangup or a kill cuts short. That `p` asks before it
+  replaces a sheet that isn't this desk's.
 
 The word list and the tones haven't been checked against a dictionary or a chant book.
 

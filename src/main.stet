@@ -44,6 +44,7 @@ fn autosave(path: Path, edit state: State) {
   is_urgent = ui.has_changed("erased", "{is_erased}") and is_erased
 
   work = state.app.psalm_to_save()
+  state.file.follow(work)
   if not state.file.is_behind(work) { return }
   if ui.every("save", save_interval) or is_urgent {
     state.save_error = ""
@@ -124,7 +125,7 @@ fn edit_psalm(options: Options) -> u8 {
   }
 
   work = state.app.psalm_to_save()
-  state.file.save(path, work) catch e {
+  state.file.close(path, work) catch e {
     Log.line("pointing: can't save: {e}")
     rescue(stem_of(options.file), work)
     return 1

@@ -43,3 +43,22 @@ test "after saves that fail, the file is whole, and the next save works and last
   Disk.restart(0)
   expect load("23.json") == last
 }
+
+test "saving goes on once the other program's file is taken away, or the desk's is put back" {
+  var file = PsalmFile.open("23.json")
+  file.save("23.json", titled("a"))
+  io.save("23.json", "")
+  expect file.save("23.json", titled("b")) fails ChangedElsewhere {}
+  expect file.is_behind(titled("a"))
+
+  if each(false, true) { io.remove("23.json") } else { io.save("23.json", titled("a").to_json()) }
+  file.save("23.json", titled("a"))
+  expect load("23.json") == titled("a") and not file.is_behind(titled("a"))
+}
+
+test "a new psalm whose edits were undone before they were saved gets no file" {
+  var file = PsalmFile.open("23.json")
+  file.follow(titled("a"))
+  file.close("23.json", Psalm.new())
+  expect not io.exists("23.json")
+}
