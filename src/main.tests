@@ -6,7 +6,7 @@ import server/scenarios {
 }
 import ./chant { Chant }
 import ./driver
-import ./samples
+import ./samples { pasture_verse, shepherd_verse }
 import ./verse { Verse }
 
 fn with_desk(scene: fn()) {
@@ -516,21 +516,19 @@ test "however an edit is cut short, the file has the box's words, or else the ve
   })
 }
 
-const shepherd = "The Lord is my shepherd * therefore can I lack nothing"
-const pasture = "He shall feed me * in a green pasture"
 const not_saved = "NOT SAVED: another program has changed the file"
 
 // Makes p.json with the shepherd, and returns its desk and its bytes.
 fn open_shepherd() -> (HostProcess, Text) {
-  older = samples.psalm_of([shepherd]).to_json()
+  older = samples.psalm_of([shepherd_verse]).to_json()
   write_file("p.json", older)
   (open_desk("p.json"), older)
 }
 
 // Adds the pasture, and waits until it's saved.
 fn add_pasture(desk: HostProcess) -> Psalm {
-  both = samples.psalm_of([shepherd, pasture])
-  desk.type_text("a{pasture}{driver.escape}")
+  both = samples.psalm_of([shepherd_verse, pasture_verse])
+  desk.type_text("a{pasture_verse}{driver.escape}")
   _ = tasks.sleep(1s)
   expect saved_psalm("p.json") == both
   both

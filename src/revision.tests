@@ -1,5 +1,5 @@
 import ./chant { Side }
-import ./driver { Desk }
+import ./driver { Desk, paste }
 import ./psalm { Psalm }
 import ./typist { Typist }
 import ./word { Mark, MarkKind, Reading }
@@ -54,8 +54,6 @@ test "retyping leaves just the words that were typed" (earlier: Text, edits: Lis
 
 const home = "\x01"
 const erase_before = "\x15"
-
-fn paste(text: Str) -> Text { "\x1b[200~{text}\x1b[201~" }
 
 test "a mark doesn't jump to a copy of its word that's typed or pasted before it" {
   original = marked_verse("Praise the Lord", [2])

@@ -15,6 +15,9 @@ pub fn shepherd() -> Psalm {
   ])
 }
 
+pub const shepherd_verse = "The Lord is my shepherd * therefore can I lack nothing"
+pub const pasture_verse = "He shall feed me * in a green pasture"
+
 pub const wings =
   "He shall defend thee under his wings, † and thou shalt be safe under his feathers"
     + " * his faithfulness and truth shall be thy shield and buckler."

@@ -1,6 +1,6 @@
-import ./driver { Desk, down, escape, left, right, up }
+import ./driver { Desk, down, escape, left, paste, right, up }
 import ./psalm { Psalm }
-import ./samples
+import ./samples { pasture_verse, shepherd_verse }
 
 test "the screen shows the chant, the pointed verses and the keys" {
   desk = Desk.new(samples.shepherd())
@@ -147,4 +147,31 @@ test "a verse that's pasted as three lines is pointed in the same three" {
   var desk = Desk.new(Psalm.new())
   desk.press("\x1b[200~{samples.wings.replace("† ", "†\r").replace("* ", "*\r")}\x1b[201~")
   expect desk.app.psalm == samples.psalm_of([samples.wings])
+}
+
+const not_typing = "nothing is being typed"
+
+test "what's typed after a paste is the next verse, and a paste after Esc is refused aloud" {
+  prayer = "Lord, have mercy * and hear our prayer."
+  var desk = Desk.new(Psalm.new())
+  desk.press("{paste("{shepherd_verse}\r{pasture_verse}")}{prayer}\r{escape}")
+  three = samples.psalm_of([shepherd_verse, pasture_verse, prayer])
+  expect desk.app.psalm == three
+  expect samples.singing(three, :first, 2).contains("mer-=^D")
+    and samples.singing(three, :second, 2).contains("prayer.=^A")
+
+  desk.press(paste(shepherd_verse))
+  expect desk.app.psalm == three and desk.screen.contains(not_typing)
+}
+
+test "one paste follows another, and each is a step for undo" {
+  (lord, king) = ("Sing * praise the Lord", "Sing * praise the King")
+  rejoice = "Rejoice * praise the Lord"
+  var desk = Desk.new(samples.psalm_of([shepherd_verse, pasture_verse]))
+  desk.press("a{paste("{lord}\r{king}")}{paste("{rejoice}\r")}{escape}")
+  expect desk.verses() == [shepherd_verse, lord, king, rejoice, pasture_verse]
+  desk.press("u")
+  expect desk.verses() == [shepherd_verse, lord, king, pasture_verse]
+  desk.press("u")
+  expect desk.verses() == [shepherd_verse, pasture_verse]
 }
