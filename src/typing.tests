@@ -1,0 +1,120 @@
+// What she types into a box stays there, and never runs as a command.
+import ./driver { Desk, down, escape, paste }
+import ./samples { pasture_verse, shepherd_verse }
+import ./verse
+import ./psalm
+
+table Piece | text: Str {
+  word      | "Sing"
+  number    | "7 "
+  star      | " * "
+  dagger    | " †"
+  space     | " "
+  feed      | "\n"
+  carriage  | "\r"
+}
+
+type Pieces = List<Piece> where it.size <= 6
+
+fn text_of(pieces: Pieces) -> Text { pieces.map(piece => piece.text).join("") }
+
+table Special | keys: Str {
+  up          | "\x1b[A"
+  down        | "\x1b[B"
+  left        | "\x1b[D"
+  ctrl_left   | "\x1b[1;5D"
+  home        | "\x1b[H"
+  delete      | "\x1b[3~"
+  page_down   | "\x1b[6~"
+  back_tab    | "\x1b[Z"
+  function    | "\x1bOP"
+  click       | "\x1b[<0;20;5M"
+  wheel       | "\x1b[<65;20;5M"
+}
+
+type Ascii = u8 where it < 128
+type Input = key(Ascii) | special(Special) | pasted(Pieces)
+type Inputs = List<Input> where it.size <= 12
+
+fn Input.keys(self) -> Text {
+  match self {
+    :key(byte) => "{Char(byte)}"
+    :special(special) => special.keys
+    :pasted(pieces) => paste(text_of(pieces))
+  }
+}
+
+// Opens a box on the second of three verses, or beside it, with `a`, `i` or `e`.
+fn typing_desk(opening: Str) -> Desk {
+  var desk = Desk.new(samples.psalm_of([shepherd_verse, "O sing * praise him", pasture_verse]))
+  desk.press("{down.repeat(2)}{opening}")
+  desk
+}
+
+// Esc and Enter stop the typing, and Ctrl-C ends the desk.
+fn check_typing_goes_on(edit desk: Desk, keys: Str) {
+  if keys is "\x1b" | "\r" | "\x03" { return }
+
+  earlier = desk.app.psalm
+  desk.press(keys)
+  desk.press("%")
+  expect desk.app.draft is some(draft) and draft.editor.before_cursor.ends_with("%")
+  expect desk.app.psalm == psalm.Psalm { ..earlier, verses: desk.app.psalm.verses }
+  expect desk.verses().first() == shepherd_verse and desk.verses().last() == pasture_verse
+  desk.press("\x7f")
+}
+
+test "no key but Esc or Enter stops the typing" {
+  var desk = typing_desk("e")
+  check_typing_goes_on(edit desk, Input.key(Ascii(each(0..128))).keys())
+}
+
+test "nor does any run of keys, clicks and pastes" (inputs: Inputs, is_new: Bool) {
+  set_time_limit(120s)
+  var desk = typing_desk(if is_new { "a" } else { "e" })
+  for input in inputs { check_typing_goes_on(edit desk, input.keys()) }
+  expect desk.app.draft is not none
+}
+
+table Opening | keys: Str | kept: Size | text: Str {
+  add         | "a"       | 2          | ""
+  insert      | "i"       | 1          | ""
+  retype      | "e"       | 1          | "O sing * praise him"
+}
+
+test "lines that are pasted become verses, the next is typed after them, and each is one undo" (
+  opening: Opening,
+  before: Pieces,
+  after: Pieces,
+) {
+  set_time_limit(120s)
+  var desk = typing_desk("")
+  (opened, verses) = (desk.app.psalm, desk.verses())
+  pasted = "{text_of(before)}\r{text_of(after)}"
+  desk.press(opening.keys + paste(pasted))
+  expect desk.app.draft is some(draft) and draft.editor.text().is_empty()
+
+  desk.press("Amen{escape}")
+  added = verse.split_text(opening.text + pasted.replace("\r\n", "\n").replace("\r", "\n"))
+    .map(text => verse.Verse.parse(text).text())
+  later = verses[if opening is :insert { 1 } else { 2 }..]
+  expect desk.verses().filter(text => not text.is_empty())
+    == verses[..opening.kept] + added.filter(text => not text.is_empty()) + ["Amen"] + later
+
+  desk.press("uu")
+  expect desk.app.psalm == opened
+}
+
+test "a paste with no box to go in changes nothing, and the screen says so" {
+  var desk = typing_desk(each("", "?", "w", "c"))
+  earlier = desk.app
+  desk.press(paste(each("d", "d\rq\r")))
+  expect desk.app.psalm == earlier.psalm and desk.app.dialog == earlier.dialog
+  expect desk.app.draft is none and desk.screen.contains("nothing is being typed")
+}
+
+test "a paste goes into a dialog's field, with no notice" {
+  var desk = typing_desk(each("t", "cn"))
+  desk.press(paste("Ours\r"))
+  expect desk.app.dialog is not none and desk.screen.contains("Ours") and desk.app.notice.is_empty()
+}
