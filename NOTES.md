@@ -22,6 +22,7 @@
 11. A copied mark is on the same letter of the same word as the one that it came from.
 12. When the desk ends after I've changed a psalm, that psalm is in its file, or I'm told where it
     is.
+13. Only Esc, Enter or the desk's ending stops my typing of a verse.
 
 ## Other rules
 - A spare note is sung only when there's a syllable left for it, like the hollow note of a Gregorian
@@ -74,8 +75,9 @@
 - Unseen characters in typed or pasted text, such as soft hyphens, are left out.
 - A number that begins a verse isn't sung, and later verses count on from it.
 - Each pasted line is a verse, unless it follows a `†`, or follows or begins with the divider. In a
-  numbered psalm, a verse runs on to the next number, blank line or second divider. Such a paste
-  ends the typing. A paste does nothing unless a verse or a field is being typed.
+  numbered psalm, a verse runs on to the next number, blank line or second divider.
+- Ctrl-J in a verse is a line break, like one that's pasted. Esc in the empty box that follows
+  either leaves the cursor on the first of the verses that they made.
 - A mark belongs to its word. Respelling or removing the word removes the mark, with a warning.
   It doesn't pass to the same word elsewhere, but comes back if the word is typed again in its place
   during that edit: in the same half, if the verse had two, and as many times as it was erased

@@ -17,7 +17,9 @@ yourself, and prints a sheet with the closings aligned:
     tmp/main 24.json --borrow 23.json     # starts with the words and chants that you taught 23
 
 In a new psalm, type `The Lord is my shepherd; * therefore can I lack nothing.` and press Enter. Go
-on with the next verse, or paste a whole psalm. Esc stops typing, and then these keys work:
+on with the next verse, or paste a whole psalm. A paste with a line break adds its verses, as one
+step for undo, and opens an empty box after the last of them. A paste while nothing is being typed
+is left out, with a notice. Esc stops typing, and then these keys work:
 
 | Key | What it does |
 |-|-|
@@ -184,6 +186,7 @@ Changes:
   marks outlast a `†` that's typed or erased, the steps of `o`, and the sheet's heading.
 - That `m` overlooks capitals and tells a word in parts from two words, what it says, the marks that
   it counts as removed, and its step for undo. Generated psalms are checked against a plain model.
+- That no key, click or paste stops the typing of a verse, but for Esc and Enter.
 - Opening an older file.
 - Saving, with failing disks, two desks on one file, a file that's replaced, emptied or removed
   while it's open, and edits that Ctrl-C, a hangup or a kill cuts short. That `p` asks before it

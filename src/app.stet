@@ -221,6 +221,11 @@ fn App.go_to_letter(edit self, verse: Size, chosen: Size, letter: Size) {
   @cursor = Cursor { line, syllable: found else panic("every letter is in a syllable") }
 }
 
+// Whether there's a box for letters to go in: a verse's, the title's or one in the chant form.
+pub fn App.is_typing(self) -> Bool {
+  @draft is not none or @dialog is some(:title(_) | :chant_form(_))
+}
+
 fn App.start_typing(edit self, original: Verse) {
   @draft = Draft {
     editor: Editor.with_text(original.text(), []),
@@ -244,7 +249,8 @@ pub fn App.edit_verse(edit self) {
   @start_typing(copy original.value)
 }
 
-// Takes the editor after each key. Text of several lines ends the typing, as one step for undo.
+// Takes the editor after each key. Text of several lines becomes verses, as one step for undo, and
+// the typing goes on in a new verse after them.
 pub fn App.retype(edit self, editor: Editor) {
   edit draft = @draft else panic("no verse is being typed")
   text = editor.text()
@@ -261,6 +267,7 @@ pub fn App.retype(edit self, editor: Editor) {
   }
 
   index = @cursor.line.verse
+  later = @psalm.verses.size - index - 1
   @psalm.verses[index] = Frozen.of(verses.first() else Verse {})
   for offset in 1..verses.size {
     @psalm.verses.insert(index + offset, Frozen.of(verses[offset]))
@@ -271,7 +278,13 @@ pub fn App.retype(edit self, editor: Editor) {
     role: if @psalm.verses[index].second.is_empty() { :first } else { :second },
   })
 
-  if text.has('\n') { @stop_typing() }
+  if text.has('\n') {
+    @stop_typing()
+    @insert_verse(@psalm.verses.size - later)
+    if lost is some(work) {
+      @tell("The edit removed {work}. Undo it with Esc and then u.")
+    }
+  }
 }
 
 fn hand_marks(count: Int) -> Text { count.with_noun("hand-placed mark", "hand-placed marks") }

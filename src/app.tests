@@ -172,7 +172,7 @@ fn Watcher.check_typing(edit self, earlier: App, press: Press, now: App) {
   expect now.psalm.verses[..index] == earlier.psalm.verses[..index]
     and now.psalm.verses[end..] == later
   model.check(now.psalm.verses[index..end].flat_map(each => each.value.words()))
-  if now.draft is not none and press is not :enter { @typing = model }
+  if now.draft is not none and press is not :enter | :verses { @typing = model }
 }
 
 fn Watcher.check(edit self, earlier: App, press: Press, now: App) {
@@ -197,6 +197,10 @@ fn Watcher.check(edit self, earlier: App, press: Press, now: App) {
     @settle(now.psalm)
   } else if press is :enter {
     @settle(earlier.psalm)  // One verse has ended, and the next has begun.
+  } else if press is :verses {
+    var pasted = copy now.psalm
+    expect pasted.verses.remove(now.cursor.line.verse).value.is_blank()
+    @settle(pasted)
   }
 }
 

@@ -164,6 +164,17 @@ test "a verse that's half typed survives Ctrl-C" with scenarios {
   })
 }
 
+test "typing goes on after Ctrl-Z" with scenarios {
+  with_desk(() => {
+    desk = open_desk("new.json")
+    desk.type_text("Praise the\x1a")
+    _ = tasks.sleep(1s)
+    desk.signal(:cont)
+    _ = tasks.sleep(1s)
+    press(desk, " Lord", "Praise the | Lord")
+  })
+}
+
 test "the blank verse that Enter begins isn't saved" with scenarios {
   with_desk(() => {
     desk = open_desk("new.json")

@@ -134,6 +134,11 @@ fn marked_throughout(first: Shorts, second: Shorts) -> Verse {
   original
 }
 
+// A paste of several lines has already ended the edit, and begun a new verse.
+fn end_edit(edit desk: Desk) {
+  if desk.app.cursor.line.verse == 0 { desk.press(driver.escape) }
+}
+
 test "whatever is typed, marks stay on their own words, or go with a warning" (
   first: Shorts,
   second: Shorts,
@@ -149,10 +154,10 @@ test "whatever is typed, marks stay on their own words, or go with a warning" (
     desk.press(stroke.keys)
     model.press(stroke.keys)
     model.check(desk.app.psalm.verses.flat_map(each => each.first + each.second))
-    if desk.app.draft is none { break }
+    if stroke is :verses { break }
   }
 
-  if desk.app.draft is not none { desk.press(driver.escape) }
+  end_edit(edit desk)
   lost = original.mark_count() - desk.app.psalm.verses.sum(each => each.value.mark_count())
   if lost == 0 {
     expect desk.app.notice.is_empty()
@@ -212,10 +217,11 @@ test "an edit gives a warning just when it removes something that was set by han
   var desk = Desk.new(Psalm { ..Psalm.new(), verses: [Frozen.of(original)] })
   desk.press("e")
   for stroke in strokes {
-    if desk.app.draft is not none { desk.press(stroke.keys) }
+    desk.press(stroke.keys)
+    if stroke is :verses { break }
   }
 
-  if desk.app.draft is not none { desk.press(driver.escape) }
+  end_edit(edit desk)
 
   // This doesn't name a word's fields, so it also covers any that are added.
   words = desk.app.psalm.verses.flat_map(each => each.value.words())

@@ -51,9 +51,10 @@ fn typing_desk(opening: Str) -> Desk {
   desk
 }
 
-// Esc and Enter stop the typing, and Ctrl-C ends the desk.
+// Esc and Enter stop the typing, and Ctrl-C ends the desk. A Session can't resume after Ctrl-Z, so
+// main.tests has that key.
 fn check_typing_goes_on(edit desk: Desk, keys: Str) {
-  if keys is "\x1b" | "\r" | "\x03" { return }
+  if keys is "\x1b" | "\r" | "\x03" | "\x1a" { return }
 
   earlier = desk.app.psalm
   desk.press(keys)

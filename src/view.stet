@@ -55,18 +55,28 @@ fn run(edit app: App, command: Command) {
 }
 
 pub fn show(edit app: App) {
-  ui.intercept_keys(_ => {
-    app.tell("")
-    false
+  ui.intercept_keys(event => {
+    is_refused = event is :paste(_) and not app.is_typing()
+    app.tell(if is_refused { "The paste is left out, since nothing is being typed." } else { "" })
+    is_refused
   })
 
   heading(app)
   ui.separator()
   verse_list(edit app)
   ui.separator()
-  if not app.notice.is_empty() { ui.text(app.notice, style: Style { color: :yellow }) }
+  if app.dialog is none { notice(app) }
   if app.draft is none { commands(edit app) } else { verse_input(edit app) }
   dialogs.show(edit app)
+
+  // A dialog may cover the notice's usual place.
+  if app.dialog is not none and not app.notice.is_empty() {
+    ui.overlay(:bottom_left, () => notice(app))
+  }
+}
+
+fn notice(app: App) {
+  if not app.notice.is_empty() { ui.text(app.notice, style: Style { color: :yellow }) }
 }
 
 fn heading(app: App) {

@@ -70,6 +70,7 @@ test "verses are inserted, added and deleted at the cursor" {
 test "a pasted psalm is one step for undo" {
   var desk = Desk.new(Psalm.new())
   desk.press("\x1b[200~1 Praise the Lord *\r  O my soul.\r2 Sing * praises\r\x1b[201~")
+  desk.press(escape)
   expect desk.verses() == ["1 Praise the Lord * O my soul.", "2 Sing * praises"]
   desk.press("u")
   expect desk.verses().is_empty()
@@ -95,10 +96,10 @@ test "moving a word that was stressed in one place gives a warning" {
   expect desk.screen.contains("The edit removed 1 hand-set reading.")
 }
 
-test "a paste that ends its line ends the typing, and Ctrl-R does nothing" {
+test "a paste that ends its line ends the verse, and Ctrl-R does nothing" {
   var desk = Desk.new(Psalm.new())
   desk.press("\x12O \x1b[200~sing * praises\r\x1b[201~")
-  expect desk.verses() == ["O sing * praises"] and desk.app.draft is none
+  expect desk.verses() == ["O sing * praises", ""] and desk.app.draft is not none
 }
 
 test "a | that's typed or pasted isn't shown as a bar, and she's told" {
@@ -146,6 +147,7 @@ test "a word is taught in the line after a flex" {
 test "a verse that's pasted as three lines is pointed in the same three" {
   var desk = Desk.new(Psalm.new())
   desk.press("\x1b[200~{samples.wings.replace("† ", "†\r").replace("* ", "*\r")}\x1b[201~")
+  desk.press(escape)
   expect desk.app.psalm == samples.psalm_of([samples.wings])
 }
 
@@ -157,7 +159,7 @@ test "what's typed after a paste is the next verse, and a paste after Esc is ref
   desk.press("{paste("{shepherd_verse}\r{pasture_verse}")}{prayer}\r{escape}")
   three = samples.psalm_of([shepherd_verse, pasture_verse, prayer])
   expect desk.app.psalm == three
-  expect samples.singing(three, :first, 2).contains("mer-=^D")
+  expect samples.singing(three, :first, 2).contains("mer=^D")
     and samples.singing(three, :second, 2).contains("prayer.=^A")
 
   desk.press(paste(shepherd_verse))
@@ -174,4 +176,13 @@ test "one paste follows another, and each is a step for undo" {
   expect desk.verses() == [shepherd_verse, lord, king, pasture_verse]
   desk.press("u")
   expect desk.verses() == [shepherd_verse, pasture_verse]
+}
+
+test "a paste that removes a mark says how to undo it from the next verse's box" {
+  var desk = Desk.new(samples.psalm_of(["Praise the Lord"]))
+  desk.press("|e{paste("s\r")}")
+  expect desk.screen.contains("The edit removed 1 hand-placed mark. Undo it with Esc and then u.")
+  desk.press(escape)
+  desk.press("u")
+  expect desk.screen.contains("Praise the ‖ Lord")
 }

@@ -16,6 +16,11 @@ fn wait_for(terminal: net.Conn, edit screen: tui.Pane, text: Str) {
   }
 }
 
+fn stop_typing(terminal: net.Conn, edit screen: tui.Pane) {
+  terminal.add("\x1b".bytes)
+  wait_for(terminal, edit screen, "quit")
+}
+
 fn main() {
   program = settings.program("PROGRAM") else panic("PROGRAM isn't set")
   options = exec.Start {
@@ -37,6 +42,7 @@ fn main() {
   verse = "Thy word is a lantern unto my feet * and a light unto my paths.\n"
   terminal.add("\x1b[200~{verse.repeat(2500)}\x1b[201~".bytes)
   wait_for(terminal, edit screen, "unto my | feet")
+  stop_typing(terminal, edit screen)
   terminal.add("\x1b[A|c\x1b[B\r".bytes)
   wait_for(terminal, edit screen, "Kept 1 hand-placed mark")
   terminal.add("p".bytes)
@@ -46,6 +52,7 @@ fn main() {
   divided = "He shall defend thee under his wings, †\nand thou shalt be safe * from the snare.\n"
   terminal.add("a\x1b[200~{divided.repeat(2500)}\x1b[201~".bytes)
   wait_for(terminal, edit screen, "wings, †")
+  stop_typing(terminal, edit screen)
   terminal.add("oo".bytes)
   wait_for(terminal, edit screen, "All verses are intoned.")
   terminal.add("p".bytes)
