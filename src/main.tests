@@ -667,3 +667,28 @@ test "a psalm that was changed ends in its file or a named one, and nobody's wri
       == if is_rescued { true } else { none }
   })
 }
+
+// Presses Esc by itself.
+fn press_escape(desk: HostProcess) {
+  desk.type_text(driver.escape)
+  _ = tasks.sleep(1s)
+}
+
+test "Alt and a letter moves or erases by a word in a box, and is never a command" with scenarios {
+  with_desk(() => {
+    write_file("p.json", samples.psalm_of([shepherd_verse, pasture_verse]).to_json())
+    desk = open_desk("p.json")
+    press(desk, "e\x1bbgood ", "lack good nothing")
+    expect screen(desk).contains("Esc stops typing")
+    press_escape(desk)
+    edited = samples.psalm_of([shepherd_verse.replace("lack", "lack good"), pasture_verse])
+    expect saved_psalm("p.json") == edited
+
+    desk.type_text("tPsalm\x1bd")
+    _ = tasks.sleep(1s)
+    expect screen(desk).contains("The sheet's heading")
+    press_escape(desk)
+    desk.type_text("\x1bdq")
+    expect desk.wait_for_exit(2s) == 0 and saved_psalm("p.json") == edited
+  })
+}
