@@ -271,6 +271,8 @@ table Answer | keys: Str {
   tab        | "\t"
   escape     | "\x1b"
   ctrl_y     | "\x19"
+  alt_y      | "\x1by"
+  alt_d      | "\x1bd"
   down       | "\x1b[B"
 }
 

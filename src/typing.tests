@@ -119,3 +119,58 @@ test "a paste goes into a dialog's field, with no notice" {
   desk.press(paste("Ours\r"))
   expect desk.app.dialog is not none and desk.screen.contains("Ours") and desk.app.notice.is_empty()
 }
+
+// The keys that open each part of the desk, with the cursor inside a word if there's a box.
+table Place  | keys: Str            | has_box: Bool {
+  verses     | ""                   | false
+  verse      | "e\x02\x02"          | true
+  title      | "tMy psalm\x02\x02"  | true
+  chant_form | "cnMy chant\x02\x02" | true
+  chant_menu | "c"                  | false
+  lesson     | "w"                  | false
+  help       | "?"                  | false
+}
+
+// What a terminal may send for Alt and each key, but for Esc, which it sends as two of those.
+fn alt_keys() -> List<Text> {
+  letters = List.filled_by(128, byte => "{Char(u8(byte))}").filter(key => key != escape)
+  others = Special.all.filter(special => special is not :click | :wheel)
+  prefixed = (letters + others.map(special => Text(special.keys)) + ["é"]).map(key => "\x1b{key}")
+  prefixed
+    + ["A", "B", "C", "D", "H", "F"].map(last => "\x1b[1;3{last}")
+    + ["\x1b[13;3u", "\x1b[27;3u", "\x1b[3;3~"]
+}
+
+const word_keys: [Str; 7] = [
+  "\x1bb", "\x1bf", "\x1bd", "\x1b\x7f", "\x1b\x1b[D", "\x1b[1;3D", "\x1b[1;3C",
+]
+
+test "Alt with a key does nothing, but for moving or erasing by a word in a box" {
+  set_time_limit(120s)
+  place = each(Place.all)
+  var desk = typing_desk(place.keys)
+  var untouched = typing_desk(place.keys)
+  for keys in alt_keys() {
+    if place.has_box and word_keys.has(keys) { continue }
+    desk.press(keys)
+    expect (desk.screen, desk.highlighted) == (untouched.screen, untouched.highlighted)
+    expect desk.app.psalm == untouched.app.psalm and not desk.session.has_quit()
+  }
+
+  // Nor has a box's cursor moved, or the focus.
+  desk.press("%")
+  untouched.press("%")
+  expect desk.screen == untouched.screen
+}
+
+test "Alt moves or erases by a word in each box, which stays open" {
+  (place, word) = each((Place.verse, "him"), (Place.title, "psalm"), (Place.chant_form, "chant"))
+  (head, tail) = (word[..word.size - 2], word[word.size - 2..])
+  at = each(0..word_keys.size)
+  results = [" %{word}", " {word}%", " {head}% ", " %{tail}", " %{word}", " %{word}", " {word}%"]
+
+  var desk = typing_desk(place.keys)
+  desk.press("{word_keys[at]}%")
+  expect desk.app.is_typing() and desk.verses().size == 3
+  expect desk.screen.replace("\n", " ").contains(results[at])
+}
