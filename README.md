@@ -35,6 +35,11 @@ is left out, with a notice. Esc stops typing, and then these keys work:
 | `t` `p` | Set the title. Write the sheet to 23.sheet.txt, in the working folder. It asks before replacing what this desk didn't write. |
 | `u` `r` `?` `q` | Undo, redo, help and quit. |
 
+In a box, Alt-B, Alt-F and Alt with Left or Right move by a word, and Alt-D and Alt-Backspace erase
+one. Otherwise Alt with a key does nothing, except that it declines to replace a sheet, as any key
+but `y` does. The limit is that a terminal sends Alt-D as Esc and `d`. So a key that follows Esc
+within 50 ms is taken as Alt with that key, and Alt-Esc can't be told from Esc pressed twice.
+
 A familiar word may be typed with hyphens between its syllables, as in "no-thing" or "sal-va-tion".
 Each part then takes its syllable's stress, and `w` sets the whole word's. The limit is that there
 must be just one part for each syllable, and that all the joined parts must spell one word.
@@ -186,7 +191,8 @@ Changes:
   marks outlast a `†` that's typed or erased, the steps of `o`, and the sheet's heading.
 - That `m` overlooks capitals and tells a word in parts from two words, what it says, the marks that
   it counts as removed, and its step for undo. Generated psalms are checked against a plain model.
-- That no key, click or paste stops the typing of a verse, but for Esc and Enter.
+- That no key, click or paste stops the typing of a verse, but for Esc and Enter. What Alt does with
+  each key.
 - Opening an older file.
 - Saving, with failing disks, two desks on one file, a file that's replaced, emptied or removed
   while it's open, and edits that Ctrl-C, a hangup or a kill cuts short. That `p` asks before it

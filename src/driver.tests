@@ -27,8 +27,9 @@ pub fn Desk.new(take opened: Psalm) -> Desk {
   desk
 }
 
+// Esc has to come last, since with a key after it, it's Alt.
 pub fn Desk.press(edit self, keys: Str) {
-  @session.send_keys(keys, uses_alt: false)
+  @session.send_keys(keys)
   @frame = @session.render((edit provider) => with ui.View = edit provider { view.show(edit @app) })
   @screen = @frame.text().replace("\u{a0}", " ")
   @highlighted = ui.highlighted_text(@frame)

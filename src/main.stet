@@ -72,7 +72,7 @@ fn write_sheet(stem: Str, request: SheetRequest, edit file: SheetFile, edit app:
 fn run_on_screen(file: cli.File, edit state: State) -> ui.Ending {
   (path, stem) = (file.path(), stem_of(file))
   (ending, received) = terminal.full_screen(time_to_stop, screen => with ScreenIo = screen.io() {
-    options = ui.Options { theme: view.theme, uses_alt: false }
+    options = ui.Options { theme: view.theme }
     ui.run(edit state, options, (edit draft, edit provider) => with ui.View = edit provider {
       view.show(edit draft.app)
       if draft.app.sheet_request.take() is some(request) {

@@ -58,7 +58,7 @@ pub fn show(edit app: App) {
   ui.intercept_keys(event => {
     is_refused = event is :paste(_) and not app.is_typing()
     app.tell(if is_refused { "The paste is left out, since nothing is being typed." } else { "" })
-    is_refused
+    is_refused or is_idle_alt(app, event)
   })
 
   heading(app)
@@ -72,6 +72,17 @@ pub fn show(edit app: App) {
   // A dialog may cover the notice's usual place.
   if app.dialog is not none and not app.notice.is_empty() {
     ui.overlay(:bottom_left, () => notice(app))
+  }
+}
+
+// Alt moves or erases by a word in a box. The widgets would take some other Alt keys too, such as
+// Alt-Enter for a line break. But any key answers the question about a sheet.
+fn is_idle_alt(app: App, event: tui.Event) -> Bool {
+  if app.dialog is some(:replace_sheet(_)) { return false }
+  match event {
+    :key(:char('b' | 'f' | 'd') | :backspace | :left | :right, :alt) => not app.is_typing()
+    :key(_, mods) => mods.has_alt
+    else => false
   }
 }
 

@@ -59,7 +59,8 @@ test "marks are proposed as a verse is typed" {
 
 test "verses are inserted, added and deleted at the cursor" {
   var desk = Desk.new(samples.psalm_of(["two", "four"]))
-  desk.press("athree{escape}{up}ione{escape}")
+  desk.press("athree{escape}")
+  desk.press("{up}ione{escape}")
   expect desk.verses() == ["one", "two", "three", "four"]
   desk.press("ddddd|^xmn{left}{down}")
   expect desk.verses().is_empty()
