@@ -3,6 +3,7 @@ import ./driver { Desk, paste }
 import ./psalm { Psalm }
 import ./typist { Typist }
 import ./word { Mark, MarkKind, Reading }
+import ./sheet
 
 // Marks the words at these positions with an accent on their last letter.
 fn marked_verse(text: Str, positions: [Int]) -> Verse {
@@ -229,4 +230,39 @@ test "an edit gives a warning just when it removes something that was set by han
     each => each != Word { before: each.before, spelling: each.spelling, after: each.after }
   )
   expect desk.screen.contains("The edit removed") == (kept < original.words().size)
+}
+
+const erase_after = "\x0b"
+const undo = "\x1f"
+
+// Places a mark on the word at this position, and opens the verse's box.
+fn editing(text: Str, at: Size, kind: MarkKind) -> Desk {
+  var marked = Verse.parse(text)
+  half = marked.first.size
+  edit subject = if at < half { marked.first[at] } else { marked.second[at - half] }
+  subject.place_mark(Mark { kind, letter: 0 })
+
+  var desk = Desk.new(Psalm { ..Psalm.new(), verses: [Frozen.of(marked)] })
+  desk.press("e")
+  desk
+}
+
+const with_him = "The Lord is with him * and all kings shall serve him"
+const give_thanks = "O give thanks unto the Lord * and praise the name of the Lord"
+
+test "erasing a second half and undoing that leaves a mark on its own copy of the word" {
+  (text, at, kind) = each(
+    (with_him, 4, MarkKind.accent),
+    (with_him, 10, MarkKind.accent),
+    (give_thanks, 5, MarkKind.bar),
+  )
+  var desk = editing(text, Size(at), kind)
+  marked = desk.app.psalm
+  second = text.cut_text("* ").1 else panic("it has two halves")
+  desk.press("{driver.left.repeat(second.size)}{erase_after}{undo}\r")
+  expect desk.app.psalm == marked and desk.app.notice.is_empty()
+  if at == 4 {
+    printed = sheet.render(desk.app.psalm)
+    expect printed.contains("with | him") and printed.contains("all | kings shall serve him")
+  }
 }
