@@ -99,6 +99,8 @@ table Stroke   | keys: Str {
   erase_word   | "\x17"
   erase_before | "\x15"
   erase_after  | "\x0b"
+  word_back    | "\x1b\x7f"
+  word_ahead   | "\x1bd"
   g            | "g"
   o            | "O"
   space        | " "
@@ -265,4 +267,58 @@ test "erasing a second half and undoing that leaves a mark on its own copy of th
     printed = sheet.render(desk.app.psalm)
     expect printed.contains("with | him") and printed.contains("all | kings shall serve him")
   }
+}
+
+// Some terminals send the box's undo as Ctrl-/ or Ctrl--, and only those can send its redo.
+table Return  | keys: Str    | is_undo: Bool {
+  undo        | "\x1f"       | true
+  undo_slash  | "\x1b[47;5u" | true
+  undo_hyphen | "\x1b[45;5u" | true
+  redo        | "\x1b[63;5u" | false
+}
+
+type Revising = stroke(Stroke) | yank | back(Return)
+type Revisings = List<Revising> where it.size <= 25
+
+fn Desk.box(self) -> Text {
+  (@app.draft else panic("no verse is being typed")).editor.text()
+}
+
+test "when the box's undo or redo brings back a text, every mark is where it was then" (
+  first: Shorts,
+  second: Shorts,
+  start: u8,
+  steps: Revisings,
+) {
+  set_time_limit(120s)
+  opened = Psalm { ..Psalm.new(), verses: [Frozen.of(marked_throughout(first, second))] }
+  var desk = Desk.new(opened)
+  desk.press("e")
+  desk.press(driver.left.repeat(start % (desk.box().size + 1)))
+
+  var past = List<(Text, Psalm)>(), future = List<(Text, Psalm)>()
+  for step in steps + List.filled(steps.size, Revising.back(:undo)) {
+    var seen = (desk.box(), desk.app.psalm)
+    desk.press(match step {
+      :stroke(:verses) => continue  // That would end this verse's box.
+      :stroke(stroke) => stroke.keys
+      :yank => "\x19"
+      :back(key) => key.keys
+    })
+
+    if step is :back(key) {
+      // One undo may take back several letters.
+      while seen.0 != desk.box() {
+        if key.is_undo { future.push(seen) } else { past.push(seen) }
+        seen = (if key.is_undo { past.pop() } else { future.pop() }) else panic("it's a new text")
+      }
+
+      expect desk.app.psalm == seen.1
+    } else if seen.0 != desk.box() {
+      past.push(seen)
+      future.clear()
+    }
+  }
+
+  expect desk.app.psalm == opened
 }

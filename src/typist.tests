@@ -43,6 +43,15 @@ fn Typist.erase_while(edit self, is_erased: fn(Str) -> Bool) {
   while @before.last() is some(letter) and is_erased(letter.text) { _ = @before.pop() }
 }
 
+fn is_spoken(letter: Str) -> Bool { letter.chars.any(char => word.is_spoken_char(char)) }
+
+fn Typist.erase_word(edit self) {
+  @erase_while(letter => not is_spoken(letter))
+  @erase_while(letter => is_spoken(letter))
+}
+
+fn Typist.turn_around(edit self) { (@before, @after) = (@after.reversed(), @before.reversed()) }
+
 pub fn Typist.press(edit self, keys: Str) {
   match keys {
     "\x1b[D" => if not @before.is_empty() { @move_to(@before.size - 1) }
@@ -56,6 +65,12 @@ pub fn Typist.press(edit self, keys: Str) {
     "\x17" => {
       @erase_while(letter => letter == " ")
       @erase_while(letter => letter != " ")
+    }
+    "\x1b\x7f" => @erase_word()
+    "\x1bd" => {
+      @turn_around()
+      @erase_word()
+      @turn_around()
     }
     else => @before.append(letters_of(keys.trim_prefix("\x1b[200~").trim_suffix("\x1b[201~")))
   }
