@@ -23,6 +23,7 @@
 12. When the desk ends after I've changed a psalm, that psalm is in its file, or I'm told where it
     is.
 13. Only Esc, Enter or the desk's ending stops my typing of a verse.
+14. A mark never passes to another copy of its word.
 
 ## Other rules
 - A spare note is sung only when there's a syllable left for it, like the hollow note of a Gregorian
@@ -79,9 +80,9 @@
 - Ctrl-J in a verse is a line break, like one that's pasted. Esc in the empty box that follows
   either leaves the cursor on the first of the verses that they made.
 - A mark belongs to its word. Respelling or removing the word removes the mark, with a warning.
-  It doesn't pass to the same word elsewhere, but comes back if the word is typed again in its place
-  during that edit: in the same half, if the verse had two, and as many times as it was erased
-  there. The same goes for a reading that was set in one place.
+  It comes back if the word is typed again in its place during that edit: in the same half, if the
+  verse had two, and as many times as it was erased there. The box's undo (Ctrl-_) and its redo put
+  every mark where it was with that text. The same goes for a reading that was set in one place.
 - Esc keeps what was typed. A verse that's left blank is removed. Undo lasts until the editor closes.
 - While an old verse's box is blank, or has only a number, the file holds that verse as it was
   before the edit, however the desk ends. A box with words is saved, and a new blank verse isn't.

@@ -184,6 +184,7 @@ Changes:
 - **Marks under editing.** After each random key, a model checks the word and letter that each mark
   is on, that none went without a warning, and what undo and redo bring back. When both halves
   of a verse are typed afresh, no mark may return in the other half, or on another copy of its word.
+  When the box's own undo brings back a text, each mark has to be where it was then.
 - Splitting text into verses and words, telling a hyphen from a dash, spelling a word from its
   parts, finding a word in the desk's list or by its ending, the other reasons that a flag gives,
   and the dialogs. So it's only tested that a stress set with `w` takes effect.

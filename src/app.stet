@@ -7,7 +7,7 @@ import ./hyphens
 import ./lesson { Lesson }
 import ./psalm { LineId, Psalm }
 import ./refrain
-import ./revision { Revision }
+import ./revision { Change, Revision }
 import ./verse { Verse }
 import ./word { MarkKind, Reading, Syllable }
 
@@ -251,12 +251,12 @@ pub fn App.edit_verse(edit self) {
 
 // Takes the editor after each key. Text of several lines becomes verses, as one step for undo, and
 // the typing goes on in a new verse after them.
-pub fn App.retype(edit self, editor: Editor) {
+pub fn App.retype(edit self, editor: Editor, change: Change) {
   edit draft = @draft else panic("no verse is being typed")
   text = editor.text()
   if replace(edit draft.editor, editor).text() == text { return }
 
-  draft.revision.follow(editor.before_cursor, editor.after_cursor)
+  draft.revision.follow(editor.before_cursor, editor.after_cursor, change)
   verses = draft.revision.verses()
   lost = lost_handwork(draft.revision.original, verses)
   draft.lost = lost

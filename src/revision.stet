@@ -11,7 +11,20 @@ import ./word { Word }
 // it has been typed since.
 data Traced { char: Char, origin: Size? = none }
 
-pub type Revision { pub readonly original: Verse, text: Text, traced: List<Traced> }
+// Puts `letters` in place of those at `start..end`, for a text that then has `text_size` bytes.
+data Splice { start: Size, end: Size, letters: List<Traced>, text_size: Size }
+
+// How the box's text came to change.
+pub type Change = typing | undo | redo
+
+pub type Revision {
+  pub readonly original: Verse,
+  text: Text,
+  traced: List<Traced>,
+  traced_size: Size,  // The size of the text whose letters those are.
+  past: List<Frozen<Splice>> = [],
+  future: List<Frozen<Splice>> = [],
+}
 
 fn trace_letters(text: Str, origin: Size? = none) -> List<Traced> {
   word.printable(text).chars
@@ -22,7 +35,8 @@ fn trace_letters(text: Str, origin: Size? = none) -> List<Traced> {
 pub fn Revision.new(original: Verse) -> Revision {
   var traced = trace_letters(Verse { number: original.number }.text())
   for origin, each in original.words() { traced.append(trace_letters(each.text(), origin)) }
-  Revision { original, text: original.text(), traced }
+  text = original.text()
+  Revision { original, text, traced, traced_size: text.size }
 }
 
 fn common_start(one: [Traced], other: [Traced]) -> Size {
@@ -34,14 +48,44 @@ fn common_start(one: [Traced], other: [Traced]) -> Size {
   shorter
 }
 
-// Takes the text after one key or paste. Whatever that typed or erased ends at the cursor.
-pub fn Revision.follow(edit self, before_cursor: Str, after_cursor: Str) {
+// Takes the text after one key or paste.
+pub fn Revision.follow(edit self, before_cursor: Str, after_cursor: Str, change: Change = :typing) {
   @text = before_cursor + after_cursor
-  typed = trace_letters(@text)
+  if change is :typing {
+    reversal = @apply(@typed(after_cursor))
+    @past.push(reversal)
+    return @future.clear()
+  }
+
+  // One step of the box's may be several keys, but then each of them made the text longer.
+  while @traced_size != @text.size {
+    splice = (if change is :undo { @past.pop() } else { @future.pop() })
+      else panic("undo and redo bring back a text that the box has held")
+    reversal = @apply(splice.value)
+    if change is :undo { @future.push(reversal) } else { @past.push(reversal) }
+  }
+}
+
+// Finds what was typed or erased, which ends at the cursor.
+fn Revision.typed(self, after_cursor: Str) -> Splice {
+  letters = trace_letters(@text)
   kept = common_start(@traced.reversed(), trace_letters(after_cursor).reversed())
-  (was, now) = (@traced[..@traced.size - kept], typed[..typed.size - kept])
+  (was, now) = (@traced[..@traced.size - kept], letters[..letters.size - kept])
   start = common_start(was, now)
-  @traced = was[..start] + now[start..] + @traced.last_items(kept)
+  Splice { start, end: was.size, letters: copy now[start..], text_size: @text.size }
+}
+
+// Returns the splice that takes this one back.
+fn Revision.apply(edit self, splice: Splice) -> Frozen<Splice> {
+  Splice { start, end, letters, text_size } = splice
+  erased = copy @traced[start..end]
+  @traced = @traced[..start] + letters + @traced[end..]
+  Frozen.of(Splice {
+    start,
+    end: start + letters.size,
+    letters: erased,
+    text_size: replace(edit @traced_size, text_size),
+  })
 }
 
 // Reads the text, which is one verse unless it has several lines. A word that's still there keeps

@@ -4,6 +4,7 @@ import extra/tui { Style }
 import ./app { App }
 import ./dialogs
 import ./line_view
+import ./revision { Change }
 
 // Reverse video is for the cursor, so a list marks its selected item by itself.
 pub const theme = ui.Theme { selection: Style {}, inactive_selection: Style {} }
@@ -121,12 +122,20 @@ fn verse_list(edit app: App) {
 
 fn verse_input(edit app: App) {
   draft = app.draft else return
-  var editor = copy draft.editor
+  var editor = copy draft.editor, change = Change.typing
 
   // Only a command input says where its cursor is. But it would trim a paste's last line break, and
-  // there's no history for it to search.
+  // there's no history for it to search. Nor would it say when it has undone or redone something.
   ui.intercept_keys(event => match event {
     :paste(_) => editor.handle_event(event)
+    :key(:char('_' | '/' | '-'), :ctrl) => {
+      change = :undo
+      editor.undo()
+    }
+    :key(:char('?'), :ctrl) => {
+      change = :redo
+      editor.redo()
+    }
     else => event is :key(:char('r' | 's'), :ctrl)
   })
 
@@ -138,7 +147,7 @@ fn verse_input(edit app: App) {
     "Type or paste a verse, with * between its halves",
     max_rows: 4,
   )
-  app.retype(editor)
+  app.retype(editor, change)
   if is_submitted { app.submit_verse() }
   if ui.is_pressed(:escape) { app.stop_typing() }
   ui.label("Enter ends the verse  Esc stops typing", style: ui.theme().muted)
