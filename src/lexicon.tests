@@ -1,5 +1,7 @@
 import ./pointing
 import ./word { Stress }
+import ./samples
+import ./sheet
 
 // Writes a reading as words.txt does.
 fn written(spelling: Str, reading: Reading) -> Text {
@@ -188,4 +190,19 @@ test "a word whose -ed is always sung is never read with a silent one" {
   for form in forms.words() {
     if said(parse_entry(form).0) is some(read_as) { expect read_as == form }
   }
+}
+
+test "\"presented\" is accented on \"sent\", and \"present\" on \"pres\"" {
+  presented = each("presented", "pre-sent-ed")
+  pointed = samples.psalm_of([
+    "Their gifts they {presented} * the Lord is presenting",
+    "The kings shall bring presents * the Lord is present",
+  ])
+
+  expect sheet.render(pointed).contains("pre-| sent-ed")
+  expect samples.singing(pointed, :first).replace("-", "") == "Their gifts they pre | sent=^D ed=~C"
+  expect samples.singing(pointed) == "the Lord | is=B pre=C sent=^A ing=~G"
+  expect samples.singing(pointed, :first, 1) == "The kings shall bring | pres=^D ents=~C"
+  expect samples.singing(pointed, :second, 1) == "the | Lord=B is=C pres=^A ent=~G"
+  expect said("presenteth") == "pre-SENT-eth" and said("presentest") == "pre-SENT-est"
 }
