@@ -206,3 +206,32 @@ test "\"presented\" is accented on \"sent\", and \"present\" on \"pres\"" {
   expect samples.singing(pointed, :second, 1) == "the | Lord=B is=C pres=^A ent=~G"
   expect said("presenteth") == "pre-SENT-eth" and said("presentest") == "pre-SENT-est"
 }
+
+test "a word that's stressed later as a verb is never read with its noun's stress in a verb's form" {
+  verbs = """
+    ab-SENT ab-STRACT ac-CENT ad-DICT al-LY an-NEX at-TRIB-ute com-BAT com-MUNE com-POUND com-PRESS
+    con-CERT con-DUCT con-FINE con-FLICT con-SORT con-STRUCT con-TENT con-TEST con-TRACT con-TRAST
+    con-VERSE con-VERT con-VICT de-CREASE de-FECT de-SERT di-GEST dis-CHARGE dis-COURSE en-TRANCE
+    es-CORT ex-PLOIT ex-PORT ex-TRACT fer-MENT fre-QUENT im-PORT im-PRESS im-PRINT in-CENSE in-CLINE
+    in-CREASE in-SULT ob-JECT o-ver-FLOW o-ver-THROW per-FECT per-FUME per-MIT per-VERT pre-SENT
+    pro-CEED pro-DUCE pro-GRESS pro-JECT pro-TEST re-BEL re-CORD re-FUSE re-JECT sub-JECT sur-VEY
+    sus-PECT tor-MENT trans-FER trans-PORT up-LIFT up-SET
+    """
+
+  // One that's unfamiliar does no harm, since its line is flagged. "-est" may be an adjective's.
+  var misread = List<Text>()
+  for verb in verbs.words() {
+    stem = parse_entry(verb).0
+    vowel = verb.replace("-", "").find_in(ascii_set("AEIOUY")) else panic("{verb} has no stress")
+    for ending in ["ed", "eth", "ing"] {
+      form = Word { spelling: stem.trim_suffix("e") + ending }
+      reading = reading_of(form, Map()) else continue
+      stressed = form.syllables(reading).filter(syllable => syllable.stress is :stressed)
+      if not stressed.any(syllable => syllable.span.has(vowel)) {
+        misread.push(written(form.spelling, reading))
+      }
+    }
+  }
+
+  expect misread == []
+}
