@@ -40,6 +40,8 @@
   otherwise.
 - A taught word's regular forms are familiar too, except for `'s` after "ch". An "-ed" is sounded
   only after t or d, or in a listed word such as "a-ged". So "learn-ed" has to be taught.
+- "Present" and "perfect" are stressed on their first syllables, and their forms in "-ed", "-eth"
+  and "-ing" on their second. So is "presentest", but "perfectest" is taken as the adjective's.
 - Parts are joined by one hyphen, plain or typeset, with nothing else between them. `--` is a dash.
 - All the parts that hyphens join are one word, or none are. So "lov-ing-kind-ness" is flagged for
   "ness". But `f` passes all of them, even in "loving-kindness".

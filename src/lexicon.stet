@@ -38,7 +38,7 @@ fn listed(key: Str, taught: Readings) -> Reading? { taught.get(key) else built_i
 // When an ending is a syllable of its own.
 type Sounded = always | after_hiss | after_hiss_and_e | after_t_or_d
 
-// These endings never move a stress.
+// These endings never move a stress. So a form such as "pre-SENT-ed" has an entry of its own.
 const endings: [(Str, Sounded); 11] = [
   ("s", :after_hiss_and_e),
   ("es", :after_hiss),

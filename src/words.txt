@@ -73,8 +73,9 @@ MED-i-TA-tion MEL-o-dy MER-cies MER-ci-ful MER-cy MER-ry MIGHT-y MIS-chief MIS-e
 MOUN-tain MUL-ti-tude MU-sic my-SELF NA-tion NEED-y NEIGH-bor NEIGH-bour NEI-ther NEV-er
 NEV-er-the-LESS NOON-day NOTH-ing NUM-ber o-BEY of-FENCE of-FENSE OF-fer OF-fer-ing ON-ly O-pen
 op-PRESS op-PRES-sion or-DAIN OTH-er our-SELVES O-ver OV-er-FLOW OX-en PAL-ace PAS-ture PA-tient
-PEO-ple PER-fect per-FORM PER-ish PER-se-cute PES-ti-lence PIT-y PLEAS-ant PLEAS-ure PLEN-teous
-PLEN-ty POR-tion pos-SESS pos-SES-sion POW-er PRE-cept PRE-cious pre-PARE PRES-ence PRES-ent
+PEO-ple PER-fect per-FECT-ed per-FECT-eth per-FECT-ing per-FORM PER-ish PER-se-cute PES-ti-lence
+PIT-y PLEAS-ant PLEAS-ure PLEN-teous PLEN-ty POR-tion pos-SESS pos-SES-sion POW-er PRE-cept
+PRE-cious pre-PARE PRES-ence PRES-ent pre-SENT-ed pre-SENT-est pre-SENT-eth pre-SENT-ing
 pre-SERVE pre-VAIL PRIS-on PRIS-on-er pro-CLAIM PROM-ise PROPH-et PROS-per pros-PER-i-ty pro-TECT
 pro-VIDE PROV-o-CA-tion QUICK-en QUI-et READ-y REA-son re-BUKE re-CEIVE re-DEEM re-DEEM-er
 re-DEMP-tion re-FRESH REF-uge re-GARD re-JOICE re-MAIN re-MEM-ber re-MEM-brance re-MIS-sion re-MOVE
