@@ -1,9 +1,7 @@
 # Notes
 
 ## Open questions about the spec
-- **Does a hyphen in place of a space keep a line from being a repeat?** It's taken to only where it
-  makes one word of the parts. So "no-thing" isn't "no thing", but "loving-kindness" is "loving
-  kindness". The alternatives are that a hyphen always counts, or never does.
+None.
 
 ## Rules that must always hold
 1. Every syllable is sung exactly once, and in order, across a flex too.
@@ -65,6 +63,8 @@
   chosen line has two bars, both are copied.
 - A repeat already matches if it has the same marks on the same letters, in whatever order they were
   placed. A mark on another letter of the same syllable doesn't match.
+- A hyphen in place of a space keeps a line from being a repeat only where it makes one word of the
+  parts. So "no-thing" isn't "no thing", but "loving-kindness" is "loving kindness".
 - If a line has no hand mark and no repeat, `m` says the first. With no verses, it does nothing.
 - For `m`, an undivided first half is the line before the `*`, even if it has a stray `†` or its
   verse has no `*`. The kind of apostrophe, or how a diacritic was typed, doesn't make another word.
