@@ -79,8 +79,8 @@ None.
 - A number that begins a verse isn't sung, and later verses count on from it.
 - Each pasted line is a verse, unless it follows a `†`, or follows or begins with the divider. In a
   numbered psalm, a verse runs on to the next number, blank line or second divider.
-- Ctrl-J in a verse is a line break, like one that's pasted. Esc in the empty box that follows
-  either leaves the cursor on the first of the verses that they made.
+- Esc in the empty box that follows a paste leaves the cursor on the first pasted verse. Ctrl-J in
+  a verse acts as a pasted line break.
 - A mark belongs to its word. Respelling or removing the word removes the mark, with a warning.
   It comes back if the word is typed again in its place during that edit: in the same half, if the
   verse had two, and as many times as it was erased there. The box's undo (Ctrl-_) and its redo put
