@@ -120,3 +120,22 @@ test "however a half is punctuated, f leaves one † where it's put, and the sam
 }
 
 fn ink(text: Str) -> Text { text.replace(" ", "").replace("†", "") }
+
+test "f in the line after a flex moves the †, and the cursor and a mark stay on their syllable" {
+  var desk = Desk.new(samples.psalm_of([
+    "O give thanks unto the Lord † for he is gracious and merciful * O my soul",
+  ]))
+  desk.press(down)
+  desk.choose("cious")
+  desk.press("^f")
+  expect desk.verses()
+    == ["O give thanks unto the Lord for he is gracious † and merciful * O my soul"]
+  expect desk.app.psalm.flagged().is_empty()
+  expect samples.singing(desk.app.psalm, :flex).ends_with("gra | cious=^C~A")
+
+  printed = sheet.render(desk.app.psalm)
+  expect printed.contains("gra-| cious †") and printed.contains("and | mer-ci-ful *")
+  expect desk.highlighted == "cious"
+  desk.press("^")
+  expect desk.app.psalm.verses[0].value.mark_count() == 0
+}

@@ -1,4 +1,5 @@
 import ./chant { Chant }
+import ./chant_form { ChantForm }
 import ./driver { Desk, down, escape, left, right, up }
 import ./psalm { LineId }
 import ./samples
@@ -149,4 +150,45 @@ test "her own chant has no intonation or flex until she gives it them" {
   expect desk.app.psalm.flagged().is_empty()
   expect samples.singing(desk.app.psalm, :flex)
     == "He=E shall=F de=G fend thee un der his | wings,=^C~B"
+}
+
+test "e on a built-in tone starts a copy of it, which undo takes out of the menu" {
+  var desk = Desk.new(samples.psalm_of([samples.shepherd_verse]))
+  desk.press("c{down.repeat(2)}e")
+  expect desk.app.dialog == :chant_form(ChantForm {
+    name: "",
+    first: "F: ^G (F) (F) ~F",
+    second: "F: E ^C (D) (D) ~D",
+    intonation: "C D",
+    flex: "^F (D) (D) ~D",
+    replaces: none,
+  })
+
+  desk.press("Ours\rc")
+  ours = Chant { ..chant.tones[2], name: "Ours" }
+  expect desk.app.psalm.chant == ours and desk.menu() == [ours] + chant.tones
+  expect desk.highlighted.starts_with("Ours") and desk.screen.contains("Tone 2")
+
+  desk.press(escape)
+  desk.press("uc")
+  expect desk.app.psalm.chant.name == "Tone 8G" and desk.menu() == chant.tones
+  expect not desk.screen.contains("Ours")
+}
+
+fn Desk.menu(self) -> List<Chant> {
+  some(:chant_menu(menu)) = @app.dialog else panic("the menu isn't open")
+  menu.choices.map(choice => choice.chant)
+}
+
+test "Esc drops a title, and Enter tidies its spaces and is one step for undo" {
+  var desk = Desk.new(samples.psalm_of([samples.shepherd_verse]))
+  desk.press("tPsalm 23{escape}")
+  expect desk.screen.contains("Untitled") and not desk.screen.contains("Psalm 23")
+  desk.press("u")
+  expect desk.screen.contains("There's nothing to undo.")
+
+  desk.press("t  Psalm   23 \r")
+  expect desk.app.psalm.title == "Psalm 23" and desk.screen.contains("Psalm 23")
+  desk.press("u")
+  expect desk.screen.contains("Untitled")
 }

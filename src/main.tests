@@ -694,3 +694,40 @@ test "Alt and a letter moves or erases by a word in a box, and is never a comman
     expect desk.wait_for_exit(2s) == 0 and saved_psalm("p.json") == edited
   })
 }
+
+test "p says so if it can't write the sheet, which goes in the working folder" with scenarios {
+  with_desk(() => {
+    shepherd = samples.psalm_of([shepherd_verse])
+    write_file("lent/23.json", shepherd.to_json())
+    scenarios.main_host().edit_disk(disk => disk.folders["23.sheet.txt"] = true)
+    desk = open_desk("lent/23.json")
+    press(desk, "p", "Can't write the sheet")
+    expect not screen(desk).contains(question)
+
+    scenarios.main_host().edit_disk(disk => _ = disk.folders.swap_remove("23.sheet.txt"))
+    press(desk, "p", written)
+    desk.type_text("q")
+    expect desk.wait_for_exit(2s) == 0 and read_file("23.sheet.txt") == sheet.render(shepherd)
+    paths = scenarios.main_host().edit_disk(disk => disk.files.keys())
+    expect paths.filter(path => path.starts_with("lent/")) == ["lent/23.json"]
+  })
+}
+
+test "what's borrowed counts as a change, so it's rescued if the file is emptied" with scenarios {
+  with_desk(() => {
+    teacher = open_desk("110.json")
+    teacher.type_text("O Dóminus\r\rw\rq")
+    expect teacher.wait_for_exit(2s) == 0
+
+    shepherd = samples.psalm_of([shepherd_verse])
+    write_file("p.json", shepherd.to_json())
+    desk = open_desk("p.json --borrow 110.json")
+    _ = tasks.sleep(1s)
+    write_file("p.json", "")
+    desk.type_text("q")
+    expect desk.wait_for_exit(2s) == 1 and read_file("p.json") == ""
+
+    rescued = saved_psalm(rescued_name(desk) else panic("no copy was named"))
+    expect rescued.verses == shepherd.verses and rescued.taught.keys() == ["dóminus"]
+  })
+}

@@ -187,3 +187,50 @@ test "a paste that removes a mark says how to undo it from the next verse's box"
   desk.press("u")
   expect desk.screen.contains("Praise the ‖ Lord")
 }
+
+test "with no verses, the keys for a line do nothing, and e opens an empty box" {
+  opened = samples.psalm_of(["105 {shepherd_verse}"])
+  var desk = Desk.new(opened)
+  desk.press("d")
+  expect desk.screen.contains("Verse 105 is deleted. Undo that with u.")
+
+  for key in ["w", "f", "|", "^", "x", "m", "d"] {
+    desk.press(key)
+    expect desk.verses().is_empty() and desk.app.dialog is none and desk.app.notice.is_empty()
+  }
+
+  desk.press("e")
+  expect desk.app.draft is some(draft) and draft.editor.text().is_empty()
+  desk.press(escape)
+  desk.press("u")
+  expect desk.app.psalm == opened
+}
+
+test "one warning names both a lost mark and a lost reading, and one undo brings both back" {
+  var desk = Desk.new(samples.psalm_of(["I will trust in thee * O my soul"]))
+  desk.choose("thee")
+  desk.press("w h^")
+  marked = desk.app.psalm
+  desk.press("e{left.repeat(" * O my soul".size)}\x17")
+  lost = "1 hand-placed mark and 1 hand-set reading"
+  expect desk.app.notice == "This edit removes {lost}. Undo it afterward with u."
+  desk.press("\r")
+  expect desk.app.notice == "The edit removed {lost}. Undo it with u."
+  desk.press("u")
+  expect desk.app.psalm == marked
+}
+
+test "Ctrl-J ends a verse as a pasted line break does, and is a step for undo" {
+  var desk = Desk.new(Psalm.new())
+  desk.press("{shepherd_verse}\n{pasture_verse}{escape}")
+  expect desk.verses() == [shepherd_verse, pasture_verse]
+  desk.press("u")
+  expect desk.verses() == [shepherd_verse]
+}
+
+test "Esc after a paste leaves the cursor in the first pasted verse" {
+  var desk = Desk.new(Psalm.new())
+  desk.press("{paste("{shepherd_verse}\r{pasture_verse}")}{escape}")
+  expect desk.verses() == [shepherd_verse, pasture_verse]
+  expect desk.app.cursor.line == psalm.LineId { verse: 0, role: :second }
+}
