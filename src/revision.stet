@@ -4,6 +4,7 @@
 // which. Instead each letter remembers the word that it came from.
 import diff
 import ./chant { Side }
+import ./pasting
 import ./verse { Verse }
 import ./word { Word }
 
@@ -93,7 +94,7 @@ fn Revision.apply(edit self, splice: Splice) -> Frozen<Splice> {
 // another half or verse.
 pub fn Revision.verses(self) -> List<Verse> {
   var verses = List<Verse>(), words = List<Word>(), origins = List<Size?>(), end = 0
-  for text in verse.split_text(@text) {
+  for text in pasting.split_text(@text) {
     parsed = Verse.parse(text)
     sizes = parsed.words().map(each => trace_letters(each.spelling).size)
     end += trace_letters(text).size - sizes.sum()  // Passes the verse's number.

@@ -1,9 +1,10 @@
 import ./chant { Side }
 import ./driver { Desk, paste }
+import ./pasting
 import ./psalm { Psalm }
+import ./sheet
 import ./typist { Typist }
 import ./word { Mark, MarkKind, Reading }
-import ./sheet
 
 // Marks the words at these positions with an accent on their last letter.
 fn marked_verse(text: Str, positions: [Int]) -> Verse {
@@ -49,7 +50,7 @@ test "retyping leaves just the words that were typed" (earlier: Text, edits: Lis
   var revision = Revision.new(Verse.parse(earlier))
   for (before, after) in edits {
     revision.follow(before, after)
-    expect revision.verses() == verse.split_text(before + after).map(text => Verse.parse(text))
+    expect revision.verses() == pasting.split_text(before + after).map(text => Verse.parse(text))
   }
 }
 

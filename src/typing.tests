@@ -1,8 +1,9 @@
 // What she types into a box stays there, and never runs as a command.
 import ./driver { Desk, down, escape, paste }
+import ./pasting
+import ./psalm
 import ./samples { pasture_verse, shepherd_verse }
 import ./verse
-import ./psalm
 
 table Piece | text: Str {
   word      | "Sing"
@@ -96,7 +97,7 @@ test "lines that are pasted become verses, the next is typed after them, and eac
   expect desk.app.draft is some(draft) and draft.editor.text().is_empty()
 
   desk.press("Amen{escape}")
-  added = verse.split_text(opening.text + pasted.replace("\r\n", "\n").replace("\r", "\n"))
+  added = pasting.split_text(opening.text + pasted.replace("\r\n", "\n").replace("\r", "\n"))
     .map(text => verse.Verse.parse(text).text())
   later = verses[if opening is :insert { 1 } else { 2 }..]
   expect desk.verses().filter(text => not text.is_empty())
