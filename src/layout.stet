@@ -4,7 +4,18 @@ import unicode
 import ./chant { Note, Role }
 import ./dagger
 import ./pointing { Line }
+import ./psalm { LineId, Psalm }
 import ./word { Word }
+
+// One line of a psalm, with its pointing. `is_divided` is whether its half has a flex.
+pub type ShownLine { words: [Word], pub readonly line: Line, is_divided: Bool }
+
+pub fn ShownLine.new(source: Psalm, id: LineId) -> ShownLine {
+  ShownLine { words: source.words(id), line: source.line(id), is_divided: source.is_divided(id) }
+}
+
+// What goes under the line, if it's flagged.
+pub fn ShownLine.flag_text(self) -> Text? { @line.flag.map(flag => "! {flag.message(@words)}") }
 
 // A syllable, or the bar before it. `syllable` is its position in the line, and `music` goes above
 // the text.
@@ -39,16 +50,16 @@ fn note_label(note: Note) -> Text {
   if note.kind is :spare { note.pitch } else { "{note.kind.prefix}{note.pitch}" }
 }
 
-fn syllable_cell(words: [Word], line: Line, is_divided: Bool, at: Size) -> Cell {
-  pointed = line.syllables[at]
-  own = words[pointed.syllable.word_index]
+fn ShownLine.syllable_cell(self, at: Size) -> Cell {
+  pointed = @line.syllables[at]
+  own = @words[pointed.syllable.word_index]
 
   // A file may have a bar in a word's punctuation.
   var text = word.without_bars(own.syllable_text(pointed.syllable.span))
-  next = line.syllables.get(at + 1)
+  next = @line.syllables.get(at + 1)
 
   // The † that divides a half is drawn after its flex line, wherever in the gap it was typed.
-  if is_divided {
+  if @is_divided {
     text = dagger.without(text)
     if next is none { text.truncate(text.trim_end().size) }
   }
@@ -69,11 +80,11 @@ fn syllable_cell(words: [Word], line: Line, is_divided: Bool, at: Size) -> Cell 
 }
 
 // Returns the cells of the recitation, and those from the bar on.
-pub fn cells_of(words: [Word], line: Line, is_divided: Bool) -> (List<Cell>, List<Cell>) {
+pub fn ShownLine.cells(self) -> (List<Cell>, List<Cell>) {
   var cells = List<Cell>()
-  for at, pointed in line.syllables {
+  for at, pointed in @line.syllables {
     if pointed.has_bar { cells.push(Cell { syllable: at, is_bar: true, text: "| " }) }
-    cells.push(syllable_cell(words, line, is_divided, at))
+    cells.push(@syllable_cell(at))
   }
 
   closing = cells.split_off(cells.find_where(cell => cell.is_bar) else cells.size)
@@ -138,22 +149,22 @@ fn place(edit row: Row, first_column: Int) {
 }
 
 // The recitation is set flush against the bar, so that the eye runs on into the closing.
-pub fn rows_of(words: [Word], line: Line, is_divided: Bool, margins: Margins) -> List<Row> {
-  (recitation, closing) = cells_of(words, line, is_divided)
+pub fn ShownLine.rows(self, margins: Margins) -> List<Row> {
+  (recitation, closing) = @cells()
   room = (if closing.is_empty() { margins.right } else { margins.bar }) - margins.left
   recited = recitation.flat_map(cell => cut_cell(cell, room))
   var rows = if closing.is_empty() {
-    wrap(recited, line, room)
+    wrap(recited, @line, room)
   } else {
     // Wrapping from the end fills the row that leads into the bar.
-    wrap(recited.reversed(), line, room).map(row => row.reversed()).reversed()
+    wrap(recited.reversed(), @line, room).map(row => row.reversed()).reversed()
   }
 
   for edit row in rows { place(edit row, max(margins.bar - width(row), margins.left)) }
 
   closing_room = margins.right - margins.bar
   var closing_rows =
-    wrap(closing.flat_map(cell => cut_cell(cell, closing_room)), line, closing_room)
+    wrap(closing.flat_map(cell => cut_cell(cell, closing_room)), @line, closing_room)
   for edit row in closing_rows { place(edit row, margins.bar) }
   if not rows.is_empty() and not closing_rows.is_empty() {
     rows[rows.size - 1].append(closing_rows.remove(0))

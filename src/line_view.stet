@@ -1,7 +1,7 @@
 // Draws one line of a verse, with its notes above its words.
 import extra/term_ui as ui
 import extra/tui { Frame, Style }
-import ./layout { Cell, Margins }
+import ./layout { Cell, Margins, ShownLine }
 import ./pointing { Pointed }
 import ./psalm { LineId, Psalm }
 
@@ -26,14 +26,14 @@ pub fn show(source: Psalm, id: LineId, cursor: Size?, window: (Size, Size), is_b
     return ui.text("Too narrow", style: ui.theme().error)
   }
 
-  line = source.line(id)
-  all_rows = layout.rows_of(source.words(id), line, source.is_divided(id), margins)
+  shown = ShownLine.new(source, id)
+  all_rows = shown.rows(margins)
   rows = all_rows[first_row_shown(all_rows, cursor, height)..]
   ui.canvas(height: :fixed(2 * max(rows.size, 1)), (edit frame) => {
     if cursor is not none { frame.put(0, 1, ">", Style { bold: true }) }
     for at, row in rows {
       for cell in row {
-        draw(edit frame, 2 * at, cell, line.syllables[cell.syllable], cursor)
+        draw(edit frame, 2 * at, cell, shown.line.syllables[cell.syllable], cursor)
       }
     }
 
@@ -44,10 +44,10 @@ pub fn show(source: Psalm, id: LineId, cursor: Size?, window: (Size, Size), is_b
     }
   })
 
-  if line.flag is some(flag) and not (flag is :empty and is_being_typed) {
+  if shown.flag_text() is some(text) and not (shown.line.flag == :empty and is_being_typed) {
     ui.row(() => {
       ui.label("", width: :fixed(left))
-      ui.text("! {flag.message(source.words(id))}", style: ui.theme().error, width: :fill)
+      ui.text(text, style: ui.theme().error, width: :fill)
     })
   }
 }

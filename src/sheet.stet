@@ -2,7 +2,7 @@
 import unicode
 import unicode/wrapping
 import ./chant
-import ./layout { Cell, Margins }
+import ./layout { Cell, Margins, ShownLine }
 import ./psalm { LineId, Psalm }
 import ./word
 
@@ -16,8 +16,7 @@ const form_feed = "\x0c"
 fn margins_for(source: Psalm) -> Margins {
   var left = 0, longest_recitation = 0, longest_closing = 0
   for id in source.line_ids() {
-    (recitation, closing) =
-      layout.cells_of(source.words(id), source.line(id), source.is_divided(id))
+    (recitation, closing) = ShownLine.new(source, id).cells()
     left = max(left, "{source.verse_number(id.verse)}  ".size)
     longest_recitation = max(longest_recitation, layout.width(recitation))
     longest_closing = max(longest_closing, layout.width(closing))
@@ -43,10 +42,10 @@ fn paragraph(text: Str, indent: Int = 0) -> List<Text> {
 }
 
 fn line_rows(source: Psalm, id: LineId, margins: Margins) -> List<Text> {
-  line = source.line(id)
+  shown = ShownLine.new(source, id)
   var label = if source.is_opening(id) { "{source.verse_number(id.verse)}" } else { "" }
   var rows = List<Text>()
-  for row in layout.rows_of(source.words(id), line, source.is_divided(id), margins) {
+  for row in shown.rows(margins) {
     if row.any(cell => not cell.music.is_empty()) {
       rows.push(set_row("", row, cell => cell.music))
     }
@@ -59,9 +58,7 @@ fn line_rows(source: Psalm, id: LineId, margins: Margins) -> List<Text> {
     rows[rows.size - 1].add(layout.ending(id.role))
   }
 
-  if line.flag is some(flag) {
-    rows.append(paragraph("! {flag.message(source.words(id))}", margins.left))
-  }
+  if shown.flag_text() is some(text) { rows.append(paragraph(text, margins.left)) }
 
   rows
 }
