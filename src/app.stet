@@ -1,7 +1,8 @@
 // The editor's state, and what the director can do to it. It knows nothing of the screen.
 import extra/tui { Editor }
-import ./chant { Chant, Role }
+import ./chant { Chant }
 import ./chant_form { ChantForm }
+import ./cursor { Cursor }
 import ./dagger
 import ./hyphens
 import ./lesson { Lesson }
@@ -9,9 +10,7 @@ import ./psalm { LineId, Psalm }
 import ./refrain
 import ./revision { Change, Revision }
 import ./verse { Verse }
-import ./word { MarkKind, Reading, Syllable }
-
-pub data Cursor { line: LineId = LineId {}, syllable: Size = 0 }
+import ./word { MarkKind, Reading }
 
 // What undo goes back to.
 type Version { psalm: Psalm, cursor: Cursor }
@@ -42,7 +41,7 @@ pub type SheetRequest = unconfirmed | confirmed
 
 pub type App {
   pub readonly psalm: Psalm,
-  pub readonly cursor: Cursor = Cursor {},
+  pub readonly cursor: Cursor,
   pub readonly notice: Text = "",  // Shown until the next key.
   pub readonly draft: Draft? = none,
   pub dialog: Dialog? = none,
@@ -52,8 +51,8 @@ pub type App {
 }
 
 pub fn App.new(take opened: Psalm) -> App {
-  var app = App { psalm: opened }
-  if app.psalm.verses.is_empty() { app.insert_verse(0) } else { app.go_to_verse(0) }
+  var app = App { cursor: Cursor.near_verse(opened, 0), psalm: opened }
+  if app.psalm.verses.is_empty() { app.add_verse() }
   app
 }
 
@@ -80,36 +79,9 @@ pub fn App.redo(edit self) {
 
 pub fn App.tell(edit self, take notice: Text) { @notice = notice }
 
-// Puts the cursor where there's most likely work: on the word that holds the line up, or its bar.
-pub fn App.go_to(edit self, id: LineId) {
-  @cursor = Cursor { line: id }
-  if @psalm.verses.is_empty() { return }
+pub fn App.go_to(edit self, id: LineId) { @cursor = Cursor.on_line(@psalm, id) }
 
-  line = @psalm.line(id)
-  found = line.syllables.find_where(pointed => {
-    if line.flag is some(:unfamiliar(index)) {
-      pointed.syllable.word_index == index
-    } else {
-      pointed.has_bar
-    }
-  })
-
-  @cursor.syllable = found else max(line.syllables.size - 1, 0)
-}
-
-fn App.go_to_verse(edit self, verse: Size) {
-  role = if @psalm.verses.is_empty() { Role.first } else { @psalm.verses[verse].value.opening() }
-  @go_to(LineId { verse, role })
-}
-
-fn App.syllable_at(self, at: Int) -> Syllable? {
-  if @psalm.verses.is_empty() { return none }
-  @psalm.line(@cursor.line).syllables.get(at)?.syllable
-}
-
-pub fn App.step(edit self, distance: Int) {
-  if @syllable_at(@cursor.syllable + distance) is not none { @cursor.syllable += distance }
-}
+pub fn App.step(edit self, distance: Int) { @cursor.step(@psalm, distance) }
 
 pub fn App.go_to_next_flag(edit self) {
   flagged = @psalm.flagged()
@@ -118,7 +90,7 @@ pub fn App.go_to_next_flag(edit self) {
 }
 
 pub fn App.toggle_mark(edit self, kind: MarkKind) {
-  syllable = @syllable_at(@cursor.syllable) else return
+  syllable = @cursor.chosen_syllable(@psalm) else return
   before = @version()
   id = @cursor.line
   @psalm.verses[id.verse].edit_value(each => each.toggle_mark(id.role, syllable, kind))
@@ -126,9 +98,8 @@ pub fn App.toggle_mark(edit self, kind: MarkKind) {
 }
 
 pub fn App.clear_marks(edit self) {
-  if @psalm.verses.is_empty() { return }
+  id = @cursor.chosen_line(@psalm) else return
   before = @version()
-  id = @cursor.line
   @psalm.verses[id.verse].edit_value(each => each.clear_marks(id.role))
   @record(before)
 }
@@ -152,13 +123,13 @@ pub fn App.mark_repeats(edit self) {
     }
   }
 
-  if @psalm.verses.is_empty() { return }
-  model = copy @psalm.words(@cursor.line)
+  line = @cursor.chosen_line(@psalm) else return
+  model = copy @psalm.words(line)
   if model.all(each => each.marks.is_empty()) {
     return @tell("This line has no hand mark to copy.")
   }
 
-  repeats = refrain.repeats_of(@psalm, @cursor.line)
+  repeats = refrain.repeats_of(@psalm, line)
   if repeats.is_empty() { return @tell("This line has no repeat.") }
 
   differing = repeats.filter(id => not refrain.has_same_marks(@psalm.words(id), model))
@@ -187,38 +158,19 @@ pub fn App.toggle_flex(edit self) {
       and (whole.number, whole.second) == (earlier.number, earlier.second)
   }
 
-  LineId { verse, role } = @cursor.line
-  if role is :second { return @tell("Only a first half can have a flex.") }
+  if @cursor.line.role is :second { return @tell("Only a first half can have a flex.") }
 
-  syllable = @syllable_at(@cursor.syllable) else return
-  words = @psalm.verses[verse].first
-  chosen = syllable.word_index + if role is :flex { 0 } else { dagger.flex_size(words) }
-  next = hyphens.chain_around(words, chosen).end
+  chosen = @cursor.chosen_letter(@psalm) else return
+  words = @psalm.verses[chosen.verse].first
+  next = hyphens.chain_around(words, chosen.word_index).end
   if next == words.size {
     return @tell("A flex can't follow the last word of its half.")
   }
 
   before = @version()
-  @psalm.verses[verse].edit_value(each => dagger.toggle(edit each.first, next))
-  @go_to_letter(verse, chosen, syllable.span.start)
+  @psalm.verses[chosen.verse].edit_value(each => dagger.toggle(edit each.first, next))
+  @cursor = Cursor.on_letter(@psalm, chosen)
   @record(before)
-}
-
-// Finds a letter of a word in a first half, whichever line it's in.
-fn App.go_to_letter(edit self, verse: Size, chosen: Size, letter: Size) {
-  flex_size = dagger.flex_size(@psalm.verses[verse].first)
-  (role, word_index) = if chosen < flex_size {
-    (Role.flex, Int(chosen))
-  } else {
-    (Role.first, chosen - flex_size)
-  }
-
-  line = LineId { verse, role }
-  found = @psalm.line(line).syllables.find_where(
-    pointed => pointed.syllable.word_index == word_index and pointed.syllable.span.has(letter)
-  )
-
-  @cursor = Cursor { line, syllable: found else panic("every letter is in a syllable") }
 }
 
 // Whether there's a box for letters to go in: a verse's, the title's or one in the chant form.
@@ -241,12 +193,12 @@ pub fn App.insert_verse(edit self, index: Size) {
 }
 
 pub fn App.add_verse(edit self) {
-  @insert_verse(if @psalm.verses.is_empty() { 0 } else { @cursor.line.verse + 1 })
+  @insert_verse(if @cursor.chosen_line(@psalm) is some(id) { id.verse + 1 } else { 0 })
 }
 
 pub fn App.edit_verse(edit self) {
-  original = @psalm.verses.get(@cursor.line.verse) else return @add_verse()
-  @start_typing(copy original.value)
+  id = @cursor.chosen_line(@psalm) else return @add_verse()
+  @start_typing(copy @psalm.verses[id.verse].value)
 }
 
 // Takes the editor after each key. Text of several lines becomes verses, as one step for undo, and
@@ -337,19 +289,19 @@ pub fn App.submit_verse(edit self) {
 
 fn App.remove_verse(edit self) {
   _ = @psalm.verses.remove(@cursor.line.verse)
-  @go_to_verse(min(@cursor.line.verse, max(@psalm.verses.size - 1, 0)))
+  @cursor = Cursor.near_verse(@psalm, @cursor.line.verse)
 }
 
 pub fn App.delete_verse(edit self) {
-  if @psalm.verses.is_empty() { return }
+  id = @cursor.chosen_line(@psalm) else return
   before = @version()
-  @tell("Verse {@psalm.verse_number(@cursor.line.verse)} is deleted. Undo that with u.")
+  @tell("Verse {@psalm.verse_number(id.verse)} is deleted. Undo that with u.")
   @remove_verse()
   @record(before)
 }
 
 pub fn App.open_lesson(edit self) {
-  syllable = @syllable_at(@cursor.syllable) else return
+  syllable = @cursor.chosen_syllable(@psalm) else return
   @dialog = :lesson(Lesson.new(@psalm.words(@cursor.line), syllable.word_index, @psalm.taught))
 }
 
@@ -357,7 +309,7 @@ pub type Reach = everywhere | here
 
 // Sets how the word at the cursor is said.
 pub fn App.teach(edit self, reading: Reading, reach: Reach) {
-  syllable = @syllable_at(@cursor.syllable) else panic("a lesson is about the word at the cursor")
+  syllable = @cursor.chosen_syllable(@psalm) else panic("a lesson is about the word at the cursor")
   before = @version()
   id = @cursor.line
   words = copy @psalm.words(id)

@@ -3,7 +3,7 @@ import ./driver { Desk }
 import ./samples
 import ./sheet
 import ./typist { Typist }
-import ./word { Mark }
+import ./word { Mark, Syllable }
 
 table Press  | keys: Str {
   add        | "a"

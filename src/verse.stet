@@ -70,6 +70,23 @@ pub spec fn Verse.words_in(self, role: Role) -> [Word] {
   }
 }
 
+// How many words of its half come before a line.
+fn Verse.line_start(self, role: Role) -> Size {
+  if role is :first { dagger.flex_size(@first) } else { 0 }
+}
+
+// Turns a word's position in its line into its position in its half.
+pub fn Verse.position_in_half(self, role: Role, in_line: Size) -> Size {
+  @line_start(role) + in_line
+}
+
+// Turns it back, and says which line the word is in.
+pub fn Verse.position_in_line(self, side: Side, in_half: Size) -> (Role, Size) {
+  role = Role.all.last_where(each => each.side == side and @line_start(each) <= in_half)
+    else panic("each half has a line that starts at its first word")
+  (role, in_half - @line_start(role))
+}
+
 pub fn Verse.is_divided(self, side: Side) -> Bool { side is :first and @has_flex() }
 
 pub fn Verse.has_stray_dagger(self, side: Side) -> Bool {

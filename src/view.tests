@@ -9,17 +9,6 @@ test "the screen shows the chant, the pointed verses and the keys" {
   expect desk.screen.contains("m mark repeats") and desk.screen.contains("q quit")
 }
 
-test "the cursor lands on a line's bar, and stops at its ends" {
-  var desk = Desk.new(samples.shepherd())
-  expect desk.highlighted == "shep-"
-  desk.press(right.repeat(3))
-  expect desk.highlighted == "herd;"
-  desk.press(down)
-  expect desk.highlighted == "I"
-  desk.press(up.repeat(2) + left.repeat(9))
-  expect desk.highlighted == "The"
-}
-
 test "a hand-placed mark moves the closing, and can be lifted, undone and redone" {
   var desk = Desk.new(samples.shepherd())
   desk.press("{left}^")
@@ -186,24 +175,6 @@ test "a paste that removes a mark says how to undo it from the next verse's box"
   desk.press(escape)
   desk.press("u")
   expect desk.screen.contains("Praise the ‖ Lord")
-}
-
-test "with no verses, the keys for a line do nothing, and e opens an empty box" {
-  opened = samples.psalm_of(["105 {shepherd_verse}"])
-  var desk = Desk.new(opened)
-  desk.press("d")
-  expect desk.screen.contains("Verse 105 is deleted. Undo that with u.")
-
-  for key in ["w", "f", "|", "^", "x", "m", "d"] {
-    desk.press(key)
-    expect desk.verses().is_empty() and desk.app.dialog is none and desk.app.notice.is_empty()
-  }
-
-  desk.press("e")
-  expect desk.app.draft is some(draft) and draft.editor.text().is_empty()
-  desk.press(escape)
-  desk.press("u")
-  expect desk.app.psalm == opened
 }
 
 test "one warning names both a lost mark and a lost reading, and one undo brings both back" {

@@ -1,0 +1,41 @@
+import ./driver { Desk, down, left, right, up }
+import ./samples
+
+test "the cursor lands on a line's bar, and stops at its ends" {
+  var desk = Desk.new(samples.shepherd())
+  expect desk.highlighted == "shep-"
+  desk.press(right.repeat(3))
+  expect desk.highlighted == "herd;"
+  desk.press(down)
+  expect desk.highlighted == "I"
+  desk.press(up.repeat(2) + left.repeat(9))
+  expect desk.highlighted == "The"
+}
+
+test "with no verses, the keys for a line do nothing, and e opens an empty box" {
+  opened = samples.psalm_of(["105 {samples.shepherd_verse}"])
+  var desk = Desk.new(opened)
+  desk.press("d")
+  expect desk.screen.contains("Verse 105 is deleted. Undo that with u.")
+
+  for key in ["w", "f", "|", "^", "x", "m", "d"] {
+    desk.press(key)
+    expect desk.verses().is_empty() and desk.app.dialog is none and desk.app.notice.is_empty()
+  }
+
+  desk.press("e")
+  expect desk.app.draft is some(draft) and draft.editor.text().is_empty()
+  desk.press(driver.escape)
+  desk.press("u")
+  expect desk.app.psalm == opened
+}
+
+test "every syllable is found again by its first letter, in whichever line it is" {
+  source = samples.psalm_of([samples.wings, samples.shepherd_verse])
+  for line in source.line_ids() {
+    for syllable in 0..source.line(line).syllables.size {
+      chosen = Cursor { line, syllable }
+      expect chosen.chosen_letter(source) is some(id) and Cursor.on_letter(source, id) == chosen
+    }
+  }
+}
