@@ -4,16 +4,14 @@ import ./chant { Chant }
 import ./chant_form { ChantForm }
 import ./cursor { Cursor }
 import ./dagger
+import ./history { History, Version }
 import ./hyphens
-import ./lesson { Lesson }
+import ./lesson { Lesson, Reach }
 import ./psalm { LineId, Psalm }
 import ./refrain
 import ./revision { Change, Revision }
 import ./verse { Verse }
 import ./word { MarkKind, Reading }
-
-// What undo goes back to.
-type Version { psalm: Psalm, cursor: Cursor }
 
 // The verse at the cursor is being typed. Each key rebuilds it from its original, so a word that's
 // erased and typed again gets its marks back. `lost` names what hasn't come back.
@@ -46,8 +44,7 @@ pub type App {
   pub readonly draft: Draft? = none,
   pub dialog: Dialog? = none,
   pub sheet_request: SheetRequest? = none,  // Asks main to write the sheet.
-  past: List<Frozen<Version>> = [],
-  future: List<Frozen<Version>> = [],
+  history: History = History.new(),
 }
 
 pub fn App.new(take opened: Psalm) -> App {
@@ -58,22 +55,24 @@ pub fn App.new(take opened: Psalm) -> App {
 
 fn App.version(self) -> Frozen<Version> { Frozen.of(Version { psalm: @psalm, cursor: @cursor }) }
 
-// Makes one step for undo out of whatever has changed since `before`.
-fn App.record(edit self, take before: Frozen<Version>) {
-  if before.psalm == @psalm { return }
-  @past.push(before)
-  @future.clear()
+// Changes the psalm, as one step for undo. Only typing changes it in any other way.
+fn App.change(edit self, apply: fn(edit Psalm)) {
+  before = @version()
+  apply(edit @psalm)
+  @history.record(before, @psalm)
+}
+
+fn App.change_verse(edit self, index: Size, apply: fn(edit Verse)) {
+  @change((edit changed) => changed.verses[index].edit_value(apply))
 }
 
 pub fn App.undo(edit self) {
-  version = @past.pop() else return @tell("There's nothing to undo.")
-  @future.push(@version())
+  version = @history.undo(@version()) else return @tell("There's nothing to undo.")
   (@psalm, @cursor) = (version.psalm, version.cursor)
 }
 
 pub fn App.redo(edit self) {
-  version = @future.pop() else return @tell("There's nothing to redo.")
-  @past.push(@version())
+  version = @history.redo(@version()) else return @tell("There's nothing to redo.")
   (@psalm, @cursor) = (version.psalm, version.cursor)
 }
 
@@ -91,17 +90,13 @@ pub fn App.go_to_next_flag(edit self) {
 
 pub fn App.toggle_mark(edit self, kind: MarkKind) {
   syllable = @cursor.chosen_syllable(@psalm) else return
-  before = @version()
   id = @cursor.line
-  @psalm.verses[id.verse].edit_value(each => each.toggle_mark(id.role, syllable, kind))
-  @record(before)
+  @change_verse(id.verse, (edit each) => each.toggle_mark(id.role, syllable, kind))
 }
 
 pub fn App.clear_marks(edit self) {
   id = @cursor.chosen_line(@psalm) else return
-  before = @version()
-  @psalm.verses[id.verse].edit_value(each => each.clear_marks(id.role))
-  @record(before)
+  @change_verse(id.verse, (edit each) => each.clear_marks(id.role))
 }
 
 // Copies the hand marks of the line at the cursor to its repeats.
@@ -136,9 +131,7 @@ pub fn App.mark_repeats(edit self) {
   if differing.is_empty() { return @tell("This line's repeats already match.") }
 
   displaced = differing.sum(id => refrain.marks_displaced(@psalm.words(id), model))
-  before = @version()
-  refrain.copy_marks(edit @psalm, differing, model)
-  @record(before)
+  @change((edit changed) => refrain.copy_marks(edit changed, differing, model))
   warning = if displaced == 0 {
     ""
   } else {
@@ -167,10 +160,8 @@ pub fn App.toggle_flex(edit self) {
     return @tell("A flex can't follow the last word of its half.")
   }
 
-  before = @version()
-  @psalm.verses[chosen.verse].edit_value(each => dagger.toggle(edit each.first, next))
+  @change_verse(chosen.verse, (edit each) => dagger.toggle(edit each.first, next))
   @cursor = Cursor.on_letter(@psalm, chosen)
-  @record(before)
 }
 
 // Whether there's a box for letters to go in: a verse's, the title's or one in the chant form.
@@ -257,11 +248,16 @@ fn lost_handwork(original: Verse, verses: [Verse]) -> Text? {
 // A verse that's left blank is removed.
 pub fn App.stop_typing(edit self) {
   draft = @draft.take() else return
-  if @psalm.verses[@cursor.line.verse].value.is_blank() { @remove_verse() }
+  index = @cursor.line.verse
+  if @psalm.verses[index].value.is_blank() {
+    _ = @psalm.verses.remove(index)
+    @cursor = Cursor.near_verse(@psalm, index)
+  }
+
   if draft.lost is some(work) { @tell("The edit removed {work}. Undo it with u.") }
 
   if draft.before.psalm == @psalm { @cursor = draft.before.cursor }
-  @record(draft.before)
+  @history.record(draft.before, @psalm)
 }
 
 // Whether the verse that's being typed had words, and now has none, though it may have its number.
@@ -287,17 +283,11 @@ pub fn App.submit_verse(edit self) {
   if goes_on { @add_verse() }
 }
 
-fn App.remove_verse(edit self) {
-  _ = @psalm.verses.remove(@cursor.line.verse)
-  @cursor = Cursor.near_verse(@psalm, @cursor.line.verse)
-}
-
 pub fn App.delete_verse(edit self) {
   id = @cursor.chosen_line(@psalm) else return
-  before = @version()
   @tell("Verse {@psalm.verse_number(id.verse)} is deleted. Undo that with u.")
-  @remove_verse()
-  @record(before)
+  @change((edit changed) => _ = changed.verses.remove(id.verse))
+  @cursor = Cursor.near_verse(@psalm, id.verse)
 }
 
 pub fn App.open_lesson(edit self) {
@@ -305,27 +295,13 @@ pub fn App.open_lesson(edit self) {
   @dialog = :lesson(Lesson.new(@psalm.words(@cursor.line), syllable.word_index, @psalm.taught))
 }
 
-pub type Reach = everywhere | here
-
 // Sets how the word at the cursor is said.
 pub fn App.teach(edit self, reading: Reading, reach: Reach) {
   syllable = @cursor.chosen_syllable(@psalm) else panic("a lesson is about the word at the cursor")
-  before = @version()
   id = @cursor.line
-  words = copy @psalm.words(id)
-  whole = hyphens.whole_word(words, syllable.word_index, @psalm.taught)
-  if reach is :everywhere {
-    @psalm.taught[hyphens.fuse(words[whole.start..whole.end]).key()] = reading
-  }
-
-  // If the word now has more syllables than parts, what was taught wouldn't apply here.
-  is_own = reach is :here or hyphens.whole_word(words, syllable.word_index, @psalm.taught) != whole
-  own: Reading? = if is_own { reading } else { none }
-  @psalm.verses[id.verse].edit_value(each => each.set_reading(id.role, whole, own))
-
+  @change((edit changed) => lesson.teach(edit changed, id, syllable.word_index, reading, reach))
   @dialog = none
   @go_to(id)
-  @record(before)
 }
 
 pub fn App.open_chant_menu(edit self) {
@@ -342,22 +318,19 @@ pub fn App.open_chant_menu(edit self) {
 pub fn App.choose_chant(edit self, chosen: Chant) {
   claim identical(@psalm, Psalm { ..old @psalm, chant: chosen })
 
-  before = @version()
-  @psalm.choose_chant(chosen)
-  @finish_chant_change(before)
+  @change((edit changed) => changed.choose_chant(chosen))
+  @finish_chant_change()
 }
 
 pub fn App.define_chant(edit self, defined: Chant, replaces: Size?) {
   claim identical(@psalm, Psalm { ..old @psalm, chant: defined, own_chants: @psalm.own_chants })
 
-  before = @version()
-  @psalm.define_chant(defined, replaces)
-  @finish_chant_change(before)
+  @change((edit changed) => changed.define_chant(defined, replaces))
+  @finish_chant_change()
 }
 
-fn App.finish_chant_change(edit self, take before: Frozen<Version>) {
+fn App.finish_chant_change(edit self) {
   @dialog = none
-  @record(before)
   stranded = @psalm.flagged().sum(id => @psalm.words(id).sum(each => each.marks.size))
   if stranded > 0 {
     @tell("Kept {hand_marks(stranded)} in flagged lines. Press n to see them.")
@@ -365,9 +338,7 @@ fn App.finish_chant_change(edit self, take before: Frozen<Version>) {
 }
 
 pub fn App.step_intoned(edit self) {
-  before = @version()
-  @psalm.intoned = @psalm.intoned.next()
-  @record(before)
+  @change((edit changed) => changed.intoned = changed.intoned.next())
   @tell(match @psalm.intoned {
     :no_verse => "No verse is intoned."
     :first_verse => "The first verse is intoned."
@@ -376,8 +347,6 @@ pub fn App.step_intoned(edit self) {
 }
 
 pub fn App.set_title(edit self, title: Str) {
-  before = @version()
-  @psalm.title = word.tidy(title)
+  @change((edit changed) => changed.title = word.tidy(title))
   @dialog = none
-  @record(before)
 }

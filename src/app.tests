@@ -235,7 +235,7 @@ test "whatever is pressed, no mark moves or goes silently, and undo gets everyth
 
   var watcher = Watcher {
     settled: desk.app.psalm,
-    past: desk.app.past.map(version => version.psalm),
+    past: desk.app.history.past.map(version => version.psalm),
   }
 
   for press in presses {
@@ -257,6 +257,6 @@ test "whatever is pressed, no mark moves or goes silently, and undo gets everyth
   desk.press(driver.escape)
   expect Psalm.from_json(desk.app.psalm.to_json()) == desk.app.psalm
   expect sheet.render(desk.app.psalm).count("! ") == desk.app.psalm.flagged().size
-  while not desk.app.past.is_empty() { desk.app.undo() }
+  while not desk.app.history.past.is_empty() { desk.app.undo() }
   expect desk.app.psalm == samples.shepherd()
 }

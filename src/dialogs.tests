@@ -1,6 +1,7 @@
 import ./chant { Chant }
 import ./chant_form { ChantForm }
 import ./driver { Desk, down, escape, left, right, up }
+import ./lesson { Reach }
 import ./psalm { LineId }
 import ./samples
 import ./sheet
@@ -53,7 +54,7 @@ fn Desk.stresses(self, id: LineId) -> List<Bool> {
 }
 
 type Part = Size where it < 4
-type Lessons = List<(Part, app.Reach)> where it.size <= 5
+type Lessons = List<(Part, Reach)> where it.size <= 5
 
 test "a stress that's set on a hyphened word takes effect there, and on no other word" (
   lessons: Lessons,

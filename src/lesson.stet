@@ -1,6 +1,7 @@
 // A word whose breaks and stresses the director is setting, a key at a time.
 import ./hyphens
 import ./lexicon { Readings }
+import ./psalm { LineId, Psalm }
 import ./word { Reading, Word }
 
 pub data Lesson {
@@ -54,4 +55,20 @@ pub fn Lesson.toggle_stress(edit self) {
   } else {
     @reading.stresses.push(span.start)
   }
+}
+
+pub type Reach = everywhere | here
+
+// Sets how the word at `chosen` in this line is said.
+pub fn teach(edit source: Psalm, id: LineId, chosen: Size, reading: Reading, reach: Reach) {
+  words = copy source.words(id)
+  whole = hyphens.whole_word(words, chosen, source.taught)
+  if reach is :everywhere {
+    source.taught[hyphens.fuse(words[whole.start..whole.end]).key()] = reading
+  }
+
+  // If the word now has more syllables than parts, what was taught wouldn't apply here.
+  is_own = reach is :here or hyphens.whole_word(words, chosen, source.taught) != whole
+  own: Reading? = if is_own { reading } else { none }
+  source.verses[id.verse].edit_value(each => each.set_reading(id.role, whole, own))
 }
