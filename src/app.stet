@@ -9,7 +9,8 @@ import ./hyphens
 import ./lesson { Lesson, Reach }
 import ./psalm { LineId, Psalm }
 import ./refrain
-import ./revision { Change, Revision }
+import ./revision
+import ./tracing { Change, Tracing }
 import ./verse { Verse }
 import ./word { MarkKind, Reading }
 
@@ -17,7 +18,8 @@ import ./word { MarkKind, Reading }
 // erased and typed again gets its marks back. `lost` names what hasn't come back.
 pub type Draft {
   pub readonly editor: Editor,
-  revision: Revision,
+  original: Verse,
+  tracing: Tracing,
   lost: Text? = none,
   before: Frozen<Version>,
 }
@@ -172,7 +174,8 @@ pub fn App.is_typing(self) -> Bool {
 fn App.start_typing(edit self, original: Verse) {
   @draft = Draft {
     editor: Editor.with_text(original.text(), []),
-    revision: Revision.new(original),
+    original,
+    tracing: Tracing.new(original),
     before: @version(),
   }
 }
@@ -199,9 +202,9 @@ pub fn App.retype(edit self, editor: Editor, change: Change) {
   text = editor.text()
   if replace(edit draft.editor, editor).text() == text { return }
 
-  draft.revision.follow(editor.before_cursor, editor.after_cursor, change)
-  verses = draft.revision.verses()
-  lost = lost_handwork(draft.revision.original, verses)
+  draft.tracing.follow(editor.before_cursor, editor.after_cursor, change)
+  verses = revision.revise(draft.original, text, draft.tracing)
+  lost = lost_handwork(draft.original, verses)
   draft.lost = lost
   if lost is some(work) {
     @tell("This edit removes {work}. Undo it afterward with u.")
@@ -263,7 +266,7 @@ pub fn App.stop_typing(edit self) {
 // Whether the verse that's being typed had words, and now has none, though it may have its number.
 pub fn App.is_verse_erased(self) -> Bool {
   @draft is some(draft)
-    and draft.revision.original.has_words()
+    and draft.original.has_words()
     and not @psalm.verses[@cursor.line.verse].value.has_words()
 }
 
@@ -277,7 +280,7 @@ pub fn App.psalm_to_save(self) -> Psalm {
 // After a new verse, this begins another.
 pub fn App.submit_verse(edit self) {
   goes_on = @draft is some(draft)
-    and draft.revision.original.is_blank()
+    and draft.original.is_blank()
     and not Verse.parse(draft.editor.text()).is_blank()
   @stop_typing()
   if goes_on { @add_verse() }

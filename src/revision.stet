@@ -1,105 +1,22 @@
-// Follows a verse's words while its text is edited, so that each keeps its own hand marks.
-//
-// Psalms repeat their words, so comparing the old text with the new can't tell which "Lord" is
-// which. Instead each letter remembers the word that it came from.
+// Pairs the words of an edited verse with the original's, so that each keeps its own hand marks.
 import diff
 import ./chant { Side }
 import ./pasting
+import ./tracing { Tracing }
 import ./verse { Verse }
 import ./word { Word }
-
-// A letter or digit of the text. `origin` is its word's position in the original verse, or none if
-// it has been typed since.
-data Traced { char: Char, origin: Size? = none }
-
-// Puts `letters` in place of those at `start..end`, for a text that then has `text_size` bytes.
-data Splice { start: Size, end: Size, letters: List<Traced>, text_size: Size }
-
-// How the box's text came to change.
-pub type Change = typing | undo | redo
-
-pub type Revision {
-  pub readonly original: Verse,
-  text: Text,
-  traced: List<Traced>,
-  traced_size: Size,  // The size of the text whose letters those are.
-  past: List<Frozen<Splice>> = [],
-  future: List<Frozen<Splice>> = [],
-}
-
-fn trace_letters(text: Str, origin: Size? = none) -> List<Traced> {
-  word.printable(text).chars
-    .filter(char => word.is_spoken_char(char))
-    .map(char => Traced { char, origin })
-}
-
-pub fn Revision.new(original: Verse) -> Revision {
-  var traced = trace_letters(Verse { number: original.number }.text())
-  for origin, each in original.words() { traced.append(trace_letters(each.text(), origin)) }
-  text = original.text()
-  Revision { original, text, traced, traced_size: text.size }
-}
-
-fn common_start(one: [Traced], other: [Traced]) -> Size {
-  shorter = min(one.size, other.size)
-  for at in 0..shorter {
-    if one[at].char != other[at].char { return at }
-  }
-
-  shorter
-}
-
-// Takes the text after one key or paste.
-pub fn Revision.follow(edit self, before_cursor: Str, after_cursor: Str, change: Change = :typing) {
-  @text = before_cursor + after_cursor
-  if change is :typing {
-    reversal = @apply(@typed(after_cursor))
-    @past.push(reversal)
-    return @future.clear()
-  }
-
-  // One step of the box's may be several keys, but then each of them made the text longer.
-  while @traced_size != @text.size {
-    splice = (if change is :undo { @past.pop() } else { @future.pop() })
-      else panic("undo and redo bring back a text that the box has held")
-    reversal = @apply(splice.value)
-    if change is :undo { @future.push(reversal) } else { @past.push(reversal) }
-  }
-}
-
-// Finds what was typed or erased, which ends at the cursor.
-fn Revision.typed(self, after_cursor: Str) -> Splice {
-  letters = trace_letters(@text)
-  kept = common_start(@traced.reversed(), trace_letters(after_cursor).reversed())
-  (was, now) = (@traced[..@traced.size - kept], letters[..letters.size - kept])
-  start = common_start(was, now)
-  Splice { start, end: was.size, letters: copy now[start..], text_size: @text.size }
-}
-
-// Returns the splice that takes this one back.
-fn Revision.apply(edit self, splice: Splice) -> Frozen<Splice> {
-  Splice { start, end, letters, text_size } = splice
-  erased = copy @traced[start..end]
-  @traced = @traced[..start] + letters + @traced[end..]
-  Frozen.of(Splice {
-    start,
-    end: start + letters.size,
-    letters: erased,
-    text_size: replace(edit @traced_size, text_size),
-  })
-}
 
 // Reads the text, which is one verse unless it has several lines. A word that's still there keeps
 // its marks and its own reading, even if its case or punctuation has changed, or it's now in
 // another half or verse.
-pub fn Revision.verses(self) -> List<Verse> {
+pub fn revise(original: Verse, text: Str, traced: Tracing) -> List<Verse> {
   var verses = List<Verse>(), words = List<Word>(), origins = List<Size?>(), end = 0
-  for text in pasting.split_text(@text) {
-    parsed = Verse.parse(text)
-    sizes = parsed.words().map(each => trace_letters(each.spelling).size)
-    end += trace_letters(text).size - sizes.sum()  // Passes the verse's number.
+  for piece in pasting.split_text(text) {
+    parsed = Verse.parse(piece)
+    sizes = parsed.words().map(each => tracing.letter_count(each.spelling))
+    end += tracing.letter_count(piece) - sizes.sum()  // Passes the verse's number.
     for size in sizes {
-      origins.push(@traced[end..end + size].filter_map(letter => letter.origin).first())
+      origins.push(traced.origin(end, end + size))
       end += size
     }
 
@@ -107,10 +24,9 @@ pub fn Revision.verses(self) -> List<Verse> {
     verses.push(parsed)
   }
 
-  earlier = @original.words()
-  for (from, to) in same_words(@places_in([@original]), @places_in(verses), origins) {
-    inherit(earlier[from], edit words[to])
-  }
+  earlier = original.words()
+  (was, now) = (places_in([original], original), places_in(verses, original))
+  for (from, to) in same_words(was, now, origins) { inherit(earlier[from], edit words[to]) }
 
   for edit each in reverse verses {
     each.second = words.split_off(words.size - each.second.size)
@@ -123,12 +39,12 @@ pub fn Revision.verses(self) -> List<Verse> {
 // A word, and the position of its half among those that were typed.
 data Place { key: Text, half: Int }
 
-fn Revision.places_in(self, verses: [Verse]) -> List<Place> {
+fn places_in(verses: [Verse], original: Verse) -> List<Place> {
   var places = List<Place>()
   for at, whole in verses {
     for side in Side.all {
       // A verse that had no second half may be divided anywhere.
-      half = 2 * at + if @original.second.is_empty() { 0 } else { Int(side) }
+      half = 2 * at + if original.second.is_empty() { 0 } else { Int(side) }
       for each in whole.half(side) { places.push(Place { key: each.key(), half }) }
     }
   }

@@ -26,10 +26,11 @@ fn edited(original: Verse, keys: Str) -> Text {
   words.map(each => "^".repeat(each.marks.size) + each.spelling).join(" ")
 }
 
-fn retyped(original: Verse, text: Str) -> List<Verse> {
-  var revision = Revision.new(original)
-  revision.follow(text, "")
-  revision.verses()
+// Puts each text in the box in turn, with the cursor at its end.
+fn retyped(original: Verse, texts: [Str]) -> List<Verse> {
+  var traced = Tracing.new(original)
+  for text in texts { traced.follow(text, "") }
+  revise(original, texts[texts.size - 1], traced)
 }
 
 fn marks_of(verses: [Verse]) -> List<Text> {
@@ -41,16 +42,18 @@ test "marks follow their words through retyping" {
   var original = Verse.parse("The Lord is my shepherd")
   original.first[1].place_mark(Mark { kind: :bar, letter: 0 })
   original.first[4].place_mark(Mark { kind: :accent, letter: 4 })
-  expect marks_of(retyped(original, "For the LORD * is a “Shepherd,”"))
+  expect marks_of(retyped(original, ["For the LORD * is a “Shepherd,”"]))
     == ["LORD bar 0", "Shepherd accent 4"]
-  expect marks_of(retyped(original, "The Lord is my light")) == ["Lord bar 0"]
+  expect marks_of(retyped(original, ["The Lord is my light"])) == ["Lord bar 0"]
 }
 
 test "retyping leaves just the words that were typed" (earlier: Text, edits: List<(Text, Text)>) {
-  var revision = Revision.new(Verse.parse(earlier))
+  original = Verse.parse(earlier)
+  var traced = Tracing.new(original)
   for (before, after) in edits {
-    revision.follow(before, after)
-    expect revision.verses() == pasting.split_text(before + after).map(text => Verse.parse(text))
+    traced.follow(before, after)
+    expect revise(original, before + after, traced)
+      == pasting.split_text(before + after).map(text => Verse.parse(text))
   }
 }
 
@@ -80,7 +83,7 @@ test "when a verse is typed afresh, a mark doesn't pass to the same word elsewhe
 
 test "opening a verse to edit it doesn't divide or number it in another way" {
   original = Verse.parse(each("He said : sing *", "12* Praise him"))
-  [typed] = retyped(original, original.text()) else panic("one line is one verse")
+  [typed] = retyped(original, [original.text()]) else panic("one line is one verse")
   expect typed == original
 }
 
@@ -185,10 +188,8 @@ test "in a verse that's typed afresh, a mark returns only where there's no doubt
   if second.is_empty() { return }  // A verse with no second half may be divided anywhere.
 
   original = marked_throughout(first, second)
-  var revision = Revision.new(original)
-  revision.follow("", "")
-  revision.follow("{text_of(new_first else first)} * {text_of(new_second else second)}", "")
-  [typed] = revision.verses() else panic("one line is one verse")
+  afresh = "{text_of(new_first else first)} * {text_of(new_second else second)}"
+  [typed] = retyped(original, ["", afresh]) else panic("one line is one verse")
 
   for side in Side.all {
     (was, now) = (original.half(side), typed.half(side))

@@ -4,7 +4,7 @@ import extra/tui { Style }
 import ./app { App }
 import ./dialogs
 import ./line_view
-import ./revision { Change }
+import ./tracing { Change }
 
 // Reverse video is for the cursor, so a list marks its selected item by itself.
 pub const theme = ui.Theme { selection: Style {}, inactive_selection: Style {} }
