@@ -4,25 +4,15 @@ import ./chant { Chant }
 import ./chant_form { ChantForm }
 import ./cursor { Cursor }
 import ./dagger
+import ./draft { Draft }
 import ./history { History, Version }
 import ./hyphens
 import ./lesson { Lesson, Reach }
 import ./psalm { LineId, Psalm }
 import ./refrain
-import ./revision
-import ./tracing { Change, Tracing }
+import ./tracing { Change }
 import ./verse { Verse }
 import ./word { MarkKind, Reading }
-
-// The verse at the cursor is being typed. Each key rebuilds it from its original, so a word that's
-// erased and typed again gets its marks back. `lost` names what hasn't come back.
-pub type Draft {
-  pub readonly editor: Editor,
-  original: Verse,
-  tracing: Tracing,
-  lost: Text? = none,
-  before: Frozen<Version>,
-}
 
 // `flagged` is how many of this psalm's lines wouldn't fit the chant.
 pub data Choice { chant: Chant, flagged: Size }
@@ -137,7 +127,7 @@ pub fn App.mark_repeats(edit self) {
   warning = if displaced == 0 {
     ""
   } else {
-    " That removed {hand_marks(displaced)}. Undo it with u."
+    " That removed {word.hand_marks(displaced)}. Undo it with u."
   }
 
   @tell("{differing.size.with_noun("line", "lines")} changed.{warning}")
@@ -171,17 +161,8 @@ pub fn App.is_typing(self) -> Bool {
   @draft is not none or @dialog is some(:title(_) | :chant_form(_))
 }
 
-fn App.start_typing(edit self, original: Verse) {
-  @draft = Draft {
-    editor: Editor.with_text(original.text(), []),
-    original,
-    tracing: Tracing.new(original),
-    before: @version(),
-  }
-}
-
 pub fn App.insert_verse(edit self, index: Size) {
-  @start_typing(Verse {})
+  @draft = Draft.new(Verse {}, @version())
   @psalm.verses.insert(index, Frozen.of(Verse {}))
   @go_to(LineId { verse: index })
 }
@@ -192,28 +173,28 @@ pub fn App.add_verse(edit self) {
 
 pub fn App.edit_verse(edit self) {
   id = @cursor.chosen_line(@psalm) else return @add_verse()
-  @start_typing(copy @psalm.verses[id.verse].value)
+  @draft = Draft.new(@psalm.verses[id.verse].value, @version())
 }
 
-// Takes the editor after each key. Text of several lines becomes verses, as one step for undo, and
-// the typing goes on in a new verse after them.
-pub fn App.retype(edit self, editor: Editor, change: Change) {
+// Takes the box after each key. Text of several lines becomes verses, as one step for undo, and the
+// typing goes on in a new verse after them.
+pub fn App.retype(edit self, take editor: Editor, change: Change) {
   edit draft = @draft else panic("no verse is being typed")
-  text = editor.text()
-  if replace(edit draft.editor, editor).text() == text { return }
+  verses = draft.follow(editor, change) else return
+  (notice, is_ended) = (draft.typing_notice(), draft.has_line_break())
+  if notice is some(text) { @tell(text) }
 
-  draft.tracing.follow(editor.before_cursor, editor.after_cursor, change)
-  verses = revision.revise(draft.original, text, draft.tracing)
-  lost = lost_handwork(draft.original, verses)
-  draft.lost = lost
-  if lost is some(work) {
-    @tell("This edit removes {work}. Undo it afterward with u.")
-  } else if word.without_bars(text) != text {
-    @tell("A typed | is left out. To place a bar, stop typing and press | on its syllable.")
+  later = @psalm.verses.size - @cursor.line.verse - 1
+  @place_typed(verses)
+  if is_ended {
+    @close_draft()
+    @insert_verse(@psalm.verses.size - later)
   }
+}
 
+// Puts these in place of the verse at the cursor, which goes to its second half, if any.
+fn App.place_typed(edit self, verses: [Verse]) {
   index = @cursor.line.verse
-  later = @psalm.verses.size - index - 1
   @psalm.verses[index] = Frozen.of(verses.first() else Verse {})
   for offset in 1..verses.size {
     @psalm.verses.insert(index + offset, Frozen.of(verses[offset]))
@@ -223,41 +204,28 @@ pub fn App.retype(edit self, editor: Editor, change: Change) {
     verse: index,
     role: if @psalm.verses[index].second.is_empty() { :first } else { :second },
   })
-
-  if text.has('\n') {
-    @stop_typing()
-    @insert_verse(@psalm.verses.size - later)
-    if lost is some(work) {
-      @tell("The edit removed {work}. Undo it with Esc and then u.")
-    }
-  }
 }
 
-fn hand_marks(count: Int) -> Text { count.with_noun("hand-placed mark", "hand-placed marks") }
-
-// Names what was set by hand in the original, and isn't in the verses that it has become.
-fn lost_handwork(original: Verse, verses: [Verse]) -> Text? {
-  marks = original.mark_count() - verses.sum(each => each.mark_count())
-  readings = original.reading_count() - verses.sum(each => each.reading_count())
-  var lost = List<Text>()
-  if marks > 0 { lost.push(hand_marks(marks)) }
-  if readings > 0 {
-    lost.push(readings.with_noun("hand-set reading", "hand-set readings"))
-  }
-
-  if lost.is_empty() { none } else { lost.join(" and ") }
-}
-
-// A verse that's left blank is removed.
 pub fn App.stop_typing(edit self) {
+  if @draft?.closing_notice() is some(text) { @tell(text) }
+  @close_draft()
+}
+
+// After a new verse, this begins another.
+pub fn App.submit_verse(edit self) {
+  goes_on = @draft is some(draft) and draft.is_new_verse()
+  @stop_typing()
+  if goes_on { @add_verse() }
+}
+
+// Makes the edit one step for undo. A verse that's left blank is removed.
+fn App.close_draft(edit self) {
   draft = @draft.take() else return
   index = @cursor.line.verse
   if @psalm.verses[index].value.is_blank() {
     _ = @psalm.verses.remove(index)
     @cursor = Cursor.near_verse(@psalm, index)
   }
-
-  if draft.lost is some(work) { @tell("The edit removed {work}. Undo it with u.") }
 
   if draft.before.psalm == @psalm { @cursor = draft.before.cursor }
   @history.record(draft.before, @psalm)
@@ -275,15 +243,6 @@ pub fn App.psalm_to_save(self) -> Psalm {
   draft = @draft else return @psalm
   is_blank = @psalm.verses[@cursor.line.verse].value.is_blank()
   if is_blank or @is_verse_erased() { draft.before.psalm } else { @psalm }
-}
-
-// After a new verse, this begins another.
-pub fn App.submit_verse(edit self) {
-  goes_on = @draft is some(draft)
-    and draft.original.is_blank()
-    and not Verse.parse(draft.editor.text()).is_blank()
-  @stop_typing()
-  if goes_on { @add_verse() }
 }
 
 pub fn App.delete_verse(edit self) {
@@ -336,7 +295,7 @@ fn App.finish_chant_change(edit self) {
   @dialog = none
   stranded = @psalm.flagged().sum(id => @psalm.words(id).sum(each => each.marks.size))
   if stranded > 0 {
-    @tell("Kept {hand_marks(stranded)} in flagged lines. Press n to see them.")
+    @tell("Kept {word.hand_marks(stranded)} in flagged lines. Press n to see them.")
   }
 }
 

@@ -12,6 +12,9 @@ pub data Reading { breaks: List<Size> = [], stresses: List<Size> = [] }
 pub type MarkKind = bar | accent
 pub data Mark { kind: MarkKind, letter: Size }
 
+// How a notice names this many marks.
+pub fn hand_marks(count: Int) -> Text { count.with_noun("hand-placed mark", "hand-placed marks") }
+
 // `before` and `after` hold the punctuation and spaces around the spelling.
 pub data Word {
   before: Text = "",
