@@ -26,6 +26,9 @@ pub type Dialog =
   | replace_sheet(name: Text)
   | help
 
+// What has the keys. A `field` is a box in a dialog, and under `commands` a letter isn't text.
+pub type Focus = verse_box | field | sheet_question | commands
+
 // A request is confirmed once she has said that the file may be replaced, whatever it holds.
 pub type SheetRequest = unconfirmed | confirmed
 
@@ -66,6 +69,15 @@ pub fn App.undo(edit self) {
 pub fn App.redo(edit self) {
   version = @history.redo(@version()) else return @tell("There's nothing to redo.")
   (@psalm, @cursor) = (version.psalm, version.cursor)
+}
+
+pub fn App.focus(self) -> Focus {
+  if @draft is not none { return :verse_box }
+  match @dialog {
+    some(:title(_) | :chant_form(_)) => :field
+    some(:replace_sheet(_)) => :sheet_question
+    some(:lesson(_) | :chant_menu(_) | :help) | none => :commands
+  }
 }
 
 pub fn App.tell(edit self, take notice: Text) { @notice = notice }
@@ -154,11 +166,6 @@ pub fn App.toggle_flex(edit self) {
 
   @change_verse(chosen.verse, (edit each) => dagger.toggle(edit each.first, next))
   @cursor = Cursor.on_letter(@psalm, chosen)
-}
-
-// Whether there's a box for letters to go in: a verse's, the title's or one in the chant form.
-pub fn App.is_typing(self) -> Bool {
-  @draft is not none or @dialog is some(:title(_) | :chant_form(_))
 }
 
 pub fn App.insert_verse(edit self, index: Size) {

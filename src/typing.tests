@@ -172,6 +172,6 @@ test "Alt moves or erases by a word in each box, which stays open" {
 
   var desk = typing_desk(place.keys)
   desk.press("{word_keys[at]}%")
-  expect desk.app.is_typing() and desk.verses().size == 3
+  expect desk.app.focus() is :verse_box | :field and desk.verses().size == 3
   expect desk.screen.replace("\n", " ").contains(results[at])
 }

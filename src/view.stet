@@ -2,9 +2,9 @@
 import extra/term_ui as ui
 import extra/tui { Style }
 import ./app { App }
+import ./box_keys
 import ./dialogs
 import ./line_view
-import ./tracing { Change }
 
 // Reverse video is for the cursor, so a list marks its selected item by itself.
 pub const theme = ui.Theme { selection: Style {}, inactive_selection: Style {} }
@@ -56,12 +56,7 @@ fn run(edit app: App, command: Command) {
 }
 
 pub fn show(edit app: App) {
-  ui.intercept_keys(event => {
-    is_refused = event is :paste(_) and not app.is_typing()
-    app.tell(if is_refused { "The paste is left out, since nothing is being typed." } else { "" })
-    is_refused or is_idle_alt(app, event)
-  })
-
+  box_keys.intercept(edit app)
   heading(app)
   ui.separator()
   verse_list(edit app)
@@ -73,17 +68,6 @@ pub fn show(edit app: App) {
   // A dialog may cover the notice's usual place.
   if app.dialog is not none and not app.notice.is_empty() {
     ui.overlay(:bottom_left, () => notice(app))
-  }
-}
-
-// Alt moves or erases by a word in a box. The widgets would take some other Alt keys too, such as
-// Alt-Enter for a line break. But any key answers the question about a sheet.
-fn is_idle_alt(app: App, event: tui.Event) -> Bool {
-  if app.dialog is some(:replace_sheet(_)) { return false }
-  match event {
-    :key(:char('b' | 'f' | 'd') | :backspace | :left | :right, :alt) => not app.is_typing()
-    :key(_, mods) => mods.has_alt
-    else => false
   }
 }
 
@@ -122,32 +106,19 @@ fn verse_list(edit app: App) {
 
 fn verse_input(edit app: App) {
   draft = app.draft else return
-  var editor = copy draft.editor, change = Change.typing
-
-  // Only a command input says where its cursor is. But it would trim a paste's last line break, and
-  // there's no history for it to search. Nor would it say when it has undone or redone something.
-  ui.intercept_keys(event => match event {
-    :paste(_) => editor.handle_event(event)
-    :key(:char('_' | '/' | '-'), :ctrl) => {
-      change = :undo
-      editor.undo()
-    }
-    :key(:char('?'), :ctrl) => {
-      change = :redo
-      editor.redo()
-    }
-    else => event is :key(:char('r' | 's'), :ctrl)
-  })
 
   // The list mustn't take the keys after Tab or a click.
   if not ui.has_focus("verse") { ui.focus("verse") }
+
+  // Unlike a text input, a command input says where its cursor is, which the marks depend on.
+  var editor = copy draft.editor
   is_submitted = ui.command_input(
     "verse",
     edit editor,
     "Type or paste a verse, with * between its halves",
     max_rows: 4,
   )
-  app.retype(editor, change)
+  app.retype(editor, :typing)
   if is_submitted { app.submit_verse() }
   if ui.is_pressed(:escape) { app.stop_typing() }
   ui.label("Enter ends the verse  Esc stops typing", style: ui.theme().muted)
