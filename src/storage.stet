@@ -86,11 +86,8 @@ fn PsalmFile.check_is_ours(edit self, found: [u8]) {
   if found == @contents?.value { return }
 
   attempt = @standing.attempt()
-  if found != attempt?.value {
-    @standing = :displaced(attempt)
-    fail ChangedElsewhere {}
-  }
-
+  @standing = :displaced(attempt)
+  if found != attempt?.value { fail ChangedElsewhere {} }
   @contents = attempt
 }
 

@@ -62,3 +62,20 @@ test "a new psalm whose edits were undone before they were saved gets no file" {
   file.close("23.json", Psalm.new())
   expect not io.exists("23.json")
 }
+
+test "an edit that's undone isn't left in the file by saves that failed after writing it" {
+  var file = PsalmFile.open("23.json")
+  file.save("23.json", titled("a"))
+
+  // The first save fails once its file is in place, and so does each retry.
+  Disk.syncs_before_failure = 1
+  for _ in 0..each(1..=3) {
+    expect file.save("23.json", titled("b")) fails io.Error { .. }
+  }
+
+  expect load("23.json") == titled("b")
+
+  Disk.syncs_before_failure = none
+  file.close("23.json", titled("a"))
+  expect load("23.json") == titled("a")
+}
