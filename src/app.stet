@@ -238,20 +238,6 @@ fn App.close_draft(edit self) {
   @history.record(draft.before, @psalm)
 }
 
-// Whether the verse that's being typed had words, and now has none, though it may have its number.
-pub fn App.is_verse_erased(self) -> Bool {
-  @draft is some(draft)
-    and draft.original.has_words()
-    and not @psalm.verses[@cursor.line.verse].value.has_words()
-}
-
-// Undo ends with the editor, so typing that has left nothing isn't saved until it's stopped.
-pub fn App.psalm_to_save(self) -> Psalm {
-  draft = @draft else return @psalm
-  is_blank = @psalm.verses[@cursor.line.verse].value.is_blank()
-  if is_blank or @is_verse_erased() { draft.before.psalm } else { @psalm }
-}
-
 pub fn App.delete_verse(edit self) {
   id = @cursor.chosen_line(@psalm) else return
   @tell("Verse {@psalm.verse_number(id.verse)} is deleted. Undo that with u.")

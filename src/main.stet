@@ -7,7 +7,7 @@ import screen_io { ScreenIo }
 import terminal
 import extra/term_ui as ui
 import ./app { App, SheetRequest }
-import ./psalm { Psalm }
+import ./autosave { Autosave }
 import ./sheet
 import ./storage { ChangedElsewhere, PsalmFile, SheetFile }
 import ./view
@@ -23,9 +23,8 @@ Options is cli.Cli { file as "FILE", borrow as "--borrow OTHER" }
 
 // How long the program has to finish after a signal such as SIGTERM.
 const time_to_stop = 5s
-const save_interval = 500ms
 
-type State { app: App, file: PsalmFile, sheet_file: SheetFile, save_error: Text = "" }
+type State { app: App, autosave: Autosave, sheet_file: SheetFile }
 
 fn print_sheet(path: Path) -> u8 {
   source = storage.load(path) catch e { return io.report(1, "pointing: can't read the psalm: {e}") }
@@ -35,23 +34,6 @@ fn print_sheet(path: Path) -> u8 {
 
   flagged = source.flagged().size
   if flagged > 0 { io.report(3, "pointing: flagged lines: {flagged}") } else { 0 }
-}
-
-// The editor keeps working after a failed save, and tries again.
-fn autosave(path: Path, edit state: State) {
-  // The file may hold the last few letters of a verse that's been erased, so that can't wait.
-  is_erased = state.app.is_verse_erased()
-  is_urgent = ui.has_changed("erased", "{is_erased}") and is_erased
-
-  work = state.app.psalm_to_save()
-  state.file.follow(work)
-  if not state.file.is_behind(work) { return }
-  if ui.every("save", save_interval) or is_urgent {
-    state.save_error = ""
-    state.file.save(path, work) catch e { state.save_error = "NOT SAVED: {e}" }
-  }
-
-  if not state.save_error.is_empty() { ui.text(state.save_error, style: ui.theme().error) }
 }
 
 fn write_sheet(stem: Str, request: SheetRequest, edit file: SheetFile, edit app: App) {
@@ -73,13 +55,13 @@ fn run_on_screen(file: cli.File, edit state: State) -> ui.Ending {
   (path, stem) = (file.path(), stem_of(file))
   (ending, received) = terminal.full_screen(time_to_stop, screen => with ScreenIo = screen.io() {
     options = ui.Options { theme: view.theme }
-    ui.run(edit state, options, (edit draft, edit provider) => with ui.View = edit provider {
-      view.show(edit draft.app)
-      if draft.app.sheet_request.take() is some(request) {
-        write_sheet(stem, request, edit draft.sheet_file, edit draft.app)
+    ui.run(edit state, options, (edit current, edit provider) => with ui.View = edit provider {
+      view.show(edit current.app)
+      if current.app.sheet_request.take() is some(request) {
+        write_sheet(stem, request, edit current.sheet_file, edit current.app)
       }
 
-      autosave(path, edit draft)
+      current.autosave.keep_up(path, current.app)
     })
   })
 
@@ -94,17 +76,6 @@ fn stem_of(file: cli.File) -> Text {
   (name else whole).trim_suffix(".json")
 }
 
-// Puts work that couldn't be saved somewhere else, and says where.
-fn rescue(stem: Str, unsaved: Psalm) {
-  name = "{stem}.{Clock.now().seconds()}.rescued.json"
-  io.save_new("./{name}", unsaved.to_json()) catch e {
-    Console.print(unsaved.to_json())
-    return Log.line("pointing: can't save a copy, so your psalm is printed above: {e}")
-  }
-
-  Log.line("pointing: your psalm is in {name}")
-}
-
 fn edit_psalm(options: Options) -> u8 {
   path = options.file.path()
   file = PsalmFile.open(path) catch e { return io.report(1, "pointing: can't read the psalm: {e}") }
@@ -117,21 +88,19 @@ fn edit_psalm(options: Options) -> u8 {
     opened.borrow_from(lender)
   }
 
-  var state = State { app: App.new(opened), file, sheet_file: SheetFile.new() }
+  var state = State {
+    app: App.new(opened),
+    autosave: Autosave.new(file),
+    sheet_file: SheetFile.new(),
+  }
 
   // 130 is how a shell reports Ctrl-C.
   exit_code: u8 = (if run_on_screen(options.file, edit state) is :quit { 0 } else { 130 }) catch e {
     io.report(1, "pointing: can't use the terminal: {e}")
   }
 
-  work = state.app.psalm_to_save()
-  state.file.close(path, work) catch e {
-    Log.line("pointing: can't save: {e}")
-    rescue(stem_of(options.file), work)
-    return 1
-  }
-
-  exit_code
+  is_saved = state.autosave.finish(path, stem_of(options.file), state.app)
+  if is_saved { exit_code } else { 1 }
 }
 
 fn main() -> u8 {

@@ -6,6 +6,7 @@ import server/scenarios {
 }
 import ./chant { Chant }
 import ./driver
+import ./psalm { Psalm }
 import ./samples { pasture_verse, shepherd_verse }
 import ./verse { Verse }
 
