@@ -1,9 +1,9 @@
 import ./chant { Side }
-import ./driver { Desk }
-import ./samples
 import ./sheet
-import ./typist { Typist }
 import ./word { Mark, Syllable }
+import ./testing/box_model { Typist }
+import ./testing/driver { Desk }
+import ./testing/samples
 
 table Press  | keys: Str {
   add        | "a"

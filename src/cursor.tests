@@ -1,5 +1,5 @@
-import ./driver { Desk, down, left, right, up }
-import ./samples
+import ./testing/driver { Desk, down, left, right, up }
+import ./testing/samples
 
 test "the cursor lands on a line's bar, and stops at its ends" {
   var desk = Desk.new(samples.shepherd())

@@ -1,7 +1,7 @@
-import ./driver { Desk, down, escape, up }
-import ./samples
 import ./sheet
 import ./verse { Verse }
+import ./testing/driver { Desk, down, escape, up }
+import ./testing/samples
 
 test "f divides a first half, says why it can't elsewhere, and is one step for undo" {
   plain = samples.psalm_of([samples.wings.replace("† ", "")])

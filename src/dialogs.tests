@@ -1,10 +1,10 @@
 import ./chant { Chant }
 import ./chant_form { ChantForm }
-import ./driver { Desk, down, escape, left, right, up }
 import ./lesson { Reach }
 import ./psalm { LineId }
-import ./samples
 import ./sheet
+import ./testing/driver { Desk, down, escape, left, right, up }
+import ./testing/samples
 
 test "an unfamiliar word is taught once, starting from a guess" {
   var desk = Desk.new(samples.psalm_of(["O Melchizedek the * word of Melchizedek."]))

@@ -1,7 +1,7 @@
-import ./driver { Desk, escape }
 import ./psalm { Psalm }
-import ./samples
 import ./word { Reading }
+import ./testing/driver { Desk, escape }
+import ./testing/samples
 
 fn intoned(verse: Str) -> Psalm { Psalm { ..samples.psalm_of([verse]), intoned: :every_verse } }
 

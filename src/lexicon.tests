@@ -1,7 +1,7 @@
 import ./pointing
-import ./word { Stress }
-import ./samples
 import ./sheet
+import ./word { Stress }
+import ./testing/samples
 
 // Writes a reading as words.txt does.
 fn written(spelling: Str, reading: Reading) -> Text {

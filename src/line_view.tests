@@ -1,8 +1,8 @@
-import ./drawn { DrawnPsalm }
-import ./driver { Desk }
-import ./proofreader { Stack }
-import ./samples
 import ./view
+import ./testing/drawn { DrawnPsalm }
+import ./testing/driver { Desk }
+import ./testing/proofreader { Stack }
+import ./testing/samples
 
 fn expected_stacks(source: Psalm, id: LineId, is_selected: Bool) -> List<Stack> {
   (words, line) = (proofreader.words_of(source, id), source.line(id))

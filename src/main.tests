@@ -5,10 +5,10 @@ import server/scenarios {
   CommandResult, HostProcess, becomes_true, read_file, run_command, start_command, write_file,
 }
 import ./chant { Chant }
-import ./driver
 import ./psalm { Psalm }
-import ./samples { pasture_verse, shepherd_verse }
 import ./verse { Verse }
+import ./testing/driver
+import ./testing/samples { pasture_verse, shepherd_verse }
 
 fn with_desk(scene: fn()) {
   saved = samples.shepherd().to_json()

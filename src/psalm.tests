@@ -1,6 +1,6 @@
-import ./drawn { DrawnPsalm }
-import ./samples
 import ./word { Mark, Reading }
+import ./testing/drawn { DrawnPsalm }
+import ./testing/samples
 
 // Its first half has a hand-placed bar before "shepherd".
 fn marked_psalm() -> Psalm {

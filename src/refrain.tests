@@ -1,9 +1,9 @@
 import ./app { App }
 import ./chant { Role }
-import ./driver { Desk, down, right, up }
-import ./samples
 import ./verse { Verse }
 import ./word { Mark, MarkKind, Reading }
+import ./testing/driver { Desk, down, right, up }
+import ./testing/samples
 
 // The verses in which this line of the first verse is repeated.
 fn repeated_in(verses: [Str], role: Role) -> List<Size> {

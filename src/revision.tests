@@ -1,10 +1,10 @@
 import ./chant { Side }
-import ./driver { Desk, paste }
 import ./pasting
 import ./psalm { Psalm }
 import ./sheet
-import ./typist { Typist }
 import ./word { Mark, MarkKind, Reading }
+import ./testing/box_model { Typist }
+import ./testing/driver { Desk, paste }
 
 // Marks the words at these positions with an accent on their last letter.
 fn marked_verse(text: Str, positions: [Int]) -> Verse {

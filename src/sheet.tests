@@ -1,9 +1,9 @@
 import ./chant
-import ./drawn { DrawnPsalm }
 import ./intonation { Intoned }
-import ./proofreader { Stack }
-import ./samples
 import ./word { Mark }
+import ./testing/drawn { DrawnPsalm }
+import ./testing/proofreader { Stack }
+import ./testing/samples
 
 test "the closings line up under their notes" {
   expect render(Psalm { ..samples.shepherd(), title: "Psalm 23" }) == """

@@ -1,6 +1,6 @@
 import system { FakeDisk }
 import tasks
-import ./samples
+import ./testing/samples
 
 with Fs, Disk, FileInfo, FileControl = FakeDisk.new()
 

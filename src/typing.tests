@@ -1,9 +1,9 @@
 // What she types into a box stays there, and never runs as a command.
-import ./driver { Desk, down, escape, paste }
 import ./pasting
 import ./psalm
-import ./samples { pasture_verse, shepherd_verse }
 import ./verse
+import ./testing/driver { Desk, down, escape, paste }
+import ./testing/samples { pasture_verse, shepherd_verse }
 
 table Piece | text: Str {
   word      | "Sing"

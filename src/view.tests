@@ -1,6 +1,6 @@
-import ./driver { Desk, down, escape, left, paste, right, up }
 import ./psalm { Psalm }
-import ./samples { pasture_verse, shepherd_verse }
+import ./testing/driver { Desk, down, escape, left, paste, right, up }
+import ./testing/samples { pasture_verse, shepherd_verse }
 
 test "the screen shows the chant, the pointed verses and the keys" {
   desk = Desk.new(samples.shepherd())

@@ -1,7 +1,7 @@
 // A plain model of the box in which a verse is typed. Each letter knows which word it came from.
 import unicode
-import ./verse { Verse }
-import ./word { Word }
+import ../verse { Verse }
+import ../word { Word }
 
 data Letter { text: Text, origin: Size? = none }
 

@@ -1,9 +1,9 @@
 // Runs the view with no terminal, for the other tests.
 import extra/term_ui as ui
 import extra/tui { Frame }
-import ./app { App }
-import ./psalm { Psalm }
-import ./view
+import ../app { App }
+import ../psalm { Psalm }
+import ../view
 
 pub const up = "\x1b[A"
 pub const down = "\x1b[B"

@@ -1,8 +1,8 @@
 // Reads a sheet or a screen as a singer would, by what stands over what. It uses no layout code.
 import unicode
-import ./pointing { Pointed }
-import ./psalm { LineId, Psalm }
-import ./word { Word }
+import ../pointing { Pointed }
+import ../psalm { LineId, Psalm }
+import ../word { Word }
 
 // Some text, and what's written above it: a syllable and its notes, or two whole rows.
 pub data Stack { below: Text, above: Text = "" }

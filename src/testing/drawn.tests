@@ -1,9 +1,9 @@
 // Generated psalms, with hand marks, taught words and the director's own chants.
-import ./chant { Chant, Note, NoteKind, Pattern, Side }
-import ./intonation { Intoned }
-import ./psalm { Psalm }
+import ../chant { Chant, Note, NoteKind, Pattern, Side }
+import ../intonation { Intoned }
+import ../psalm { Psalm }
 import ./samples
-import ./word { Mark, MarkKind, Reading }
+import ../word { Mark, MarkKind, Reading }
 
 // The words are in lower case and the pitches have capitals, so that a sheet's rows can be told
 // apart.
