@@ -3,46 +3,47 @@ import ./sheet
 import ./word { Mark, Syllable }
 import ./testing/box_model { Typist }
 import ./testing/driver { Desk }
+import ./testing/key
 import ./testing/samples
 
-table Press  | keys: Str {
-  add        | "a"
-  insert     | "i"
-  retype     | "e"
-  delete     | "d"
-  bar        | "|"
-  accent     | "^"
-  clear      | "x"
-  refrain    | "m"
-  flex       | "f"
-  intone     | "o"
-  lesson     | "w"
-  here       | "h"
-  chants     | "c"
-  next       | "n"
-  title      | "t"
-  undo       | "u"
-  redo       | "r"
-  hyphen     | "-"
-  space      | " "
-  star       | "*"
-  dagger     | "†"
-  enter      | "\r"
-  tab        | "\t"
-  escape     | "\x1b"
-  backspace  | "\x7f"
-  erase_word | "\x17"
-  erase_line | "\x15"
-  home       | "\x01"
-  up         | "\x1b[A"
-  down       | "\x1b[B"
-  right      | "\x1b[C"
-  left       | "\x1b[D"
-  page_down  | "\x1b[6~"
-  click      | "\x1b[<0;20;7M"
-  words      | "\x1b[200~ İo\u{301}n’s Lord\x1b[201~"
-  repeats    | "\x1b[200~shepherd nothing \x1b[201~"
-  verses     | "\x1b[200~ sing\n\n7 Praise : the Lord\x1b[201~"
+table Press    | keys: Str {
+  add          | "a"
+  insert       | "i"
+  retype       | "e"
+  delete       | "d"
+  bar          | "|"
+  accent       | "^"
+  clear        | "x"
+  refrain      | "m"
+  flex         | "f"
+  intone       | "o"
+  lesson       | "w"
+  here         | "h"
+  chants       | "c"
+  next         | "n"
+  title        | "t"
+  undo         | "u"
+  redo         | "r"
+  hyphen       | "-"
+  space        | " "
+  star         | "*"
+  dagger       | "†"
+  enter        | "\r"
+  tab          | "\t"
+  escape       | key.escape
+  backspace    | key.backspace
+  erase_word   | key.erase_word
+  erase_before | key.erase_before
+  to_start     | key.to_start
+  up           | key.up
+  down         | key.down
+  right        | key.right
+  left         | key.left
+  page_down    | key.page_down
+  click        | key.click(20, 7)
+  words        | key.paste(" İo\u{301}n’s Lord")
+  repeats      | key.paste("shepherd nothing ")
+  verses       | key.paste(" sing\n\n7 Praise : the Lord")
 }
 
 fn Desk.mark_count(self) -> Int { @app.psalm.verses.sum(each => each.value.mark_count()) }
@@ -223,11 +224,11 @@ test "whatever is pressed, no mark moves or goes silently, and undo gets everyth
 ) {
   set_time_limit(120s)
   var desk = Desk.new(samples.shepherd())
-  desk.press("|{driver.down}{driver.right.repeat(2)}^")
-  if starts_divided { desk.press("{driver.up}{driver.left.repeat(2)}f") }
+  desk.press("|{key.down}{key.right.repeat(2)}^")
+  if starts_divided { desk.press("{key.up}{key.left.repeat(2)}f") }
   if starts_repeated {
-    desk.press("a{desk.verses()[0].lower_ascii()}{driver.escape}")
-    desk.press("{driver.left}^{driver.up.repeat(2)}")
+    desk.press("a{desk.verses()[0].lower_ascii()}{key.escape}")
+    desk.press("{key.left}^{key.up.repeat(2)}")
   }
 
   desk.session.resize((columns, rows))
@@ -254,7 +255,7 @@ test "whatever is pressed, no mark moves or goes silently, and undo gets everyth
     if desk.mark_count() < marks and not was_asked { expect desk.app.notice.contains("Undo") }
   }
 
-  desk.press(driver.escape)
+  desk.press(key.escape)
   expect Psalm.from_json(desk.app.psalm.to_json()) == desk.app.psalm
   expect sheet.render(desk.app.psalm).count("! ") == desk.app.psalm.flagged().size
   while not desk.app.history.past.is_empty() { desk.app.undo() }

@@ -1,14 +1,15 @@
-import ./testing/driver { Desk, down, left, right, up }
+import ./testing/driver { Desk }
+import ./testing/key
 import ./testing/samples
 
 test "the cursor lands on a line's bar, and stops at its ends" {
   var desk = Desk.new(samples.shepherd())
   expect desk.highlighted == "shep-"
-  desk.press(right.repeat(3))
+  desk.press(key.right.repeat(3))
   expect desk.highlighted == "herd;"
-  desk.press(down)
+  desk.press(key.down)
   expect desk.highlighted == "I"
-  desk.press(up.repeat(2) + left.repeat(9))
+  desk.press(key.up.repeat(2) + key.left.repeat(9))
   expect desk.highlighted == "The"
 }
 
@@ -18,14 +19,14 @@ test "with no verses, the keys for a line do nothing, and e opens an empty box" 
   desk.press("d")
   expect desk.screen.contains("Verse 105 is deleted. Undo that with u.")
 
-  for key in ["w", "f", "|", "^", "x", "m", "d"] {
-    desk.press(key)
+  for command in ["w", "f", "|", "^", "x", "m", "d"] {
+    desk.press(command)
     expect desk.verses().is_empty() and desk.app.dialog is none and desk.app.notice.is_empty()
   }
 
   desk.press("e")
   expect desk.app.draft is some(draft) and draft.editor.text().is_empty()
-  desk.press(driver.escape)
+  desk.press(key.escape)
   desk.press("u")
   expect desk.app.psalm == opened
 }

@@ -1,6 +1,7 @@
 import ./sheet
 import ./verse { Verse }
-import ./testing/driver { Desk, down, escape, up }
+import ./testing/driver { Desk }
+import ./testing/key
 import ./testing/samples
 
 test "f divides a first half, says why it can't elsewhere, and is one step for undo" {
@@ -13,10 +14,10 @@ test "f divides a first half, says why it can't elsewhere, and is one step for u
   desk.press("e")
   expect desk.screen.contains("wings, † and")
 
-  desk.press(escape)
-  desk.press("{down}f")
+  desk.press(key.escape)
+  desk.press("{key.down}f")
   expect desk.highlighted == "feath-" and desk.screen.contains("can't follow the last word")
-  desk.press(down)
+  desk.press(key.down)
   desk.choose("truth")
   desk.press("f")
   expect desk.screen.contains("Only a first half") and desk.app.psalm == divided
@@ -61,9 +62,9 @@ test "each line has its own bar, and both outlast the lifting of the †" {
   var desk = Desk.new(samples.psalm_of([samples.love]))
   desk.press("o")
   desk.choose("love")
-  desk.press("|{down}")
+  desk.press("|{key.down}")
   desk.choose("liv")
-  desk.press("|{up}")
+  desk.press("|{key.up}")
   marked = desk.app.psalm
   expect samples.singing(marked, :flex) == "Be=G cause=A he hath set his | love=^C up=A on=A me,=~A"
   expect samples.singing(marked, :first) == "there fore will I de | liv=^D er=C him=~C"
@@ -125,7 +126,7 @@ test "f in the line after a flex moves the †, and the cursor and a mark stay o
   var desk = Desk.new(samples.psalm_of([
     "O give thanks unto the Lord † for he is gracious and merciful * O my soul",
   ]))
-  desk.press(down)
+  desk.press(key.down)
   desk.choose("cious")
   desk.press("^f")
   expect desk.verses()

@@ -1,6 +1,7 @@
 import ./psalm { Psalm }
 import ./word { Reading }
-import ./testing/driver { Desk, escape }
+import ./testing/driver { Desk }
+import ./testing/key
 import ./testing/samples
 
 fn intoned(verse: Str) -> Psalm { Psalm { ..samples.psalm_of([verse]), intoned: :every_verse } }
@@ -27,7 +28,7 @@ test "o steps through which verses are intoned, and says which" {
   expect desk.screen.contains("The first verse is intoned.")
   expect openings(desk.app.psalm) == ["The=G Lord=A", "", "", ""]
 
-  desk.press("iPraise the Lord * O my soul.{escape}")
+  desk.press("iPraise the Lord * O my soul.{key.escape}")
   first = desk.app.psalm
   expect openings(first) == ["Praise=G the=A", "", "", "", "", ""]
 
@@ -50,9 +51,9 @@ test "with too few syllables before the bar, the intonation is left out whole" {
   expect samples.singing(intoned("Praise God * O my soul."), :first) == "Praise | God=^D~C"
 
   var desk = Desk.new(intoned("The Lord is my shepherd; * therefore can I lack nothing."))
-  desk.press("c{driver.down}\r")
+  desk.press("c{key.down}\r")
   expect samples.singing(desk.app.psalm, :first) == "The | Lord=^Bb is=A my=~A shep=^G herd;=~A"
-  desk.press("c{driver.up}\r")
+  desk.press("c{key.up}\r")
   expect samples.singing(desk.app.psalm, :first) == "The=G Lord=A is my | shep=^D herd;=~C"
 }
 

@@ -1,6 +1,7 @@
 import ./view
 import ./testing/drawn { DrawnPsalm }
 import ./testing/driver { Desk }
+import ./testing/key
 import ./testing/proofreader { Stack }
 import ./testing/samples
 
@@ -53,7 +54,7 @@ fn proofread(source: Psalm, columns: Int, selected: Int = 0) {
 
   // The window is tall enough for a letter to a row.
   var desk = Desk.new(source)
-  desk.press(driver.down.repeat(selected))
+  desk.press(key.down.repeat(selected))
   desk.resize(columns, 40 + 2 * expected.sum(each => max(each.below.char_count(), each.above.size)))
   proofreader.check(verse_rows(desk.frame), expected)
 }
@@ -104,6 +105,6 @@ test "the cursor brings each syllable into view, in a line that's taller than th
   for pointed in reverse source.line(LineId {}).syllables[..desk.app.cursor.syllable + 1] {
     expected = proofreader.syllable_stack(source.words(LineId {}), pointed)
     expect proofreader.ink_of(desk.highlighted) == proofreader.ink_of(expected.below)
-    desk.press(driver.left)
+    desk.press(key.left)
   }
 }

@@ -8,6 +8,7 @@ import ./chant { Chant }
 import ./psalm { Psalm }
 import ./verse { Verse }
 import ./testing/driver
+import ./testing/key
 import ./testing/samples { pasture_verse, shepherd_verse }
 
 fn with_desk(scene: fn()) {
@@ -47,7 +48,7 @@ table Exit | code: Int {
 
 fn end_desk(desk: HostProcess, exit: Exit) {
   match exit {
-    :ctrl_c => desk.type_text("\x03")
+    :ctrl_c => desk.type_text(key.ctrl_c)
     :hangup => desk.signal(:hup)
     :kill => desk.signal(:kill)
   }
@@ -69,7 +70,7 @@ test "Ctrl-C and SIGTERM aren't a success, and the terminal is put back" with sc
   is_signal = each(false, true)
   with_desk(() => {
     desk = open_desk("23.json")
-    if is_signal { desk.signal(:term) } else { desk.type_text("\x03") }
+    if is_signal { desk.signal(:term) } else { desk.type_text(key.ctrl_c) }
     expect desk.wait_for_exit(10s) == if is_signal { 143 } else { 130 }
     expect desk.terminal_output().contains(leave_full_screen)
   })
@@ -121,7 +122,7 @@ fn saved_marks(name: Str) -> Int {
 }
 
 test "the last key's work is saved, however the editor is left" with scenarios {
-  way = each("q", "\x03", "hangup")
+  way = each("q", key.ctrl_c, "hangup")
   with_desk(() => {
     desk = open_desk("23.json")
     press(desk, "|", "‖")
@@ -160,7 +161,7 @@ test "on a full disk, the work is printed at the end" with scenarios {
 test "a verse that's half typed survives Ctrl-C" with scenarios {
   with_desk(() => {
     desk = open_desk("new.json")
-    desk.type_text("Praise the Lord\x03")
+    desk.type_text("Praise the Lord{key.ctrl_c}")
     expect desk.wait_for_exit(2s) == 130 and read_file("new.json") == read_file("half.json")
   })
 }
@@ -168,7 +169,7 @@ test "a verse that's half typed survives Ctrl-C" with scenarios {
 test "typing goes on after Ctrl-Z" with scenarios {
   with_desk(() => {
     desk = open_desk("new.json")
-    desk.type_text("Praise the\x1a")
+    desk.type_text("Praise the{key.ctrl_z}")
     _ = tasks.sleep(1s)
     desk.signal(:cont)
     _ = tasks.sleep(1s)
@@ -184,14 +185,14 @@ test "the blank verse that Enter begins isn't saved" with scenarios {
   })
 }
 
-table Typing | keys: Str {
-  add        | "a"
-  insert     | "i"
-  retype     | "e"
-  word       | "Sing "
-  star       | "*"
-  erase      | "\x15"
-  enter      | "\r"
+table Typing   | keys: Str {
+  add          | "a"
+  insert       | "i"
+  retype       | "e"
+  word         | "Sing "
+  star         | "*"
+  erase_before | key.erase_before
+  enter        | "\r"
 }
 
 type Typings = List<Typing> where it.size <= 6
@@ -204,7 +205,7 @@ test "after a pause, the file is just as it would be if the editor were closed" 
     desk.type_text(typings.map(typing => typing.keys).join(""))
     _ = tasks.sleep(2s)
     while_open = read_file("23.json")
-    desk.type_text("\x03")
+    desk.type_text(key.ctrl_c)
     expect desk.wait_for_exit(2s) == 130 and read_file("23.json") == while_open
   })
 }
@@ -233,7 +234,7 @@ test "p replaces its own sheet, but asks about one that she has written on" with
   with_desk(() => {
     desk = open_desk("23.json")
     press(desk, "p", written)
-    press(desk, "{driver.left}|", "‖")
+    press(desk, "{key.left}|", "‖")
     press(desk, "p", "{written}, with 1 line flagged.")
 
     annotated = annotate_sheet()
@@ -251,7 +252,7 @@ test "p replaces its own sheet, but asks about one that she has written on" with
 
 test "p asks about an earlier desk's sheet, unless it's the same as the new one" with scenarios {
   with_desk(() => {
-    for (keys, expected) in [("p", written), ("p", written), ("{driver.left}|p"[..], question)] {
+    for (keys, expected) in [("p", written), ("p", written), ("{key.left}|p"[..], question)] {
       desk = open_desk("23.json")
       press(desk, keys, expected)
       end_desk(desk, :ctrl_c)
@@ -270,11 +271,11 @@ table Answer | keys: Str {
   quit       | "q"
   enter      | "\r"
   tab        | "\t"
-  escape     | "\x1b"
-  ctrl_y     | "\x19"
-  alt_y      | "\x1by"
-  alt_d      | "\x1bd"
-  down       | "\x1b[B"
+  escape     | key.escape
+  yank       | key.yank
+  alt_y      | key.alt("y")
+  alt_d      | key.alt("d")
+  down       | key.down
 }
 
 type Title = a | b | c
@@ -326,7 +327,7 @@ test "p asks just when it would replace what this desk didn't last write, and on
           expect screen(desk).contains(">  1") and not screen(desk).contains(question)
         }
         :retitle(title) => {
-          desk.type_text("t\x15{title.name}\r")
+          desk.type_text("t{key.erase_before}{title.name}\r")
           current = titled(title)
         }
         :meddle(meddling) => meddle(meddling)
@@ -389,7 +390,7 @@ test "a bar that m copies from a flagged line is saved, and --print flags both" 
   with_desk(() => {
     write_file("80.json", samples.turn_us_again().to_json())
     desk = open_desk("80.json")
-    press(desk, "{driver.left.repeat(6)}{driver.right}|m", "1 line changed.")
+    press(desk, "{key.left.repeat(6)}{key.right}|m", "1 line changed.")
     desk.type_text("q")
     expect desk.wait_for_exit(2s) == 0 and saved_marks("80.json") == 2
 
@@ -423,7 +424,7 @@ test "an old file prints as it did, and its tone has an intonation and a flex" w
 
     desk = start_command("91.json", has_terminal: true)
     press(desk, "", "Tone 2")
-    press(desk, "o{driver.left.repeat(9)}f", "wings, †")
+    press(desk, "o{key.left.repeat(9)}f", "wings, †")
     end_desk(desk, :ctrl_c)
     expect samples.singing(saved_psalm("91.json"), :flex)
       == "He=C shall=D de fend thee un der his | wings,=^F~D"
@@ -435,7 +436,7 @@ fn open_three() -> (HostProcess, Psalm) {
   three = samples.psalm_of(["Praise the Lord", "7 Sing to the Lord * O my soul", "Bless his name"])
   write_file("three.json", three.to_json())
   desk = open_desk("three.json")
-  desk.type_text("{driver.down.repeat(2)}^")
+  desk.type_text("{key.down.repeat(2)}^")
   expect becomes_true(2s, () => saved_marks("three.json") == 1)
   (desk, saved_psalm("three.json"))
 }
@@ -444,7 +445,7 @@ test "an erased verse is still in the file, however the desk ends" with scenario
   exit = each(Exit.all)
   with_desk(() => {
     (desk, marked) = open_three()
-    press(desk, "e\x15", "Undo it afterward")
+    press(desk, "e{key.erase_before}", "Undo it afterward")
     _ = tasks.sleep(3s)
     end_desk(desk, exit)
     expect saved_psalm("three.json") == marked
@@ -452,10 +453,10 @@ test "an erased verse is still in the file, however the desk ends" with scenario
 }
 
 test "Esc or Enter removes an erased verse, and undo brings it back" with scenarios {
-  (key, is_undone) = (each(driver.escape, "\r"), each(false, true))
+  (ending, is_undone) = (each(key.escape, "\r"), each(false, true))
   with_desk(() => {
     (desk, marked) = open_three()
-    press(desk, "e\x15{key}", "The edit removed")
+    press(desk, "e{key.erase_before}{ending}", "The edit removed")
     if is_undone { desk.type_text("u") }
     end_desk(desk, :ctrl_c)
     expect saved_psalm("three.json").verses
@@ -464,9 +465,9 @@ test "Esc or Enter removes an erased verse, and undo brings it back" with scenar
 }
 
 table Retyping | keys: Str {
-  erase_all    | "\x15"
-  erase_word   | "\x17"
-  erase_letter | "\x7f"
+  erase_before | key.erase_before
+  erase_word   | key.erase_word
+  backspace    | key.backspace
   word         | "Sing"
   star         | "*"
   space        | " "
@@ -479,9 +480,9 @@ type Retypings = List<Retyping> where it.size <= 12
 fn retype(desk: HostProcess, edit box: Text, step: Retyping) {
   desk.type_text(step.keys)
   match step {
-    :erase_all => box.clear()
+    :erase_before => box.clear()
     :erase_word => box.truncate((box.trim_end().find_last(' ') else -1) + 1)
-    :erase_letter => _ = box.pop()
+    :backspace => _ = box.pop()
     :word | :star | :space => box.add(step.keys)
     :pause => _ = tasks.sleep(1s)
   }
@@ -490,9 +491,9 @@ fn retype(desk: HostProcess, edit box: Text, step: Retyping) {
 test "an erased verse is put back at once, if the file had only some of it" with scenarios {
   with_desk(() => {
     (desk, marked) = open_three()
-    desk.type_text("e{"\x17".repeat(7)}")
+    desk.type_text("e{key.erase_word.repeat(7)}")
     expect becomes_true(2s, () => saved_psalm("three.json").verses[1].value.text() == "7 Sing")
-    desk.type_text(each("\x15", "\x17"))
+    desk.type_text(each(key.erase_before, key.erase_word))
     _ = tasks.sleep(50ms)
     end_desk(desk, :kill)
     expect saved_psalm("three.json") == marked
@@ -542,7 +543,7 @@ fn open_shepherd() -> (HostProcess, Text) {
 // Adds the pasture, and waits until it's saved.
 fn add_pasture(desk: HostProcess) -> Psalm {
   both = samples.psalm_of([shepherd_verse, pasture_verse])
-  desk.type_text("a{pasture_verse}{driver.escape}")
+  desk.type_text("a{pasture_verse}{key.escape}")
   _ = tasks.sleep(1s)
   expect saved_psalm("p.json") == both
   both
@@ -595,7 +596,7 @@ test "undo doesn't clear the warning that the file has changed" with scenarios {
 test "a psalm that was only looked at isn't written anywhere" with scenarios {
   with_desk(() => {
     (desk, _) = open_shepherd()
-    desk.type_text("{driver.down}{driver.left}{driver.up}")
+    desk.type_text("{key.down}{key.left}{key.up}")
     write_file("p.json", "")
     desk.type_text("q")
     expect desk.wait_for_exit(2s) == 0 and read_file("p.json") == "" and rescued_name(desk) is none
@@ -603,7 +604,7 @@ test "a psalm that was only looked at isn't written anywhere" with scenarios {
 }
 
 table Work | keys: Str {
-  look     | "\x1b[B"
+  look     | key.down
   open_box | "e\r"
   bar      | "|"
   verse    | "aSing\r\r"
@@ -653,7 +654,7 @@ test "a psalm that was changed ends in its file or a named one, and nobody's wri
 
     match leaving {
       :quit => desk.type_text("q")
-      :ctrl_c => desk.type_text("\x03")
+      :ctrl_c => desk.type_text(key.ctrl_c)
       :hangup => desk.signal(:hup)
     }
 
@@ -673,7 +674,7 @@ test "a psalm that was changed ends in its file or a named one, and nobody's wri
 
 // Presses Esc by itself.
 fn press_escape(desk: HostProcess) {
-  desk.type_text(driver.escape)
+  desk.type_text(key.escape)
   _ = tasks.sleep(1s)
 }
 
@@ -681,17 +682,17 @@ test "Alt and a letter moves or erases by a word in a box, and is never a comman
   with_desk(() => {
     write_file("p.json", samples.psalm_of([shepherd_verse, pasture_verse]).to_json())
     desk = open_desk("p.json")
-    press(desk, "e\x1bbgood ", "lack good nothing")
+    press(desk, "e{key.alt("b")}good ", "lack good nothing")
     expect screen(desk).contains("Esc stops typing")
     press_escape(desk)
     edited = samples.psalm_of([shepherd_verse.replace("lack", "lack good"), pasture_verse])
     expect saved_psalm("p.json") == edited
 
-    desk.type_text("tPsalm\x1bd")
+    desk.type_text("tPsalm{key.alt("d")}")
     _ = tasks.sleep(1s)
     expect screen(desk).contains("The sheet's heading")
     press_escape(desk)
-    desk.type_text("\x1bdq")
+    desk.type_text("{key.alt("d")}q")
     expect desk.wait_for_exit(2s) == 0 and saved_psalm("p.json") == edited
   })
 }

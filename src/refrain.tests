@@ -2,7 +2,8 @@ import ./app { App }
 import ./chant { Role }
 import ./verse { Verse }
 import ./word { Mark, MarkKind, Reading }
-import ./testing/driver { Desk, down, right, up }
+import ./testing/driver { Desk }
+import ./testing/key
 import ./testing/samples
 
 // The verses in which this line of the first verse is repeated.
@@ -64,9 +65,9 @@ fn mark_counts(source: Psalm) -> List<Int> { source.verses.map(each => each.valu
 // The Benedicite, with an accent on the second "him" of verse 2, where the cursor is.
 fn accented_once() -> Desk {
   var desk = Desk.new(samples.benedicite())
-  desk.press(down.repeat(3))
+  desk.press(key.down.repeat(3))
   desk.choose("fy")
-  desk.press("{right}^")
+  desk.press("{key.right}^")
   desk
 }
 
@@ -87,7 +88,7 @@ test "m copies an accent to the repeats before and after it, and leaves the curs
 test "m doesn't copy proposed marks, and says that a line has none by hand" {
   var desk = Desk.new(samples.benedicite())
   expect desk.app.psalm.flagged() == List.filled_by(4, verse => LineId { verse, role: :second })
-  desk.press("{down.repeat(3)}m")
+  desk.press("{key.down.repeat(3)}m")
   expect desk.screen.contains("no hand mark") and desk.app.psalm == samples.benedicite()
   desk.press("u")
   expect desk.screen.contains("nothing to undo")
@@ -107,7 +108,7 @@ test "m is one step for undo, and none if the repeats already match" {
   expect mark_counts(desk.app.psalm) == [0, 1, 0, 0] and desk.screen.contains("3 lines flagged")
 
   // An m that changes nothing doesn't cost her the redo.
-  desk.press("{up}mr")
+  desk.press("{key.up}mr")
   expect desk.app.psalm == copied
 }
 
@@ -115,7 +116,7 @@ test "the copies are her own marks, in the file and under another chant, and are
   var desk = accented_once()
   desk.press("m")
   desk = Desk.new(Psalm.from_json(desk.app.psalm.to_json()))
-  desk.press("c{up.repeat(5)}\r")
+  desk.press("c{key.up.repeat(5)}\r")
   expect desk.app.psalm.chant.name == "Tone 8G"
   sung = second_halves(desk.app.psalm)
   expect sung[..3] == [
@@ -125,10 +126,10 @@ test "the copies are her own marks, in the file and under another chant, and are
   ]
   expect sung[3].contains("fy | him")
 
-  desk.press("{down.repeat(3)}x")
+  desk.press("{key.down.repeat(3)}x")
   cleared = second_halves(desk.app.psalm)
   expect cleared[1].contains("fy | him") and (cleared[0], cleared[2]) == (sung[0], sung[2])
-  desk.press("{down.repeat(2)}m")
+  desk.press("{key.down.repeat(2)}m")
   expect desk.app.notice == "1 line changed." and second_halves(desk.app.psalm) == sung
 }
 
@@ -154,7 +155,7 @@ test "m says that a line has no repeat, and makes no step for undo" {
     "Let the people praise thee, O God * let all the peo-ple praise thee.",
   ])
   var desk = Desk.new(plain)
-  desk.press(down)
+  desk.press(key.down)
   desk.choose("all")
   desk.press("|m")
   expect desk.screen.contains("no repeat") and mark_counts(desk.app.psalm) == [1, 0]
@@ -165,9 +166,9 @@ test "m says that a line has no repeat, and makes no step for undo" {
 
 test "m says when it removes a repeat's own marks" {
   var desk = accented_once()
-  desk.press("|{down.repeat(2)}")
+  desk.press("|{key.down.repeat(2)}")
   desk.choose("mag")
-  desk.press("|^{right.repeat(3)}^{up.repeat(2)}")
+  desk.press("|^{key.right.repeat(3)}^{key.up.repeat(2)}")
   marked = desk.app.psalm
   desk.press("m")
   expect desk.screen.contains("2 lines changed. That removed 2 hand-placed marks. Undo it with u.")
@@ -178,16 +179,16 @@ test "m says when it removes a repeat's own marks" {
 
 test "marks that were placed in another order already match" {
   var desk = Desk.new(samples.psalm_of(["Praise the Lord", "Praise the Lord"]))
-  desk.press("|^{down.repeat(2)}^|m")
+  desk.press("|^{key.down.repeat(2)}^|m")
   expect desk.screen.contains("already match")
 }
 
 test "a mark goes on the same letter, however the repeat's word is divided" {
   var desk = Desk.new(samples.psalm_of(["the Lord be blessed", "The Lord be BLESSED"]))
   desk.app.teach(Reading { stresses: [0] }, :here)
-  desk.press(down.repeat(2))
+  desk.press(key.down.repeat(2))
   desk.app.teach(Reading { breaks: [4], stresses: [0] }, :here)
-  desk.press("{right}^m")
+  desk.press("{key.right}^m")
   blessed = desk.app.psalm.verses[0].first[3]
   expect blessed.marks == [Mark { kind: :accent, letter: 4 }]
   expect blessed.own_reading == Reading { stresses: [0] }

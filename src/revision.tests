@@ -4,7 +4,8 @@ import ./psalm { Psalm }
 import ./sheet
 import ./word { Mark, MarkKind, Reading }
 import ./testing/box_model { Typist }
-import ./testing/driver { Desk, paste }
+import ./testing/driver { Desk }
+import ./testing/key
 
 // Marks the words at these positions with an accent on their last letter.
 fn marked_verse(text: Str, positions: [Int]) -> Verse {
@@ -57,28 +58,27 @@ test "retyping leaves just the words that were typed" (earlier: Text, edits: Lis
   }
 }
 
-const home = "\x01"
-const erase_before = "\x15"
-
 test "a mark doesn't jump to a copy of its word that's typed or pasted before it" {
   original = marked_verse("Praise the Lord", [2])
-  keys = each("Praise the Lord * ", paste("Praise the Lord * "), paste("Praise the Lord\n"))
-  expect edited(original, home + keys) == "Praise the Lord Praise the ^Lord"
+  keys = each("Praise the Lord * ", key.paste("Praise the Lord * "), key.paste("Praise the Lord\n"))
+  expect edited(original, key.to_start + keys) == "Praise the Lord Praise the ^Lord"
 }
 
 test "an erased word's mark doesn't pass to the same word elsewhere" {
   twice = marked_verse("12 Lord * Lord", [0])
-  expect edited(twice, "{driver.left.repeat(4)}{erase_before}") == "Lord"
-  expect edited(marked_verse("Lord * sing", [0]), "{driver.left.repeat(4)}{erase_before}\x05 Lord")
-    == "sing Lord"
+  expect edited(twice, "{key.left.repeat(4)}{key.erase_before}") == "Lord"
+  expect edited(
+    marked_verse("Lord * sing", [0]),
+    "{key.left.repeat(4)}{key.erase_before}{key.to_end} Lord",
+  ) == "sing Lord"
 }
 
 test "when a verse is typed afresh, a mark doesn't pass to the same word elsewhere" {
   cried = marked_verse("Hear me * I cried to the Lord", [6])
-  expect edited(cried, "{erase_before}O Lord my king * help me") == "O Lord my king help me"
+  expect edited(cried, "{key.erase_before}O Lord my king * help me") == "O Lord my king help me"
 
   twice = marked_verse("the Lord is the king", [0])
-  expect edited(twice, "{erase_before}praise the king") == "praise the king"
+  expect edited(twice, "{key.erase_before}praise the king") == "praise the king"
 }
 
 test "opening a verse to edit it doesn't divide or number it in another way" {
@@ -89,32 +89,32 @@ test "opening a verse to edit it doesn't divide or number it in another way" {
 
 test "the input's own undo and yank bring back a word's mark" {
   twice = marked_verse("12 Lord * Lord", [0])
-  expect edited(twice, "{driver.left.repeat(4)}{erase_before}{each("\x1f", "\x19")}")
+  expect edited(twice, "{key.left.repeat(4)}{key.erase_before}{each(key.undo, key.yank)}")
     == "^Lord Lord"
 }
 
 table Stroke   | keys: Str {
-  left         | "\x1b[D"
-  right        | "\x1b[C"
-  home         | "\x01"
-  end          | "\x05"
-  backspace    | "\x7f"
-  delete       | "\x1b[3~"
-  erase_word   | "\x17"
-  erase_before | "\x15"
-  erase_after  | "\x0b"
-  word_back    | "\x1b\x7f"
-  word_ahead   | "\x1bd"
+  left         | key.left
+  right        | key.right
+  to_start     | key.to_start
+  to_end       | key.to_end
+  backspace    | key.backspace
+  delete       | key.delete
+  erase_word   | key.erase_word
+  erase_before | key.erase_before
+  erase_after  | key.erase_after
+  word_back    | key.alt(key.backspace)
+  word_ahead   | key.alt("d")
   g            | "g"
   o            | "O"
   space        | " "
   comma        | ","
   star         | "*"
   dagger       | "†"
-  word_before  | "\x1b[200~go \x1b[201~"
-  word_after   | "\x1b[200~ go\x1b[201~"
-  half         | "\x1b[200~O go * \x1b[201~"
-  verses       | "\x1b[200~O go\nO \x1b[201~"
+  word_before  | key.paste("go ")
+  word_after   | key.paste(" go")
+  half         | key.paste("O go * ")
+  verses       | key.paste("O go\nO ")
 }
 
 // With so few words, most verses repeat one.
@@ -143,7 +143,7 @@ fn marked_throughout(first: Shorts, second: Shorts) -> Verse {
 
 // A paste of several lines has already ended the edit, and begun a new verse.
 fn end_edit(edit desk: Desk) {
-  if desk.app.cursor.line.verse == 0 { desk.press(driver.escape) }
+  if desk.app.cursor.line.verse == 0 { desk.press(key.escape) }
 }
 
 test "whatever is typed, marks stay on their own words, or go with a warning" (
@@ -175,8 +175,8 @@ test "whatever is typed, marks stay on their own words, or go with a warning" (
 
 // How many times the word at this position is sung before it, and after it.
 fn copies_around(words: [Word], at: Size) -> (Int, Int) {
-  key = words[at].key()
-  (words[..at].count(each => each.key() == key), words[at + 1..].count(each => each.key() == key))
+  sung = words[at].key()
+  (words[..at].count(each => each.key() == sung), words[at + 1..].count(each => each.key() == sung))
 }
 
 test "in a verse that's typed afresh, a mark returns only where there's no doubt that it belongs" (
@@ -236,9 +236,6 @@ test "an edit gives a warning just when it removes something that was set by han
   expect desk.screen.contains("The edit removed") == (kept < original.words().size)
 }
 
-const erase_after = "\x0b"
-const undo = "\x1f"
-
 // Places a mark on the word at this position, and opens the verse's box.
 fn editing(text: Str, at: Size, kind: MarkKind) -> Desk {
   var marked = Verse.parse(text)
@@ -263,7 +260,7 @@ test "erasing a second half and undoing that leaves a mark on its own copy of th
   var desk = editing(text, Size(at), kind)
   marked = desk.app.psalm
   second = text.cut_text("* ").1 else panic("it has two halves")
-  desk.press("{driver.left.repeat(second.size)}{erase_after}{undo}\r")
+  desk.press("{key.left.repeat(second.size)}{key.erase_after}{key.undo}\r")
   expect desk.app.psalm == marked and desk.app.notice.is_empty()
   if at == 4 {
     printed = sheet.render(desk.app.psalm)
@@ -271,12 +268,11 @@ test "erasing a second half and undoing that leaves a mark on its own copy of th
   }
 }
 
-// Some terminals send the box's undo as Ctrl-/ or Ctrl--, and only those can send its redo.
-table Return  | keys: Str    | is_undo: Bool {
-  undo        | "\x1f"       | true
-  undo_slash  | "\x1b[47;5u" | true
-  undo_hyphen | "\x1b[45;5u" | true
-  redo        | "\x1b[63;5u" | false
+table Return  | keys: Str       | is_undo: Bool {
+  undo        | key.undo        | true
+  undo_slash  | key.undo_slash  | true
+  undo_hyphen | key.undo_hyphen | true
+  redo        | key.redo        | false
 }
 
 type Revising = stroke(Stroke) | yank | back(Return)
@@ -296,7 +292,7 @@ test "when the box's undo or redo brings back a text, every mark is where it was
   opened = Psalm { ..Psalm.new(), verses: [Frozen.of(marked_throughout(first, second))] }
   var desk = Desk.new(opened)
   desk.press("e")
-  desk.press(driver.left.repeat(start % (desk.box().size + 1)))
+  desk.press(key.left.repeat(start % (desk.box().size + 1)))
 
   var past = List<(Text, Psalm)>(), future = List<(Text, Psalm)>()
   for step in steps + List.filled(steps.size, Revising.back(:undo)) {
@@ -304,15 +300,16 @@ test "when the box's undo or redo brings back a text, every mark is where it was
     desk.press(match step {
       :stroke(:verses) => continue  // That would end this verse's box.
       :stroke(stroke) => stroke.keys
-      :yank => "\x19"
-      :back(key) => key.keys
+      :yank => key.yank
+      :back(pressed) => pressed.keys
     })
 
-    if step is :back(key) {
+    if step is :back(pressed) {
       // One undo may take back several letters.
       while seen.0 != desk.box() {
-        if key.is_undo { future.push(seen) } else { past.push(seen) }
-        seen = (if key.is_undo { past.pop() } else { future.pop() }) else panic("it's a new text")
+        if pressed.is_undo { future.push(seen) } else { past.push(seen) }
+        seen =
+          (if pressed.is_undo { past.pop() } else { future.pop() }) else panic("it's a new text")
       }
 
       expect desk.app.psalm == seen.1

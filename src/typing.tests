@@ -2,7 +2,8 @@
 import ./pasting
 import ./psalm
 import ./verse
-import ./testing/driver { Desk, down, escape, paste }
+import ./testing/driver { Desk }
+import ./testing/key
 import ./testing/samples { pasture_verse, shepherd_verse }
 
 table Piece | text: Str {
@@ -20,17 +21,17 @@ type Pieces = List<Piece> where it.size <= 6
 fn text_of(pieces: Pieces) -> Text { pieces.map(piece => piece.text).join("") }
 
 table Special | keys: Str {
-  up          | "\x1b[A"
-  down        | "\x1b[B"
-  left        | "\x1b[D"
-  ctrl_left   | "\x1b[1;5D"
-  home        | "\x1b[H"
-  delete      | "\x1b[3~"
-  page_down   | "\x1b[6~"
-  back_tab    | "\x1b[Z"
-  function    | "\x1bOP"
-  click       | "\x1b[<0;20;5M"
-  wheel       | "\x1b[<65;20;5M"
+  up          | key.up
+  down        | key.down
+  left        | key.left
+  ctrl_left   | key.ctrl_left
+  home        | key.home
+  delete      | key.delete
+  page_down   | key.page_down
+  back_tab    | key.back_tab
+  function    | key.f1
+  click       | key.click(20, 5)
+  wheel       | key.wheel_down(20, 5)
 }
 
 type Ascii = u8 where it < 128
@@ -41,21 +42,21 @@ fn Input.keys(self) -> Text {
   match self {
     :key(byte) => "{Char(byte)}"
     :special(special) => special.keys
-    :pasted(pieces) => paste(text_of(pieces))
+    :pasted(pieces) => key.paste(text_of(pieces))
   }
 }
 
 // Opens a box on the second of three verses, or beside it, with `a`, `i` or `e`.
 fn typing_desk(opening: Str) -> Desk {
   var desk = Desk.new(samples.psalm_of([shepherd_verse, "O sing * praise him", pasture_verse]))
-  desk.press("{down.repeat(2)}{opening}")
+  desk.press("{key.down.repeat(2)}{opening}")
   desk
 }
 
 // Esc and Enter stop the typing, and Ctrl-C ends the desk. A Session can't resume after Ctrl-Z, so
 // main.tests has that key.
 fn check_typing_goes_on(edit desk: Desk, keys: Str) {
-  if keys is "\x1b" | "\r" | "\x03" | "\x1a" { return }
+  if keys is key.escape | "\r" | key.ctrl_c | key.ctrl_z { return }
 
   earlier = desk.app.psalm
   desk.press(keys)
@@ -63,7 +64,7 @@ fn check_typing_goes_on(edit desk: Desk, keys: Str) {
   expect desk.app.draft is some(draft) and draft.editor.before_cursor.ends_with("%")
   expect desk.app.psalm == psalm.Psalm { ..earlier, verses: desk.app.psalm.verses }
   expect desk.verses().first() == shepherd_verse and desk.verses().last() == pasture_verse
-  desk.press("\x7f")
+  desk.press(key.backspace)
 }
 
 test "no key but Esc or Enter stops the typing" {
@@ -93,10 +94,10 @@ test "lines that are pasted become verses, the next is typed after them, and eac
   var desk = typing_desk("")
   (opened, verses) = (desk.app.psalm, desk.verses())
   pasted = "{text_of(before)}\r{text_of(after)}"
-  desk.press(opening.keys + paste(pasted))
+  desk.press(opening.keys + key.paste(pasted))
   expect desk.app.draft is some(draft) and draft.editor.text().is_empty()
 
-  desk.press("Amen{escape}")
+  desk.press("Amen{key.escape}")
   added = pasting.split_text(opening.text + pasted.replace("\r\n", "\n").replace("\r", "\n"))
     .map(text => verse.Verse.parse(text).text())
   later = verses[if opening is :insert { 1 } else { 2 }..]
@@ -110,40 +111,44 @@ test "lines that are pasted become verses, the next is typed after them, and eac
 test "a paste with no box to go in changes nothing, and the screen says so" {
   var desk = typing_desk(each("", "?", "w", "c"))
   earlier = desk.app
-  desk.press(paste(each("d", "d\rq\r")))
+  desk.press(key.paste(each("d", "d\rq\r")))
   expect desk.app.psalm == earlier.psalm and desk.app.dialog == earlier.dialog
   expect desk.app.draft is none and desk.screen.contains("nothing is being typed")
 }
 
 test "a paste goes into a dialog's field, with no notice" {
   var desk = typing_desk(each("t", "cn"))
-  desk.press(paste("Ours\r"))
+  desk.press(key.paste("Ours\r"))
   expect desk.app.dialog is not none and desk.screen.contains("Ours") and desk.app.notice.is_empty()
 }
 
 // The keys that open each part of the desk, with the cursor inside a word if there's a box.
-table Place  | keys: Str            | has_box: Bool {
-  verses     | ""                   | false
-  verse      | "e\x02\x02"          | true
-  title      | "tMy psalm\x02\x02"  | true
-  chant_form | "cnMy chant\x02\x02" | true
-  chant_menu | "c"                  | false
-  lesson     | "w"                  | false
-  help       | "?"                  | false
+table Place  | keys: Str                        | has_box: Bool {
+  verses     | ""                               | false
+  verse      | "e{key.back}{key.back}"          | true
+  title      | "tMy psalm{key.back}{key.back}"  | true
+  chant_form | "cnMy chant{key.back}{key.back}" | true
+  chant_menu | "c"                              | false
+  lesson     | "w"                              | false
+  help       | "?"                              | false
 }
 
 // What a terminal may send for Alt and each key, but for Esc, which it sends as two of those.
 fn alt_keys() -> List<Text> {
-  letters = List.filled_by(128, byte => "{Char(u8(byte))}").filter(key => key != escape)
+  letters = List.filled_by(128, byte => "{Char(u8(byte))}").filter(sent => sent != key.escape)
   others = Special.all.filter(special => special is not :click | :wheel)
-  prefixed = (letters + others.map(special => Text(special.keys)) + ["é"]).map(key => "\x1b{key}")
-  prefixed
-    + ["A", "B", "C", "D", "H", "F"].map(last => "\x1b[1;3{last}")
-    + ["\x1b[13;3u", "\x1b[27;3u", "\x1b[3;3~"]
+  plain = letters + others.map(special => Text(special.keys)) + ["é"]
+  plain.map(sent => key.alt(sent)) + [key.alt_left, key.alt_right] + key.other_alt_codes
 }
 
-const word_keys: [Str; 7] = [
-  "\x1bb", "\x1bf", "\x1bd", "\x1b\x7f", "\x1b\x1b[D", "\x1b[1;3D", "\x1b[1;3C",
+const word_keys: List<Text> = [
+  key.alt("b"),
+  key.alt("f"),
+  key.alt("d"),
+  key.alt(key.backspace),
+  key.alt(key.left),
+  key.alt_left,
+  key.alt_right,
 ]
 
 test "Alt with a key does nothing, but for moving or erasing by a word in a box" {

@@ -1,5 +1,6 @@
 import ./psalm { Psalm }
-import ./testing/driver { Desk, down, escape, left, paste, right, up }
+import ./testing/driver { Desk }
+import ./testing/key
 import ./testing/samples { pasture_verse, shepherd_verse }
 
 test "the screen shows the chant, the pointed verses and the keys" {
@@ -11,7 +12,7 @@ test "the screen shows the chant, the pointed verses and the keys" {
 
 test "a hand-placed mark moves the closing, and can be lifted, undone and redone" {
   var desk = Desk.new(samples.shepherd())
-  desk.press("{left}^")
+  desk.press("{key.left}^")
   expect desk.screen.contains("The Lord is | my shep-herd;")
   desk.press("|")
   expect desk.screen.contains("The Lord is ‖ my shep-herd;")
@@ -27,7 +28,7 @@ test "a mark that can't be obeyed stays in its flagged line, which n finds" {
   var desk = Desk.new(samples.shepherd())
   desk.press("n")
   expect desk.screen.contains("No line is flagged.")
-  desk.press("{left}|{down}{down}n")
+  desk.press("{key.left}|{key.down}{key.down}n")
   expect desk.screen.contains("The Lord is ‖ my shepherd;") and desk.highlighted == "my"
   expect desk.screen.contains("1 line flagged") and not desk.screen.contains("No line")
   expect desk.screen.contains("! the hand-placed marks don't fit this chant")
@@ -48,10 +49,10 @@ test "marks are proposed as a verse is typed" {
 
 test "verses are inserted, added and deleted at the cursor" {
   var desk = Desk.new(samples.psalm_of(["two", "four"]))
-  desk.press("athree{escape}")
-  desk.press("{up}ione{escape}")
+  desk.press("athree{key.escape}")
+  desk.press("{key.up}ione{key.escape}")
   expect desk.verses() == ["one", "two", "three", "four"]
-  desk.press("ddddd|^xmn{left}{down}")
+  desk.press("ddddd|^xmn{key.left}{key.down}")
   expect desk.verses().is_empty()
   desk.press("uu")
   expect desk.verses() == ["three", "four"]
@@ -59,8 +60,8 @@ test "verses are inserted, added and deleted at the cursor" {
 
 test "a pasted psalm is one step for undo" {
   var desk = Desk.new(Psalm.new())
-  desk.press("\x1b[200~1 Praise the Lord *\r  O my soul.\r2 Sing * praises\r\x1b[201~")
-  desk.press(escape)
+  desk.press(key.paste("1 Praise the Lord *\r  O my soul.\r2 Sing * praises\r"))
+  desk.press(key.escape)
   expect desk.verses() == ["1 Praise the Lord * O my soul.", "2 Sing * praises"]
   desk.press("u")
   expect desk.verses().is_empty()
@@ -68,11 +69,11 @@ test "a pasted psalm is one step for undo" {
 
 test "erasing a marked word gives a warning, and typing it again restores the mark" {
   var desk = Desk.new(samples.psalm_of(["Praise the Lord"]))
-  desk.press("|e\x7f")
+  desk.press("|e{key.backspace}")
   expect desk.screen.contains("This edit removes 1 hand-placed mark.")
   desk.press("d!\r")
   expect desk.screen.contains("Praise the ‖ Lord!") and desk.app.notice.is_empty()
-  desk.press("e\x17King\r")
+  desk.press("e{key.erase_word}King\r")
   expect desk.screen.contains("The edit removed 1 hand-placed mark.")
   desk.press("u")
   expect desk.screen.contains("Praise the ‖ Lord!")
@@ -80,7 +81,7 @@ test "erasing a marked word gives a warning, and typing it again restores the ma
 
 test "moving a word that was stressed in one place gives a warning" {
   var desk = Desk.new(samples.psalm_of(["I will trust in thee"]))
-  desk.press("{right.repeat(2)}w he\x17\x17\x01In thee ")
+  desk.press("{key.right.repeat(2)}w he{key.erase_word}{key.erase_word}{key.to_start}In thee ")
   expect desk.screen.contains("This edit removes 1 hand-set reading.")
   desk.press("\r")
   expect desk.screen.contains("The edit removed 1 hand-set reading.")
@@ -88,13 +89,13 @@ test "moving a word that was stressed in one place gives a warning" {
 
 test "a paste that ends its line ends the verse, and Ctrl-R does nothing" {
   var desk = Desk.new(Psalm.new())
-  desk.press("\x12O \x1b[200~sing * praises\r\x1b[201~")
+  desk.press("{key.ctrl_r}O {key.paste("sing * praises\r")}")
   expect desk.verses() == ["O sing * praises", ""] and desk.app.draft is not none
 }
 
 test "a | that's typed or pasted isn't shown as a bar, and she's told" {
   var desk = Desk.new(Psalm.new())
-  desk.press("\x1b[200~The Lord is | my shepherd * can I | lack no|thing\r\x1b[201~")
+  desk.press(key.paste("The Lord is | my shepherd * can I | lack no|thing\r"))
   expect desk.screen.contains("The Lord is my | shep-herd *")
   expect desk.screen.contains("can | I lack noth-ing")
   expect desk.screen.contains("A typed | is left out.")
@@ -110,7 +111,7 @@ test "a hyphened word is shown and edited as it was typed" {
 
 test "a line with a second star is counted and found, and keeps its marks" {
   var desk = Desk.new(samples.psalm_of(["Praise the Lord * O my soul praise his holy name."]))
-  desk.press("{down}|e{left.repeat(21)}* \r{up}n")
+  desk.press("{key.down}|e{key.left.repeat(21)}* \r{key.up}n")
   expect desk.screen.contains("1 line flagged") and desk.screen.contains("a verse has only one *")
   expect desk.screen.contains("O my soul * praise his ‖ holy name.") and desk.highlighted == "ho"
 }
@@ -118,9 +119,9 @@ test "a line with a second star is counted and found, and keeps its marks" {
 test "the arrows, n and the count of flags take a flex line as a line of its own" {
   var desk = Desk.new(samples.psalm_of([samples.wings]))
   expect desk.highlighted == "wings," and desk.screen.contains("his | wings, †")
-  desk.press("{right}{left}|{down}")
+  desk.press("{key.right}{key.left}|{key.down}")
   expect desk.highlighted == "feath-" and desk.screen.contains("1 line flagged")
-  desk.press("{left.repeat(20)}|{down}")
+  desk.press("{key.left.repeat(20)}|{key.down}")
   expect desk.screen.contains("2 lines flagged")
   desk.press("n")
   expect desk.highlighted == "his"
@@ -130,14 +131,14 @@ test "the arrows, n and the count of flags take a flex line as a line of its own
 
 test "a word is taught in the line after a flex" {
   var desk = Desk.new(samples.psalm_of(["Praise the Lord † I will trust in thee * O my soul"]))
-  desk.press("{down}{right.repeat(2)}w h")
+  desk.press("{key.down}{key.right.repeat(2)}w h")
   expect samples.singing(desk.app.psalm, :first) == "I will trust in | thee=^D~C"
 }
 
 test "a verse that's pasted as three lines is pointed in the same three" {
   var desk = Desk.new(Psalm.new())
-  desk.press("\x1b[200~{samples.wings.replace("† ", "†\r").replace("* ", "*\r")}\x1b[201~")
-  desk.press(escape)
+  desk.press(key.paste(samples.wings.replace("† ", "†\r").replace("* ", "*\r")))
+  desk.press(key.escape)
   expect desk.app.psalm == samples.psalm_of([samples.wings])
 }
 
@@ -146,13 +147,13 @@ const not_typing = "nothing is being typed"
 test "what's typed after a paste is the next verse, and a paste after Esc is refused aloud" {
   prayer = "Lord, have mercy * and hear our prayer."
   var desk = Desk.new(Psalm.new())
-  desk.press("{paste("{shepherd_verse}\r{pasture_verse}")}{prayer}\r{escape}")
+  desk.press("{key.paste("{shepherd_verse}\r{pasture_verse}")}{prayer}\r{key.escape}")
   three = samples.psalm_of([shepherd_verse, pasture_verse, prayer])
   expect desk.app.psalm == three
   expect samples.singing(three, :first, 2).contains("mer=^D")
     and samples.singing(three, :second, 2).contains("prayer.=^A")
 
-  desk.press(paste(shepherd_verse))
+  desk.press(key.paste(shepherd_verse))
   expect desk.app.psalm == three and desk.screen.contains(not_typing)
 }
 
@@ -160,7 +161,7 @@ test "one paste follows another, and each is a step for undo" {
   (lord, king) = ("Sing * praise the Lord", "Sing * praise the King")
   rejoice = "Rejoice * praise the Lord"
   var desk = Desk.new(samples.psalm_of([shepherd_verse, pasture_verse]))
-  desk.press("a{paste("{lord}\r{king}")}{paste("{rejoice}\r")}{escape}")
+  desk.press("a{key.paste("{lord}\r{king}")}{key.paste("{rejoice}\r")}{key.escape}")
   expect desk.verses() == [shepherd_verse, lord, king, rejoice, pasture_verse]
   desk.press("u")
   expect desk.verses() == [shepherd_verse, lord, king, pasture_verse]
@@ -170,9 +171,9 @@ test "one paste follows another, and each is a step for undo" {
 
 test "a paste that removes a mark says how to undo it from the next verse's box" {
   var desk = Desk.new(samples.psalm_of(["Praise the Lord"]))
-  desk.press("|e{paste("s\r")}")
+  desk.press("|e{key.paste("s\r")}")
   expect desk.screen.contains("The edit removed 1 hand-placed mark. Undo it with Esc and then u.")
-  desk.press(escape)
+  desk.press(key.escape)
   desk.press("u")
   expect desk.screen.contains("Praise the ‖ Lord")
 }
@@ -182,7 +183,7 @@ test "one warning names both a lost mark and a lost reading, and one undo brings
   desk.choose("thee")
   desk.press("w h^")
   marked = desk.app.psalm
-  desk.press("e{left.repeat(" * O my soul".size)}\x17")
+  desk.press("e{key.left.repeat(" * O my soul".size)}{key.erase_word}")
   lost = "1 hand-placed mark and 1 hand-set reading"
   expect desk.app.notice == "This edit removes {lost}. Undo it afterward with u."
   desk.press("\r")
@@ -193,7 +194,7 @@ test "one warning names both a lost mark and a lost reading, and one undo brings
 
 test "Ctrl-J ends a verse as a pasted line break does, and is a step for undo" {
   var desk = Desk.new(Psalm.new())
-  desk.press("{shepherd_verse}\n{pasture_verse}{escape}")
+  desk.press("{shepherd_verse}{key.ctrl_j}{pasture_verse}{key.escape}")
   expect desk.verses() == [shepherd_verse, pasture_verse]
   desk.press("u")
   expect desk.verses() == [shepherd_verse]
@@ -201,7 +202,7 @@ test "Ctrl-J ends a verse as a pasted line break does, and is a step for undo" {
 
 test "Esc after a paste leaves the cursor in the first pasted verse" {
   var desk = Desk.new(Psalm.new())
-  desk.press("{paste("{shepherd_verse}\r{pasture_verse}")}{escape}")
+  desk.press("{key.paste("{shepherd_verse}\r{pasture_verse}")}{key.escape}")
   expect desk.verses() == [shepherd_verse, pasture_verse]
   expect desk.app.cursor.line == psalm.LineId { verse: 0, role: :second }
 }

@@ -2,6 +2,7 @@
 import unicode
 import ../verse { Verse }
 import ../word { Word }
+import ./key
 
 data Letter { text: Text, origin: Size? = none }
 
@@ -54,25 +55,25 @@ fn Typist.turn_around(edit self) { (@before, @after) = (@after.reversed(), @befo
 
 pub fn Typist.press(edit self, keys: Str) {
   match keys {
-    "\x1b[D" => if not @before.is_empty() { @move_to(@before.size - 1) }
-    "\x1b[C" => if not @after.is_empty() { @move_to(@before.size + 1) }
-    "\x01" => @move_to(0)
-    "\x05" => @move_to(@before.size + @after.size)
-    "\x7f" => _ = @before.pop()
-    "\x1b[3~" => if not @after.is_empty() { _ = @after.remove(0) }
-    "\x15" => @before.clear()
-    "\x0b" => @after.clear()
-    "\x17" => {
+    key.left => if not @before.is_empty() { @move_to(@before.size - 1) }
+    key.right => if not @after.is_empty() { @move_to(@before.size + 1) }
+    key.to_start => @move_to(0)
+    key.to_end => @move_to(@before.size + @after.size)
+    key.backspace => _ = @before.pop()
+    key.delete => if not @after.is_empty() { _ = @after.remove(0) }
+    key.erase_before => @before.clear()
+    key.erase_after => @after.clear()
+    key.erase_word => {
       @erase_while(letter => letter == " ")
       @erase_while(letter => letter != " ")
     }
-    "\x1b\x7f" => @erase_word()
-    "\x1bd" => {
+    _ if keys == key.alt(key.backspace) => @erase_word()
+    _ if keys == key.alt("d") => {
       @turn_around()
       @erase_word()
       @turn_around()
     }
-    else => @before.append(letters_of(keys.trim_prefix("\x1b[200~").trim_suffix("\x1b[201~")))
+    else => @before.append(letters_of(key.text_of(keys)))
   }
 }
 

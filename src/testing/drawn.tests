@@ -2,8 +2,8 @@
 import ../chant { Chant, Note, NoteKind, Pattern, Side }
 import ../intonation { Intoned }
 import ../psalm { Psalm }
-import ./samples
 import ../word { Mark, MarkKind, Reading }
+import ./samples
 
 // The words are in lower case and the pitches have capitals, so that a sheet's rows can be told
 // apart.

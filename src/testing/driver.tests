@@ -4,14 +4,7 @@ import extra/tui { Frame }
 import ../app { App }
 import ../psalm { Psalm }
 import ../view
-
-pub const up = "\x1b[A"
-pub const down = "\x1b[B"
-pub const right = "\x1b[C"
-pub const left = "\x1b[D"
-pub const escape = "\x1b"
-
-pub fn paste(text: Str) -> Text { "\x1b[200~{text}\x1b[201~" }
+import ./key
 
 pub data Desk {
   app: App,
@@ -43,9 +36,9 @@ pub fn Desk.resize(edit self, columns: Int, rows: Int) {
 // Moves along the line to the first syllable that begins with this text.
 pub fn Desk.choose(edit self, text: Str) {
   count = @app.psalm.line(@app.cursor.line).syllables.size
-  @press(left.repeat(count))
+  @press(key.left.repeat(count))
   for _ in 1..count {
-    if not @highlighted.starts_with(text) { @press(right) }
+    if not @highlighted.starts_with(text) { @press(key.right) }
   }
 
   expect @highlighted.starts_with(text)

@@ -1,8 +1,8 @@
 // Psalms for the other tests.
 import ../chant { Chant, Role }
-import ./proofreader
 import ../psalm { LineId, Psalm }
 import ../verse { Verse }
+import ./proofreader
 
 pub fn psalm_of(verses: [Str]) -> Psalm {
   Psalm { ..Psalm.new(), verses: verses.map(text => Frozen.of(Verse.parse(text))) }
