@@ -46,8 +46,6 @@ table Press    | keys: Str {
   verses       | key.paste(" sing\n\n7 Praise : the Lord")
 }
 
-fn Desk.mark_count(self) -> Int { @app.psalm.verses.sum(each => each.value.mark_count()) }
-
 // A hand mark, and just where it is.
 // `word_index` counts from the start of its half, so that a † makes no difference to it.
 data Placed { verse: Size, side: Side, word_index: Int, spelling: Text, mark: Mark }
@@ -240,7 +238,7 @@ test "whatever is pressed, no mark moves or goes silently, and undo gets everyth
   }
 
   for press in presses {
-    (earlier, marks) = (desk.app, desk.mark_count())
+    (earlier, marks) = (desk.app, samples.mark_count(desk.app.psalm))
     desk.press(press.keys)
     watcher.check(earlier, press, desk.app)
     if earlier.dialog is some(:chant_menu(_) | :chant_form(_)) {
@@ -252,7 +250,9 @@ test "whatever is pressed, no mark moves or goes silently, and undo gets everyth
     was_asked = earlier.draft is none
       and earlier.dialog is none
       and press is :bar | :accent | :clear | :undo | :redo
-    if desk.mark_count() < marks and not was_asked { expect desk.app.notice.contains("Undo") }
+    if samples.mark_count(desk.app.psalm) < marks and not was_asked {
+      expect desk.app.notice.contains("Undo")
+    }
   }
 
   desk.press(key.escape)

@@ -138,5 +138,5 @@ test "f in the line after a flex moves the †, and the cursor and a mark stay o
   expect printed.contains("gra-| cious †") and printed.contains("and | mer-ci-ful *")
   expect desk.highlighted == "cious"
   desk.press("^")
-  expect desk.app.psalm.verses[0].value.mark_count() == 0
+  expect samples.mark_count(desk.app.psalm) == 0
 }

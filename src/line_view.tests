@@ -2,34 +2,8 @@ import ./view
 import ./testing/drawn { DrawnPsalm }
 import ./testing/driver { Desk }
 import ./testing/key
-import ./testing/proofreader { Stack }
+import ./testing/proofreader { Stack, expected_stacks }
 import ./testing/samples
-
-fn expected_stacks(source: Psalm, id: LineId, is_selected: Bool) -> List<Stack> {
-  (words, line) = (proofreader.words_of(source, id), source.line(id))
-  var stacks = List<Stack>()
-  if is_selected { stacks.push(Stack { below: ">" }) }
-  if proofreader.begins_verse(source, id) {
-    stacks.push(Stack { below: "{source.verse_number(id.verse)}" })
-  }
-
-  for pointed in line.syllables {
-    syllable = pointed.syllable
-    if pointed.has_bar {
-      stacks.push(Stack { below: if syllable.has_hand_bar { "‖" } else { "|" } })
-    }
-
-    var stack = proofreader.syllable_stack(words, pointed)
-    if stack.above.is_empty() and syllable.stress is :unknown { stack.above = "?" }
-    if stack.above.is_empty() and syllable.stress is :stressed and is_selected { stack.above = "/" }
-    stacks.push(stack)
-  }
-
-  if id.role is :flex { stacks[stacks.size - 1].below.add("†") }
-  if id.role is :first and not words.is_empty() { stacks[stacks.size - 1].below.add("*") }
-  if line.flag is some(flag) { stacks.push(Stack { below: "! {flag.message(words)}" }) }
-  stacks
-}
 
 // Reads the verses from between the two rules. They take two rows each, and a flag's rows one.
 fn verse_rows(frame: Frame) -> List<Stack> {
@@ -50,7 +24,9 @@ fn verse_rows(frame: Frame) -> List<Stack> {
 
 fn proofread(source: Psalm, columns: Int, selected: Int = 0) {
   ids = source.line_ids()
-  expected = ids.flat_map(id => expected_stacks(source, id, id == ids[selected]))
+  expected = ids.flat_map(
+    id => expected_stacks(source, id, source.verse_number(id.verse), :screen(id == ids[selected]))
+  )
 
   // The window is tall enough for a letter to a row.
   var desk = Desk.new(source)

@@ -9,7 +9,7 @@ import ./psalm { Psalm }
 import ./verse { Verse }
 import ./testing/driver
 import ./testing/key
-import ./testing/samples { pasture_verse, shepherd_verse }
+import ./testing/samples { pasture_verse, shepherd_verse, titled }
 
 fn with_desk(scene: fn()) {
   saved = samples.shepherd().to_json()
@@ -117,9 +117,7 @@ fn saved_psalm(name: Str) -> Psalm {
   }
 }
 
-fn saved_marks(name: Str) -> Int {
-  saved_psalm(name).verses.sum(verse => verse.value.mark_count())
-}
+fn saved_marks(name: Str) -> Int { samples.mark_count(saved_psalm(name)) }
 
 test "the last key's work is saved, however the editor is left" with scenarios {
   way = each("q", key.ctrl_c, "hangup")
@@ -214,8 +212,7 @@ test "p writes the sheet under its title" with scenarios {
   with_desk(() => {
     desk = open_desk("./23.json")
     press(desk, "tPsalm 23\rp", "The sheet is in 23.sheet.txt.")
-    expect read_file("23.sheet.txt")
-      == sheet.render(Psalm { ..samples.shepherd(), title: "Psalm 23" })
+    expect read_file("23.sheet.txt") == sheet.render(titled("Psalm 23"))
     press(desk, "aAmen\r\rp", "23.sheet.txt, with 1 line flagged.")
   })
 }
@@ -285,14 +282,12 @@ type Meddling = annotate | empty | garble | swap(Title) | remove
 type Printing = print(Answer) | retitle(Title) | meddle(Meddling) | reopen
 type Printings = List<Printing> where it.size <= 12
 
-fn titled(title: Title) -> Psalm { Psalm { ..samples.shepherd(), title: title.name } }
-
 fn meddle(meddling: Meddling) {
   match meddling {
     :annotate => write_file("23.sheet.txt", concat([sheet_bytes() else [], " "]))
     :empty => write_file("23.sheet.txt", "")
     :garble => write_file("23.sheet.txt", [0xff, 0xfe])
-    :swap(title) => write_file("23.sheet.txt", sheet.render(titled(title)))
+    :swap(title) => write_file("23.sheet.txt", sheet.render(titled(title.name)))
     :remove => scenarios.remove_file("23.sheet.txt")
   }
 }
@@ -305,7 +300,7 @@ test "p asks just when it would replace what this desk didn't last write, and on
 ) with scenarios {
   set_time_limit(120s)
   with_desk(() => {
-    var current = titled(:a), ours: List<u8>? = none
+    var current = titled("a"), ours: List<u8>? = none
     write_file("23.json", current.to_json())
     var desk = open_desk("23.json")
     for step in [Printing.print(:no)] + steps + [Printing.print(last_answer)] {
@@ -328,7 +323,7 @@ test "p asks just when it would replace what this desk didn't last write, and on
         }
         :retitle(title) => {
           desk.type_text("t{key.erase_before}{title.name}\r")
-          current = titled(title)
+          current = titled(title.name)
         }
         :meddle(meddling) => meddle(meddling)
         :reopen => {
@@ -638,7 +633,7 @@ test "a psalm that was changed ends in its file or a named one, and nobody's wri
         }
         :sync(sync) => {
           outside = match sync {
-            :replace => titled(:a).to_json()
+            :replace => titled("a").to_json()
             :empty => ""
             :remove => none
           }

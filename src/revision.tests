@@ -6,25 +6,13 @@ import ./word { Mark, MarkKind, Reading }
 import ./testing/box_model { Typist }
 import ./testing/driver { Desk }
 import ./testing/key
-
-// Marks the words at these positions with an accent on their last letter.
-fn marked_verse(text: Str, positions: [Int]) -> Verse {
-  var marked = Verse.parse(text)
-  half = marked.first.size
-  for at in positions {
-    edit subject = if at < half { marked.first[at] } else { marked.second[at - half] }
-    subject.place_mark(Mark { kind: :accent, letter: subject.letter_count() - 1 })
-  }
-
-  marked
-}
+import ./testing/samples { marked_verse, marks_of }
 
 // Edits the verse, and returns the psalm's words with a ^ before each one that has a mark.
 fn edited(original: Verse, keys: Str) -> Text {
-  var desk = Desk.new(Psalm { ..Psalm.new(), verses: [Frozen.of(original)] })
-  desk.press("e{keys}")
-  words = desk.app.psalm.verses.flat_map(each => each.value.words())
-  words.map(each => "^".repeat(each.marks.size) + each.spelling).join(" ")
+  var desk = Desk.editing(original)
+  desk.press(keys)
+  desk.words().map(each => "^".repeat(each.marks.size) + each.spelling).join(" ")
 }
 
 // Puts each text in the box in turn, with the cursor at its end.
@@ -32,11 +20,6 @@ fn retyped(original: Verse, texts: [Str]) -> List<Verse> {
   var traced = Tracing.new(original)
   for text in texts { traced.follow(text, "") }
   revise(original, texts[texts.size - 1], traced)
-}
-
-fn marks_of(verses: [Verse]) -> List<Text> {
-  words = verses.flat_map(each => each.words())
-  words.flat_map(each => each.marks.map(mark => "{each.spelling} {mark.kind.name} {mark.letter}"))
 }
 
 test "marks follow their words through retyping" {
@@ -59,25 +42,25 @@ test "retyping leaves just the words that were typed" (earlier: Text, edits: Lis
 }
 
 test "a mark doesn't jump to a copy of its word that's typed or pasted before it" {
-  original = marked_verse("Praise the Lord", [2])
+  original = marked_verse("Praise the Lord", 2)
   keys = each("Praise the Lord * ", key.paste("Praise the Lord * "), key.paste("Praise the Lord\n"))
   expect edited(original, key.to_start + keys) == "Praise the Lord Praise the ^Lord"
 }
 
 test "an erased word's mark doesn't pass to the same word elsewhere" {
-  twice = marked_verse("12 Lord * Lord", [0])
+  twice = marked_verse("12 Lord * Lord", 0)
   expect edited(twice, "{key.left.repeat(4)}{key.erase_before}") == "Lord"
   expect edited(
-    marked_verse("Lord * sing", [0]),
+    marked_verse("Lord * sing", 0),
     "{key.left.repeat(4)}{key.erase_before}{key.to_end} Lord",
   ) == "sing Lord"
 }
 
 test "when a verse is typed afresh, a mark doesn't pass to the same word elsewhere" {
-  cried = marked_verse("Hear me * I cried to the Lord", [6])
+  cried = marked_verse("Hear me * I cried to the Lord", 6)
   expect edited(cried, "{key.erase_before}O Lord my king * help me") == "O Lord my king help me"
 
-  twice = marked_verse("the Lord is the king", [0])
+  twice = marked_verse("the Lord is the king", 0)
   expect edited(twice, "{key.erase_before}praise the king") == "praise the king"
 }
 
@@ -88,7 +71,7 @@ test "opening a verse to edit it doesn't divide or number it in another way" {
 }
 
 test "the input's own undo and yank bring back a word's mark" {
-  twice = marked_verse("12 Lord * Lord", [0])
+  twice = marked_verse("12 Lord * Lord", 0)
   expect edited(twice, "{key.left.repeat(4)}{key.erase_before}{each(key.undo, key.yank)}")
     == "^Lord Lord"
 }
@@ -128,12 +111,7 @@ fn text_of(half: Shorts) -> Text { half.map(each => each.0.name).join(" ") }
 fn marked_throughout(first: Shorts, second: Shorts) -> Verse {
   var original = Verse.parse("{text_of(first)} * {text_of(second)}")
   for at, (_, kind, letter) in first + second {
-    edit marked = if at < first.size {
-      original.first[at]
-    } else {
-      original.second[at - first.size]
-    }
-
+    edit marked = samples.word_at(edit original, at)
     marked.place_mark(Mark { kind, letter: letter % marked.letter_count() })
     marked.own_reading = Reading { stresses: [at] }
   }
@@ -154,18 +132,16 @@ test "whatever is typed, marks stay on their own words, or go with a warning" (
 ) {
   set_time_limit(120s)
   original = marked_throughout(first, second)
-  var desk = Desk.new(Psalm { ..Psalm.new(), verses: [Frozen.of(original)] })
-  var model = Typist.new(original)
-  desk.press("e")
+  var desk = Desk.editing(original), model = Typist.new(original)
   for stroke in List.filled(start % (original.text().size + 1), Stroke.left) + strokes {
     desk.press(stroke.keys)
     model.press(stroke.keys)
-    model.check(desk.app.psalm.verses.flat_map(each => each.first + each.second))
+    model.check(desk.words())
     if stroke is :verses { break }
   }
 
   end_edit(edit desk)
-  lost = original.mark_count() - desk.app.psalm.verses.sum(each => each.value.mark_count())
+  lost = original.mark_count() - samples.mark_count(desk.app.psalm)
   if lost == 0 {
     expect desk.app.notice.is_empty()
   } else {
@@ -219,8 +195,7 @@ test "an edit gives a warning just when it removes something that was set by han
     }
   }
 
-  var desk = Desk.new(Psalm { ..Psalm.new(), verses: [Frozen.of(original)] })
-  desk.press("e")
+  var desk = Desk.editing(original)
   for stroke in strokes {
     desk.press(stroke.keys)
     if stroke is :verses { break }
@@ -229,23 +204,9 @@ test "an edit gives a warning just when it removes something that was set by han
   end_edit(edit desk)
 
   // This doesn't name a word's fields, so it also covers any that are added.
-  words = desk.app.psalm.verses.flat_map(each => each.value.words())
-  kept = words.count(
-    each => each != Word { before: each.before, spelling: each.spelling, after: each.after }
-  )
+  kept = desk.words()
+    .count(each => each != Word { before: each.before, spelling: each.spelling, after: each.after })
   expect desk.screen.contains("The edit removed") == (kept < original.words().size)
-}
-
-// Places a mark on the word at this position, and opens the verse's box.
-fn editing(text: Str, at: Size, kind: MarkKind) -> Desk {
-  var marked = Verse.parse(text)
-  half = marked.first.size
-  edit subject = if at < half { marked.first[at] } else { marked.second[at - half] }
-  subject.place_mark(Mark { kind, letter: 0 })
-
-  var desk = Desk.new(Psalm { ..Psalm.new(), verses: [Frozen.of(marked)] })
-  desk.press("e")
-  desk
 }
 
 const with_him = "The Lord is with him * and all kings shall serve him"
@@ -257,7 +218,7 @@ test "erasing a second half and undoing that leaves a mark on its own copy of th
     (with_him, 10, MarkKind.accent),
     (give_thanks, 5, MarkKind.bar),
   )
-  var desk = editing(text, Size(at), kind)
+  var desk = Desk.editing(marked_verse(text, at, kind))
   marked = desk.app.psalm
   second = text.cut_text("* ").1 else panic("it has two halves")
   desk.press("{key.left.repeat(second.size)}{key.erase_after}{key.undo}\r")
@@ -278,10 +239,6 @@ table Return  | keys: Str       | is_undo: Bool {
 type Revising = stroke(Stroke) | yank | back(Return)
 type Revisings = List<Revising> where it.size <= 25
 
-fn Desk.box(self) -> Text {
-  (@app.draft else panic("no verse is being typed")).editor.text()
-}
-
 test "when the box's undo or redo brings back a text, every mark is where it was then" (
   first: Shorts,
   second: Shorts,
@@ -289,9 +246,8 @@ test "when the box's undo or redo brings back a text, every mark is where it was
   steps: Revisings,
 ) {
   set_time_limit(120s)
-  opened = Psalm { ..Psalm.new(), verses: [Frozen.of(marked_throughout(first, second))] }
-  var desk = Desk.new(opened)
-  desk.press("e")
+  var desk = Desk.editing(marked_throughout(first, second))
+  opened = desk.app.psalm
   desk.press(key.left.repeat(start % (desk.box().size + 1)))
 
   var past = List<(Text, Psalm)>(), future = List<(Text, Psalm)>()

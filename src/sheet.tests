@@ -2,11 +2,11 @@ import ./chant
 import ./intonation { Intoned }
 import ./word { Mark }
 import ./testing/drawn { DrawnPsalm }
-import ./testing/proofreader { Stack }
+import ./testing/proofreader { Stack, expected_stacks }
 import ./testing/samples
 
 test "the closings line up under their notes" {
-  expect render(Psalm { ..samples.shepherd(), title: "Psalm 23" }) == """
+  expect render(samples.titled("Psalm 23")) == """
     Psalm 23
     Tone 8G
       C: ^D (C) (C) ~C *
@@ -134,21 +134,6 @@ test "any sheet has each word once and in order, in the page, with its bars in o
   expect bars.all(column => column == bars[0])
 }
 
-fn expected_stacks(source: Psalm, id: LineId) -> List<Stack> {
-  (words, line) = (proofreader.words_of(source, id), source.line(id))
-  var stacks = List<Stack>()
-  if proofreader.begins_verse(source, id) { stacks.push(Stack { below: "{id.verse + 1}" }) }
-  for pointed in line.syllables {
-    if pointed.has_bar { stacks.push(Stack { below: "|" }) }
-    stacks.push(proofreader.syllable_stack(words, pointed))
-  }
-
-  if id.role is :flex { stacks[stacks.size - 1].below.add("†") }
-  if id.role is :first { stacks[stacks.size - 1].below.add("*") }
-  if line.flag is some(flag) { stacks.push(Stack { below: "! {flag.message(words)}" }) }
-  stacks
-}
-
 // The psalm's words have to be in lower case.
 fn proofread(source: Psalm) {
   printed = render(source).replace(form_feed, "")
@@ -165,7 +150,8 @@ fn proofread(source: Psalm) {
   }
 
   expect music.is_empty()
-  proofreader.check(rows, source.line_ids().flat_map(id => expected_stacks(source, id)))
+  expected = source.line_ids().flat_map(id => expected_stacks(source, id, id.verse + 1, :sheet))
+  proofreader.check(rows, expected)
 
   // A flagged line may have several hand-placed bars, and it's aligned by its first.
   var bars = rows.flat_map(row => proofreader.columns_with(row.below, "|")), aligned = Set<Int>()

@@ -1,10 +1,8 @@
 import system { FakeDisk }
 import tasks
-import ./testing/samples
+import ./testing/samples { titled }
 
 with Fs, Disk, FileInfo, FileControl = FakeDisk.new()
-
-fn titled(title: Str) -> Psalm { Psalm { ..samples.shepherd(), title } }
 
 test "a new psalm gets a file once it has something in it" {
   var file = PsalmFile.open("23.json")

@@ -1,13 +1,8 @@
 import ./pointing
+import ./testing/samples { marks_of }
 
 fn Verse.toggle_at(edit self, at: Size, kind: MarkKind) {
   @toggle_mark(:first, pointing.syllables_of(@first, Map())[at], kind)
-}
-
-fn Verse.marks(self) -> List<Text> {
-  (@first + @second).flat_map(
-    each => each.marks.map(mark => "{each.spelling} {mark.kind.name} {mark.letter}")
-  )
 }
 
 test "a star or a prayer book's colon divides a verse" {
@@ -24,10 +19,10 @@ test "a second bar moves the first, and a second press lifts a mark" {
   verse.toggle_at(1, :accent)
   verse.toggle_at(5, :accent)
   verse.toggle_at(5, :bar)
-  expect verse.marks() == ["Lord accent 0", "shepherd accent 4", "shepherd bar 4"]
+  expect marks_of([verse]) == ["Lord accent 0", "shepherd accent 4", "shepherd bar 4"]
 
   verse.toggle_at(5, :accent)
-  expect verse.marks() == ["Lord accent 0", "shepherd bar 4"]
+  expect marks_of([verse]) == ["Lord accent 0", "shepherd bar 4"]
   verse.clear_marks(:first)
   expect verse.mark_count() == 0
 }

@@ -3,7 +3,9 @@ import extra/term_ui as ui
 import extra/tui { Frame }
 import ../app { App }
 import ../psalm { Psalm }
+import ../verse { Verse }
 import ../view
+import ../word { Word }
 import ./key
 
 pub data Desk {
@@ -17,6 +19,13 @@ pub data Desk {
 pub fn Desk.new(take opened: Psalm) -> Desk {
   var desk = Desk { app: App.new(opened), session: ui.Session.new((80, 24), view.theme) }
   desk.press("")
+  desk
+}
+
+// Opens the box of a psalm's only verse.
+pub fn Desk.editing(original: Verse) -> Desk {
+  var desk = Desk.new(Psalm { ..Psalm.new(), verses: [Frozen.of(original)] })
+  desk.press("e")
   desk
 }
 
@@ -45,3 +54,10 @@ pub fn Desk.choose(edit self, text: Str) {
 }
 
 pub fn Desk.verses(self) -> List<Text> { @app.psalm.verses.map(verse => verse.value.text()) }
+
+pub fn Desk.words(self) -> List<Word> { @app.psalm.verses.flat_map(verse => verse.value.words()) }
+
+// The text of the verse that's being typed.
+pub fn Desk.box(self) -> Text {
+  (@app.draft else panic("no verse is being typed")).editor.text()
+}

@@ -7,7 +7,7 @@ import ../word { Word }
 // Some text, and what's written above it: a syllable and its notes, or two whole rows.
 pub data Stack { below: Text, above: Text = "" }
 
-pub fn begins_verse(source: Psalm, id: LineId) -> Bool {
+fn begins_verse(source: Psalm, id: LineId) -> Bool {
   source.line_ids().first_where(other => other.verse == id.verse) == id
 }
 
@@ -37,6 +37,37 @@ pub fn syllable_stack(words: [Word], pointed: Pointed) -> Stack {
     below: parts[span.start..span.end].join(""),
     above: if notes.is_empty() and pointed.has_accent { "^" } else { notes.join("") },
   }
+}
+
+pub type Medium = sheet | screen(is_selected: Bool)
+
+// All that a singer should find in one line. `number` is its verse's.
+pub fn expected_stacks(source: Psalm, id: LineId, number: Int, medium: Medium) -> List<Stack> {
+  (words, line) = (words_of(source, id), source.line(id))
+  (is_screen, is_selected) = (medium is :screen(_), medium is :screen(true))
+  var stacks = List<Stack>()
+  if is_selected { stacks.push(Stack { below: ">" }) }
+  if begins_verse(source, id) { stacks.push(Stack { below: "{number}" }) }
+
+  for pointed in line.syllables {
+    syllable = pointed.syllable
+    if pointed.has_bar {
+      stacks.push(Stack { below: if is_screen and syllable.has_hand_bar { "‖" } else { "|" } })
+    }
+
+    var stack = syllable_stack(words, pointed)
+    if stack.above.is_empty() and syllable.stress is :unknown and is_screen { stack.above = "?" }
+    if stack.above.is_empty() and syllable.stress is :stressed and is_selected { stack.above = "/" }
+    stacks.push(stack)
+  }
+
+  if id.role is :flex { stacks[stacks.size - 1].below.add("†") }
+  if id.role is :first and not (is_screen and words.is_empty()) {
+    stacks[stacks.size - 1].below.add("*")
+  }
+
+  if line.flag is some(flag) { stacks.push(Stack { below: "! {flag.message(words)}" }) }
+  stacks
 }
 
 // What's in each column of a row. A wide letter's second column is blank.

@@ -1,7 +1,9 @@
 // Psalms for the other tests.
 import ../chant { Chant, Role }
+import ../pointing { Line }
 import ../psalm { LineId, Psalm }
 import ../verse { Verse }
+import ../word { Mark, MarkKind, Word }
 import ./proofreader
 
 pub fn psalm_of(verses: [Str]) -> Psalm {
@@ -15,6 +17,8 @@ pub fn shepherd() -> Psalm {
   ])
 }
 
+pub fn titled(title: Str) -> Psalm { Psalm { ..shepherd(), title } }
+
 pub const shepherd_verse = "The Lord is my shepherd * therefore can I lack nothing"
 pub const pasture_verse = "He shall feed me * in a green pasture"
 
@@ -25,10 +29,29 @@ pub const wings =
 pub const love =
   "Because he hath set his love upon me, † therefore will I deliver him * I will set him up."
 
+// The word at this position, counting through both halves.
+pub fn word_at(whole: Verse, at: Int) -> edit Word {
+  if at < whole.first.size { whole.first[at] } else { whole.second[at - whole.first.size] }
+}
+
+// A verse with a hand mark on the last letter of the word at this position.
+pub fn marked_verse(text: Str, at: Int, kind: MarkKind = :accent) -> Verse {
+  var marked = Verse.parse(text)
+  edit subject = word_at(edit marked, at)
+  subject.place_mark(Mark { kind, letter: subject.letter_count() - 1 })
+  marked
+}
+
+// Each hand mark, with its word and its letter.
+pub fn marks_of(verses: [Verse]) -> List<Text> {
+  words = verses.flat_map(each => each.words())
+  words.flat_map(each => each.marks.map(mark => "{each.spelling} {mark.kind.name} {mark.letter}"))
+}
+
+pub fn mark_count(source: Psalm) -> Int { source.verses.sum(each => each.value.mark_count()) }
+
 // Returns a line with its bar and notes, or else its flag.
-pub fn singing(source: Psalm, role: Role = :second, verse: Size = 0) -> Text {
-  id = LineId { verse, role }
-  (words, line) = (proofreader.words_of(source, id), source.line(id))
+pub fn transcribe(words: [Word], line: Line) -> Text {
   if line.flag is some(flag) { return "! {flag.message(words)}" }
 
   parts = line.syllables.map(pointed => {
@@ -39,6 +62,12 @@ pub fn singing(source: Psalm, role: Role = :second, verse: Size = 0) -> Text {
   })
 
   parts.join(" ")
+}
+
+// The same for a line of a psalm.
+pub fn singing(source: Psalm, role: Role = :second, verse: Size = 0) -> Text {
+  id = LineId { verse, role }
+  transcribe(proofreader.words_of(source, id), source.line(id))
 }
 
 // The same for a second half, under Tone 8G.
