@@ -103,7 +103,7 @@ fn edit_psalm(options: Options) -> u8 {
   if is_saved { exit_code } else { 1 }
 }
 
-fn main() -> u8 {
+pub fn main() -> u8 {
   options = cli.read<Options>("pointing") catch e { return cli.report(e) }
   if options.print { print_sheet(options.file.path()) } else { edit_psalm(options) }
 }

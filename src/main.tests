@@ -1,6 +1,5 @@
 // These tests run the real main on a simulated machine.
 import tasks
-import extra/tui
 import server/scenarios {
   CommandResult, HostProcess, becomes_true, read_file, run_command, start_command, write_file,
 }
@@ -9,69 +8,19 @@ import ./psalm { Psalm }
 import ./verse { Verse }
 import ./testing/driver
 import ./testing/key
+import ./testing/machine {
+  Exit, end_desk, leave, open_desk, press, press_escape, rescued_name, saved_marks, saved_psalm,
+  screen, with_desk,
+}
 import ./testing/samples { pasture_verse, shepherd_verse, titled }
-
-fn with_desk(scene: fn()) {
-  saved = samples.shepherd().to_json()
-  unfinished = samples.psalm_of(["Praise the Lord"]).to_json()
-  scenarios.run(
-    main,
-    autostart: false,
-    files: [("23.json", saved), ("half.json", unfinished), ("list", "milk")],
-    scene,
-  )
-}
-
-fn screen(desk: HostProcess) -> Text {
-  var pane = tui.Pane.new(80, 24, 0)
-  _ = pane.push(desk.terminal_output().bytes)
-  pane.frame(0).text()
-}
-
-// Types the keys, and waits for the screen to show the text.
-fn press(desk: HostProcess, keys: Str, expected: Str) {
-  desk.type_text(keys)
-  expect becomes_true(2s, () => screen(desk).contains(expected))
-}
-
-fn open_desk(arguments: Str) -> HostProcess {
-  desk = start_command(arguments, has_terminal: true)
-  press(desk, "", "Tone 8G")
-  desk
-}
-
-table Exit | code: Int {
-  ctrl_c   | 130
-  hangup   | 129
-  kill     | 137
-}
-
-fn end_desk(desk: HostProcess, exit: Exit) {
-  match exit {
-    :ctrl_c => desk.type_text(key.ctrl_c)
-    :hangup => desk.signal(:hup)
-    :kill => desk.signal(:kill)
-  }
-
-  expect desk.wait_for_exit(10s) == exit.code
-}
 
 const leave_full_screen = "\x1b[?1049l"
 
-test "q quits, and the terminal is put back" with scenarios {
+test "only q is a success, and however the desk is left, the terminal is put back" with scenarios {
+  exit = each(Exit.quit, :ctrl_c, :term)
   with_desk(() => {
     desk = open_desk("23.json")
-    desk.type_text("q")
-    expect desk.wait_for_exit(2s) == 0 and desk.terminal_output().contains(leave_full_screen)
-  })
-}
-
-test "Ctrl-C and SIGTERM aren't a success, and the terminal is put back" with scenarios {
-  is_signal = each(false, true)
-  with_desk(() => {
-    desk = open_desk("23.json")
-    if is_signal { desk.signal(:term) } else { desk.type_text(key.ctrl_c) }
-    expect desk.wait_for_exit(10s) == if is_signal { 143 } else { 130 }
+    end_desk(desk, exit)
     expect desk.terminal_output().contains(leave_full_screen)
   })
 }
@@ -111,21 +60,13 @@ test "a file that isn't a psalm is left alone" with scenarios {
   })
 }
 
-fn saved_psalm(name: Str) -> Psalm {
-  Psalm.from_json(read_file(name) else panic("{name} is missing")) catch _ {
-    panic("{name} is damaged")
-  }
-}
-
-fn saved_marks(name: Str) -> Int { samples.mark_count(saved_psalm(name)) }
-
 test "the last key's work is saved, however the editor is left" with scenarios {
-  way = each("q", key.ctrl_c, "hangup")
+  exit = each(Exit.quit, :ctrl_c, :hangup)
   with_desk(() => {
     desk = open_desk("23.json")
     press(desk, "|", "‖")
-    if way == "hangup" { desk.signal(:hup) } else { desk.type_text(way) }
-    expect desk.wait_for_exit(10s) is not none and saved_marks("23.json") == 1
+    end_desk(desk, exit)
+    expect saved_marks("23.json") == 1
   })
 }
 
@@ -138,8 +79,7 @@ test "work is saved as it's done, and a second desk can't overwrite it or lose i
     expect becomes_true(1s, () => saved_marks("23.json") == 1)
 
     press(second, "|^", "NOT SAVED: another program has changed the file")
-    second.type_text("q")
-    expect second.wait_for_exit(2s) == 1 and saved_marks("23.json") == 1
+    expect leave(second, :quit) == 1 and saved_marks("23.json") == 1
 
     expect saved_marks(rescued_name(second) else panic("no copy was named")) == 2
   })
@@ -150,8 +90,7 @@ test "on a full disk, the work is printed at the end" with scenarios {
     desk = open_desk("23.json")
     scenarios.main_host().edit_disk(disk => disk.free_bytes = 0)
     press(desk, "|", "NOT SAVED")
-    desk.type_text("q")
-    expect desk.wait_for_exit(2s) == 1 and saved_marks("23.json") == 0
+    expect leave(desk, :quit) == 1 and saved_marks("23.json") == 0
     expect desk.terminal_output().contains(`{"kind":"bar","letter":0}`)
   })
 }
@@ -203,8 +142,7 @@ test "after a pause, the file is just as it would be if the editor were closed" 
     desk.type_text(typings.map(typing => typing.keys).join(""))
     _ = tasks.sleep(2s)
     while_open = read_file("23.json")
-    desk.type_text(key.ctrl_c)
-    expect desk.wait_for_exit(2s) == 130 and read_file("23.json") == while_open
+    expect leave(desk, :ctrl_c) == 130 and read_file("23.json") == while_open
   })
 }
 
@@ -241,8 +179,7 @@ test "p replaces its own sheet, but asks about one that she has written on" with
 
     press(desk, "pd", declined)  // A key that's typed ahead is an answer too.
     press(desk, "py", written)
-    desk.type_text("q")
-    expect desk.wait_for_exit(2s) == 0 and saved_psalm("23.json").verses.size == 2
+    expect leave(desk, :quit) == 0 and saved_psalm("23.json").verses.size == 2
     expect read_file("23.sheet.txt") == run_command("23.json --print").stdout
   })
 }
@@ -386,8 +323,7 @@ test "a bar that m copies from a flagged line is saved, and --print flags both" 
     write_file("80.json", samples.turn_us_again().to_json())
     desk = open_desk("80.json")
     press(desk, "{key.left.repeat(6)}{key.right}|m", "1 line changed.")
-    desk.type_text("q")
-    expect desk.wait_for_exit(2s) == 0 and saved_marks("80.json") == 2
+    expect leave(desk, :quit) == 0 and saved_marks("80.json") == 2
 
     printed = run_command("80.json --print")
     expect printed.exit_code == 3 and printed.stderr == "pointing: flagged lines: 2\n"
@@ -437,7 +373,7 @@ fn open_three() -> (HostProcess, Psalm) {
 }
 
 test "an erased verse is still in the file, however the desk ends" with scenarios {
-  exit = each(Exit.all)
+  exit = each(Exit.ctrl_c, :hangup, :term, :kill)
   with_desk(() => {
     (desk, marked) = open_three()
     press(desk, "e{key.erase_before}", "Undo it afterward")
@@ -471,6 +407,9 @@ table Retyping | keys: Str {
 
 type Retypings = List<Retyping> where it.size <= 12
 
+// While a verse is being typed, q is only a letter.
+type Interruption = Exit where it is not :quit
+
 // Takes the step, and keeps `box` as the text that's being typed.
 fn retype(desk: HostProcess, edit box: Text, step: Retyping) {
   desk.type_text(step.keys)
@@ -498,7 +437,7 @@ test "an erased verse is put back at once, if the file had only some of it" with
 test "however an edit is cut short, the file has the box's words, or else the verse as it was" (
   steps: Retypings,
   erases_words: Bool,
-  exit: Exit,
+  exit: Interruption,
 ) with scenarios {
   set_time_limit(120s)
   with_desk(() => {
@@ -544,11 +483,6 @@ fn add_pasture(desk: HostProcess) -> Psalm {
   both
 }
 
-// The file that the desk named as it ended.
-fn rescued_name(desk: HostProcess) -> Text? {
-  (try desk.terminal_output().cut_text("your psalm is in ").1).trim()
-}
-
 test "if the file is replaced or emptied after the last save, the psalm is rescued" with scenarios {
   is_emptied = each(false, true)
   with_desk(() => {
@@ -556,8 +490,7 @@ test "if the file is replaced or emptied after the last save, the psalm is rescu
     both = add_pasture(desk)
     theirs = if is_emptied { "" } else { older[..] }
     write_file("p.json", theirs)
-    desk.type_text("q")
-    expect desk.wait_for_exit(2s) == 1 and read_file("p.json") == theirs
+    expect leave(desk, :quit) == 1 and read_file("p.json") == theirs
     expect run_command("{rescued_name(desk) else ""} --print").stdout == sheet.render(both)
   })
 }
@@ -567,8 +500,7 @@ test "if the file is removed after the last save, it's written again" with scena
     (desk, _) = open_shepherd()
     both = add_pasture(desk)
     scenarios.remove_file("p.json")
-    desk.type_text("q")
-    expect desk.wait_for_exit(2s) == 0 and rescued_name(desk) is none
+    expect leave(desk, :quit) == 0 and rescued_name(desk) is none
     expect read_file("p.json") == both.to_json()
   })
 }
@@ -582,8 +514,7 @@ test "undo doesn't clear the warning that the file has changed" with scenarios {
     desk.type_text("u")
     _ = tasks.sleep(1s)
     expect screen(desk).contains(not_saved)
-    desk.type_text("q")
-    expect desk.wait_for_exit(2s) == 1 and read_file("p.json") == older
+    expect leave(desk, :quit) == 1 and read_file("p.json") == older
     expect saved_psalm(rescued_name(desk) else "") == both
   })
 }
@@ -593,8 +524,7 @@ test "a psalm that was only looked at isn't written anywhere" with scenarios {
     (desk, _) = open_shepherd()
     desk.type_text("{key.down}{key.left}{key.up}")
     write_file("p.json", "")
-    desk.type_text("q")
-    expect desk.wait_for_exit(2s) == 0 and read_file("p.json") == "" and rescued_name(desk) is none
+    expect leave(desk, :quit) == 0 and read_file("p.json") == "" and rescued_name(desk) is none
   })
 }
 
@@ -610,11 +540,11 @@ table Work | keys: Str {
 type Sync = replace | empty | remove
 type Happening = work(Work) | sync(Sync) | pause
 type Happenings = List<Happening> where it.size <= 8
-type Leaving = quit | ctrl_c | hangup
+type OrderlyExit = Exit where it is not :kill
 
 test "a psalm that was changed ends in its file or a named one, and nobody's writing is replaced" (
   happenings: Happenings,
-  leaving: Leaving,
+  exit: OrderlyExit,
 ) with scenarios {
   set_time_limit(120s)
   with_desk(() => {
@@ -647,30 +577,14 @@ test "a psalm that was changed ends in its file or a named one, and nobody's wri
       _ = tasks.sleep(7ms)
     }
 
-    match leaving {
-      :quit => desk.type_text("q")
-      :ctrl_c => desk.type_text(key.ctrl_c)
-      :hangup => desk.signal(:hup)
-    }
-
     is_rescued = is_changed and outside is not none and outside != older
-    expect desk.wait_for_exit(10s) == match leaving {
-      :quit => if is_rescued { 1 } else { 0 }
-      :ctrl_c => if is_rescued { 1 } else { 130 }
-      :hangup => 129
-    }
+    expect leave(desk, exit) == if is_rescued and exit is :quit | :ctrl_c { 1 } else { exit.code }
 
     work = twin.app.psalm.to_json()
     expect read_file("p.json") == if is_changed and not is_rescued { work } else { outside }
     expect rescued_name(desk).map(name => read_file(name) == work)
       == if is_rescued { true } else { none }
   })
-}
-
-// Presses Esc by itself.
-fn press_escape(desk: HostProcess) {
-  desk.type_text(key.escape)
-  _ = tasks.sleep(1s)
 }
 
 test "Alt and a letter moves or erases by a word in a box, and is never a command" with scenarios {
@@ -703,8 +617,7 @@ test "p says so if it can't write the sheet, which goes in the working folder" w
 
     scenarios.main_host().edit_disk(disk => _ = disk.folders.swap_remove("23.sheet.txt"))
     press(desk, "p", written)
-    desk.type_text("q")
-    expect desk.wait_for_exit(2s) == 0 and read_file("23.sheet.txt") == sheet.render(shepherd)
+    expect leave(desk, :quit) == 0 and read_file("23.sheet.txt") == sheet.render(shepherd)
     paths = scenarios.main_host().edit_disk(disk => disk.files.keys())
     expect paths.filter(path => path.starts_with("lent/")) == ["lent/23.json"]
   })
@@ -721,8 +634,7 @@ test "what's borrowed counts as a change, so it's rescued if the file is emptied
     desk = open_desk("p.json --borrow 110.json")
     _ = tasks.sleep(1s)
     write_file("p.json", "")
-    desk.type_text("q")
-    expect desk.wait_for_exit(2s) == 1 and read_file("p.json") == ""
+    expect leave(desk, :quit) == 1 and read_file("p.json") == ""
 
     rescued = saved_psalm(rescued_name(desk) else panic("no copy was named"))
     expect rescued.verses == shepherd.verses and rescued.taught.keys() == ["dóminus"]
