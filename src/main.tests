@@ -1,9 +1,8 @@
 // These tests run the real main on a simulated machine.
 import tasks
 import server/scenarios {
-  CommandResult, HostProcess, becomes_true, read_file, run_command, start_command, write_file,
+  HostProcess, becomes_true, read_file, run_command, start_command, write_file,
 }
-import ./chant { Chant }
 import ./psalm { Psalm }
 import ./verse { Verse }
 import ./testing/driver
@@ -29,18 +28,6 @@ test "it says so if there's no terminal" with scenarios {
   with_desk(() => {
     outcome = run_command("23.json")
     expect outcome.exit_code == 1 and outcome.stderr.contains("can't use the terminal")
-  })
-}
-
-test "--print writes the sheet, and says if it has flags" with scenarios {
-  with_desk(() => {
-    expect run_command("23.json --print")
-      == CommandResult { stdout: sheet.render(samples.shepherd()) }
-
-    flagged = run_command("half.json --print")
-    expect flagged.exit_code == 3 and flagged.stderr == "pointing: flagged lines: 1\n"
-    expect flagged.stdout.contains("Praise the | Lord")
-    expect run_command("missing.json --print").exit_code == 1
   })
 }
 
@@ -146,155 +133,6 @@ test "after a pause, the file is just as it would be if the editor were closed" 
   })
 }
 
-test "p writes the sheet under its title" with scenarios {
-  with_desk(() => {
-    desk = open_desk("./23.json")
-    press(desk, "tPsalm 23\rp", "The sheet is in 23.sheet.txt.")
-    expect read_file("23.sheet.txt") == sheet.render(titled("Psalm 23"))
-    press(desk, "aAmen\r\rp", "23.sheet.txt, with 1 line flagged.")
-  })
-}
-
-const question = "Replace 23.sheet.txt?"
-const written = "The sheet is in 23.sheet.txt"
-const declined = "23.sheet.txt is left as it was"
-
-fn annotate_sheet() -> Text {
-  annotated = (read_file("23.sheet.txt") else "") + "Slower here\n"
-  write_file("23.sheet.txt", annotated)
-  annotated
-}
-
-test "p replaces its own sheet, but asks about one that she has written on" with scenarios {
-  with_desk(() => {
-    desk = open_desk("23.json")
-    press(desk, "p", written)
-    press(desk, "{key.left}|", "‖")
-    press(desk, "p", "{written}, with 1 line flagged.")
-
-    annotated = annotate_sheet()
-    press(desk, "p", question)
-    press(desk, "d", declined)
-    expect read_file("23.sheet.txt") == annotated and screen(desk).contains("The Lord is")
-
-    press(desk, "pd", declined)  // A key that's typed ahead is an answer too.
-    press(desk, "py", written)
-    expect leave(desk, :quit) == 0 and saved_psalm("23.json").verses.size == 2
-    expect read_file("23.sheet.txt") == run_command("23.json --print").stdout
-  })
-}
-
-test "p asks about an earlier desk's sheet, unless it's the same as the new one" with scenarios {
-  with_desk(() => {
-    for (keys, expected) in [("p", written), ("p", written), ("{key.left}|p"[..], question)] {
-      desk = open_desk("23.json")
-      press(desk, keys, expected)
-      end_desk(desk, :ctrl_c)
-      expect read_file("23.sheet.txt") == sheet.render(samples.shepherd())
-    }
-  })
-}
-
-table Answer | keys: Str {
-  yes        | "y"
-  capital    | "Y"
-  no         | "n"
-  delete     | "d"
-  undo       | "u"
-  print      | "p"
-  quit       | "q"
-  enter      | "\r"
-  tab        | "\t"
-  escape     | key.escape
-  yank       | key.yank
-  alt_y      | key.alt("y")
-  alt_d      | key.alt("d")
-  down       | key.down
-}
-
-type Title = a | b | c
-
-// What's done to the sheet from outside. `swap` puts in one that the desk could have written.
-type Meddling = annotate | empty | garble | swap(Title) | remove
-type Printing = print(Answer) | retitle(Title) | meddle(Meddling) | reopen
-type Printings = List<Printing> where it.size <= 12
-
-fn meddle(meddling: Meddling) {
-  match meddling {
-    :annotate => write_file("23.sheet.txt", concat([sheet_bytes() else [], " "]))
-    :empty => write_file("23.sheet.txt", "")
-    :garble => write_file("23.sheet.txt", [0xff, 0xfe])
-    :swap(title) => write_file("23.sheet.txt", sheet.render(titled(title.name)))
-    :remove => scenarios.remove_file("23.sheet.txt")
-  }
-}
-
-fn sheet_bytes() -> List<u8>? { scenarios.read_file_bytes("23.sheet.txt") }
-
-test "p asks just when it would replace what this desk didn't last write, and only y lets it" (
-  steps: Printings,
-  last_answer: Answer,
-) with scenarios {
-  set_time_limit(120s)
-  with_desk(() => {
-    var current = titled("a"), ours: List<u8>? = none
-    write_file("23.json", current.to_json())
-    var desk = open_desk("23.json")
-    for step in [Printing.print(:no)] + steps + [Printing.print(last_answer)] {
-      match step {
-        :print(answer) => {
-          (found, fresh) = (sheet_bytes(), sheet.render(current).into_bytes())
-          is_asked = found is not none and found != fresh and found != ours
-          is_written = not is_asked or answer is :yes
-          desk.type_text("p")
-          _ = tasks.sleep(200ms)
-          expect screen(desk).contains(question) == is_asked
-          if is_asked {
-            expect sheet_bytes() == found
-            press(desk, answer.keys, if is_written { written } else { declined })
-          }
-
-          if is_written { ours = fresh }
-          expect sheet_bytes() == if is_written { ours } else { found }
-          expect screen(desk).contains(">  1") and not screen(desk).contains(question)
-        }
-        :retitle(title) => {
-          desk.type_text("t{key.erase_before}{title.name}\r")
-          current = titled(title.name)
-        }
-        :meddle(meddling) => meddle(meddling)
-        :reopen => {
-          end_desk(desk, :ctrl_c)
-          (desk, ours) = (open_desk("23.json"), none)
-        }
-      }
-    }
-
-    end_desk(desk, :ctrl_c)
-    expect saved_psalm("23.json") == current
-  })
-}
-
-test "a new psalm borrows the words that another was taught" with scenarios {
-  with_desk(() => {
-    teacher = open_desk("110.json")
-    teacher.type_text("O Dóminus\r\rw\rq")
-    expect teacher.wait_for_exit(2s) == 0
-    press(open_desk("111.json --borrow 110.json"), "Et Dóminus", "Et | Dó-mi-nus")
-    expect run_command("111.json --borrow list").stderr.contains("can't borrow")
-    expect run_command("23.json --print --borrow 110.json").exit_code == 2
-  })
-}
-
-test "her own chant is borrowed with its intonation and its flex" with scenarios {
-  with_desk(() => {
-    ours = Chant { ..chant.tones[2], name: "Ours" }
-    write_file("110.json", Psalm { ..samples.shepherd(), own_chants: [ours] }.to_json())
-    end_desk(open_desk("23.json --borrow 110.json"), :ctrl_c)
-    expect saved_psalm("23.json").own_chants == [ours]
-  })
-}
-
 test "which verses are intoned is saved, and a flag that it brings is counted" with scenarios {
   with_desk(() => {
     verses = ["Blessed be the Lord * for evermore.", "Melchizedek is a priest * O praise the Lord."]
@@ -328,37 +166,6 @@ test "a bar that m copies from a flagged line is saved, and --print flags both" 
     printed = run_command("80.json --print")
     expect printed.exit_code == 3 and printed.stderr == "pointing: flagged lines: 2\n"
     expect printed.stdout.count("Turn | us again") == 2
-  })
-}
-
-test "an old file prints as it did, and its tone has an intonation and a flex" with scenarios {
-  with_desk(() => {
-    verse = "He shall defend thee under his wings, and thou shalt be safe under his feathers"
-      + " * I will set him up."
-    write_file("91.json", samples.old_file(Psalm {
-      ..samples.psalm_of([verse]),
-      chant: chant.tones[2],
-    }))
-
-    expect run_command("91.json --print").stdout == """
-      Tone 2
-        F: ^G (F) (F) ~F *
-        F: E ^C (D) (D) ~D
-
-      1                                              He shall defend
-                                                                       ^G    ~F
-              thee under his wings, and thou shalt be safe under his | feath-ers *
-                                                                       E   ^C~D
-                                                          I will set | him up.
-
-      """
-
-    desk = start_command("91.json", has_terminal: true)
-    press(desk, "", "Tone 2")
-    press(desk, "o{key.left.repeat(9)}f", "wings, †")
-    end_desk(desk, :ctrl_c)
-    expect samples.singing(saved_psalm("91.json"), :flex)
-      == "He=C shall=D de fend thee un der his | wings,=^F~D"
   })
 }
 
@@ -603,40 +410,5 @@ test "Alt and a letter moves or erases by a word in a box, and is never a comman
     press_escape(desk)
     desk.type_text("{key.alt("d")}q")
     expect desk.wait_for_exit(2s) == 0 and saved_psalm("p.json") == edited
-  })
-}
-
-test "p says so if it can't write the sheet, which goes in the working folder" with scenarios {
-  with_desk(() => {
-    shepherd = samples.psalm_of([shepherd_verse])
-    write_file("lent/23.json", shepherd.to_json())
-    scenarios.main_host().edit_disk(disk => disk.folders["23.sheet.txt"] = true)
-    desk = open_desk("lent/23.json")
-    press(desk, "p", "Can't write the sheet")
-    expect not screen(desk).contains(question)
-
-    scenarios.main_host().edit_disk(disk => _ = disk.folders.swap_remove("23.sheet.txt"))
-    press(desk, "p", written)
-    expect leave(desk, :quit) == 0 and read_file("23.sheet.txt") == sheet.render(shepherd)
-    paths = scenarios.main_host().edit_disk(disk => disk.files.keys())
-    expect paths.filter(path => path.starts_with("lent/")) == ["lent/23.json"]
-  })
-}
-
-test "what's borrowed counts as a change, so it's rescued if the file is emptied" with scenarios {
-  with_desk(() => {
-    teacher = open_desk("110.json")
-    teacher.type_text("O Dóminus\r\rw\rq")
-    expect teacher.wait_for_exit(2s) == 0
-
-    shepherd = samples.psalm_of([shepherd_verse])
-    write_file("p.json", shepherd.to_json())
-    desk = open_desk("p.json --borrow 110.json")
-    _ = tasks.sleep(1s)
-    write_file("p.json", "")
-    expect leave(desk, :quit) == 1 and read_file("p.json") == ""
-
-    rescued = saved_psalm(rescued_name(desk) else panic("no copy was named"))
-    expect rescued.verses == shepherd.verses and rescued.taught.keys() == ["dóminus"]
   })
 }

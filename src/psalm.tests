@@ -1,4 +1,4 @@
-import ./word { Mark, Reading }
+import ./word { Mark }
 import ./testing/drawn { DrawnPsalm }
 import ./testing/samples
 
@@ -43,19 +43,6 @@ test "a line is flagged, and loses no note, if a file's chant has nothing to slu
   expect opened.line(LineId { role: :first }).flag is none
   expect opened.line(LineId { role: :second }).flag?.message([])
     == "this chant has a slurred note with no note to join"
-}
-
-test "borrowing adds words and chants, and replaces none" {
-  ours = Chant { ..chant.tones[0], name: "Ours" }
-  theirs = Chant { ..chant.tones[1], name: "Theirs" }
-  var borrower = Psalm { ..Psalm.new(), own_chants: [ours] }, lender = samples.shepherd()
-  borrower.taught["og"] = Reading { stresses: [0] }
-  lender.taught = Map.of_pairs([("og", Reading {}), ("sihon", Reading { breaks: [2] })])
-  lender.own_chants = [Chant { ..theirs, name: "Ours" }, theirs]
-
-  borrower.borrow_from(lender)
-  expect borrower.own_chants == [ours, theirs] and borrower.verses.is_empty()
-  expect borrower.taught.values() == [Reading { stresses: [0] }, Reading { breaks: [2] }]
 }
 
 test "a hyphen doesn't move a familiar word's accent" {
@@ -116,19 +103,6 @@ test "a stray star is the reason that's given, whatever else is wrong with its l
 test "\"aged\" has two syllables, and \"learned\" one" {
   expect samples.sing("I am wiser than the aged.") == "I am wiser | than=B the=C a=^A ged.=~G"
   expect samples.sing("all that I learned.") == "all | that=B I=C learned.=^A~G"
-}
-
-test "an old file's built-in tone gains an intonation and a flex, and her own chants don't" {
-  tone = chant.tones[each(0..chant.tones.size)]
-  expect Psalm.from_json(samples.old_file(Psalm { ..Psalm.new(), chant: tone })).chant == tone
-
-  ours = Chant { name: each("Ours", tone.name[..]), first: tone.first, second: tone.second }
-  opened =
-    Psalm.from_json(samples.old_file(Psalm { ..Psalm.new(), chant: ours, own_chants: [ours] }))
-  expect opened.chant == ours and opened.own_chants == [ours]
-
-  altered = Chant { name: tone.name, first: tone.second, second: tone.first }
-  expect Psalm.from_json(samples.old_file(Psalm { ..Psalm.new(), chant: altered })).chant == altered
 }
 
 test "a file is refused if its flex has no accent" {

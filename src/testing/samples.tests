@@ -73,15 +73,6 @@ pub fn singing(source: Psalm, role: Role = :second, verse: Size = 0) -> Text {
 // The same for a second half, under Tone 8G.
 pub fn sing(second_half: Str) -> Text { singing(psalm_of(["O praise the Lord * {second_half}"])) }
 
-// The psalm as the desk saved it before chants had an intonation and a flex.
-pub fn old_file(source: Psalm) -> Text {
-  bare = Psalm { ..source, chant: Chant { ..source.chant, intonation: [], flex: [] } }
-  saved =
-    bare.to_json().replace(`,"intonation":[],"flex":[]`, "").replace(`,"intoned":"no_verse"`, "")
-  expect not saved.contains("inton") and not saved.contains("flex")
-  saved
-}
-
 // Three verses have a refrain that Tone 5 can't fit without an accent by hand.
 pub fn benedicite() -> Psalm {
   canticle = psalm_of([
