@@ -1,12 +1,8 @@
 // These tests run the real main on a simulated machine.
-import tasks
 import server/scenarios { read_file, run_command, start_command, write_file }
 import ./testing/key
-import ./testing/machine {
-  Exit, end_desk, leave, open_desk, press, press_escape, saved_marks, saved_psalm, screen,
-  with_desk,
-}
-import ./testing/samples { pasture_verse, shepherd_verse }
+import ./testing/machine { Exit, end_desk, leave, open_desk, press, saved_marks, with_desk }
+import ./testing/samples
 
 const leave_full_screen = "\x1b[?1049l"
 
@@ -39,17 +35,6 @@ test "a file that isn't a psalm is left alone" with scenarios {
   with_desk(() => {
     desk = start_command("list", has_terminal: true)
     expect desk.wait_for_exit(2s) == 1 and read_file("list") == "milk"
-  })
-}
-
-test "typing goes on after Ctrl-Z" with scenarios {
-  with_desk(() => {
-    desk = open_desk("new.json")
-    desk.type_text("Praise the{key.ctrl_z}")
-    _ = tasks.sleep(1s)
-    desk.signal(:cont)
-    _ = tasks.sleep(1s)
-    press(desk, " Lord", "Praise the | Lord")
   })
 }
 
@@ -86,24 +71,5 @@ test "a bar that m copies from a flagged line is saved, and --print flags both" 
     printed = run_command("80.json --print")
     expect printed.exit_code == 3 and printed.stderr == "pointing: flagged lines: 2\n"
     expect printed.stdout.count("Turn | us again") == 2
-  })
-}
-
-test "Alt and a letter moves or erases by a word in a box, and is never a command" with scenarios {
-  with_desk(() => {
-    write_file("p.json", samples.psalm_of([shepherd_verse, pasture_verse]).to_json())
-    desk = open_desk("p.json")
-    press(desk, "e{key.alt("b")}good ", "lack good nothing")
-    expect screen(desk).contains("Esc stops typing")
-    press_escape(desk)
-    edited = samples.psalm_of([shepherd_verse.replace("lack", "lack good"), pasture_verse])
-    expect saved_psalm("p.json") == edited
-
-    desk.type_text("tPsalm{key.alt("d")}")
-    _ = tasks.sleep(1s)
-    expect screen(desk).contains("The sheet's heading")
-    press_escape(desk)
-    desk.type_text("{key.alt("d")}q")
-    expect desk.wait_for_exit(2s) == 0 and saved_psalm("p.json") == edited
   })
 }

@@ -1,7 +1,7 @@
 import ./psalm { Psalm }
 import ./testing/driver { Desk }
 import ./testing/key
-import ./testing/samples { pasture_verse, shepherd_verse }
+import ./testing/samples
 
 test "the screen shows the chant, the pointed verses and the keys" {
   desk = Desk.new(samples.shepherd())
@@ -58,15 +58,6 @@ test "verses are inserted, added and deleted at the cursor" {
   expect desk.verses() == ["three", "four"]
 }
 
-test "a pasted psalm is one step for undo" {
-  var desk = Desk.new(Psalm.new())
-  desk.press(key.paste("1 Praise the Lord *\r  O my soul.\r2 Sing * praises\r"))
-  desk.press(key.escape)
-  expect desk.verses() == ["1 Praise the Lord * O my soul.", "2 Sing * praises"]
-  desk.press("u")
-  expect desk.verses().is_empty()
-}
-
 test "erasing a marked word gives a warning, and typing it again restores the mark" {
   var desk = Desk.new(samples.psalm_of(["Praise the Lord"]))
   desk.press("|e{key.backspace}")
@@ -85,12 +76,6 @@ test "moving a word that was stressed in one place gives a warning" {
   expect desk.screen.contains("This edit removes 1 hand-set reading.")
   desk.press("\r")
   expect desk.screen.contains("The edit removed 1 hand-set reading.")
-}
-
-test "a paste that ends its line ends the verse, and Ctrl-R does nothing" {
-  var desk = Desk.new(Psalm.new())
-  desk.press("{key.ctrl_r}O {key.paste("sing * praises\r")}")
-  expect desk.verses() == ["O sing * praises", ""] and desk.app.draft is not none
 }
 
 test "a | that's typed or pasted isn't shown as a bar, and she's told" {
@@ -135,40 +120,6 @@ test "a word is taught in the line after a flex" {
   expect samples.singing(desk.app.psalm, :first) == "I will trust in | thee=^D~C"
 }
 
-test "a verse that's pasted as three lines is pointed in the same three" {
-  var desk = Desk.new(Psalm.new())
-  desk.press(key.paste(samples.wings.replace("† ", "†\r").replace("* ", "*\r")))
-  desk.press(key.escape)
-  expect desk.app.psalm == samples.psalm_of([samples.wings])
-}
-
-const not_typing = "nothing is being typed"
-
-test "what's typed after a paste is the next verse, and a paste after Esc is refused aloud" {
-  prayer = "Lord, have mercy * and hear our prayer."
-  var desk = Desk.new(Psalm.new())
-  desk.press("{key.paste("{shepherd_verse}\r{pasture_verse}")}{prayer}\r{key.escape}")
-  three = samples.psalm_of([shepherd_verse, pasture_verse, prayer])
-  expect desk.app.psalm == three
-  expect samples.singing(three, :first, 2).contains("mer=^D")
-    and samples.singing(three, :second, 2).contains("prayer.=^A")
-
-  desk.press(key.paste(shepherd_verse))
-  expect desk.app.psalm == three and desk.screen.contains(not_typing)
-}
-
-test "one paste follows another, and each is a step for undo" {
-  (lord, king) = ("Sing * praise the Lord", "Sing * praise the King")
-  rejoice = "Rejoice * praise the Lord"
-  var desk = Desk.new(samples.psalm_of([shepherd_verse, pasture_verse]))
-  desk.press("a{key.paste("{lord}\r{king}")}{key.paste("{rejoice}\r")}{key.escape}")
-  expect desk.verses() == [shepherd_verse, lord, king, rejoice, pasture_verse]
-  desk.press("u")
-  expect desk.verses() == [shepherd_verse, lord, king, pasture_verse]
-  desk.press("u")
-  expect desk.verses() == [shepherd_verse, pasture_verse]
-}
-
 test "a paste that removes a mark says how to undo it from the next verse's box" {
   var desk = Desk.new(samples.psalm_of(["Praise the Lord"]))
   desk.press("|e{key.paste("s\r")}")
@@ -190,19 +141,4 @@ test "one warning names both a lost mark and a lost reading, and one undo brings
   expect desk.app.notice == "The edit removed {lost}. Undo it with u."
   desk.press("u")
   expect desk.app.psalm == marked
-}
-
-test "Ctrl-J ends a verse as a pasted line break does, and is a step for undo" {
-  var desk = Desk.new(Psalm.new())
-  desk.press("{shepherd_verse}{key.ctrl_j}{pasture_verse}{key.escape}")
-  expect desk.verses() == [shepherd_verse, pasture_verse]
-  desk.press("u")
-  expect desk.verses() == [shepherd_verse]
-}
-
-test "Esc after a paste leaves the cursor in the first pasted verse" {
-  var desk = Desk.new(Psalm.new())
-  desk.press("{key.paste("{shepherd_verse}\r{pasture_verse}")}{key.escape}")
-  expect desk.verses() == [shepherd_verse, pasture_verse]
-  expect desk.app.cursor.line == psalm.LineId { verse: 0, role: :second }
 }

@@ -1,24 +1,12 @@
 // What she types into a box stays there, and never runs as a command.
-import ./pasting
-import ./psalm
-import ./verse
+import tasks
+import server/scenarios { write_file }
+import ./psalm { Psalm }
 import ./testing/driver { Desk }
+import ./testing/edits { Scraps, joined, typing_desk }
 import ./testing/key
+import ./testing/machine { open_desk, press, press_escape, saved_psalm, screen, with_desk }
 import ./testing/samples { pasture_verse, shepherd_verse }
-
-table Piece | text: Str {
-  word      | "Sing"
-  number    | "7 "
-  star      | " * "
-  dagger    | " †"
-  space     | " "
-  feed      | "\n"
-  carriage  | "\r"
-}
-
-type Pieces = List<Piece> where it.size <= 6
-
-fn text_of(pieces: Pieces) -> Text { pieces.map(piece => piece.text).join("") }
 
 table Special | keys: Str {
   up          | key.up
@@ -35,26 +23,19 @@ table Special | keys: Str {
 }
 
 type Ascii = u8 where it < 128
-type Input = key(Ascii) | special(Special) | pasted(Pieces)
+type Input = key(Ascii) | special(Special) | pasted(Scraps)
 type Inputs = List<Input> where it.size <= 12
 
 fn Input.keys(self) -> Text {
   match self {
     :key(byte) => "{Char(byte)}"
     :special(special) => special.keys
-    :pasted(pieces) => key.paste(text_of(pieces))
+    :pasted(scraps) => key.paste(joined(scraps))
   }
 }
 
-// Opens a box on the second of three verses, or beside it, with `a`, `i` or `e`.
-fn typing_desk(opening: Str) -> Desk {
-  var desk = Desk.new(samples.psalm_of([shepherd_verse, "O sing * praise him", pasture_verse]))
-  desk.press("{key.down.repeat(2)}{opening}")
-  desk
-}
-
 // Esc and Enter stop the typing, and Ctrl-C ends the desk. A Session can't resume after Ctrl-Z, so
-// main.tests has that key.
+// that key is tested below, on the real main.
 fn check_typing_goes_on(edit desk: Desk, keys: Str) {
   if keys is key.escape | "\r" | key.ctrl_c | key.ctrl_z { return }
 
@@ -62,7 +43,7 @@ fn check_typing_goes_on(edit desk: Desk, keys: Str) {
   desk.press(keys)
   desk.press("%")
   expect desk.app.draft is some(draft) and draft.editor.before_cursor.ends_with("%")
-  expect desk.app.psalm == psalm.Psalm { ..earlier, verses: desk.app.psalm.verses }
+  expect desk.app.psalm == Psalm { ..earlier, verses: desk.app.psalm.verses }
   expect desk.verses().first() == shepherd_verse and desk.verses().last() == pasture_verse
   desk.press(key.backspace)
 }
@@ -79,47 +60,15 @@ test "nor does any run of keys, clicks and pastes" (inputs: Inputs, is_new: Bool
   expect desk.app.draft is not none
 }
 
-table Opening | keys: Str | kept: Size | text: Str {
-  add         | "a"       | 2          | ""
-  insert      | "i"       | 1          | ""
-  retype      | "e"       | 1          | "O sing * praise him"
-}
-
-test "lines that are pasted become verses, the next is typed after them, and each is one undo" (
-  opening: Opening,
-  before: Pieces,
-  after: Pieces,
-) {
-  set_time_limit(120s)
-  var desk = typing_desk("")
-  (opened, verses) = (desk.app.psalm, desk.verses())
-  pasted = "{text_of(before)}\r{text_of(after)}"
-  desk.press(opening.keys + key.paste(pasted))
-  expect desk.app.draft is some(draft) and draft.editor.text().is_empty()
-
-  desk.press("Amen{key.escape}")
-  added = pasting.split_text(opening.text + pasted.replace("\r\n", "\n").replace("\r", "\n"))
-    .map(text => verse.Verse.parse(text).text())
-  later = verses[if opening is :insert { 1 } else { 2 }..]
-  expect desk.verses().filter(text => not text.is_empty())
-    == verses[..opening.kept] + added.filter(text => not text.is_empty()) + ["Amen"] + later
-
-  desk.press("uu")
-  expect desk.app.psalm == opened
-}
-
-test "a paste with no box to go in changes nothing, and the screen says so" {
-  var desk = typing_desk(each("", "?", "w", "c"))
-  earlier = desk.app
-  desk.press(key.paste(each("d", "d\rq\r")))
-  expect desk.app.psalm == earlier.psalm and desk.app.dialog == earlier.dialog
-  expect desk.app.draft is none and desk.screen.contains("nothing is being typed")
-}
-
-test "a paste goes into a dialog's field, with no notice" {
-  var desk = typing_desk(each("t", "cn"))
-  desk.press(key.paste("Ours\r"))
-  expect desk.app.dialog is not none and desk.screen.contains("Ours") and desk.app.notice.is_empty()
+test "typing goes on after Ctrl-Z" with scenarios {
+  with_desk(() => {
+    desk = open_desk("new.json")
+    desk.type_text("Praise the{key.ctrl_z}")
+    _ = tasks.sleep(1s)
+    desk.signal(:cont)
+    _ = tasks.sleep(1s)
+    press(desk, " Lord", "Praise the | Lord")
+  })
 }
 
 // The keys that open each part of the desk, with the cursor inside a word if there's a box.
@@ -179,4 +128,23 @@ test "Alt moves or erases by a word in each box, which stays open" {
   desk.press("{word_keys[at]}%")
   expect desk.app.focus() is :verse_box | :field and desk.verses().size == 3
   expect desk.screen.replace("\n", " ").contains(results[at])
+}
+
+test "Alt and a letter moves or erases by a word in a box, and is never a command" with scenarios {
+  with_desk(() => {
+    write_file("p.json", samples.psalm_of([shepherd_verse, pasture_verse]).to_json())
+    desk = open_desk("p.json")
+    press(desk, "e{key.alt("b")}good ", "lack good nothing")
+    expect screen(desk).contains("Esc stops typing")
+    press_escape(desk)
+    edited = samples.psalm_of([shepherd_verse.replace("lack", "lack good"), pasture_verse])
+    expect saved_psalm("p.json") == edited
+
+    desk.type_text("tPsalm{key.alt("d")}")
+    _ = tasks.sleep(1s)
+    expect screen(desk).contains("The sheet's heading")
+    press_escape(desk)
+    desk.type_text("{key.alt("d")}q")
+    expect desk.wait_for_exit(2s) == 0 and saved_psalm("p.json") == edited
+  })
 }
