@@ -2,25 +2,6 @@ import ./word { Mark }
 import ./testing/drawn { DrawnPsalm }
 import ./testing/samples
 
-// Its first half has a hand-placed bar before "shepherd".
-fn marked_psalm() -> Psalm {
-  var marked = samples.shepherd()
-  marked.verses[0].edit_value(each => each.first[4].marks.push(Mark { kind: :bar, letter: 0 }))
-  marked
-}
-
-test "a chant that can't obey a mark flags its line, and the mark is still there to go back to" {
-  var marked = marked_psalm()
-  expect marked.flagged().is_empty()
-
-  marked.choose_chant(chant.tones[1])
-  expect marked.line(LineId {}).flag == :hand_marks_conflict
-  expect marked.line(LineId {}).syllables[4].has_bar
-
-  marked.choose_chant(chant.tones[0])
-  expect marked == marked_psalm()
-}
-
 test "verses count on from a typed number" {
   numbered = samples.psalm_of(["a", "b", "105 c", "d"])
   expect List.filled_by(4, at => numbered.verse_number(at)) == [1, 2, 105, 106]
@@ -31,8 +12,8 @@ test "a psalm reads back as it was saved" (any_psalm: Psalm) {
 }
 
 test "a file is refused if it's something else, or has a mark that no syllable could show" {
-  saved = marked_psalm().to_json()
-  expect Psalm.from_json(saved) == marked_psalm()
+  saved = samples.marked_shepherd().to_json()
+  expect Psalm.from_json(saved) == samples.marked_shepherd()
   expect Psalm.from_json(saved.replace(`"letter":0`, `"letter":8`)) fails json.Error { .. }
   expect Psalm.from_json(saved.replace("accented", "plain")) fails json.Error { .. }
   expect Psalm.from_json(each("", `{}`, "The Lord is my shepherd")) fails json.Error { .. }

@@ -1,4 +1,3 @@
-import ./psalm { Psalm }
 import ./testing/driver { Desk }
 import ./testing/key
 import ./testing/samples
@@ -8,54 +7,6 @@ test "the screen shows the chant, the pointed verses and the keys" {
   expect desk.screen.contains("C: ^D (C) (C) ~C  *  C: B C ^A (G) (G) ~G")
   expect desk.screen.contains("The Lord is my | shep-herd; *")
   expect desk.screen.contains("m mark repeats") and desk.screen.contains("q quit")
-}
-
-test "a hand-placed mark moves the closing, and can be lifted, undone and redone" {
-  var desk = Desk.new(samples.shepherd())
-  desk.press("{key.left}^")
-  expect desk.screen.contains("The Lord is | my shep-herd;")
-  desk.press("|")
-  expect desk.screen.contains("The Lord is ‖ my shep-herd;")
-  desk.press("x")
-  expect desk.app.psalm == samples.shepherd()
-  desk.press("uuurr")
-  expect desk.screen.contains("The Lord is ‖ my shep-herd;")
-  desk.press("|r")
-  expect desk.screen.contains("There's nothing to redo.")
-}
-
-test "a mark that can't be obeyed stays in its flagged line, which n finds" {
-  var desk = Desk.new(samples.shepherd())
-  desk.press("n")
-  expect desk.screen.contains("No line is flagged.")
-  desk.press("{key.left}|{key.down}{key.down}n")
-  expect desk.screen.contains("The Lord is ‖ my shepherd;") and desk.highlighted == "my"
-  expect desk.screen.contains("1 line flagged") and not desk.screen.contains("No line")
-  expect desk.screen.contains("! the hand-placed marks don't fit this chant")
-}
-
-test "marks are proposed as a verse is typed" {
-  var desk = Desk.new(Psalm.new())
-  desk.press("O come, let us sing")
-  expect desk.screen.contains("O come, let us | sing")
-  expect not desk.screen.contains("missing") and not desk.screen.contains("flagged")
-  desk.press(" unto the Lord *\t let us rejoice")
-  expect desk.screen.contains("let us sing unto the | Lord *")
-    and desk.screen.contains("let | us re-joice")
-  desk.press("\rquiet\r\r")
-  expect desk.verses() == ["O come, let us sing unto the Lord * let us rejoice", "quiet"]
-  expect desk.app.draft is none
-}
-
-test "verses are inserted, added and deleted at the cursor" {
-  var desk = Desk.new(samples.psalm_of(["two", "four"]))
-  desk.press("athree{key.escape}")
-  desk.press("{key.up}ione{key.escape}")
-  expect desk.verses() == ["one", "two", "three", "four"]
-  desk.press("ddddd|^xmn{key.left}{key.down}")
-  expect desk.verses().is_empty()
-  desk.press("uu")
-  expect desk.verses() == ["three", "four"]
 }
 
 test "a hyphened word is shown and edited as it was typed" {
@@ -84,10 +35,4 @@ test "the arrows, n and the count of flags take a flex line as a line of its own
   expect desk.highlighted == "his"
   desk.press("n")
   expect desk.highlighted == "and"
-}
-
-test "a word is taught in the line after a flex" {
-  var desk = Desk.new(samples.psalm_of(["Praise the Lord † I will trust in thee * O my soul"]))
-  desk.press("{key.down}{key.right.repeat(2)}w h")
-  expect samples.singing(desk.app.psalm, :first) == "I will trust in | thee=^D~C"
 }

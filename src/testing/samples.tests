@@ -93,3 +93,10 @@ pub fn turn_us_again() -> Psalm {
     "Turn us again, O God * turn us again, O God.",
   ])
 }
+
+// Its first half has a hand-placed bar before "shepherd".
+pub fn marked_shepherd() -> Psalm {
+  var marked = shepherd()
+  marked.verses[0].edit_value(each => each.first[4].marks.push(Mark { kind: :bar, letter: 0 }))
+  marked
+}
