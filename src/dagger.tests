@@ -1,8 +1,72 @@
+import server/scenarios { run_command, write_file }
+import ./chant { Chant, Role }
+import ./psalm { LineId, Psalm }
 import ./sheet
 import ./verse { Verse }
 import ./testing/driver { Desk }
 import ./testing/key
-import ./testing/samples
+import ./testing/machine { with_desk }
+import ./testing/samples { stray_star }
+
+fn roles(source: Psalm) -> List<Role> { source.line_ids().map(id => id.role) }
+
+test "a † divides a first half into two lines, however it's spaced" {
+  source = samples.psalm_of([samples.wings.replace(", † ", each(", † ", ",† ", ", †", ",†"))])
+  expect roles(source) == [:flex, :first, :second]
+  expect samples.singing(source, :flex) == "He shall de fend thee un der his | wings,=^C~A"
+  expect samples.singing(source, :first) == "and thou shalt be safe un der his | feath=^D ers=~C"
+  expect samples.singing(source) == samples.sing(samples.wings.cut('*').1 else "")
+}
+
+const stray_dagger = "! a verse may have one †, and only between the words of its first half"
+
+test "any other † leaves its half undivided, and flags only that half" {
+  both = samples.psalm_of([
+    "Praise the Lord † O my soul † and all that is within me * praise † his holy name.",
+  ])
+  expect roles(both) == [:first, :second]
+  expect samples.singing(both, each(:first, :second)) == stray_dagger
+
+  first = each("† Praise the Lord", "Praise the Lord †", "Praise †† the Lord", "†", "12 † Praise")
+  source = samples.psalm_of(["{first} * O my soul."])
+  expect roles(source) == [:first, :second] and samples.singing(source, :first) == stray_dagger
+  expect samples.singing(source) == "| O=B my=C soul.=^A~G"
+}
+
+test "a stray † doesn't undo the other half's flex, and only a stray star is an earlier reason" {
+  source = samples.psalm_of(["Praise the Lord † O my soul * O † Melchizedek"])
+  expect source.flagged() == [LineId { role: :second }] and roles(source).size == 3
+  expect samples.singing(source) == stray_dagger
+  expect samples.sing("O my † soul * praise him") == stray_star
+}
+
+test "under a chant with no flex, only the flex line is flagged" {
+  var source = samples.psalm_of([samples.wings])
+  source.choose_chant(Chant { ..source.chant, flex: [] })
+  expect source.flagged() == [LineId { role: :flex }]
+  expect samples.singing(source, :flex) == "! this chant has no flex"
+}
+
+test "the arrows, n and the count of flags take a flex line as a line of its own" {
+  var desk = Desk.new(samples.psalm_of([samples.wings]))
+  expect desk.highlighted == "wings," and desk.screen.contains("his | wings, †")
+  desk.press("{key.right}{key.left}|{key.down}")
+  expect desk.highlighted == "feath-" and desk.screen.contains("1 line flagged")
+  desk.press("{key.left.repeat(20)}|{key.down}")
+  expect desk.screen.contains("2 lines flagged")
+  desk.press("n")
+  expect desk.highlighted == "his"
+  desk.press("n")
+  expect desk.highlighted == "and"
+}
+
+test "--print counts a flex line's flag apart from the next line's" with scenarios {
+  with_desk(() => {
+    write_file("136.json", samples.psalm_of(["O Sihon † and Og * O praise the Lord."]).to_json())
+    printed = run_command("136.json --print")
+    expect printed.exit_code == 3 and printed.stderr == "pointing: flagged lines: 2\n"
+  })
+}
 
 test "f divides a first half, says why it can't elsewhere, and is one step for undo" {
   plain = samples.psalm_of([samples.wings.replace("† ", "")])

@@ -1,7 +1,9 @@
+import server/scenarios { run_command, write_file }
 import ./psalm { Psalm }
 import ./word { Reading }
 import ./testing/driver { Desk }
 import ./testing/key
+import ./testing/machine { end_desk, open_desk, press, with_desk }
 import ./testing/samples
 
 fn intoned(verse: Str) -> Psalm { Psalm { ..samples.psalm_of([verse]), intoned: :every_verse } }
@@ -85,4 +87,19 @@ test "in a verse with a flex, only the flex line is intoned" {
   expect samples.singing(source, :flex) == "Be=G cause=A he hath set his love up | on=^C me,=~A"
   expect openings(source) == ["Be=G cause=A", "", ""]
   expect openings(intoned("Praise God † for he is good * O my soul")) == ["", "", ""]
+}
+
+test "which verses are intoned is saved, and a flag that it brings is counted" with scenarios {
+  with_desk(() => {
+    verses = ["Blessed be the Lord * for evermore.", "Melchizedek is a priest * O praise the Lord."]
+    write_file("110.json", samples.psalm_of(verses).to_json())
+    expect run_command("110.json --print").exit_code == 0
+
+    desk = open_desk("110.json")
+    press(desk, "oo", "All verses are intoned.")
+    end_desk(desk, :ctrl_c)
+    printed = run_command("110.json --print")
+    expect printed.exit_code == 3 and printed.stdout.contains(`! "Melchizedek" needs`)
+    press(open_desk("110.json"), "o", "No verse is intoned.")
+  })
 }

@@ -235,3 +235,8 @@ test "a word that's stressed later as a verb is never read with its noun's stres
 
   expect misread == []
 }
+
+test "\"aged\" has two syllables, and \"learned\" one" {
+  expect samples.sing("I am wiser than the aged.") == "I am wiser | than=B the=C a=^A ged.=~G"
+  expect samples.sing("all that I learned.") == "all | that=B I=C learned.=^A~G"
+}

@@ -1,9 +1,11 @@
+import server/scenarios { run_command, write_file }
 import ./app { App }
 import ./chant { Role }
 import ./verse { Verse }
 import ./word { Mark, MarkKind, Reading }
 import ./testing/driver { Desk }
 import ./testing/key
+import ./testing/machine { leave, open_desk, press, saved_marks, with_desk }
 import ./testing/samples
 
 // The verses in which this line of the first verse is repeated.
@@ -290,4 +292,17 @@ test "m makes just the repeats match, changes nothing else, and says what it did
 
   desk.undo()
   expect desk.psalm == before and desk.notice.contains("nothing to undo") == changed.is_empty()
+}
+
+test "a bar that m copies from a flagged line is saved, and --print flags both" with scenarios {
+  with_desk(() => {
+    write_file("80.json", samples.turn_us_again().to_json())
+    desk = open_desk("80.json")
+    press(desk, "{key.left.repeat(6)}{key.right}|m", "1 line changed.")
+    expect leave(desk, :quit) == 0 and saved_marks("80.json") == 2
+
+    printed = run_command("80.json --print")
+    expect printed.exit_code == 3 and printed.stderr == "pointing: flagged lines: 2\n"
+    expect printed.stdout.count("Turn | us again") == 2
+  })
 }

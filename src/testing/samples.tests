@@ -100,3 +100,6 @@ pub fn marked_shepherd() -> Psalm {
   marked.verses[0].edit_value(each => each.first[4].marks.push(Mark { kind: :bar, letter: 0 }))
   marked
 }
+
+// What `singing` gives for a line with a second star.
+pub const stray_star = "! a verse has only one *, so remove this one or begin another verse"
