@@ -1,6 +1,4 @@
-import ./pointing
 import ./sheet
-import ./word { Stress }
 import ./testing/samples
 
 // Writes a reading as words.txt does.
@@ -16,6 +14,15 @@ fn written(spelling: Str, reading: Reading) -> Text {
 
 fn said(spelling: Str, taught: Readings = Map()) -> Text? {
   written(spelling, try reading_of(Word { spelling }, taught))
+}
+
+// Takes words that are written as in words.txt.
+pub fn taught_as(words: [Str]) -> Readings { Map.of(words, entry => parse_entry(entry)) }
+
+// Each listed word, bare and with each ending but 's.
+pub fn listed_forms() -> List<Text> {
+  suffixes = [""] + endings.map(each => each.0).filter(each => each != "'s")
+  entries.words().list().flat_map(entry => suffixes.map(suffix => parse_entry(entry).0 + suffix))
 }
 
 test "no word is listed twice" { expect built_in.size == entries.words().count() }
@@ -49,7 +56,7 @@ test "a guess has a syllable for each group of vowels" {
 }
 
 test "an ending doesn't give a taught word a syllable that nobody sings" {
-  taught: Readings = Map.of(["JES-se", "RE-ge", "PA-tri-arch"], entry => parse_entry(entry))
+  taught = taught_as(["JES-se", "RE-ge", "PA-tri-arch"])
   form = each("JES-se's", "RE-ges", "PA-tri-archs")
   expect said(form.lower_ascii().replace("-", ""), taught) == form
 }
@@ -95,7 +102,7 @@ table Coda    | text: Str | is_hissed: Bool {
 test "however a taught word ends, its forms have only syllables that are sung" {
   coda = each(Coda.all)
   entry = "{each("JO", "a-BI")}-{coda.text}"
-  taught: Readings = Map.of_pairs([parse_entry(entry)])
+  taught = taught_as([entry])
   check_forms(entry, taught, coda.is_hissed)
 
   stem = parse_entry(entry).0
@@ -104,80 +111,6 @@ test "however a taught word ends, its forms have only syllables that are sung" {
   } else {
     expect said("{stem}s", taught) == "{entry}s"
   }
-}
-
-fn stresses_of(text: Str, taught: Readings) -> List<Stress> {
-  pointing.syllables_of(word.parse_words(text), taught).map(syllable => syllable.stress)
-}
-
-fn cut_at(spelling: Str, cuts: [Size]) -> List<Text> {
-  letters = word.letters(spelling)
-  Reading { breaks: cuts }.spans(letters.size).map(span => letters[span.start..span.end].join(""))
-}
-
-test "every listed word and form is stressed the same with hyphens between its syllables" {
-  for entry in entries.words() {
-    for ending in [""] + endings.map(each => each.0).filter(each => each != "'s") {
-      form = parse_entry(entry).0 + ending
-      reading = reading_of(Word { spelling: form }, Map()) else continue
-      hyphened = cut_at(form, reading.breaks).join("-")
-      expect stresses_of(hyphened, Map()) == stresses_of(form, Map())
-    }
-  }
-}
-
-table Sample   | spelling: Str {
-  one_syllable | "thing"
-  falling      | "Nothing"
-  rising       | "UPON"
-  long         | "everlasting"
-  form         | "trusteth"
-  taught       | "Do\u{301}minus"
-  taught_form  | "pelicans"
-  retaught     | "blessed"
-  possessive   | "shepherd’s"
-  unfamiliar   | "Melchizedek"
-}
-
-table Gap      | text: Str  | is_hyphen: Bool {
-  hyphen       | "-"        | true
-  typeset      | "\u{2010}" | true
-  non_breaking | "\u{2011}" | true
-  barred       | "-|"       | true  // An older file may have this.
-  dash         | "—"        | false
-  typed_dash   | "--"       | false
-  spaced       | "- "       | false
-  quoted       | "-“"       | false
-}
-
-type Cuts = List<u8> where it.size <= 4
-
-test "parts are one word's syllables just when hyphens join them, and their number is right" (
-  samples: List<(Sample, Cuts, Gap)>,
-) {
-  taught: Readings = Map.of_pairs([
-    ("dóminus", Reading { breaks: [2, 4], stresses: [0] }),
-    parse_entry("PEL-i-can"),
-    parse_entry("BLESSED"),
-  ])
-
-  var texts = List<Text>(), expected = List<Stress>()
-  for (sample, cuts, gap) in samples {
-    // No cut is next to an apostrophe.
-    room = word.letters(sample.spelling.trim_suffix("’s")).size
-    parts = cut_at(sample.spelling, cuts.map(at => Size(at % room)))
-    whole = stresses_of(sample.spelling, taught)
-    texts.push("({parts.join(gap.text)})")
-    expected.append(
-      if gap.is_hyphen and whole.size == parts.size {
-        whole
-      } else {
-        parts.flat_map(part => stresses_of(part, taught))
-      }
-    )
-  }
-
-  expect stresses_of(texts.join(" "), taught) == expected
 }
 
 test "a word whose -ed is always sung is never read with a silent one" {

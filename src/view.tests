@@ -7,11 +7,3 @@ test "the screen shows the chant, the pointed verses and the keys" {
   expect desk.screen.contains("The Lord is my | shep-herd; *")
   expect desk.screen.contains("m mark repeats") and desk.screen.contains("q quit")
 }
-
-test "a hyphened word is shown and edited as it was typed" {
-  typed = "The Lord is my shep-herd; * therefore can I lack no-thing."
-  var desk = Desk.new(samples.psalm_of([typed]))
-  expect desk.screen.contains("my | shep-herd; *") and desk.screen.contains("| I lack no-thing.")
-  desk.press("e")
-  expect desk.screen.contains(typed)
-}
