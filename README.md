@@ -1,25 +1,65 @@
 # Psalm Pointing Desk
 
-A full-screen editor that marks where each half of a psalm verse leaves its reciting note. It works
-back from the last stresses to fit a chant, proposes marks as you type, keeps the ones that you place
-yourself, and prints a sheet with the closings aligned:
+The Psalm Pointing Desk is a full-screen terminal editor for a choir director who prepares psalms
+for chanting.
 
-                        ^D   ~C
-    1  The Lord is my | shep-herd; *
-                        B C    ^A   ~G
-        therefore can | I lack noth-ing.
+A psalm verse has two halves, with a `*` between them. The choir sings most of each half on one
+reciting note, and then moves through a short closing pattern on the last few syllables. Marking
+where that happens is called pointing. A bar, `|`, shows where the choir leaves the reciting note,
+and the closing's notes stand over their syllables.
 
-## Running it
+The desk proposes those marks as you type, by working back from the last stresses of each line. It
+keeps any that you place yourself, flags a line that can't fit the chant, and writes a sheet with
+the closings aligned.
 
-    stet build                            # writes tmp/main
-    tmp/main 23.json                      # edits a psalm, new or old, and saves as you go
-    tmp/main 23.json --print              # writes its sheet to standard output
+## From a paste to a printed sheet
+
+1. Build the desk, and open a new psalm. The desk saves your work in that file as you go.
+
+       stet build
+       tmp/main 23.json
+
+2. Paste these two verses, and press Esc to stop typing. You could also type them, with Enter after
+   each.
+
+       The Lord is my shepherd; * therefore can I lack nothing.
+       He shall feed me in a green pasture, * and lead me forth beside the waters of comfort.
+
+3. Press `t`, type `Psalm 23` and press Enter, to give the sheet its title.
+
+4. Press `p` to write the sheet, and `q` to quit. The working folder now has 23.sheet.txt, which is
+   plain text for you to print in a fixed-width font:
+
+       Psalm 23
+       Tone 8G
+         C: ^D (C) (C) ~C *
+         C: B C ^A (G) (G) ~G
+
+                                            ^D   ~C
+       1                   The Lord is my | shep-herd; *
+                                            B C    ^A   ~G
+                            therefore can | I lack noth-ing.
+
+                                            ^D  ~C
+       2      He shall feed me in a green | pas-ture, *
+                                            B    C  ^A  ~G
+          and lead me forth beside the wa-| ters of com-fort.
+
+So the choir sings "The Lord is my" on C, "shep" on D and "herd" on C again.
+
+Another psalm may need more work before you print it. Press `c` to choose its chant, and `n` to go
+to each flagged line. The desk knows about a thousand of the English Psalter's words, with their
+regular endings, and a flag may ask you to teach it another with `w`. Wherever you'd point a line
+differently, place your own bar with `|` or your own accent with `^`.
+
+There are two other ways to run the desk:
+
+    tmp/main 23.json --print              # writes the sheet to standard output
     tmp/main 24.json --borrow 23.json     # starts with the words and chants that you taught 23
 
-In a new psalm, type `The Lord is my shepherd; * therefore can I lack nothing.` and press Enter. Go
-on with the next verse, or paste a whole psalm. A paste with a line break adds its verses, as one
-step for undo, and opens an empty box after the last of them. A paste while nothing is being typed
-is left out, with a notice. Esc stops typing, and then these keys work:
+## The keys
+
+These keys work whenever you aren't typing:
 
 | Key | What it does |
 |-|-|
@@ -35,20 +75,10 @@ is left out, with a notice. Esc stops typing, and then these keys work:
 | `t` `p` | Set the title. Write the sheet to 23.sheet.txt, in the working folder. It asks before replacing what this desk didn't write. |
 | `u` `r` `?` `q` | Undo, redo, help and quit. |
 
-In a box, Alt-B, Alt-F and Alt with Left or Right move by a word, and Alt-D and Alt-Backspace erase
-one. Otherwise Alt with a key does nothing, except that it declines to replace a sheet, as any key
-but `y` does. The limit is that a terminal sends Alt-D as Esc and `d`. So a key that follows Esc
-within 50 ms is taken as Alt with that key, and Alt-Esc can't be told from Esc pressed twice.
+## Chants
 
-A familiar word may be typed with hyphens between its syllables, as in "no-thing" or "sal-va-tion".
-Each part then takes its syllable's stress, and `w` sets the whole word's. The limit is that there
-must be just one part for each syllable, and that all the joined parts must spell one word.
-Otherwise they're separate words, as in "loving-kindness". So "sal-vation" is flagged for "vation",
-and "good-for-no-thing" is accented on "thing" until you correct it.
-
-The desk knows about a thousand of the English Psalter's words, with their regular endings, and six
-Gregorian tones. Describe each half of a chant as its reciting note, a colon and its closing, such
-as `C: B C ^A (G) ~G`:
+The desk has six Gregorian tones, and you can describe chants of your own. Write each half as its
+reciting note, a colon and its closing, such as `C: B C ^A (G) ~G`. There are four kinds of note:
 
 | Note | Kind | What it's sung to |
 |-|-|-|
@@ -57,11 +87,10 @@ as `C: B C ^A (G) ~G`:
 | `(G)` | spare | One syllable if there's one over. Otherwise it's left out. It gets its syllable before a later slurred note does, unless that note would then join it. |
 | `~G` | slurred | One syllable if there is one. Otherwise it joins the syllable before. |
 
-If another program changes the file of a psalm that you've changed, the desk leaves that file alone.
-When it ends, it puts your psalm in a rescued file and says where. A removed file is written again.
-If you only looked at the psalm, the desk writes nothing.
+### The flex and the intonation
 
-## The flex and the intonation
+A flex is a short extra closing, where the choir stops for breath in a long first half. An
+intonation is a few opening notes that lead up to the reciting note. This verse has both:
 
        G  A                               ^C ~A
     1  Be-cause he hath set his love up-| on me, †
@@ -116,7 +145,46 @@ then on, so a later change to one line leaves the others alone.
 If the line has no hand mark or no repeat, or its repeats already match, `m` says which and changes
 nothing.
 
+## Typing and pasting
+
+Enter ends a verse, and after a new verse it opens a box for the next. A paste with a line break
+adds its verses, as one step for undo, and opens an empty box after the last of them. A paste while
+nothing is being typed is left out, with a notice.
+
+A familiar word may be typed with hyphens between its syllables, as in "no-thing" or "sal-va-tion".
+Each part then takes its syllable's stress, and `w` sets the whole word's. There must be just one
+part for each syllable, and all the joined parts must spell one word. Otherwise they're separate
+words, as in "loving-kindness". So "sal-vation" is flagged for "vation", and "good-for-no-thing" is
+accented on "thing" until you correct it.
+
+In a box, Alt-B, Alt-F and Alt with Left or Right move by a word, and Alt-D and Alt-Backspace erase
+one. Otherwise Alt with a key does nothing, except that it declines to replace a sheet, as any key
+but `y` does. A terminal sends Alt-D as Esc and `d`. So a key that follows Esc within 50 ms is taken
+as Alt with that key, and Alt-Esc can't be told from Esc pressed twice.
+
+## If the file changes
+
+If another program changes the file of a psalm that you've changed, the desk leaves that file alone.
+When it ends, it puts your psalm in a rescued file and says where. A removed file is written again.
+If you only looked at the psalm, the desk writes nothing.
+
+## Known limits
+
+- "Learned" and "cursed" are one syllable, with no flag. So are "axes" and "crooked", once "axe" and
+  "crook" are taught.
+- "Some-thing" and a pasted `no- | thing` are accented on their last parts.
+- Pressing `f` on "Lord" in `Lord—“Thou` leaves the quote before the `†`.
+- In a numbered paste, an unnumbered line with no `*` joins the verse above.
+- Ctrl-C keeps an edit that's under way.
+- `--borrow` can repoint a finished psalm with no notice or undo, and it skips a chant whose name is
+  taken.
+- A mark stays on its letter when its word is taught, so it may end up on another syllable.
+- A small window can hide the chosen line's words, or the chant form's reason for a refusal.
+
 ## What's proved, and what's tested
+
+A rule that's proved has been shown to hold for every input, by `stet prove`. One that's only tested
+has held for the examples and generated inputs that `stet test --scripts` tries.
 
 ### Proved
 
@@ -177,29 +245,34 @@ Changes:
 
 ### Only tested
 
-- **The sheet and the screen.** Generated psalms, with hand marks, taught words, flexes, intonations
-  and their own chants, are read back from the sheet, and from a screen of 13 to 120 columns. Each
-  syllable has to be there once and in order, under its own notes, along with each bar and flag.
-  That reading ignores spaces, hyphens and colors.
-- **Marks under editing.** After each random key, a model checks the word and letter that each mark
-  is on, that none went without a warning, and what undo and redo bring back. When both halves
-  of a verse are typed afresh, no mark may return in the other half, or on another copy of its word.
-  When the box's own undo brings back a text, each mark has to be where it was then.
-- Splitting text into verses and words, telling a hyphen from a dash, spelling a word from its
-  parts, finding a word in the desk's list or by its ending, the other reasons that a flag gives,
-  and the dialogs. So it's only tested that a stress set with `w` takes effect.
-- Finding a `†` in a word, where `f` puts it, and that `f` leaves the other punctuation alone. That
-  marks outlast a `†` that's typed or erased, the steps of `o`, and the sheet's heading.
-- That `m` overlooks capitals and tells a word in parts from two words, what it says, the marks that
-  it counts as removed, and its step for undo. Generated psalms are checked against a plain model.
-- That no key, click or paste stops the typing of a verse, but for Esc and Enter. What Alt does with
-  each key.
-- Opening an older file.
-- Saving, with failing disks, two desks on one file, a file that's replaced, emptied or removed
-  while it's open, and edits that Ctrl-C, a hangup or a kill cuts short. That `p` asks before it
-  replaces a sheet that isn't this desk's.
+**Reading the words.** Tests check how text is split into verses and words, how a hyphen is told
+from a dash, and how a word is spelled from its parts. They check that a word is found in the desk's
+list or by its ending, and that a stress that you set with `w` takes effect. The word list and the
+tones haven't been checked against a dictionary or a chant book.
 
-The word list and the tones haven't been checked against a dictionary or a chant book.
+**Typing.** After each of many random keys, a model checks the word and letter that each mark is on,
+that none went without a warning, and what undo and redo bring back. That includes typing or erasing
+a `†`. When both halves of a verse are typed afresh, no mark may return in the other half, or on
+another copy of its word. When the box's own undo brings back a text, each mark has to be where it
+was then. Other tests check what Alt does with each key, and that no key, click or paste stops the
+typing of a verse, but for Esc and Enter.
+
+**The commands.** Tests check that a `†` is found in a word, where `f` puts it, and that `f` leaves
+the other punctuation alone. They compare `m` with a plain model on generated psalms, to see that it
+overlooks capitals and tells a word in parts from two words. They also check what `m` says, the
+marks that it counts as removed and its step for undo. The steps of `o` and the dialogs are tested
+by examples.
+
+**The sheet and the screen.** Generated psalms, with hand marks, taught words, flexes, intonations
+and their own chants, are read back from the sheet, and from a screen of 13 to 120 columns. Each
+syllable has to be there once and in order, under its own notes, along with each bar and flag. That
+reading ignores spaces, hyphens and colors. The sheet's heading is only tested too, and so is the
+reason that a flag gives, beyond those above.
+
+**Files.** Saving is tested with failing disks, with two desks on one file, and with a file that's
+replaced, emptied or removed while it's open. It's also tested with edits that Ctrl-C, a hangup or a
+kill cuts short. Other tests open older files, borrow from another psalm, and check that `p` asks
+before it replaces a sheet that isn't this desk's.
 
 ### Checked at run time
 
